@@ -1,0 +1,57 @@
+// A service that staggers the renewal and expiry of an airport's kiosk credentials. NOTES.md lists
+// the rules that must always hold.
+
+import cores
+import settings
+import system
+import server/auth
+import server/config
+import server/http
+import server/saved_state
+import ./setup_routes
+import ./state { database }
+
+const agent_role = 0
+const operator_role = 1
+
+fn add_routes(edit router: http.Router<Text>) {
+  setup_routes.add_routes(edit router)
+  router.health("/healthz", () => true)
+}
+
+fn sign_in(
+  operators: config.Tokens,
+  agents: config.Tokens,
+  request: http.SignInRequest,
+) -> auth.SignIn<Text> {
+  if auth.verify_token(request.bearer(), operators) is some(operator) {
+    return auth.by_proof(operator, operator_role)
+  }
+
+  auth.by_proof(auth.verify_token(request.bearer(), agents), agent_role)
+}
+
+fn main() {
+  system.private_file_modes()  // so that this machine's other users can't read what it saves
+  host = settings.host("HOST") else "127.0.0.1"
+  port = settings.port("PORT") else 8080
+  operators = config.tokens_from_env("OPERATOR_TOKENS")
+  agents = config.tokens_from_env("AGENT_TOKENS")
+  http_config = http.Config { max_body: 65_536, staff_role: operator_role, logged_params: ["id"] }
+
+  // Check the settings first, since opening the data may upgrade it, and that can't be undone.
+  http_config.validate(host)
+  with saved_state.Store = database.open() {
+    cores.each(config.core_count(port), _ => {
+      http.serve(
+        host,
+        port,
+        http_config,
+        request => sign_in(operators, agents, request),
+        http.coded_errors,
+        add_routes,
+        store: database.upkeep(),
+      )
+    })
+  }
+}
