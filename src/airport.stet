@@ -1,8 +1,9 @@
 // What operators enter about the airport.
+import json { Json }
 
 pub const max_kiosks = 2_000
 
-// The id of an area. It's safe to put in a path as it is.
+// The id of an area or an airline. It's safe to put in a path as it is.
 pub type Name = Text
   where is_name(it),
     "must be 1 to 64 letters, digits or any of - _ . : and begin with a letter or a digit"
@@ -18,6 +19,19 @@ fn is_name(text: Str) -> Bool {
 pub type Minimum = Int where 0 <= it <= max_kiosks
 
 pub data Area { minimum: Minimum }
+pub data Airline { minimum: Minimum }
+
+// The shortest lifetime is many times the longest switch, so that it has room for several turns.
+pub type LifetimeDays = Int where 1 <= it <= 3_660
+pub type SwitchMinutes = Int where 1 <= it <= 60
+
+pub data Policy is Json {
+  max_lifetime_days: LifetimeDays,
+  switch_minutes: SwitchMinutes,  // how long a renewal may keep a kiosk out of use
+  time_zone: Text,                // the IANA zone that quiet hours are given in
+}
+
+pub const default_policy = Policy { max_lifetime_days: 90, switch_minutes: 5, time_zone: "UTC" }
 
 expect ["A", "t2-north", "0a:1F"].all(is_name)
 expect not ["", "..", "a/b", "a b", "é"].any(is_name)

@@ -1,13 +1,33 @@
 // The routes by which operators describe the airport.
+import error
 import json { Json }
+import tzdata
 import server/http { Request, Response, SignedIn, Staff }
 import server/verbs { Verbs }
-import ./airport { Area, Minimum, Name }
+import ./airport { Airline, Area, Minimum, Name, Policy }
 import ./state { database }
 
 pub fn add_routes(edit router: http.Router<Text>) {
+  router.read("GET /policy", show_policy)
+
+  // allow(mass-assignment): every field of the policy is the operator's to set.
+  router.write("PUT /policy", put_policy)
   router.read("GET /areas", list_areas)
   router.write("PUT /areas/:id", put_area)
+  router.read("GET /airlines", list_airlines)
+  router.write("PUT /airlines/:id", put_airline)
+}
+
+fn show_policy(_: SignedIn<Text>, request: Request) -> Policy {
+  database.read(request, state => state.policy)
+}
+
+fn put_policy(caller: Staff<Text>, request: Request, policy: Policy) -> Response {
+  _ = error.check_field("time_zone", tzdata.load(policy.time_zone), "isn't an IANA time zone")
+  database.write(request, caller, (state, _) => {
+    state.policy = policy
+    http.json_of(200, policy)
+  })
 }
 
 data AreaBody is Json { minimum: Minimum }
@@ -27,5 +47,25 @@ fn put_area(caller: Staff<Text>, request: Request, id: Name, body: AreaBody) -> 
     area = Area { minimum: body.minimum }
     state.areas.put(id, area)
     http.json_of(200, area_view(id, area))
+  })
+}
+
+data AirlineBody is Json { minimum: Minimum }
+data AirlineView is Json { id: Text, minimum: Int }
+data AirlineList is Json { airlines: List<AirlineView> }
+
+fn list_airlines(_: SignedIn<Text>, request: Request) -> AirlineList {
+  database.read(request, state => {
+    rows = state.airlines.all().to_list()
+    AirlineList {
+      airlines: rows.map(((id, airline)) => AirlineView { id, minimum: airline.minimum }),
+    }
+  })
+}
+
+fn put_airline(caller: Staff<Text>, request: Request, id: Name, body: AirlineBody) -> Response {
+  database.write(request, caller, (state, _) => {
+    state.airlines.put(id, Airline { minimum: body.minimum })
+    http.json_of(200, AirlineView { id, minimum: body.minimum })
   })
 }

@@ -1,11 +1,17 @@
 // The stored data, and the rules that every change has to pass.
 import server/saved_state { Tx }
 import server/store
-import ./airport { Area }
+import ./airport { Airline, Area, Policy, default_policy }
 
 const max_areas = 500
+const max_airlines = 500
 
-pub type State { pub areas: store.Table<Text, Area> = store.Table() }
+pub type State {
+  pub policy: Policy = default_policy,
+  pub areas: store.Table<Text, Area> = store.Table(),
+  pub airlines: store.Table<Text, Airline> = store.Table(),
+}
+
 pub State is store.Tables
 
 pub const database = saved_state.Database<State>.new()
@@ -13,8 +19,10 @@ pub const database = saved_state.Database<State>.new()
 pub State is saved_state.Stored {
   fn rules(_before: State, after: State, edit tx: Tx) {
     // A new table won't compile until it's listed here.
-    State { areas } = after
+    State { policy: _, areas, airlines } = after
 
     tx.guard_rule("areas fit", areas.size() <= max_areas, message: "There are too many areas.")
+    airlines_fit = airlines.size() <= max_airlines
+    tx.guard_rule("airlines fit", airlines_fit, message: "There are too many airlines.")
   }
 }
