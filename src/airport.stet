@@ -3,7 +3,8 @@ import json { Json }
 
 pub const max_kiosks = 2_000
 
-// The id of an area or an airline. It's safe to put in a path as it is.
+// The id of an area, an airline or a kiosk, or a credential's serial. It's safe to put in a path as
+// it is.
 pub type Name = Text
   where is_name(it),
     "must be 1 to 64 letters, digits or any of - _ . : and begin with a letter or a digit"
@@ -30,6 +31,8 @@ pub data Policy is Json {
   switch_minutes: SwitchMinutes,  // how long a renewal may keep a kiosk out of use
   time_zone: Text,                // the IANA zone that quiet hours are given in
 }
+
+pub fn Policy.max_lifetime(self) -> Duration { 24h * @max_lifetime_days }
 
 pub const default_policy = Policy { max_lifetime_days: 90, switch_minutes: 5, time_zone: "UTC" }
 

@@ -8,6 +8,7 @@ import server/auth
 import server/config
 import server/http
 import server/saved_state
+import ./kiosk_routes
 import ./setup_routes
 import ./state { database }
 
@@ -16,6 +17,7 @@ const operator_role = 1
 
 fn add_routes(edit router: http.Router<Text>) {
   setup_routes.add_routes(edit router)
+  kiosk_routes.add_routes(edit router)
   router.health("/healthz", () => true)
 }
 

@@ -14,8 +14,10 @@ pub fn add_routes(edit router: http.Router<Text>) {
   router.write("PUT /policy", put_policy)
   router.read("GET /areas", list_areas)
   router.write("PUT /areas/:id", put_area)
+  router.write("DELETE /areas/:id", remove_area)
   router.read("GET /airlines", list_airlines)
   router.write("PUT /airlines/:id", put_airline)
+  router.write("DELETE /airlines/:id", remove_airline)
 }
 
 fn show_policy(_: SignedIn<Text>, request: Request) -> Policy {
@@ -50,6 +52,15 @@ fn put_area(caller: Staff<Text>, request: Request, id: Name, body: AreaBody) -> 
   })
 }
 
+fn remove_area(caller: Staff<Text>, request: Request, id: Str) -> Response {
+  database.write(request, caller, (state, _) => {
+    if not state.areas.has(id) { fail error.not_found() }
+    if state.kiosks.all().values().any(kiosk => kiosk.area == id) { fail has_kiosks() }
+    state.areas.remove(id)
+    http.empty(204)
+  })
+}
+
 data AirlineBody is Json { minimum: Minimum }
 data AirlineView is Json { id: Text, minimum: Int }
 data AirlineList is Json { airlines: List<AirlineView> }
@@ -69,3 +80,14 @@ fn put_airline(caller: Staff<Text>, request: Request, id: Name, body: AirlineBod
     http.json_of(200, AirlineView { id, minimum: body.minimum })
   })
 }
+
+fn remove_airline(caller: Staff<Text>, request: Request, id: Str) -> Response {
+  database.write(request, caller, (state, _) => {
+    if not state.airlines.has(id) { fail error.not_found() }
+    if state.kiosks.all().values().any(kiosk => kiosk.airlines.has(id)) { fail has_kiosks() }
+    state.airlines.remove(id)
+    http.empty(204)
+  })
+}
+
+fn has_kiosks() -> error.Error { error.conflict("It still has kiosks.", code: "has_kiosks") }
