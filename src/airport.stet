@@ -1,5 +1,6 @@
 // What operators enter about the airport.
 import json { Json }
+import ./quiet_hours { Window }
 
 pub const max_kiosks = 2_000
 
@@ -19,7 +20,7 @@ fn is_name(text: Str) -> Bool {
 // How many kiosks have to stay in use.
 pub type Minimum = Int where 0 <= it <= max_kiosks
 
-pub data Area { minimum: Minimum }
+pub data Area { minimum: Minimum, quiet_hours: List<Window> = [] }
 pub data Airline { minimum: Minimum }
 
 // The shortest lifetime is many times the longest switch, so that it has room for several turns.

@@ -5,6 +5,7 @@ import tzdata
 import server/http { Request, Response, SignedIn, Staff }
 import server/verbs { Verbs }
 import ./airport { Airline, Area, Minimum, Name, Policy }
+import ./quiet_hours { Window }
 import ./state { database }
 
 pub fn add_routes(edit router: http.Router<Text>) {
@@ -32,11 +33,15 @@ fn put_policy(caller: Staff<Text>, request: Request, policy: Policy) -> Response
   })
 }
 
-data AreaBody is Json { minimum: Minimum }
-data AreaView is Json { id: Text, minimum: Int }
+type Windows = List<Window> where it.size <= 12, "must have at most 12 windows"
+
+data AreaBody is Json { minimum: Minimum, quiet_hours: Windows = [] }
+data AreaView is Json { id: Text, minimum: Int, quiet_hours: List<Window> }
 data AreaList is Json { areas: List<AreaView> }
 
-fn area_view(id: Str, area: Area) -> AreaView { AreaView { id, minimum: area.minimum } }
+fn area_view(id: Str, area: Area) -> AreaView {
+  AreaView { id, minimum: area.minimum, quiet_hours: area.quiet_hours }
+}
 
 fn list_areas(_: SignedIn<Text>, request: Request) -> AreaList {
   database.read(request, state => {
@@ -46,7 +51,7 @@ fn list_areas(_: SignedIn<Text>, request: Request) -> AreaList {
 
 fn put_area(caller: Staff<Text>, request: Request, id: Name, body: AreaBody) -> Response {
   database.write(request, caller, (state, _) => {
-    area = Area { minimum: body.minimum }
+    area = Area { minimum: body.minimum, quiet_hours: body.quiet_hours }
     state.areas.put(id, area)
     http.json_of(200, area_view(id, area))
   })

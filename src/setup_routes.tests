@@ -32,3 +32,12 @@ test "an airline's minimum can be changed" {
     expect operator().get("/airlines").body == `{"airlines":[{"id":"SK","minimum":4}]}`
   })
 }
+
+test "an area has quiet hours, each of which has some length" {
+  with_server(() => {
+    area = `{"minimum":1,"quiet_hours":[{"from":"23:00","to":"04:30"}]}`
+    expect operator().put("/areas/north", area).text_at("quiet_hours.0.to") == "04:30:00"
+    expect operator().put("/areas/north", area.replace("04:30", "23:00")).status() == 400
+    expect operator().put("/areas/north", area.replace("04:30", "25:00")).status() == 400
+  })
+}

@@ -1,0 +1,60 @@
+// Turns an area's daily quiet hours, which are in local time, into stretches of real time.
+import json { Json }
+import time { Date, TimeOfDay }
+import zone { LocalTime, Zone }
+
+// If `to` is earlier than `from`, the window runs past midnight.
+pub data Window is Json { from: TimeOfDay, to: TimeOfDay }
+  where from != to, "can't begin and end at the same time"
+
+// It includes `from`, and not `until`.
+pub data Span { from: Moment, until: Moment }
+
+// Returns the quiet parts of `range` in order, with windows that touch joined together. An area
+// that has no windows is always quiet, and gets a span for each day.
+pub fn spans(windows: [Window], local: Zone, range: Span) -> List<Span> {
+  var found = List<Span>()
+
+  // A window that began the day before may still be open.
+  first_day = local.to_local(range.from).date.day_number() - 1
+  for day in first_day..=local.to_local(range.until).date.day_number() {
+    (today, tomorrow) = (Date.from_day_number(day), Date.from_day_number(day + 1))
+    if windows.is_empty() {
+      found.push(Span { from: local.start_of_day(today), until: local.start_of_day(tomorrow) })
+    }
+
+    for window in windows {
+      last_day = if window.to < window.from { tomorrow } else { today }
+      (_, from) = readings(local, today, window.from)
+      (until, _) = readings(local, last_day, window.to)
+      found.push(Span { from, until })
+    }
+  }
+
+  inside = found
+    .map(span => Span { from: max(span.from, range.from), until: min(span.until, range.until) })
+    .filter(span => span.from < span.until)
+  if windows.is_empty() { inside } else { joined(inside) }
+}
+
+// The earlier and the later moment that a local time could mean. They differ when the clocks
+// change, and a window then takes whichever makes it shorter.
+fn readings(local: Zone, date: Date, time: TimeOfDay) -> (Moment, Moment) {
+  match local.to_moment(LocalTime { date, time }) {
+    :unique(moment) => (moment, moment)
+    :ambiguous(earlier, later) | :skipped(earlier, later) => (earlier, later)
+  }
+}
+
+fn joined(parts: [Span]) -> List<Span> {
+  var whole = List<Span>()
+  for part in parts.sorted_by(span => span.from) {
+    if whole.last() is some(last) and part.from <= last.until {
+      whole[whole.size - 1].until = max(last.until, part.until)
+    } else {
+      whole.push(part)
+    }
+  }
+
+  whole
+}

@@ -1,0 +1,58 @@
+import tzdata
+
+pub fn window(from: Str, to: Str) -> Window {
+  Window {
+    from: TimeOfDay.parse(from) else panic("that's a time"),
+    to: TimeOfDay.parse(to) else panic("that's a time"),
+  }
+}
+
+fn oslo() -> Zone { tzdata.load("Europe/Oslo") else panic("that's a zone") }
+fn utc(text: Str) -> Moment { time.parse("2027-{text}:00Z") else panic("that's a moment") }
+fn span(from: Str, until: Str) -> Span { Span { from: utc(from), until: utc(until) } }
+
+test "a window is in local time, and may run past midnight" {
+  expect spans([window("23:00", "04:00")], oslo(), span("01-10T01:00", "01-11T02:00"))
+    == [span("01-10T01:00", "01-10T03:00"), span("01-10T22:00", "01-11T02:00")]
+}
+
+test "windows that touch or overlap are joined" {
+  windows = [window("03:00", "05:00"), window("01:00", "03:00"), window("03:30", "04:00")]
+  expect spans(windows, oslo(), span("01-09T12:00", "01-10T12:00"))
+    == [span("01-10T00:00", "01-10T04:00")]
+}
+
+test "with no windows, every day is quiet" {
+  expect spans([], oslo(), span("01-09T12:00", "01-10T12:00"))
+    == [span("01-09T12:00", "01-09T23:00"), span("01-09T23:00", "01-10T12:00")]
+}
+
+test "the night is shorter or longer when the clocks change" {
+  night = [window("01:00", "04:00")]
+  expect spans(night, oslo(), span("03-27T12:00", "03-28T12:00"))
+    == [span("03-28T00:00", "03-28T02:00")]
+  expect spans(night, oslo(), span("10-30T12:00", "10-31T12:00"))
+    == [span("10-30T23:00", "10-31T03:00")]
+}
+
+type HalfHour = Int where 0 <= it < 48
+
+test "a span never has a time that the clock shows as busy" (from: HalfHour, to: HalfHour) {
+  if from == to { return }
+  quiet = Window {
+    from: TimeOfDay.from_ms_since_midnight(from * 1_800_000),
+    to: TimeOfDay.from_ms_since_midnight(to * 1_800_000),
+  }
+
+  for range in [span("03-26T12:00", "03-30T12:00"), span("10-29T12:00", "11-02T12:00")] {
+    found = spans([quiet], oslo(), range)
+    expect found.size >= 3
+    for part in found {
+      for step in 0..(part.until - part.from) / 15m {
+        shown = oslo().to_local(part.from + 15m * step).time
+        (has_begun, has_ended) = (shown >= quiet.from, shown >= quiet.to)
+        expect if from < to { has_begun and not has_ended } else { has_begun or not has_ended }
+      }
+    }
+  }
+}
