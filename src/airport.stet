@@ -1,5 +1,6 @@
 // What operators enter about the airport.
 import json { Json }
+import ./kiosks { Kiosk }
 import ./quiet_hours { Window }
 
 pub const max_kiosks = 2_000
@@ -36,6 +37,37 @@ pub data Policy is Json {
 pub fn Policy.max_lifetime(self) -> Duration { 24h * @max_lifetime_days }
 
 pub const default_policy = Policy { max_lifetime_days: 90, switch_minutes: 5, time_zone: "UTC" }
+
+// The kiosks that a minimum counts.
+pub type Group = area(Text) | airline(Text)
+
+pub fn Group.has(self, kiosk: Kiosk) -> Bool {
+  match self {
+    :area(name) => kiosk.area == name
+    :airline(name) => kiosk.airlines.has(name)
+  }
+}
+
+// All that decisions are made from, by id. It has every area and airline that a kiosk names.
+pub data Airport {
+  policy: Policy,
+  areas: Map<Text, Area>,
+  airlines: Map<Text, Airline>,
+  kiosks: Map<Text, Kiosk>,
+}
+
+pub fn Airport.kiosk(self, id: Str) -> read Kiosk {
+  @kiosks.get(id) else panic("the kiosk has been entered")
+}
+
+pub fn Airport.minimum(self, group: Group) -> Minimum {
+  minimum = match group {
+    :area(name) => @areas.get(name)?.minimum
+    :airline(name) => @airlines.get(name)?.minimum
+  }
+
+  minimum else panic("a kiosk's area and airlines have been entered")
+}
 
 expect ["A", "t2-north", "0a:1F"].all(is_name)
 expect not ["", "..", "a/b", "a b", "é"].any(is_name)
