@@ -48,6 +48,12 @@ pub fn Group.has(self, kiosk: Kiosk) -> Bool {
   }
 }
 
+pub fn groups_of(kiosk: Kiosk) -> List<Group> {
+  var groups: List<Group> = [:area(kiosk.area)]
+  for name in kiosk.airlines { groups.push(:airline(name)) }
+  groups
+}
+
 // All that decisions are made from, by id. It has every area and airline that a kiosk names.
 pub data Airport {
   policy: Policy,
