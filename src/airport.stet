@@ -35,6 +35,7 @@ pub data Policy is Json {
 }
 
 pub fn Policy.max_lifetime(self) -> Duration { 24h * @max_lifetime_days }
+pub fn Policy.switch_time(self) -> Duration { 1m * @switch_minutes }
 
 pub const default_policy = Policy { max_lifetime_days: 90, switch_minutes: 5, time_zone: "UTC" }
 

@@ -6,22 +6,27 @@ pub data Credential is Json { serial: Text, issued_at: Moment, expires_at: Momen
 
 pub fn Credential.lifetime(self) -> Duration { @expires_at - @issued_at }
 
-pub type Standing = holds(Credential) | lacks
+// The kiosk is out of use until the agent reports, even if that's after `due_by`.
+pub data Renewal { previous: Credential?, new: Credential, due_by: Moment }
+
+pub type Standing = holds(Credential) | switching(Renewal) | lacks
 
 pub data Kiosk {
   area: Text,
   airlines: Set<Text>,
   standing: Standing,
   is_out_of_order: Bool = false,  // for a fault that has nothing to do with its credential
+  failed_renewals: Int = 0,       // since the last one that worked
 }
 
-pub type Status = in_use | expired | no_credential | out_of_order
+pub type Status = in_use | switching | overdue | expired | no_credential | out_of_order
 pub Status is Json
 
 pub fn Kiosk.status(self, now: Moment) -> Status {
   match @standing {
     _ if @is_out_of_order => :out_of_order
     :holds(credential) => if now < credential.expires_at { :in_use } else { :expired }
+    :switching(renewal) => if now < renewal.due_by { :switching } else { :overdue }
     :lacks => :no_credential
   }
 }
@@ -30,13 +35,17 @@ pub fn Kiosk.status(self, now: Moment) -> Status {
 pub fn Kiosk.credential(self) -> Credential? {
   match @standing {
     :holds(credential) => credential
+    :switching(renewal) => renewal.previous
     :lacks => none
   }
 }
 
+// The installed credential, and any that it's switching to.
 pub fn Kiosk.credentials(self) -> List<Credential> {
   match @standing {
     :holds(credential) => [credential]
+    :switching(Renewal { previous: some(previous), new, .. }) => [previous, new]
+    :switching(renewal) => [renewal.new]
     :lacks => []
   }
 }

@@ -1,0 +1,81 @@
+// The steps of a renewal: it starts, and then the agent reports that it worked or failed.
+import ./airport { Airport }
+import ./kiosks { Credential, Kiosk, Renewal }
+import ./lifetimes
+import ./minimums { can_be_used, can_do_without }
+
+pub table Refusal   | reason: Literal {
+  out_of_order      | "The kiosk is out of order."
+  already_switching | "Report how the last renewal ended first."
+  area_minimum      | "The kiosk's area would be below its minimum."
+  airline_minimum   | "One of the kiosk's airlines would be below its minimum."
+  not_under_way     | "That renewal isn't under way."
+}
+
+// A renewal is routine if it takes a kiosk out of use. Any other can only help, so it needn't wait.
+fn refusal_to_start(airport: Airport, id: Str, kiosk: Kiosk, now: Moment) -> Refusal? {
+  match kiosk.status(now) {
+    :expired | :no_credential => none
+    :out_of_order => :out_of_order
+    :switching | :overdue => :already_switching
+    :in_use => match minimums.group_left_short(
+      airport,
+      id,
+      kiosk,
+      now + airport.policy.switch_time(),
+    ) {
+      some(:area(_)) => :area_minimum
+      some(:airline(_)) => :airline_minimum
+      none => none
+    }
+  }
+}
+
+// Returns the renewal that this kiosk may now begin.
+pub fn start(airport: Airport, id: Str, kiosk: Kiosk, serial: Str, now: Moment) -> Renewal {
+  // Nobody is left short at any moment of a routine switch.
+  claim if succeeds and can_be_used(kiosk, now) {
+    every at: Moment {
+      if at <= now + 1m * airport.policy.switch_minutes { can_do_without(airport, id, kiosk, at) }
+    }
+  }
+
+  claim if succeeds {
+    result.new.expires_at - result.new.issued_at <= 24h * airport.policy.max_lifetime_days
+  }
+
+  // A shortage never stops a kiosk that has no valid credential from getting one.
+  claim if kiosk.status(now) is :expired | :no_credential { succeeds }
+
+  if refusal_to_start(airport, id, kiosk, now) is some(refusal) { fail refusal }
+  issued_at = now.round_down(1s)
+  expires_at = lifetimes.choose_expiry(airport, id, kiosk, issued_at)
+  Renewal {
+    previous: kiosk.credential(),
+    new: Credential { serial, issued_at, expires_at },
+    due_by: now + airport.policy.switch_time(),
+  }
+}
+
+// A late report is accepted, and so is a repeat.
+pub fn complete(edit kiosk: Kiosk, serial: Str) {
+  if kiosk.standing is :holds(credential) and credential.serial == serial { return }
+  kiosk.standing = :holds(under_way(kiosk, serial).new)
+  kiosk.failed_renewals = 0
+}
+
+pub fn record_failure(edit kiosk: Kiosk, serial: Str, old_credential_works: Bool) {
+  renewal = under_way(kiosk, serial)
+  kiosk.standing = match renewal.previous {
+    some(previous) if old_credential_works => :holds(previous)
+    else => :lacks
+  }
+
+  kiosk.failed_renewals += 1
+}
+
+fn under_way(kiosk: Kiosk, serial: Str) -> Renewal {
+  :switching(renewal) = kiosk.standing else fail Refusal.not_under_way
+  if renewal.new.serial != serial { fail Refusal.not_under_way }
+  renewal
+}

@@ -1,0 +1,55 @@
+import ./samples { airport_needing, day, install, noon }
+
+// Two kiosks, one of which has to stay in use.
+fn pair() -> Airport {
+  var airport = airport_needing(north: 1, sk: 0)
+  for id in ["a", "b"] { install(edit airport, id, "north", ["SK"], noon + day) }
+  airport
+}
+
+fn begin(edit airport: Airport, id: Str, now: Moment) {
+  renewal = start(airport, id, airport.kiosk(id), "new-{id}", now)
+  airport.kiosks[id].standing = :switching(renewal)
+}
+
+test "the second kiosk waits until the first has reported, however late" {
+  var airport = pair()
+  begin(edit airport, "a", noon)
+  expect begin(edit airport, "b", noon) fails :area_minimum
+  expect airport.kiosk("a").status(noon + 5m) is :overdue
+  expect begin(edit airport, "a", noon + 1h) fails :already_switching
+  expect begin(edit airport, "b", noon + 1h) fails :area_minimum
+  complete(edit airport.kiosks["a"], "new-a")
+  begin(edit airport, "b", noon + 1h)
+}
+
+test "a failure that keeps the old credential doesn't change its dates" {
+  var airport = pair()
+  begin(edit airport, "a", noon)
+  record_failure(edit airport.kiosks["a"], "new-a", old_credential_works: true)
+  expect airport.kiosk("a") == Kiosk { ..pair().kiosk("a"), failed_renewals: 1 }
+}
+
+test "a failure that loses the old credential stops the others, and can be retried at once" {
+  var airport = pair()
+  begin(edit airport, "a", noon)
+  record_failure(edit airport.kiosks["a"], "new-a", old_credential_works: false)
+  expect begin(edit airport, "b", noon) fails :area_minimum
+  begin(edit airport, "a", noon)
+}
+
+test "a report has to name the renewal that's under way" {
+  var airport = pair()
+  expect complete(edit airport.kiosks["a"], "new-a") fails :not_under_way
+  begin(edit airport, "a", noon)
+  expect complete(edit airport.kiosks["a"], "first-a") fails :not_under_way
+  for _ in 0..2 { complete(edit airport.kiosks["a"], "new-a") }
+  expect record_failure(edit airport.kiosks["a"], "new-a", true) fails :not_under_way
+}
+
+test "a kiosk that's out of order neither renews nor covers for another" {
+  var airport = pair()
+  airport.kiosks["a"].is_out_of_order = true
+  expect begin(edit airport, "a", noon) fails :out_of_order
+  expect begin(edit airport, "b", noon) fails :area_minimum
+}
