@@ -15,20 +15,29 @@ pub fn add_routes(edit router: http.Router<Text>) {
   router.write("DELETE /kiosks/:id", remove)
 }
 
-data KioskView {
+pub data RenewalView is Json { credential: Credential, due_by: Moment }
+
+pub data KioskView {
   id: Text,
   area: Text,
   airlines: List<Text>,
   out_of_order: Bool,
   status: Status,
   credential: Credential?,
+  renewal: RenewalView?,
+  failed_renewals: Int,
 }
 
-KioskView is Json { writes_null = true }
+pub KioskView is Json { writes_null = true }
 
 data KioskList is Json { kiosks: List<KioskView> }
 
-fn view(id: Str, kiosk: Kiosk, now: Moment) -> KioskView {
+pub fn view(id: Str, kiosk: Kiosk, now: Moment) -> KioskView {
+  renewal = match kiosk.standing {
+    :switching(renewal) => some(RenewalView { credential: renewal.new, due_by: renewal.due_by })
+    else => none
+  }
+
   KioskView {
     id,
     area: kiosk.area,
@@ -36,6 +45,8 @@ fn view(id: Str, kiosk: Kiosk, now: Moment) -> KioskView {
     out_of_order: kiosk.is_out_of_order,
     status: kiosk.status(now),
     credential: kiosk.credential(),
+    renewal,
+    failed_renewals: kiosk.failed_renewals,
   }
 }
 

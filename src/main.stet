@@ -9,6 +9,7 @@ import server/config
 import server/http
 import server/saved_state
 import ./kiosk_routes
+import ./renewal_routes
 import ./setup_routes
 import ./state { database }
 
@@ -18,6 +19,7 @@ const operator_role = 1
 fn add_routes(edit router: http.Router<Text>) {
   setup_routes.add_routes(edit router)
   kiosk_routes.add_routes(edit router)
+  renewal_routes.add_routes(edit router)
   router.health("/healthz", () => true)
 }
 

@@ -19,3 +19,16 @@ pub fn add_kiosk(id: Str, expires_at: Moment) -> Reply {
 }
 
 pub fn status_of(id: Str) -> Text { agent().get("/kiosks/{id}").text_at("status") }
+
+pub fn begin(id: Str) -> Reply { agent().post("/kiosks/{id}/renewals", "") }
+
+fn path_of(started: Reply) -> Text {
+  "/kiosks/{started.text_at("id")}/renewals/{started.text_at("renewal.credential.serial")}"
+}
+
+pub fn report_success(started: Reply) -> Reply { agent().post("{path_of(started)}/complete", "") }
+
+pub fn report_failure(started: Reply, old_credential_works: Bool) -> Reply {
+  body = json.object().put("old_credential_works", old_credential_works).finish()
+  agent().post("{path_of(started)}/fail", body)
+}

@@ -1,8 +1,8 @@
 // The stored data, and the rules that every change has to pass.
 import server/saved_state { Tx }
 import server/store
-import ./airport { Airline, Area, Policy, default_policy, max_kiosks }
-import ./kiosks { Kiosk }
+import ./airport { Airline, Airport, Area, Policy, default_policy, groups_of, max_kiosks }
+import ./kiosks { Credential, Kiosk }
 
 const max_areas = 500
 const max_airlines = 500
@@ -26,14 +26,53 @@ KioskIndexes is store.Indexes<Text, Kiosk> {
   }
 }
 
+pub fn State.airport(self) -> Airport {
+  Airport {
+    policy: @policy,
+    areas: @areas.all().to_map(),
+    airlines: @airlines.all().to_map(),
+    kiosks: @kiosks.all().to_map(),
+  }
+}
+
 pub State is saved_state.Stored {
-  fn rules(_before: State, after: State, edit tx: Tx) {
+  fn rules(before: State, after: State, edit tx: Tx) {
     // A new table won't compile until it's listed here.
-    State { policy: _, areas, airlines, kiosks } = after
+    State { policy, areas, airlines, kiosks } = after
+
+    minimums_kept = kiosks.all_changes(before.kiosks, (_, was, now_is) => {
+      is_routine_start = was?.status(tx.now) == :in_use and now_is?.standing is some(:switching(_))
+      not is_routine_start
+        or (now_is is some(kiosk) and has_minimums(after.airport(), kiosk, tx.now))
+    })
+
+    tx.guard_rule("a routine renewal keeps every minimum", minimums_kept)
+
+    none_stretched = kiosks.all_changes(before.kiosks, (_, was, now_is) => {
+      earlier = was?.credentials() else []
+      (now_is?.credentials() else []).all(credential => is_unstretched(credential, earlier, policy))
+    })
+
+    tx.guard_rule("no credential is stretched", none_stretched)
 
     tx.guard_rule("areas fit", areas.size() <= max_areas, message: "There are too many areas.")
     airlines_fit = airlines.size() <= max_airlines
     tx.guard_rule("airlines fit", airlines_fit, message: "There are too many airlines.")
     tx.guard_rule("kiosks fit", kiosks.size() <= max_kiosks, message: "There are too many kiosks.")
+  }
+}
+
+fn has_minimums(airport: Airport, switching: Kiosk, now: Moment) -> Bool {
+  groups_of(switching).all(group => {
+    in_use = airport.kiosks.count((_, kiosk) => group.has(kiosk) and kiosk.status(now) is :in_use)
+    in_use >= airport.minimum(group)
+  })
+}
+
+// A credential that the kiosk already had keeps its dates, and a new one is within the maximum.
+fn is_unstretched(credential: Credential, earlier: [Credential], policy: Policy) -> Bool {
+  match earlier.first_where(it => it.serial == credential.serial) {
+    some(original) => credential == original
+    none => credential.lifetime() <= policy.max_lifetime()
   }
 }

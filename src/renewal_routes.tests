@@ -1,0 +1,54 @@
+import tasks
+import server/scenarios { day, kill }
+import ./main { agent, with_server }
+import ./scenes { add_kiosk, begin, report_failure, report_success, set_minimums, status_of }
+
+with scenarios
+
+test "a renewal survives a crash, and ends with the credential that it was given" {
+  with_server(() => {
+    set_minimums(area: 0, airline: 0)
+    _ = add_kiosk("k1", Clock.now() - day)
+    started = begin("k1")
+    kill()
+    scenarios.start([])
+    expect status_of("k1") == "switching"
+    done = report_success(started)
+    expect done.text_at("status") == "in_use"
+    expect done.json_at("credential") == started.json_at("renewal.credential")
+    expect done.is_time_near("credential.expires_at", day * 90)
+  })
+}
+
+test "a failed renewal is counted, and its serial is no use afterward" {
+  with_server(() => {
+    set_minimums(area: 0, airline: 0)
+    _ = add_kiosk("k1", Clock.now() - day)
+    started = begin("k1")
+    expect report_failure(started, old_credential_works: false).int_at("failed_renewals") == 1
+    expect status_of("k1") == "no_credential"
+    expect report_success(started).text_at("error") == "not_under_way"
+    expect report_success(begin("k1")).int_at("failed_renewals") == 0
+  })
+}
+
+test "when two agents start the same kiosk, only one gets it" {
+  with_server(() => {
+    set_minimums(area: 0, airline: 0)
+    _ = add_kiosk("k1", Clock.now() - day)
+    statuses = simulate(only: [], () => tasks.map_index(2, _ => begin("k1").status()))
+    expect statuses.sorted() == [201, 409]
+  })
+}
+
+test "whatever fails, a retry gets the renewal that was saved" {
+  with_server(() => {
+    set_minimums(area: 0, airline: 0)
+    _ = add_kiosk("k1", Clock.now() - day)
+    keyed = agent().with_header("idempotency-key", "once")
+    first = simulate(() => keyed.post("/kiosks/k1/renewals", ""))
+    retry = keyed.post("/kiosks/k1/renewals", "")
+    if first.end is :status(201) { expect retry.body == first.body }
+    expect report_success(retry).text_at("status") == "in_use"
+  })
+}
