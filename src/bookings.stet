@@ -1,0 +1,77 @@
+// Counts how many of each group's kiosks are booked to be out of use in each slot of time. Slots
+// and groups are both numbered, since the planner asks about them millions of times.
+
+// The slots from `first`, up to and not including `end`.
+pub data Slots { first: Int, end: Int }
+
+// A kiosk's groups. The first is its area.
+pub type Groups = List<Size> where not it.is_empty()
+
+data Load { kiosks: Int, by_group: List<Int> }
+
+pub type Bookings {
+  spare: List<Int>,  // how many kiosks each group has beyond its minimum
+  loads: Map<Int, Load>,
+  slots_by_area: Map<Size, List<Int>>,  // in order
+}
+
+pub fn Bookings.new(take spare: List<Int>) -> Bookings {
+  Bookings { spare, loads: Map(), slots_by_area: Map() }
+}
+
+pub fn Bookings.add(edit self, slot: Int, groups: Groups) {
+  @adjust(slot, groups, 1)
+  edit slots = @slots_by_area.get_or_insert(groups[0], [])
+  slots.insert(slots.partition_point(it => it < slot), slot)
+}
+
+pub fn Bookings.remove(edit self, slot: Int, groups: Groups) {
+  @adjust(slot, groups, -1)
+  edit slots = @slots_by_area.get(groups[0]) else panic("it was booked")
+  _ = slots.remove(slots.partition_point(it => it < slot))
+}
+
+fn Bookings.adjust(edit self, slot: Int, groups: Groups, change: Int) {
+  group_count = @spare.size
+  edit load =
+    @loads.get_or_insert_by(slot, () => Load { kiosks: 0, by_group: List.filled(group_count, 0) })
+  load.kiosks += change
+  for group in groups { load.by_group[group] += change }
+}
+
+// If this is false, no slot has room, so there's no use in searching.
+pub fn Bookings.has_spare(self, groups: Groups) -> Bool { groups.all(group => @spare[group] > 0) }
+
+pub fn Bookings.has_room(self, slot: Int, groups: Groups) -> Bool {
+  load = @loads.get(slot) else return @has_spare(groups)
+  groups.all(group => load.by_group[group] < @spare[group])
+}
+
+// How many of this kiosk's area are booked in these slots.
+pub fn Bookings.in_area(self, slots: Slots, groups: Groups) -> Int {
+  booked = @slots_by_area.get(groups[0]) else return 0
+  booked.partition_point(it => it < slots.end) - booked.partition_point(it => it < slots.first)
+}
+
+// Of the slots that have room, returns the earliest with the fewest kiosks in the whole airport.
+pub fn Bookings.emptiest(self, slots: Slots, groups: Groups) -> Int? {
+  var best: Int? = none, fewest = Int.max_value()
+  for slot in slots.first..slots.end {
+    kiosks = @loads.get(slot)?.kiosks else 0
+    if kiosks < fewest and @has_room(slot, groups) {
+      if kiosks == 0 { return slot }
+      best = slot
+      fewest = kiosks
+    }
+  }
+
+  best
+}
+
+pub fn Bookings.latest(self, slots: Slots, groups: Groups) -> Int? {
+  for slot in reverse slots.first..slots.end {
+    if @has_room(slot, groups) { return slot }
+  }
+
+  none
+}
