@@ -1,5 +1,7 @@
 // What operators enter about the airport.
 import json { Json }
+import tzdata
+import zone { Zone }
 import ./kiosks { Kiosk }
 import ./quiet_hours { Window }
 
@@ -36,6 +38,13 @@ pub data Policy is Json {
 
 pub fn Policy.max_lifetime(self) -> Duration { 24h * @max_lifetime_days }
 pub fn Policy.switch_time(self) -> Duration { 1m * @switch_minutes }
+
+// A renewal may start at any time in the first half of its turn, and still end inside it.
+pub fn Policy.turn_length(self) -> Duration { @switch_time() * 2 }
+
+pub fn Policy.zone(self) -> Zone {
+  tzdata.load(@time_zone) else panic("the zone was checked when it was entered")
+}
 
 pub const default_policy = Policy { max_lifetime_days: 90, switch_minutes: 5, time_zone: "UTC" }
 

@@ -49,3 +49,24 @@ pub fn Kiosk.credentials(self) -> List<Credential> {
     :lacks => []
   }
 }
+
+// What plans and forecasts take for granted. They expect a routine renewal to end on time, but
+// don't count on any other kiosk that's out of use until it's really back.
+pub type Outlook = in_use_until(Moment) | back_by(Moment) | down
+
+pub fn Kiosk.outlook(self, now: Moment) -> Outlook {
+  match (@status(now), @standing) {
+    (:in_use, :holds(credential)) => :in_use_until(credential.expires_at)
+    (:switching, :switching(renewal)) if renewal.is_routine() => :back_by(renewal.due_by)
+    else => :down
+  }
+}
+
+fn Renewal.is_routine(self) -> Bool {
+  @previous is some(previous) and @new.issued_at < previous.expires_at
+}
+
+// The time that's set aside for a kiosk's routine renewal.
+pub data Turn { from: Moment, until: Moment, in_quiet_hours: Bool }
+
+pub fn Turn.start_by(self) -> Moment { @from + (@until - @from) / 2 }

@@ -1,0 +1,163 @@
+// Gives each kiosk a turn to renew. It only proposes: `renewals.start` decides what may begin.
+//
+// Time is cut into slots of one turn each. Kiosks choose in order of expiry, so whichever haven't
+// chosen yet are still valid in any slot that the present one can use.
+import zone { Zone }
+import ./airport { Airport, Group, groups_of }
+import ./bookings { Bookings, Groups, Slots }
+import ./kiosks { Turn }
+import ./quiet_hours { Span, Window }
+
+// Turns begin this long before expiry, or a quarter of the maximum lifetime if that's less.
+const longest_lead = 720h
+
+// A kiosk that's in use, and so needs a turn.
+data Candidate {
+  id: Text,
+  groups: Groups,
+  quiet_hours: List<Window>,
+  expires_at: Moment,
+  promised: Int?,  // its slot in the previous plan
+}
+
+type Planner {
+  now: Moment,
+  turn_length: Duration,
+  lead: Duration,
+  local: Zone,
+  settled: Bookings,   // what's been decided in this plan
+  expected: Bookings,  // that, and the promised turns of the kiosks that haven't chosen yet
+}
+
+// Returns the turns by kiosk, keeping as many of the `previous` ones as it can. A kiosk is left out
+// if it's not in use, or if no turn before its expiry would keep the minimums.
+pub fn plan(airport: Airport, previous: Map<Text, Turn>, now: Moment) -> Map<Text, Turn> {
+  (numbers, spare) = spare_kiosks(airport, now)
+  var planner = Planner {
+    now,
+    turn_length: airport.policy.turn_length(),
+    lead: min(airport.policy.max_lifetime() / 4, longest_lead),
+    local: airport.policy.zone(),
+    settled: Bookings.new(spare),
+    expected: Bookings.new(spare),
+  }
+
+  var candidates = List<Candidate>()
+  for id, kiosk in airport.kiosks {
+    groups = groups_of(kiosk).map(group => numbers[group])
+    match kiosk.outlook(now) {
+      :down => {}
+      :back_by(due_by) => planner.settle(Span { from: now, until: due_by }, groups)
+      :in_use_until(expires_at) => {
+        promised = planner.slot_to_keep(previous.get(id), expires_at)
+        if promised is some(slot) { planner.expected.add(slot, groups) }
+        quiet_hours = airport.areas[kiosk.area].quiet_hours
+        candidates.push(Candidate { id, groups, quiet_hours, expires_at, promised })
+      }
+    }
+  }
+
+  candidates.sort_by(it => it.expires_at)
+  var turns = Map<Text, Turn>()
+  for candidate in candidates {
+    if planner.book(candidate) is some(turn) { turns[candidate.id] = turn }
+  }
+
+  turns
+}
+
+// Numbers the groups, and returns how many kiosks each can count on beyond its minimum.
+fn spare_kiosks(airport: Airport, now: Moment) -> (Map<Group, Size>, List<Int>) {
+  var numbers = Map<Group, Size>(), spare = List<Int>()
+  for _, kiosk in airport.kiosks {
+    for group in groups_of(kiosk) {
+      number = numbers.get_or_insert(group, spare.size)
+      if number == spare.size { spare.push(-airport.minimum(group)) }
+      if kiosk.outlook(now) is not :down { spare[number] += 1 }
+    }
+  }
+
+  (numbers, spare)
+}
+
+// A turn is lost once it's too late to start, or if the policy has changed its length.
+fn Planner.slot_to_keep(self, previous: Turn?, expires_at: Moment) -> Int? {
+  turn = try previous
+  is_usable = @now < turn.start_by() and turn.until <= expires_at
+  if is_usable and turn.until - turn.from == @turn_length { @slot_at(turn.from) } else { none }
+}
+
+fn Planner.book(edit self, kiosk: Candidate) -> Turn? {
+  if kiosk.promised is some(slot) { @expected.remove(slot, kiosk.groups) }
+  slot = @choose(kiosk) else {
+    // It will expire, and be out of use until its replacement is in.
+    @settle(Span { from: kiosk.expires_at, until: kiosk.expires_at + @turn_length }, kiosk.groups)
+    return none
+  }
+
+  span = @span_of(slot)
+  @settle(span, kiosk.groups)
+  Turn { from: span.from, until: span.until, in_quiet_hours: @is_quiet(kiosk, slot) }
+}
+
+fn Planner.choose(self, kiosk: Candidate) -> Int? {
+  if not @settled.has_spare(kiosk.groups) { return none }
+  kept = if kiosk.promised is some(slot) and @settled.has_room(slot, kiosk.groups) {
+    some(slot)
+  } else {
+    none
+  }
+
+  if kept is some(slot) and (slot <= @slot_at(@now) or @is_quiet(kiosk, slot)) { return slot }
+
+  // The second half of the lead is left for retries, unless the first is full.
+  next_slot = @span_of(@slot_at(@now) + 1).from
+  from = max(next_slot, kiosk.expires_at - @lead)
+  halfway = (from + (kiosk.expires_at - from) / 2).round_up(@turn_length)
+  early = Span { from, until: min(halfway, kiosk.expires_at) }
+  late = Span { from: early.until, until: kiosk.expires_at }
+
+  // Taking a turn that's promised to another is the last resort. It takes the latest, so that a
+  // kiosk that keeps missing its turn can't take every one from those behind it.
+  @quiet_slot(kiosk, early)
+    else @quiet_slot(kiosk, late)
+    else kept
+    else @expected.emptiest(@slots_inside(early), kiosk.groups)
+    else @expected.emptiest(@slots_inside(late), kiosk.groups)
+    else @settled.latest(@slots_inside(Span { from: next_slot, until: late.until }), kiosk.groups)
+}
+
+// Prefers the night on which the fewest of the kiosk's area renew, so that one bad night does
+// little.
+fn Planner.quiet_slot(self, kiosk: Candidate, range: Span) -> Int? {
+  nights = quiet_hours.spans(kiosk.quiet_hours, @local, range).map(span => @slots_inside(span))
+  for night in nights.sorted_by(slots => @expected.in_area(slots, kiosk.groups)) {
+    if @expected.emptiest(night, kiosk.groups) is some(slot) { return slot }
+  }
+
+  none
+}
+
+fn Planner.is_quiet(self, kiosk: Candidate, slot: Int) -> Bool {
+  parts = quiet_hours.spans(kiosk.quiet_hours, @local, @span_of(slot))
+  parts.sum(part => part.until - part.from) == @turn_length
+}
+
+// Books every slot that the span touches.
+fn Planner.settle(edit self, span: Span, groups: Groups) {
+  for slot in @slot_at(span.from)..@slot_at(span.until.round_up(@turn_length)) {
+    @settled.add(slot, groups)
+    @expected.add(slot, groups)
+  }
+}
+
+fn Planner.slot_at(self, moment: Moment) -> Int { (moment - Moment.epoch()) / @turn_length }
+
+fn Planner.span_of(self, slot: Int) -> Span {
+  from = Moment.epoch() + @turn_length * slot
+  Span { from, until: from + @turn_length }
+}
+
+fn Planner.slots_inside(self, span: Span) -> Slots {
+  Slots { first: @slot_at(span.from.round_up(@turn_length)), end: @slot_at(span.until) }
+}

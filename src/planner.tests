@@ -1,0 +1,81 @@
+import time
+import ./airport { Minimum }
+import ./quiet_hours { window }
+import ./samples { airport_needing, day, install, noon }
+
+// Kiosks k0, k1 and so on, which all expire together. North is quiet from 01:00 to 02:00, which is
+// six turns.
+fn installed_together(count: Int, minimum: Minimum, expires_at: Moment) -> Airport {
+  var airport = airport_needing(north: minimum, sk: 0)
+  airport.areas["north"].quiet_hours = [window("01:00", "02:00")]
+  for number in 0..count {
+    install(edit airport, "k{number}", "north", ["SK"], expires_at)
+  }
+
+  airport
+}
+
+test "kiosks that expire together renew on different nights, with time left to retry" {
+  expiry = noon + day * 60
+  turns = plan(installed_together(8, 6, expiry), Map(), noon).values()
+  expect Set.of(turns.map(turn => time.date(turn.from))).size == 8
+  for turn in turns {
+    expect turn.in_quiet_hours and time.time_of_day(turn.from).hour == 1
+    expect day * 11 <= expiry - turn.from <= day * 23
+  }
+}
+
+test "busy hours are used only when the quiet ones are full" {
+  turns = plan(installed_together(8, 7, noon + day), Map(), noon)
+  expect turns.size == 8 and turns.count((_, turn) => turn.in_quiet_hours) == 6
+}
+
+type Few = Int where 0 <= it <= 6
+
+test "every slot before the expiry is used, if it's needed" (count: Few, spare: Few, slots: Few) {
+  // The slot that begins at noon has begun, so it isn't given out.
+  airport = installed_together(count + spare, count, noon + 10m * (slots + 1))
+  expect plan(airport, Map(), noon).size == min(count + spare, spare * slots)
+}
+
+test "a kiosk that's down takes up the spare" {
+  var airport = installed_together(3, 2, noon + day)
+  turns = plan(airport, Map(), noon)
+  airport.kiosks["k0"].standing = :lacks
+  expect turns.size == 3 and plan(airport, turns, noon).is_empty()
+}
+
+test "a missed turn is replaced, and the others stay" {
+  airport = installed_together(4, 3, noon + day * 10)
+  turns = plan(airport, Map(), noon)
+  missed = turns["k0"]
+  expect plan(airport, turns, missed.start_by() - 1s) == turns
+  replanned = plan(airport, turns, missed.start_by())
+  expect replanned["k0"].from >= missed.until
+  expect ["k1", "k2", "k3"].all(id => replanned[id] == turns[id])
+}
+
+test "an urgent kiosk takes the turn of one that can wait" {
+  var airport = installed_together(1, 1, noon + day)
+  airport.areas["north"].quiet_hours = []
+  install(edit airport, "far", "north", [], noon + day * 80)
+  turns = plan(airport, Map(), noon)
+  airport.areas["north"].minimum = 2
+  install(edit airport, "urgent", "north", [], turns["k0"].until)
+  replanned = plan(airport, turns, noon)
+  expect replanned["urgent"] == turns["k0"] and replanned["k0"].from > turns["k0"].from
+}
+
+test "a kiosk that misses its turn in a full plan doesn't take the next one" {
+  airport = installed_together(4, 3, noon + 50m)
+  turns = plan(airport, Map(), noon)
+  replanned = plan(airport, turns, turns["k0"].start_by())
+  expect replanned["k1"] == turns["k1"] and replanned["k2"] == turns["k2"]
+}
+
+test "a turn moves when the quiet hours do" {
+  var airport = installed_together(1, 0, noon + day * 10)
+  turns = plan(airport, Map(), noon)
+  airport.areas["north"].quiet_hours = [window("22:00", "23:00")]
+  expect time.time_of_day(plan(airport, turns, noon)["k0"].from).hour == 22
+}
