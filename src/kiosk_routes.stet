@@ -5,6 +5,7 @@ import server/http { Request, Response, SignedIn, Staff }
 import server/verbs { Verbs }
 import ./airport { Name }
 import ./kiosks { Credential, Kiosk, Status }
+import ./schedule
 import ./state { database, State }
 
 pub fn add_routes(edit router: http.Router<Text>) {
@@ -83,6 +84,7 @@ fn add(caller: Staff<Text>, request: Request, new: NewKiosk) -> Response {
     }
 
     state.kiosks.insert(new.id, kiosk)
+    schedule.replan(edit state, tx.now)
     http.json_of(201, view(new.id, kiosk, tx.now))
   })
 }
@@ -126,14 +128,16 @@ fn update(caller: Staff<Text>, request: Request, id: Str, body: KioskBody) -> Re
     kiosk.is_out_of_order = body.out_of_order
     check_groups_exist(state, kiosk)
     state.kiosks.put(id, kiosk)
+    schedule.replan(edit state, tx.now)
     http.json_of(200, view(id, kiosk, tx.now))
   })
 }
 
 fn remove(caller: Staff<Text>, request: Request, id: Str) -> Response {
-  database.write(request, caller, (state, _) => {
+  database.write(request, caller, (state, tx) => {
     if not state.kiosks.has(id) { fail error.not_found() }
     state.kiosks.remove(id)
+    schedule.replan(edit state, tx.now)
     http.empty(204)
   })
 }

@@ -70,3 +70,5 @@ fn Renewal.is_routine(self) -> Bool {
 pub data Turn { from: Moment, until: Moment, in_quiet_hours: Bool }
 
 pub fn Turn.start_by(self) -> Moment { @from + (@until - @from) / 2 }
+
+pub fn Turn.is_open(self, now: Moment) -> Bool { @from <= now < @start_by() }

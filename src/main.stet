@@ -10,6 +10,8 @@ import server/http
 import server/saved_state
 import ./kiosk_routes
 import ./renewal_routes
+import ./report_routes
+import ./schedule
 import ./setup_routes
 import ./state { database }
 
@@ -20,6 +22,8 @@ fn add_routes(edit router: http.Router<Text>) {
   setup_routes.add_routes(edit router)
   kiosk_routes.add_routes(edit router)
   renewal_routes.add_routes(edit router)
+  report_routes.add_routes(edit router)
+  schedule.add_job(edit router)
   router.health("/healthz", () => true)
 }
 

@@ -5,6 +5,7 @@ import server/http { Request, Response, SignedIn }
 import server/verbs { Verbs }
 import ./kiosk_routes { view }
 import ./renewals { Refusal }
+import ./schedule
 import ./state { database }
 
 pub fn add_routes(edit router: http.Router<Text>) {
@@ -20,12 +21,14 @@ fn refused(refusal: Refusal) -> error.Error {
 fn start(caller: SignedIn<Text>, request: Request, id: Str) -> Response {
   database.write(request, caller, (state, tx) => {
     var kiosk = error.found(state.kiosks.get(id))
-    renewal = renewals.start(state.airport(), id, kiosk, tx.new_id(), tx.now) catch refusal {
+    turn = state.turns.get(id)
+    renewal = renewals.start(state.airport(), id, kiosk, turn, tx.new_id(), tx.now) catch refusal {
       fail refused(refusal)
     }
 
     kiosk.standing = :switching(renewal)
     state.kiosks.put(id, kiosk)
+    schedule.replan(edit state, tx.now)
     http.json_of(201, view(id, kiosk, tx.now))
   })
 }
@@ -35,6 +38,7 @@ fn complete(caller: SignedIn<Text>, request: Request, id: Str, serial: Str) -> R
     var kiosk = error.found(state.kiosks.get(id))
     renewals.complete(edit kiosk, serial) catch refusal { fail refused(refusal) }
     state.kiosks.put(id, kiosk)
+    schedule.replan(edit state, tx.now)
     http.json_of(200, view(id, kiosk, tx.now))
   })
 }
@@ -55,6 +59,7 @@ fn record_failure(
     }
 
     state.kiosks.put(id, kiosk)
+    schedule.replan(edit state, tx.now)
     http.json_of(200, view(id, kiosk, tx.now))
   })
 }

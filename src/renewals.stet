@@ -1,6 +1,6 @@
 // The steps of a renewal: it starts, and then the agent reports that it worked or failed.
 import ./airport { Airport }
-import ./kiosks { Credential, Kiosk, Renewal }
+import ./kiosks { Credential, Kiosk, Renewal, Turn }
 import ./lifetimes
 import ./minimums { can_be_used, can_do_without }
 
@@ -9,30 +9,36 @@ pub table Refusal   | reason: Literal {
   already_switching | "Report how the last renewal ended first."
   area_minimum      | "The kiosk's area would be below its minimum."
   airline_minimum   | "One of the kiosk's airlines would be below its minimum."
+  not_its_turn      | "It isn't this kiosk's turn."
   not_under_way     | "That renewal isn't under way."
 }
 
 // A renewal is routine if it takes a kiosk out of use. Any other can only help, so it needn't wait.
-fn refusal_to_start(airport: Airport, id: Str, kiosk: Kiosk, now: Moment) -> Refusal? {
+fn refusal_to_start(airport: Airport, id: Str, kiosk: Kiosk, turn: Turn?, now: Moment) -> Refusal? {
   match kiosk.status(now) {
     :expired | :no_credential => none
     :out_of_order => :out_of_order
     :switching | :overdue => :already_switching
-    :in_use => match minimums.group_left_short(
-      airport,
-      id,
-      kiosk,
-      now + airport.policy.switch_time(),
-    ) {
-      some(:area(_)) => :area_minimum
-      some(:airline(_)) => :airline_minimum
-      none => none
+    :in_use => {
+      until = now + airport.policy.switch_time()
+      match minimums.group_left_short(airport, id, kiosk, until) {
+        some(:area(_)) => :area_minimum
+        some(:airline(_)) => :airline_minimum
+        none => if turn?.is_open(now) == true { none } else { :not_its_turn }
+      }
     }
   }
 }
 
 // Returns the renewal that this kiosk may now begin.
-pub fn start(airport: Airport, id: Str, kiosk: Kiosk, serial: Str, now: Moment) -> Renewal {
+pub fn start(
+  airport: Airport,
+  id: Str,
+  kiosk: Kiosk,
+  turn: Turn?,
+  serial: Str,
+  now: Moment,
+) -> Renewal {
   // Nobody is left short at any moment of a routine switch.
   claim if succeeds and can_be_used(kiosk, now) {
     every at: Moment {
@@ -44,10 +50,18 @@ pub fn start(airport: Airport, id: Str, kiosk: Kiosk, serial: Str, now: Moment) 
     result.new.expires_at - result.new.issued_at <= 24h * airport.policy.max_lifetime_days
   }
 
+  // A kiosk that's in use may start exactly when it's in its turn and can be spared.
+  claim if can_be_used(kiosk, now) {
+    succeeds
+      == (turn is some(own)
+        and own.from <= now < own.start_by()
+        and can_do_without(airport, id, kiosk, now + 1m * airport.policy.switch_minutes))
+  }
+
   // A shortage never stops a kiosk that has no valid credential from getting one.
   claim if kiosk.status(now) is :expired | :no_credential { succeeds }
 
-  if refusal_to_start(airport, id, kiosk, now) is some(refusal) { fail refusal }
+  if refusal_to_start(airport, id, kiosk, turn, now) is some(refusal) { fail refusal }
   issued_at = now.round_down(1s)
   expires_at = lifetimes.choose_expiry(airport, id, kiosk, issued_at)
   Renewal {

@@ -7,8 +7,10 @@ fn pair() -> Airport {
   airport
 }
 
+// Every kiosk is given a turn, so that the minimums alone decide.
 fn begin(edit airport: Airport, id: Str, now: Moment) {
-  renewal = start(airport, id, airport.kiosk(id), "new-{id}", now)
+  turn = Turn { from: now, until: now + 10m, in_quiet_hours: true }
+  renewal = start(airport, id, airport.kiosk(id), turn, "new-{id}", now)
   airport.kiosks[id].standing = :switching(renewal)
 }
 

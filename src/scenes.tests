@@ -1,6 +1,7 @@
 // Steps that the scenes share. They use one area, north, and one airline, SK.
 import json
-import server/scenarios { Reply, day }
+import time
+import server/scenarios { Reply, day, wait }
 import ./main { agent, operator }
 
 pub fn set_minimums(area: Int, airline: Int) {
@@ -16,6 +17,22 @@ pub fn add_kiosk(id: Str, expires_at: Moment) -> Reply {
     .put("expires_at", expires_at)
   kiosk = json.object().put("id", id).put("area", "north").put("airlines", ["SK"])
   operator().post("/kiosks", kiosk.object("credential", credential).finish())
+}
+
+// Adds k0, k1 and so on, which all expire together.
+pub fn add_kiosks(count: Int, expires_at: Moment) {
+  for number in 0..count { expect add_kiosk("k{number}", expires_at).status() == 201 }
+}
+
+pub fn moment_at(reply: Reply, path: Str) -> Moment {
+  time.parse(reply.text_at(path)) else panic("that's a moment")
+}
+
+// Returns the kiosk whose turn it is.
+pub fn wait_for_next_turn() -> Text {
+  plan = agent().get("/plan")
+  wait(max(moment_at(plan, "turns.0.from") - Clock.now(), 0s) + 1s)
+  plan.text_at("turns.0.kiosk")
 }
 
 pub fn status_of(id: Str) -> Text { agent().get("/kiosks/{id}").text_at("status") }

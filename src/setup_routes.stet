@@ -6,6 +6,7 @@ import server/http { Request, Response, SignedIn, Staff }
 import server/verbs { Verbs }
 import ./airport { Airline, Area, Minimum, Name, Policy }
 import ./quiet_hours { Window }
+import ./schedule
 import ./state { database }
 
 pub fn add_routes(edit router: http.Router<Text>) {
@@ -27,8 +28,9 @@ fn show_policy(_: SignedIn<Text>, request: Request) -> Policy {
 
 fn put_policy(caller: Staff<Text>, request: Request, policy: Policy) -> Response {
   _ = error.check_field("time_zone", tzdata.load(policy.time_zone), "isn't an IANA time zone")
-  database.write(request, caller, (state, _) => {
+  database.write(request, caller, (state, tx) => {
     state.policy = policy
+    schedule.replan(edit state, tx.now)
     http.json_of(200, policy)
   })
 }
@@ -50,9 +52,10 @@ fn list_areas(_: SignedIn<Text>, request: Request) -> AreaList {
 }
 
 fn put_area(caller: Staff<Text>, request: Request, id: Name, body: AreaBody) -> Response {
-  database.write(request, caller, (state, _) => {
+  database.write(request, caller, (state, tx) => {
     area = Area { minimum: body.minimum, quiet_hours: body.quiet_hours }
     state.areas.put(id, area)
+    schedule.replan(edit state, tx.now)
     http.json_of(200, area_view(id, area))
   })
 }
@@ -80,8 +83,9 @@ fn list_airlines(_: SignedIn<Text>, request: Request) -> AirlineList {
 }
 
 fn put_airline(caller: Staff<Text>, request: Request, id: Name, body: AirlineBody) -> Response {
-  database.write(request, caller, (state, _) => {
+  database.write(request, caller, (state, tx) => {
     state.airlines.put(id, Airline { minimum: body.minimum })
+    schedule.replan(edit state, tx.now)
     http.json_of(200, AirlineView { id, minimum: body.minimum })
   })
 }

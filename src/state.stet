@@ -2,7 +2,7 @@
 import server/saved_state { Tx }
 import server/store
 import ./airport { Airline, Airport, Area, Policy, default_policy, groups_of, max_kiosks }
-import ./kiosks { Credential, Kiosk }
+import ./kiosks { Credential, Kiosk, Turn }
 
 const max_areas = 500
 const max_airlines = 500
@@ -12,6 +12,10 @@ pub type State {
   pub areas: store.Table<Text, Area> = store.Table(),
   pub airlines: store.Table<Text, Airline> = store.Table(),
   pub kiosks: store.Table<Text, Kiosk, store.InMemory, KioskIndexes> = store.Table(),
+  pub turns: store.Table<Text, Turn> = store.Table(),  // by kiosk
+
+  // Its one row says when the turns next have to be planned again.
+  pub reviews: store.Table<Text, Moment, store.InMemory, ReviewIndexes> = store.Table(),
 }
 
 pub State is store.Tables
@@ -26,6 +30,12 @@ KioskIndexes is store.Indexes<Text, Kiosk> {
   }
 }
 
+pub data ReviewIndexes { due: store.Due }
+
+ReviewIndexes is store.Indexes<Text, Moment> {
+  fn add_keys(edit self, _id: Text, at: Moment) { @due.add(at) }
+}
+
 pub fn State.airport(self) -> Airport {
   Airport {
     policy: @policy,
@@ -38,7 +48,7 @@ pub fn State.airport(self) -> Airport {
 pub State is saved_state.Stored {
   fn rules(before: State, after: State, edit tx: Tx) {
     // A new table won't compile until it's listed here.
-    State { policy, areas, airlines, kiosks } = after
+    State { policy, areas, airlines, kiosks, turns: _, reviews: _ } = after
 
     minimums_kept = kiosks.all_changes(before.kiosks, (_, was, now_is) => {
       is_routine_start = was?.status(tx.now) == :in_use and now_is?.standing is some(:switching(_))

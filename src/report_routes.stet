@@ -1,0 +1,47 @@
+// The routes that look ahead.
+import json { Json }
+import server/http { Request, SignedIn }
+import server/verbs { Verbs }
+import ./schedule
+import ./state { database }
+
+pub fn add_routes(edit router: http.Router<Text>) { router.read("GET /plan", show_plan) }
+
+data TurnView is Json {
+  kiosk: Text,
+  from: Moment,
+  start_by: Moment,
+  until: Moment,
+  in_quiet_hours: Bool,
+}
+
+data PlanView is Json {
+  renew_now: List<Text> = [],     // kiosks with no valid credential, which need no turn
+  turns: List<TurnView> = [],     // earliest first
+  without_turn: List<Text> = [],  // kiosks in use that will expire, since none can be spared
+}
+
+fn show_plan(_: SignedIn<Text>, request: Request) -> PlanView {
+  now = Clock.now()
+  database.read(request, state => {
+    turns = schedule.current_turns(state, now)
+    var plan = PlanView {}
+    for (id, kiosk) in state.kiosks.all().to_list() {
+      match (kiosk.status(now), turns.get(id)) {
+        (:expired | :no_credential, _) => plan.renew_now.push(id)
+        (:in_use, none) => plan.without_turn.push(id)
+        (:in_use, some(turn)) => plan.turns.push(TurnView {
+          kiosk: id,
+          from: turn.from,
+          start_by: turn.start_by(),
+          until: turn.until,
+          in_quiet_hours: turn.in_quiet_hours,
+        })
+        (:switching | :overdue | :out_of_order, _) => {}
+      }
+    }
+
+    plan.turns.sort_by(turn => turn.from)
+    plan
+  })
+}

@@ -1,0 +1,56 @@
+// Keeps the saved plan up to date. Each route that edits the airport calls `replan` in the same
+// change, and a background job does so when a turn is missed or a deadline passes.
+import server/http
+import server/jobs
+import ./airport { Airport }
+import ./kiosks { Turn }
+import ./planner
+import ./state { database, State }
+
+const review_key = "plan"
+
+pub fn add_job(edit router: http.Router<Text>) {
+  router.background(
+    () => jobs.when_due(
+      database,
+      state => state.reviews.times(it => it.due),
+      (state, tx, _) => replan(edit state, tx.now),
+    )
+  )
+}
+
+pub fn replan(edit state: State, now: Moment) {
+  airport = state.airport()
+  previous = state.turns.all().to_map()
+  turns = planner.plan(airport, previous, now)
+  for id, _ in previous {
+    if not turns.has(id) { state.turns.remove(id) }
+  }
+
+  for id, turn in turns {
+    if previous.get(id) != turn { state.turns.put(id, turn) }
+  }
+
+  match next_review(airport, turns, now) {
+    some(at) => state.reviews.put(review_key, at)
+    none => state.reviews.remove(review_key)
+  }
+}
+
+// The first time at which this plan would be out of date, if nothing else happened.
+fn next_review(airport: Airport, turns: Map<Text, Turn>, now: Moment) -> Moment? {
+  deadlines = airport.kiosks.filter_map((id, kiosk) => match kiosk.outlook(now) {
+    :in_use_until(expires_at) => some(turns.get(id)?.start_by() else expires_at)
+    :back_by(due_by) => some(due_by)
+    :down => none
+  })
+
+  deadlines.min()
+}
+
+// The job may be late, as it is on a full disk, so this doesn't trust a plan that's due for review.
+pub fn current_turns(state: State, now: Moment) -> Map<Text, Turn> {
+  saved = state.turns.all().to_map()
+  is_stale = state.reviews.get(review_key) is some(at) and at <= now
+  if is_stale { planner.plan(state.airport(), saved, now) } else { saved }
+}

@@ -1,0 +1,83 @@
+import tasks
+import server/scenarios { day, kill, start, wait }
+import ./main { agent, operator, with_server }
+import ./scenes {
+  add_kiosks, begin, moment_at, report_failure, report_success, set_minimums, wait_for_next_turn,
+}
+
+with scenarios
+
+test "a routine renewal starts only in its own turn" {
+  with_server(() => {
+    set_minimums(area: 1, airline: 1)
+    add_kiosks(3, Clock.now() + day * 3)
+    expect begin("k0").text_at("error") == "not_its_turn"
+    expect wait_for_next_turn() == "k0"
+    expect begin("k1").text_at("error") == "not_its_turn"
+    expect report_success(begin("k0")).status() == 200
+    expect begin("k0").text_at("error") == "not_its_turn"
+    expect agent().get("/plan").text_at("turns.2.kiosk") == "k0"
+  })
+}
+
+test "a kiosk gets another turn after missing one, even if the server was down" {
+  with_server(() => {
+    set_minimums(area: 0, airline: 0)
+    add_kiosks(1, Clock.now() + day * 3)
+    _ = wait_for_next_turn()
+    is_down = each(false, true)
+    if is_down { kill() }
+    wait(6m)
+    if is_down { start([]) }
+    expect begin("k0").text_at("error") == "not_its_turn"
+    expect begin(wait_for_next_turn()).status() == 201
+  })
+}
+
+test "a failed renewal is given a later turn" {
+  with_server(() => {
+    set_minimums(area: 0, airline: 0)
+    add_kiosks(1, Clock.now() + day * 3)
+    _ = report_failure(begin(wait_for_next_turn()), old_credential_works: true)
+    expect moment_at(agent().get("/plan"), "turns.0.from") > Clock.now()
+    expect begin(wait_for_next_turn()).status() == 201
+  })
+}
+
+test "a renewal that's never reported holds the others back until it is" {
+  with_server(() => {
+    set_minimums(area: 1, airline: 0)
+    add_kiosks(2, Clock.now() + day * 3)
+    started = begin(wait_for_next_turn())
+    expect agent().get("/plan").text_at("turns.0.kiosk") == "k1"
+    wait(5m)
+    expect agent().get("/plan").json_at("without_turn") == `["k1"]`
+    expect begin("k1").text_at("error") == "area_minimum"
+    _ = report_success(started)
+    expect agent().get("/plan").text_at("turns.0.kiosk") == "k1"
+  })
+}
+
+test "the plan follows the minimums, the policy and the kiosks" {
+  with_server(() => {
+    set_minimums(area: 0, airline: 2)
+    add_kiosks(2, Clock.now() + day * 3)
+    expect agent().get("/plan").int_at("without_turn.size") == 2
+    set_minimums(area: 0, airline: 1)
+    _ = operator().put("/policy", `{"max_lifetime_days":90,"switch_minutes":30,"time_zone":"UTC"}`)
+    plan = agent().get("/plan")
+    expect moment_at(plan, "turns.0.until") - moment_at(plan, "turns.0.from") == 1h
+    _ = operator().delete("/kiosks/k0")
+    expect agent().get("/plan").json_at("without_turn") == `["k1"]`
+  })
+}
+
+test "when every kiosk asks at once, only as many as can be spared go out of use" {
+  with_server(() => {
+    set_minimums(area: 1, airline: 2)
+    add_kiosks(4, Clock.now() + 35m)
+    _ = wait_for_next_turn()
+    statuses = simulate(only: [], () => tasks.map_index(4, number => begin("k{number}").status()))
+    expect statuses.sorted() == [201, 201, 409, 409]
+  })
+}
