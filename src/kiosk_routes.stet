@@ -114,6 +114,10 @@ fn accept_credential(state: State, installed: InstalledCredential, now: Moment) 
     fail error.conflict("Another kiosk has that serial.", code: "serial_taken")
   }
 
+  if state.withdrawals.has(serial) {
+    fail error.conflict("That credential has been withdrawn.", code: "serial_withdrawn")
+  }
+
   credential
 }
 

@@ -9,7 +9,7 @@ pub fn Credential.lifetime(self) -> Duration { @expires_at - @issued_at }
 // The kiosk is out of use until the agent reports, even if that's after `due_by`.
 pub data Renewal { previous: Credential?, new: Credential, due_by: Moment }
 
-pub type Standing = holds(Credential) | switching(Renewal) | lacks
+pub type Standing = holds(Credential) | switching(Renewal) | lacks | withdrawn
 
 pub data Kiosk {
   area: Text,
@@ -19,11 +19,12 @@ pub data Kiosk {
   failed_renewals: Int = 0,       // since the last one that worked
 }
 
-pub type Status = in_use | switching | overdue | expired | no_credential | out_of_order
+pub type Status = in_use | switching | overdue | expired | no_credential | withdrawn | out_of_order
 pub Status is Json
 
 pub fn Kiosk.status(self, now: Moment) -> Status {
   match @standing {
+    :withdrawn => :withdrawn
     _ if @is_out_of_order => :out_of_order
     :holds(credential) => if now < credential.expires_at { :in_use } else { :expired }
     :switching(renewal) => if now < renewal.due_by { :switching } else { :overdue }
@@ -36,7 +37,7 @@ pub fn Kiosk.credential(self) -> Credential? {
   match @standing {
     :holds(credential) => credential
     :switching(renewal) => renewal.previous
-    :lacks => none
+    :lacks | :withdrawn => none
   }
 }
 
@@ -46,8 +47,18 @@ pub fn Kiosk.credentials(self) -> List<Credential> {
     :holds(credential) => [credential]
     :switching(Renewal { previous: some(previous), new, .. }) => [previous, new]
     :switching(renewal) => [renewal.new]
-    :lacks => []
+    :lacks | :withdrawn => []
   }
+}
+
+// Returns the credentials that it had. Any renewal that's under way ends with them.
+pub fn Kiosk.withdraw(edit self) -> List<Credential> {
+  claim result == (old self).credentials() and @credentials().is_empty()
+  claim every now: Moment { @status(now) is :withdrawn }
+
+  credentials = @credentials()
+  @standing = :withdrawn
+  credentials
 }
 
 // What plans and forecasts take for granted. They expect a routine renewal to end on time, but

@@ -14,6 +14,7 @@ import ./report_routes
 import ./schedule
 import ./setup_routes
 import ./state { database }
+import ./withdrawal_routes
 
 const agent_role = 0
 const operator_role = 1
@@ -22,6 +23,7 @@ fn add_routes(edit router: http.Router<Text>) {
   setup_routes.add_routes(edit router)
   kiosk_routes.add_routes(edit router)
   renewal_routes.add_routes(edit router)
+  withdrawal_routes.add_routes(edit router)
   report_routes.add_routes(edit router)
   schedule.add_job(edit router)
   router.health("/healthz", () => true)

@@ -5,6 +5,7 @@ import ./lifetimes
 import ./minimums { can_be_used, can_do_without }
 
 pub table Refusal   | reason: Literal {
+  withdrawn         | "An operator has to reinstate the kiosk first."
   out_of_order      | "The kiosk is out of order."
   already_switching | "Report how the last renewal ended first."
   area_minimum      | "The kiosk's area would be below its minimum."
@@ -17,6 +18,7 @@ pub table Refusal   | reason: Literal {
 fn refusal_to_start(airport: Airport, id: Str, kiosk: Kiosk, turn: Turn?, now: Moment) -> Refusal? {
   match kiosk.status(now) {
     :expired | :no_credential => none
+    :withdrawn => :withdrawn
     :out_of_order => :out_of_order
     :switching | :overdue => :already_switching
     :in_use => {
@@ -60,6 +62,7 @@ pub fn start(
 
   // A shortage never stops a kiosk that has no valid credential from getting one.
   claim if kiosk.status(now) is :expired | :no_credential { succeeds }
+  claim if kiosk.standing is :withdrawn { fails }
 
   if refusal_to_start(airport, id, kiosk, turn, now) is some(refusal) { fail refusal }
   issued_at = now.round_down(1s)
@@ -73,12 +76,16 @@ pub fn start(
 
 // A late report is accepted, and so is a repeat.
 pub fn complete(edit kiosk: Kiosk, serial: Str) {
+  claim if old kiosk.standing is :withdrawn { kiosk.standing is :withdrawn }
+
   if kiosk.standing is :holds(credential) and credential.serial == serial { return }
   kiosk.standing = :holds(under_way(kiosk, serial).new)
   kiosk.failed_renewals = 0
 }
 
 pub fn record_failure(edit kiosk: Kiosk, serial: Str, old_credential_works: Bool) {
+  claim if old kiosk.standing is :withdrawn { kiosk.standing is :withdrawn }
+
   renewal = under_way(kiosk, serial)
   kiosk.standing = match renewal.previous {
     some(previous) if old_credential_works => :holds(previous)

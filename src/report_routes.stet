@@ -37,7 +37,7 @@ fn show_plan(_: SignedIn<Text>, request: Request) -> PlanView {
           until: turn.until,
           in_quiet_hours: turn.in_quiet_hours,
         })
-        (:switching | :overdue | :out_of_order, _) => {}
+        (:switching | :overdue | :withdrawn | :out_of_order, _) => {}
       }
     }
 

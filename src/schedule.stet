@@ -37,6 +37,9 @@ pub fn replan(edit state: State, now: Moment) {
   }
 }
 
+// Leaves the planning to the job.
+pub fn replan_soon(edit state: State, now: Moment) { state.reviews.put(review_key, now) }
+
 // The first time at which this plan would be out of date, if nothing else happened.
 fn next_review(airport: Airport, turns: Map<Text, Turn>, now: Moment) -> Moment? {
   deadlines = airport.kiosks.filter_map((id, kiosk) => match kiosk.outlook(now) {

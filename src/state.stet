@@ -7,12 +7,15 @@ import ./kiosks { Credential, Kiosk, Turn }
 const max_areas = 500
 const max_airlines = 500
 
+pub data Withdrawal { kiosk: Text, at: Moment, by: Text }
+
 pub type State {
   pub policy: Policy = default_policy,
   pub areas: store.Table<Text, Area> = store.Table(),
   pub airlines: store.Table<Text, Airline> = store.Table(),
   pub kiosks: store.Table<Text, Kiosk, store.InMemory, KioskIndexes> = store.Table(),
-  pub turns: store.Table<Text, Turn> = store.Table(),  // by kiosk
+  pub withdrawals: store.Table<Text, Withdrawal> = store.Table(),  // by serial
+  pub turns: store.Table<Text, Turn> = store.Table(),              // by kiosk
 
   // Its one row says when the turns next have to be planned again.
   pub reviews: store.Table<Text, Moment, store.InMemory, ReviewIndexes> = store.Table(),
@@ -48,7 +51,7 @@ pub fn State.airport(self) -> Airport {
 pub State is saved_state.Stored {
   fn rules(before: State, after: State, edit tx: Tx) {
     // A new table won't compile until it's listed here.
-    State { policy, areas, airlines, kiosks, turns: _, reviews: _ } = after
+    State { policy, areas, airlines, kiosks, withdrawals, turns: _, reviews: _ } = after
 
     minimums_kept = kiosks.all_changes(before.kiosks, (_, was, now_is) => {
       is_routine_start = was?.status(tx.now) == :in_use and now_is?.standing is some(:switching(_))
@@ -64,6 +67,16 @@ pub State is saved_state.Stored {
     })
 
     tx.guard_rule("no credential is stretched", none_stretched)
+
+    withdrawals_final = withdrawals.all_changes(before.withdrawals, (serial, was, _) => {
+      was is none and kiosks.count_by(it => it.serial, serial) == 0
+    })
+
+    none_revived = kiosks.all_changes(before.kiosks, (_, _, now_is) => {
+      (now_is?.credentials() else []).all(credential => not withdrawals.has(credential.serial))
+    })
+
+    tx.guard_rule("a withdrawn credential never comes back", withdrawals_final and none_revived)
 
     tx.guard_rule("areas fit", areas.size() <= max_areas, message: "There are too many areas.")
     airlines_fit = airlines.size() <= max_airlines

@@ -1,0 +1,95 @@
+import tasks
+import server/scenarios { Reply, day, power_loss, start, wait }
+import ./main { agent, operator, with_server }
+import ./scenes {
+  add_kiosk, add_kiosks, begin, report_failure, report_success, set_minimums, status_of,
+  wait_for_next_turn,
+}
+
+with scenarios
+
+fn withdraw_k0() -> Reply { operator().post("/kiosks/k0/withdraw", "") }
+
+fn is_valid(serial: Str) -> Bool {
+  agent().get("/credentials/{serial}").json_at("valid") == "true"
+}
+
+test "a withdrawal takes effect even if it leaves no kiosk at all" {
+  with_server(() => {
+    set_minimums(area: 1, airline: 1)
+    add_kiosks(1, Clock.now() + day)
+    expect agent().post("/kiosks/k0/withdraw", "").status() == 403
+    expect is_valid("first-k0")
+    for _ in 0..2 { expect withdraw_k0().text_at("status") == "withdrawn" }
+    power_loss()
+    start([])
+    expect not is_valid("first-k0")
+    expect agent().get("/credentials/first-k0").text_at("withdrawn.by") == "olga"
+  })
+}
+
+test "a withdrawal stops the others' turns until the kiosk is reinstated and renewed" {
+  with_server(() => {
+    set_minimums(area: 1, airline: 0)
+    add_kiosks(2, Clock.now() + day)
+    _ = withdraw_k0()
+    expect agent().get("/plan").body == `{"renew_now":[],"turns":[],"without_turn":["k1"]}`
+    expect begin("k0").text_at("error") == "withdrawn"
+    expect operator().post("/kiosks/k1/reinstate", "").text_at("error") == "not_withdrawn"
+    expect operator().post("/kiosks/k0/reinstate", "").text_at("status") == "no_credential"
+    expect agent().get("/plan").json_at("renew_now") == `["k0"]`
+    expect is_valid(report_success(begin("k0")).text_at("credential.serial"))
+    expect not is_valid("first-k0")
+    expect wait_for_next_turn() == "k1"
+  })
+}
+
+test "a withdrawal that races with a renewal's report always wins" {
+  with_server(() => {
+    set_minimums(area: 0, airline: 0)
+    add_kiosks(1, Clock.now() + day)
+    started = begin(wait_for_next_turn())
+    _ = simulate(only: [], () => tasks.map_index(3, caller => match caller {
+      0 => withdraw_k0()
+      1 => report_success(started)
+      else => report_failure(started, old_credential_works: true)
+    }))
+
+    expect status_of("k0") == "withdrawn"
+    expect not is_valid("first-k0") and not is_valid(started.text_at("renewal.credential.serial"))
+  })
+}
+
+test "whatever fails, an acknowledged withdrawal stands" {
+  with_server(() => {
+    set_minimums(area: 1, airline: 1)
+    add_kiosks(2, Clock.now() + day)
+    reply = simulate(withdraw_k0)
+    if reply.end is :status(200) { expect not is_valid("first-k0") }
+    expect is_valid("first-k0") == (status_of("k0") == "in_use")
+    expect agent().get("/plan").int_at("turns.size") == if is_valid("first-k0") { 2 } else { 0 }
+  })
+}
+
+test "a withdrawn credential can't be entered again" {
+  with_server(() => {
+    set_minimums(area: 0, airline: 0)
+    add_kiosks(1, Clock.now() + day)
+    _ = withdraw_k0()
+    _ = operator().delete("/kiosks/k0")
+    expect add_kiosk("k0", Clock.now() + day).text_at("error") == "serial_withdrawn"
+  })
+}
+
+test "a credential stops being valid when it's replaced or expires" {
+  with_server(() => {
+    set_minimums(area: 0, airline: 0)
+    add_kiosks(2, Clock.now() + 1h)
+    started = begin(wait_for_next_turn())
+    expect is_valid("first-k0") and is_valid(started.text_at("renewal.credential.serial"))
+    _ = report_success(started)
+    expect not is_valid("first-k0") and is_valid("first-k1") and not is_valid("never-issued")
+    wait(1h)
+    expect not is_valid("first-k1")
+  })
+}
