@@ -2,10 +2,14 @@
 import json { Json }
 import server/http { Request, SignedIn }
 import server/verbs { Verbs }
+import ./forecast { Forecast }
 import ./schedule
 import ./state { database }
 
-pub fn add_routes(edit router: http.Router<Text>) { router.read("GET /plan", show_plan) }
+pub fn add_routes(edit router: http.Router<Text>) {
+  router.read("GET /plan", show_plan)
+  router.read("GET /forecast", show_forecast)
+}
 
 data TurnView is Json {
   kiosk: Text,
@@ -44,4 +48,12 @@ fn show_plan(_: SignedIn<Text>, request: Request) -> PlanView {
     plan.turns.sort_by(turn => turn.from)
     plan
   })
+}
+
+fn show_forecast(_: SignedIn<Text>, request: Request) -> Forecast {
+  now = Clock.now()
+  database.read(
+    request,
+    state => forecast.forecast(state.airport(), schedule.current_turns(state, now), now),
+  )
 }

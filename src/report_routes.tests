@@ -1,0 +1,31 @@
+import server/scenarios { day }
+import ./main { agent, operator, with_server }
+import ./scenes {
+  add_kiosks, begin, moment_at, report_failure, report_success, set_minimums, wait_for_next_turn,
+}
+
+with scenarios
+
+test "the forecast follows a failed renewal, its repair and a withdrawal" {
+  with_server(() => {
+    set_minimums(area: 0, airline: 2)
+    expiry = Clock.now().round_down(1s) + day * 3
+    add_kiosks(3, expiry)
+    expect agent().get("/forecast").json_at("first_shortfall") == "null"
+
+    _ = report_failure(begin(wait_for_next_turn()), old_credential_works: false)
+    expect moment_at(agent().get("/forecast"), "first_shortfall.at") == expiry
+
+    // A retry isn't counted on until it has worked.
+    retry = begin("k0")
+    expect moment_at(agent().get("/forecast"), "first_shortfall.at") == expiry
+    _ = report_success(retry)
+    expect agent().get("/forecast").json_at("first_shortfall") == "null"
+
+    for id in ["k1", "k2"] { _ = operator().post("/kiosks/{id}/withdraw", "") }
+    report = agent().get("/forecast")
+    expect report.text_at("first_shortfall.airline") == "SK"
+    expect report.is_time_near("first_shortfall.at", 0s)
+    expect report.int_at("airlines.0.in_use") == 1
+  })
+}
