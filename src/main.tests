@@ -1,5 +1,8 @@
 // These tests run the real server on a simulated network, disk and clock.
-import server/scenarios { TestClient, anonymous, as_user, kill, start }
+import server/access_test { Customer }
+import server/request_search
+import server/scenarios { TestClient, anonymous, as_user, day, kill, served_routes, start }
+import ./scenes { add_kiosk, begin, report_failure, report_success, set_minimums }
 
 with scenarios
 
@@ -25,4 +28,36 @@ test "only an operator can enter an area, and it survives a crash" {
     start([])
     expect agent().get("/areas").int_at("areas.0.minimum") == 2
   })
+}
+
+test "a stranger can use no route, and an agent can only read and renew" {
+  with_server(() => {
+    routes = served_routes().filter(((_, path)) => path != "/healthz")
+    expect routes.size >= 20
+    for (method, pattern) in routes {
+      path = pattern.replace(":id", "k0").replace(":serial", "s0")
+      body = if method == "GET" { "" } else { "\{}" }
+      expect anonymous().call(method, path, body).status() == 401
+      is_for_agents = method == "GET" or path.contains("/renewals")
+      expect (agent().call(method, path, body).status() == 403) == not is_for_agents
+    }
+  })
+}
+
+// Sends each kind of write once, for the search to vary.
+fn set_up_airport(name: Str) -> Customer {
+  set_minimums(area: 1, airline: 1)
+  _ = operator()
+    .put("/policy", `{"max_lifetime_days":90,"switch_minutes":60,"time_zone":"Europe/Oslo"}`)
+  _ = operator().put("/areas/south", `{"minimum":0,"quiet_hours":[{"from":"23:00","to":"04:00"}]}`)
+  for id in ["{name}-1", "{name}-2"] { _ = add_kiosk(id, Clock.now() + day) }
+  _ = operator().put("/kiosks/{name}-2", `{"area":"south","airlines":["SK"],"out_of_order":false}`)
+  for action in ["withdraw", "reinstate"] { _ = operator().post("/kiosks/{name}-1/{action}", "") }
+  _ = report_failure(begin("{name}-1"), old_credential_works: false)
+  _ = report_success(begin("{name}-1"))
+  Customer { people: [operator(), agent()] }
+}
+
+test "no sequence of requests breaks a rule or panics" (seed: request_search.Seed) {
+  request_search.run(with_server, seed, set_up_airport)
 }
