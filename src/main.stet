@@ -47,7 +47,12 @@ fn main() {
   port = settings.port("PORT") else 8080
   operators = config.tokens_from_env("OPERATOR_TOKENS")
   agents = config.tokens_from_env("AGENT_TOKENS")
-  http_config = http.Config { max_body: 65_536, staff_role: operator_role, logged_params: ["id"] }
+  http_config = http.Config {
+    max_body: 65_536,
+    cpu: 2s,  // Replanning the largest airport can take longer than the default.
+    staff_role: operator_role,
+    logged_params: ["id"],
+  }
 
   // Check the settings first, since opening the data may upgrade it, and that can't be undone.
   http_config.validate(host)

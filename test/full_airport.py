@@ -1,0 +1,115 @@
+#!/usr/bin/env python3
+"""Fills the built server with as many kiosks, areas and airlines as it takes, all expiring on one
+night, and then uses every route and kills it. The argument is how many airlines each kiosk serves.
+"""
+import http.client
+import json
+import os
+import subprocess
+import sys
+import tempfile
+import time
+from datetime import datetime, timedelta, timezone
+
+KIOSKS, AREAS, AIRLINES = 2000, 500, 500
+AIRLINES_EACH = int(sys.argv[1]) if len(sys.argv) > 1 else 2
+TOKEN = "operator-token-for-this-test"
+
+
+def start(data):
+    tokens = {"OPERATOR_TOKENS": f"olga:{TOKEN}", "AGENT_TOKENS": "bot:agent-token-for-this-test"}
+    server = subprocess.Popen(
+        [os.environ["PROGRAM"]], env={**os.environ, **tokens, "DATA": data}, stdout=subprocess.PIPE
+    )
+    assert server.stdout.readline(), "the server didn't start"
+    return server
+
+
+def call(method, path, body=None, status=200):
+    connection = http.client.HTTPConnection("127.0.0.1", int(os.environ["PORT"]), timeout=60)
+    headers = {"authorization": f"Bearer {TOKEN}", "content-type": "application/json"}
+    connection.request(method, path, body and json.dumps(body), headers)
+    reply = connection.getresponse()
+    text = reply.read()
+    connection.close()
+    assert reply.status == status, (method, path, reply.status, text[:200])
+    return json.loads(text) if text else None
+
+
+def airline(number):
+    return f"airline-{number}".ljust(64, "x")
+
+
+def kiosk(number, now):
+    # Every kiosk serves airline 0.
+    others = [1 + (number + step) % (AIRLINES - 1) for step in range(AIRLINES_EACH - 1)]
+    return {
+        "id": f"k{number}",
+        "area": f"area-{number % AREAS}",
+        "airlines": [airline(each) for each in others + [0]],
+        "credential": {
+            "serial": f"first-{number}",
+            "issued_at": (now - timedelta(days=1)).isoformat(),
+            "expires_at": (now + timedelta(hours=40)).isoformat(),
+        },
+    }
+
+
+def fill():
+    call("PUT", "/policy", {"max_lifetime_days": 3660, "switch_minutes": 1, "time_zone": "Europe/Oslo"})
+    windows = [{"from": f"{hour:02}:00", "to": f"{hour:02}:30"} for hour in range(0, 24, 2)]
+    for number in range(AREAS):
+        call("PUT", f"/areas/area-{number}", {"minimum": 1, "quiet_hours": windows})
+    for number in range(AIRLINES):
+        call("PUT", f"/airlines/{airline(number)}", {"minimum": 0})
+    now = datetime.now(timezone.utc)
+    for number in range(KIOSKS):
+        call("POST", "/kiosks", kiosk(number, now), 201)
+
+    call("PUT", "/areas/extra", {"minimum": 0}, 409)
+    call("PUT", "/airlines/extra", {"minimum": 0}, 409)
+    call("POST", "/kiosks", kiosk(KIOSKS, now), 409)
+
+
+def use():
+    assert len(call("GET", "/kiosks")["kiosks"]) == KIOSKS
+    assert len(call("GET", "/areas")["areas"]) == AREAS
+    assert len(call("GET", "/airlines")["airlines"]) == AIRLINES
+    call("DELETE", "/areas/area-0", status=409)
+    call("DELETE", f"/airlines/{airline(0)}", status=409)
+
+    # Forty hours is 1,200 turns, which is enough for two kiosks at a time, and not for one.
+    call("PUT", f"/airlines/{airline(0)}", {"minimum": KIOSKS - 2})
+    assert len(call("GET", "/plan")["turns"]) == KIOSKS
+    assert call("GET", "/forecast")["first_shortfall"] is None
+    call("POST", "/kiosks/k0/withdraw")
+    assert call("GET", "/forecast")["first_shortfall"]["airline"] == airline(0)
+
+    call("POST", "/kiosks/k0/reinstate")
+    for outcome, body in [("fail", {"old_credential_works": False}), ("complete", None)]:
+        serial = call("POST", "/kiosks/k0/renewals", status=201)["renewal"]["credential"]["serial"]
+        call("POST", f"/kiosks/k0/renewals/{serial}/{outcome}", body)
+    assert call("GET", "/forecast")["first_shortfall"] is None
+
+    call("PUT", "/policy", {"max_lifetime_days": 1, "switch_minutes": 2, "time_zone": "UTC"})
+    call("PUT", "/kiosks/k1", {"area": "area-0", "airlines": [], "out_of_order": True})
+    call("DELETE", "/kiosks/k1", status=204)
+    return serial
+
+
+with tempfile.TemporaryDirectory() as data:
+    server = start(data)
+    try:
+        fill()
+        began = time.monotonic()
+        serial = use()
+        print(f"using every route of a full airport took {time.monotonic() - began:.1f} s")
+        server.kill()
+        server.wait()
+        server = start(data)
+        assert call("GET", f"/credentials/{serial}")["valid"]
+        assert not call("GET", "/credentials/first-0")["valid"]
+        server.terminate()
+        assert server.wait(30) == 0
+    finally:
+        server.kill()
