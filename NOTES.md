@@ -19,3 +19,41 @@
 4. Kiosks that share an area or an airline aren't given credentials that expire together.
 5. The forecast names the first time that an airline would fall short, and never a later one.
 6. Nothing that the service has acknowledged is lost in a crash.
+
+## Other rules
+**Turns**
+- A turn is twice `switch_minutes` long, and is quiet only if all of it is inside the quiet hours. An
+  area with no quiet hours may renew at any time.
+- Turns fall in the last quarter of the maximum lifetime before expiry, or the last 30 days if that's
+  less. The first half of that is filled first, and an earlier turn is given only if it's all full.
+- A turn stays where it is unless it's missed, becomes unsafe, can move into quiet hours, or is
+  needed by a kiosk that expires no later. So an agent should read the plan again before each turn.
+- If an area or an airline has no kiosk to spare, its kiosks get no turns. Each is left to expire,
+  and may then be renewed at once. Lower the minimum to renew them sooner.
+
+**Renewals**
+- A kiosk is out of use from the start of a renewal until it's reported, however late that is. After
+  `switch_minutes` it shows as `overdue`. Both of its credentials are valid meanwhile.
+- After a failure, a kiosk whose old credential works gets another turn. One whose old credential
+  doesn't has none, and may try again at once.
+- A new lifetime is between half the maximum and all of it, and is chosen when the renewal starts.
+- A kiosk that's out of order counts toward no minimum, and can't start a renewal.
+
+**Withdrawals and removals**
+- A withdrawal also takes any credential that the kiosk is switching to. The kiosk gets no new one
+  until an operator reinstates it.
+- Removing or editing a kiosk, or raising a minimum, is never refused for a shortage.
+- Removing a kiosk forgets its credential, which is then not valid. Its serial may be entered again,
+  as to correct its dates, unless it was withdrawn.
+
+**The forecast**
+- It covers each kiosk's present credential and its next turn, as the plan now stands.
+- `short_at` supposes that routine renewals work, that a kiosk that's left to expire is back within
+  one turn's length, and that any other kiosk that's out of use now stays out.
+- A shortage that has already begun is reported with the present time.
+
+**Limits**
+- Ids and serials are case-sensitive, and have 1 to 64 letters, digits or any of `-_.:`, beginning
+  with a letter or a digit. No two kiosks may have the same serial.
+- The maximum lifetime is 1 to 3,660 days, a switch 1 to 60 minutes, and an area has at most 12
+  windows of quiet hours.
