@@ -61,7 +61,10 @@ pub fn start(
   }
 
   // A shortage never stops a kiosk that has no valid credential from getting one.
-  claim if kiosk.status(now) is :expired | :no_credential { succeeds }
+  claim if kiosk.standing is :lacks | :holds(_) and not kiosk.is_out_of_order {
+    can_be_used(kiosk, now) or succeeds
+  }
+
   claim if kiosk.standing is :withdrawn { fails }
 
   if refusal_to_start(airport, id, kiosk, turn, now) is some(refusal) { fail refusal }
