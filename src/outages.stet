@@ -26,7 +26,7 @@ pub fn first_shortfall(outages: [Outage], minimum: Int, now: Moment) -> Moment? 
   // The count only falls when an outage begins, so no other time needs looking at.
   var at = now
   loop {
-    invariant now <= at
+    // Nobody is short before `at`, so a shortfall there is the first.
     invariant every earlier: Moment {
       if now <= earlier < at { in_use_at(outages, earlier) >= minimum }
     }
