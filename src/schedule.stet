@@ -37,8 +37,9 @@ pub fn replan(edit state: State, now: Moment) {
   }
 }
 
-// Leaves the planning to the job.
-pub fn replan_soon(edit state: State, now: Moment) { state.reviews.put(review_key, now) }
+// Leaves the planning to the job. The time is long past, so that it's due even if the clock goes
+// back.
+pub fn replan_soon(edit state: State) { state.reviews.put(review_key, Moment.epoch()) }
 
 // The first time at which this plan would be out of date, if nothing else happened.
 fn next_review(airport: Airport, turns: Map<Text, Turn>, now: Moment) -> Moment? {

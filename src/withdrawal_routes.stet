@@ -27,7 +27,7 @@ fn withdraw(caller: Staff<Text>, request: Request, id: Str) -> Response {
     }
 
     state.kiosks.put(id, kiosk)
-    schedule.replan_soon(edit state, tx.now)
+    schedule.replan_soon(edit state)
     http.json_of(200, view(id, kiosk, tx.now))
   })
 }

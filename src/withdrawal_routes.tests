@@ -71,6 +71,15 @@ test "whatever fails, an acknowledged withdrawal stands" {
   })
 }
 
+test "the plan follows a withdrawal even if the clock is set back" {
+  with_server(() => {
+    set_minimums(area: 1, airline: 1)
+    add_kiosks(2, Clock.now() + day)
+    expect simulate(replay: "jump_back(date, 1)", withdraw_k0).status() == 200
+    expect agent().get("/plan").int_at("turns.size") == 0
+  })
+}
+
 test "a withdrawn credential can't be entered again" {
   with_server(() => {
     set_minimums(area: 0, airline: 0)
