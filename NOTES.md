@@ -10,10 +10,13 @@
   and reports back. Whatever accepts a credential has to ask this service whether it's still valid.
 - **What about a credential that's already longer than the maximum?** Entering one is refused.
   Lowering the maximum doesn't shorten those already issued, which could stop a whole area at once.
+- **Can a credential's mistyped dates be corrected?** No, since the service can't tell a correction
+  from a stretch, and rule 2 wins. Remove the kiosk, enter it with no credential, and renew it.
 
 ## Rules that must always hold
 1. A routine renewal never starts if it would put an area or an airline below its minimum.
-2. No credential is given a lifetime over the maximum, and none has its dates changed.
+2. No credential is given a lifetime over the maximum, and no serial ever has its dates changed,
+   even after its kiosk is removed or renewed.
 3. An emergency withdrawal takes effect at once, whatever the shortage, and that credential is never
    valid again.
 4. Kiosks that share an area or an airline aren't given credentials that expire together.
@@ -43,8 +46,9 @@
 - A withdrawal also takes any credential that the kiosk is switching to. The kiosk gets no new one
   until an operator reinstates it.
 - Removing or editing a kiosk, or raising a minimum, is never refused for a shortage.
-- Removing a kiosk forgets its credential, which is then not valid. Its serial may be entered again,
-  as to correct its dates, unless it was withdrawn.
+- A credential is not valid once its kiosk is removed, or a renewal leaves it behind. Its serial may
+  be entered again, for any kiosk, but only with exactly the dates that it had, and not if it was
+  withdrawn. Other dates get 409 `dates_changed`. Those serials and dates are kept for good.
 
 **The forecast**
 - It covers each kiosk's present credential and its next turn, as the plan now stands.

@@ -118,6 +118,10 @@ fn accept_credential(state: State, installed: InstalledCredential, now: Moment) 
     fail error.conflict("That credential has been withdrawn.", code: "serial_withdrawn")
   }
 
+  if state.is_redated(credential) {
+    fail error.conflict("That serial is on record with other dates.", code: "dates_changed")
+  }
+
   credential
 }
 
@@ -131,7 +135,7 @@ fn update(caller: Staff<Text>, request: Request, id: Str, body: KioskBody) -> Re
     kiosk.airlines = Set.of(body.airlines)
     kiosk.is_out_of_order = body.out_of_order
     check_groups_exist(state, kiosk)
-    state.kiosks.put(id, kiosk)
+    state.put_kiosk(id, kiosk)
     schedule.replan(edit state, tx.now)
     http.json_of(200, view(id, kiosk, tx.now))
   })
@@ -140,7 +144,7 @@ fn update(caller: Staff<Text>, request: Request, id: Str, body: KioskBody) -> Re
 fn remove(caller: Staff<Text>, request: Request, id: Str) -> Response {
   database.write(request, caller, (state, tx) => {
     if not state.kiosks.has(id) { fail error.not_found() }
-    state.kiosks.remove(id)
+    state.remove_kiosk(id)
     schedule.replan(edit state, tx.now)
     http.empty(204)
   })

@@ -1,6 +1,9 @@
-import server/scenarios { day, wait }
+import server/scenarios { day, power_loss, start, wait }
 import ./main { agent, operator, with_server }
-import ./scenes { add_kiosk, set_minimums, status_of }
+import ./scenes {
+  add_kiosk, add_kiosk_holding, begin, is_valid, moment_at, report_failure, report_success,
+  set_minimums, status_of, wait_for_next_turn,
+}
 
 with scenarios
 
@@ -61,5 +64,55 @@ test "an area or an airline can't be removed while it has kiosks" {
     _ = operator().delete("/kiosks/k1")
     expect operator().delete(path).status() == 204
     expect operator().delete(path).status() == 404
+  })
+}
+
+test "a removed kiosk's serial can be entered again only with the dates that it had" {
+  with_server(() => {
+    set_minimums(area: 0, airline: 0)
+    now = Clock.now() - 1500us  // The record has to keep a fraction of a second too.
+    (issued_at, expires_at) = (now - day * 70, now + day * 20)
+    expect add_kiosk_holding("k1", "s", issued_at, expires_at).status() == 201
+    expect operator().delete("/kiosks/k1").status() == 204
+    power_loss()
+    start([])
+
+    id = each("k1", "k2")
+    for (from, until) in [
+      (now - day, now + day * 89),
+      (issued_at + 1s, expires_at),
+      (issued_at, expires_at - 1s),
+    ] {
+      expect add_kiosk_holding(id, "s", from, until).text_at("error") == "dates_changed"
+      expect not is_valid("s")
+    }
+
+    expect add_kiosk_holding(id, "s", issued_at, expires_at).status() == 201
+    expect is_valid("s")
+    wait(day * 20)
+    expect not is_valid("s")
+  })
+}
+
+type Loss = replaced | broken | never_installed
+
+test "a serial that a renewal left behind can't come back with later dates" {
+  with_server(() => {
+    set_minimums(area: 0, airline: 0)
+    _ = add_kiosk("k1", Clock.now() + day)
+    started = begin(wait_for_next_turn())
+    loss = each(Loss.all)
+    _ = match loss {
+      :replaced => report_success(started)
+      :broken => report_failure(started, old_credential_works: false)
+      :never_installed => report_failure(started, old_credential_works: true)
+    }
+
+    wait(1h)
+    lost = if loss is :never_installed { "renewal.credential" } else { "credential" }
+    serial = started.text_at("{lost}.serial")
+    later = moment_at(started, "{lost}.expires_at") + 1m
+    expect add_kiosk_holding("k2", serial, later - day * 90, later).text_at("error")
+      == "dates_changed"
   })
 }

@@ -6,6 +6,10 @@ pub data Credential is Json { serial: Text, issued_at: Moment, expires_at: Momen
 
 pub fn Credential.lifetime(self) -> Duration { @expires_at - @issued_at }
 
+pub data Dates { issued_at: Moment, expires_at: Moment }
+
+pub fn Credential.dates(self) -> Dates { Dates { issued_at: @issued_at, expires_at: @expires_at } }
+
 // The kiosk is out of use until the agent reports, even if that's after `due_by`.
 pub data Renewal { previous: Credential?, new: Credential, due_by: Moment }
 

@@ -27,7 +27,7 @@ fn start(caller: SignedIn<Text>, request: Request, id: Str) -> Response {
     }
 
     kiosk.standing = :switching(renewal)
-    state.kiosks.put(id, kiosk)
+    state.put_kiosk(id, kiosk)
     schedule.replan(edit state, tx.now)
     http.json_of(201, view(id, kiosk, tx.now))
   })
@@ -37,7 +37,7 @@ fn complete(caller: SignedIn<Text>, request: Request, id: Str, serial: Str) -> R
   database.write(request, caller, (state, tx) => {
     var kiosk = error.found(state.kiosks.get(id))
     renewals.complete(edit kiosk, serial) catch refusal { fail refused(refusal) }
-    state.kiosks.put(id, kiosk)
+    state.put_kiosk(id, kiosk)
     schedule.replan(edit state, tx.now)
     http.json_of(200, view(id, kiosk, tx.now))
   })
@@ -58,7 +58,7 @@ fn record_failure(
       fail refused(refusal)
     }
 
-    state.kiosks.put(id, kiosk)
+    state.put_kiosk(id, kiosk)
     schedule.replan(edit state, tx.now)
     http.json_of(200, view(id, kiosk, tx.now))
   })

@@ -11,10 +11,12 @@ pub fn set_minimums(area: Int, airline: Int) {
 }
 
 pub fn add_kiosk(id: Str, expires_at: Moment) -> Reply {
-  credential = json.object()
-    .put("serial", "first-{id}")
-    .put("issued_at", expires_at - day * 90)
-    .put("expires_at", expires_at)
+  add_kiosk_holding(id, "first-{id}", expires_at - day * 90, expires_at)
+}
+
+pub fn add_kiosk_holding(id: Str, serial: Str, issued_at: Moment, expires_at: Moment) -> Reply {
+  credential =
+    json.object().put("serial", serial).put("issued_at", issued_at).put("expires_at", expires_at)
   kiosk = json.object().put("id", id).put("area", "north").put("airlines", ["SK"])
   operator().post("/kiosks", kiosk.object("credential", credential).finish())
 }
@@ -36,6 +38,10 @@ pub fn wait_for_next_turn() -> Text {
 }
 
 pub fn status_of(id: Str) -> Text { agent().get("/kiosks/{id}").text_at("status") }
+
+pub fn is_valid(serial: Str) -> Bool {
+  agent().get("/credentials/{serial}").json_at("valid") == "true"
+}
 
 pub fn begin(id: Str) -> Reply { agent().post("/kiosks/{id}/renewals", "") }
 

@@ -2,7 +2,7 @@
 import server/saved_state { Tx }
 import server/store
 import ./airport { Airline, Airport, Area, Policy, default_policy, groups_of, max_kiosks }
-import ./kiosks { Credential, Kiosk, Turn }
+import ./kiosks { Credential, Dates, Kiosk, Turn }
 
 const max_areas = 500
 const max_airlines = 500
@@ -16,6 +16,10 @@ pub type State {
   pub kiosks: store.Table<Text, Kiosk, store.InMemory, KioskIndexes> = store.Table(),
   pub withdrawals: store.Table<Text, Withdrawal> = store.Table(),  // by serial
   pub turns: store.Table<Text, Turn> = store.Table(),              // by kiosk
+
+  // The dates of every credential that a kiosk has given up, by serial. They're kept for good, so
+  // that a serial can't come back with others.
+  pub retired: store.Table<Text, Dates> = store.Table(),
 
   // Its one row says when the turns next have to be planned again.
   pub reviews: store.Table<Text, Moment, store.InMemory, ReviewIndexes> = store.Table(),
@@ -48,10 +52,35 @@ pub fn State.airport(self) -> Airport {
   }
 }
 
+// Saves a kiosk, and retires any credential that it no longer has.
+pub fn State.put_kiosk(edit self, id: Str, kiosk: Kiosk) {
+  @retire_credentials(id, kept: kiosk.credentials())
+  @kiosks.put(id, kiosk)
+}
+
+pub fn State.remove_kiosk(edit self, id: Str) {
+  @retire_credentials(id, kept: [])
+  @kiosks.remove(id)
+}
+
+fn State.retire_credentials(edit self, id: Str, kept: [Credential]) {
+  kiosk = @kiosks.get(id) else return
+  for credential in kiosk.credentials() {
+    if not kept.has(credential) and not @retired.has(credential.serial) {
+      @retired.insert(credential.serial, credential.dates())
+    }
+  }
+}
+
+// Whether this serial was given up with other dates than these.
+pub fn State.is_redated(self, credential: Credential) -> Bool {
+  @retired.get(credential.serial) is some(dates) and dates != credential.dates()
+}
+
 pub State is saved_state.Stored {
   fn rules(before: State, after: State, edit tx: Tx) {
     // A new table won't compile until it's listed here.
-    State { policy, areas, airlines, kiosks, withdrawals, turns: _, reviews: _ } = after
+    State { policy, areas, airlines, kiosks, withdrawals, retired, turns: _, reviews: _ } = after
 
     minimums_kept = kiosks.all_changes(before.kiosks, (_, was, now_is) => {
       is_routine_start = was?.status(tx.now) == :in_use and now_is?.standing is some(:switching(_))
@@ -67,6 +96,17 @@ pub State is saved_state.Stored {
     })
 
     tx.guard_rule("no credential is stretched", none_stretched)
+
+    dates_kept = kiosks.all_changes(before.kiosks, (_, was, now_is) => {
+      held = now_is?.credentials() else []
+      held.all(it => not after.is_redated(it))
+        and (was?.credentials() else []).all(
+          it => held.has(it) or retired.get(it.serial) == it.dates()
+        )
+    })
+
+    retired_final = retired.all_old_rows(before.retired, _ => false)
+    tx.guard_rule("a serial keeps its dates for good", dates_kept and retired_final)
 
     withdrawals_final = withdrawals.all_changes(before.withdrawals, (serial, was, _) => {
       was is none and kiosks.count_by(it => it.serial, serial) == 0

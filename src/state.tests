@@ -1,7 +1,7 @@
 // These break each rule in `State.rules` on purpose. The routes never do, so nothing else would
 // notice if a rule were weakened.
 import ./airport { Minimum }
-import ./kiosks { Renewal }
+import ./kiosks { Renewal, Standing }
 import ./samples { airport_needing, day, install, noon }
 
 // Kiosks a and b share north and SK, and the serial "stolen" has been withdrawn.
@@ -24,8 +24,14 @@ fn passes_rules(before: State, change: fn(edit State)) -> Bool {
 
 // Returns whether the rules allow this edit of kiosk a.
 fn is_allowed(north: Minimum, sk: Minimum, change: fn(edit Kiosk)) -> Bool {
-  passes_rules(state_needing(north, sk), state => { _ = state.kiosks.update("a", change) })
+  passes_rules(state_needing(north, sk), state => {
+    var kiosk = state.kiosks.get("a") else panic("it was installed")
+    change(edit kiosk)
+    state.put_kiosk("a", kiosk)
+  })
 }
+
+fn in_north(standing: Standing) -> Kiosk { Kiosk { area: "north", airlines: Set(), standing } }
 
 fn switch(edit kiosk: Kiosk, lifetime: Duration) {
   new = Credential { serial: "new", issued_at: noon, expires_at: noon + lifetime }
@@ -45,6 +51,24 @@ test "no credential is stretched" {
   expect not is_allowed(north: 0, sk: 0, kiosk => kiosk.standing = :holds(moved))
 }
 
+test "a serial keeps its dates for good" {
+  var before = state_needing(north: 0, sk: 0)
+  first = before.kiosks.get("a")?.credential() else panic("it was installed")
+  moved = Credential { ..first, issued_at: noon, expires_at: noon + day * 2 }
+  expect passes_rules(before, state => state.remove_kiosk("a"))
+  expect not passes_rules(before, state => state.kiosks.remove("a"))
+  expect not passes_rules(before, state => {
+    state.kiosks.remove("a")
+    state.retired.put("first-a", moved.dates())
+  })
+
+  before.remove_kiosk("a")
+  expect passes_rules(before, state => state.put_kiosk("c", in_north(:holds(first))))
+  expect not passes_rules(before, state => state.put_kiosk("c", in_north(:holds(moved))))
+  expect not passes_rules(before, state => state.retired.put("first-a", moved.dates()))
+  expect not passes_rules(before, state => state.retired.remove("first-a"))
+}
+
 test "a withdrawn credential never comes back" {
   stolen = Credential { serial: "stolen", issued_at: noon, expires_at: noon + day }
   expect not is_allowed(north: 0, sk: 0, kiosk => kiosk.standing = :holds(stolen))
@@ -55,6 +79,6 @@ test "a withdrawn credential never comes back" {
   expect not passes_rules(before, state => state.withdrawals.put("first-a", record))
   expect passes_rules(before, state => {
     state.withdrawals.put("first-a", record)
-    _ = state.kiosks.update("a", kiosk => kiosk.standing = :withdrawn)
+    state.put_kiosk("a", in_north(:withdrawn))
   })
 }

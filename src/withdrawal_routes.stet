@@ -26,7 +26,7 @@ fn withdraw(caller: Staff<Text>, request: Request, id: Str) -> Response {
       })
     }
 
-    state.kiosks.put(id, kiosk)
+    state.put_kiosk(id, kiosk)
     schedule.replan_soon(edit state)
     http.json_of(200, view(id, kiosk, tx.now))
   })
@@ -41,7 +41,7 @@ fn reinstate(caller: Staff<Text>, request: Request, id: Str) -> Response {
     }
 
     kiosk.standing = :lacks
-    state.kiosks.put(id, kiosk)
+    state.put_kiosk(id, kiosk)
     schedule.replan(edit state, tx.now)
     http.json_of(200, view(id, kiosk, tx.now))
   })

@@ -2,17 +2,13 @@ import tasks
 import server/scenarios { Reply, day, power_loss, start, wait }
 import ./main { agent, operator, with_server }
 import ./scenes {
-  add_kiosk, add_kiosks, begin, report_failure, report_success, set_minimums, status_of,
+  add_kiosk, add_kiosks, begin, is_valid, report_failure, report_success, set_minimums, status_of,
   wait_for_next_turn,
 }
 
 with scenarios
 
 fn withdraw_k0() -> Reply { operator().post("/kiosks/k0/withdraw", "") }
-
-fn is_valid(serial: Str) -> Bool {
-  agent().get("/credentials/{serial}").json_at("valid") == "true"
-}
 
 test "a withdrawal takes effect even if it leaves no kiosk at all" {
   with_server(() => {
