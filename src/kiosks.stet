@@ -38,6 +38,11 @@ pub fn Kiosk.status(self, now: Moment) -> Status {
 
 // The credential that's installed, even if it has expired.
 pub fn Kiosk.credential(self) -> Credential? {
+  claim every it: Credential {
+    (result == it)
+      == (@standing == :holds(it) or @standing is :switching(renewal) and renewal.previous == it)
+  }
+
   match @standing {
     :holds(credential) => credential
     :switching(renewal) => renewal.previous

@@ -52,3 +52,20 @@ test "whatever fails, a retry gets the renewal that was saved" {
     expect report_success(retry).text_at("status") == "in_use"
   })
 }
+
+test "a report that names any other serial is refused, and changes nothing" {
+  with_server(() => {
+    set_minimums(area: 0, airline: 0)
+    for id in ["k1", "k2"] { _ = add_kiosk(id, Clock.now() - day) }
+    started = begin("k1")
+    others = begin("k2").text_at("renewal.credential.serial")
+    for serial in [others, "first-k1", "never-issued"] {
+      path = "/kiosks/k1/renewals/{serial}"
+      expect agent().post("{path}/complete", "").text_at("error") == "not_under_way"
+      failure = agent().post("{path}/fail", `{"old_credential_works":true}`)
+      expect failure.text_at("error") == "not_under_way"
+    }
+
+    expect agent().get("/kiosks/k1").body == started.body
+  })
+}

@@ -50,6 +50,7 @@ pub fn start(
 
   claim if succeeds {
     result.new.expires_at - result.new.issued_at <= 24h * airport.policy.max_lifetime_days
+      and result.new.expires_at >= result.new.issued_at + 12h * airport.policy.max_lifetime_days
   }
 
   // A kiosk that's in use may start exactly when it's in its turn and can be spared.
@@ -65,7 +66,15 @@ pub fn start(
     can_be_used(kiosk, now) or succeeds
   }
 
-  claim if kiosk.standing is :withdrawn { fails }
+  claim if kiosk.standing is :withdrawn | :switching(_) or kiosk.is_out_of_order { fails }
+
+  // It remembers the credential to go back to, and when the kiosk is due back.
+  claim if succeeds {
+    result.previous == kiosk.credential()
+      and result.new.serial == serial
+      and now - 1s <= result.new.issued_at <= now
+      and result.due_by == now + 1m * airport.policy.switch_minutes
+  }
 
   if refusal_to_start(airport, id, kiosk, turn, now) is some(refusal) { fail refusal }
   issued_at = now.round_down(1s)
@@ -81,6 +90,15 @@ pub fn start(
 pub fn complete(edit kiosk: Kiosk, serial: Str) {
   claim if old kiosk.standing is :withdrawn { kiosk.standing is :withdrawn }
 
+  // Only the renewal that's under way changes anything, and it installs its own credential.
+  claim if old kiosk.standing is :switching(renewal) and renewal.new.serial == serial {
+    succeeds
+      and identical(kiosk, Kiosk { ..old kiosk, standing: :holds(renewal.new), failed_renewals: 0 })
+  } else {
+    identical(kiosk, old kiosk)
+      and succeeds == (kiosk.standing is :holds(held) and held.serial == serial)
+  }
+
   if kiosk.standing is :holds(credential) and credential.serial == serial { return }
   kiosk.standing = :holds(under_way(kiosk, serial).new)
   kiosk.failed_renewals = 0
@@ -88,6 +106,27 @@ pub fn complete(edit kiosk: Kiosk, serial: Str) {
 
 pub fn record_failure(edit kiosk: Kiosk, serial: Str, old_credential_works: Bool) {
   claim if old kiosk.standing is :withdrawn { kiosk.standing is :withdrawn }
+
+  // Only the renewal that's under way can fail. The kiosk goes back to the credential that it had
+  // if that still works, and otherwise has none.
+  claim if old kiosk.standing is :switching(renewal) and renewal.new.serial == serial {
+    succeeds
+      and kiosk.standing is :holds(_) | :lacks
+      and kiosk.credential() == if old_credential_works { renewal.previous } else { none }
+  } else {
+    fails and identical(kiosk, old kiosk)
+  }
+
+  claim if succeeds {
+    identical(kiosk, Kiosk {
+      ..old kiosk,
+      standing: kiosk.standing,
+      failed_renewals: old kiosk.failed_renewals + 1,
+    })
+  }
+
+  // Whatever is reported, a failure never puts a kiosk in use on a credential that it didn't have.
+  claim if kiosk.standing is :holds(held) { (old kiosk).credential() == held }
 
   renewal = under_way(kiosk, serial)
   kiosk.standing = match renewal.previous {
