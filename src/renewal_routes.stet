@@ -4,9 +4,11 @@ import json { Json }
 import server/http { Request, Response, SignedIn }
 import server/verbs { Verbs }
 import ./kiosk_routes { view }
+import ./kiosks { Kiosk }
+import ./minimums { can_be_used }
 import ./renewals { Refusal }
 import ./schedule
-import ./state { database }
+import ./state { database, State }
 
 pub fn add_routes(edit router: http.Router<Text>) {
   router.write("POST /kiosks/:id/renewals", start)
@@ -20,17 +22,34 @@ fn refused(refusal: Refusal) -> error.Error {
 
 fn start(caller: SignedIn<Text>, request: Request, id: Str) -> Response {
   database.write(request, caller, (state, tx) => {
-    var kiosk = error.found(state.kiosks.get(id))
-    turn = state.turns.get(id)
-    renewal = renewals.start(state.airport(), id, kiosk, turn, tx.new_id(), tx.now) catch refusal {
-      fail refused(refusal)
-    }
-
-    kiosk.standing = :switching(renewal)
-    state.put_kiosk(id, kiosk)
+    kiosk = start_renewal(edit state, id, tx.new_id(), tx.now)
     schedule.replan(edit state, tx.now)
     http.json_of(201, view(id, kiosk, tx.now))
   })
+}
+
+fn start_renewal(edit state: State, id: Str, serial: Str, now: Moment) -> Kiosk {
+  claim if succeeds {
+    identical(state.kiosks.row(id), some(result))
+      and state.kiosks.differs_only_at(old state.kiosks, id)
+  }
+
+  claim if succeeds and (old state).kiosks.row(id) is some(was) and can_be_used(was, now) {
+    result.standing is :switching(renewal)
+      and renewal.due_by == now + state.policy.switch_time()
+      and state.is_covered(result, renewal.due_by)
+  }
+
+  var kiosk = error.found(state.kiosks.get(id))
+  (airport, turn) = (state.airport(), state.turns.get(id))
+  renewal = renewals.start(airport, id, kiosk, turn, serial, now) catch refusal {
+    fail refused(refusal)
+  }
+
+  kiosk.standing = :switching(renewal)
+  state.put_kiosk(id, kiosk)
+  proof state.is_covered_by_others(airport, id, kiosk, now + airport.policy.switch_time())
+  kiosk
 }
 
 fn complete(caller: SignedIn<Text>, request: Request, id: Str, serial: Str) -> Response {

@@ -20,6 +20,8 @@ pub fn add_job(edit router: http.Router<Text>) {
 }
 
 pub fn replan(edit state: State, now: Moment) {
+  claim identical(state, State { ..old state, turns: state.turns, reviews: state.reviews })
+
   airport = state.airport()
   previous = state.turns.all().to_map()
   turns = planner.plan(airport, previous, now)

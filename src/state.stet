@@ -1,8 +1,11 @@
 // The stored data, and the rules that every change has to pass.
+part lemmas/state
+
 import server/saved_state { Tx }
 import server/store
-import ./airport { Airline, Airport, Area, Policy, default_policy, groups_of, max_kiosks }
+import ./airport { Airline, Airport, Area, Group, Policy, default_policy, max_kiosks }
 import ./kiosks { Credential, Dates, Kiosk, Turn }
+import ./minimums { can_be_used, can_do_without }
 
 const max_areas = 500
 const max_airlines = 500
@@ -44,6 +47,11 @@ ReviewIndexes is store.Indexes<Text, Moment> {
 }
 
 pub fn State.airport(self) -> Airport {
+  claim result.policy == @policy
+  claim every id: Text { identical(result.areas.get(id), @areas.row(id)) }
+  claim every id: Text { identical(result.airlines.get(id), @airlines.row(id)) }
+  claim every id: Text { identical(result.kiosks.get(id), @kiosks.row(id)) }
+
   Airport {
     policy: @policy,
     areas: @areas.all().to_map(),
@@ -82,13 +90,16 @@ pub State is saved_state.Stored {
     // A new table won't compile until it's listed here.
     State { policy, areas, airlines, kiosks, withdrawals, retired, turns: _, reviews: _ } = after
 
+    // Time only takes kiosks out of use, so it's enough to look at the end of a switch.
     minimums_kept = kiosks.all_changes(before.kiosks, (_, was, now_is) => {
-      is_routine_start = was?.status(tx.now) == :in_use and now_is?.standing is some(:switching(_))
-      not is_routine_start
-        or (now_is is some(kiosk) and has_minimums(after.airport(), kiosk, tx.now))
+      kiosk = now_is else return true
+      :switching(renewal) = kiosk.standing else return true
+      end = max(renewal.due_by, tx.now + policy.switch_time())
+      was?.status(tx.now) != :in_use or after.has_minimums(kiosk, end)
     })
 
-    tx.guard_rule("a routine renewal keeps every minimum", minimums_kept)
+    kept_minimums = tx.keeps_rule("a routine renewal keeps every minimum", minimums_kept)
+    proved require kept_minimums
 
     none_stretched = kiosks.all_changes(before.kiosks, (_, was, now_is) => {
       earlier = was?.credentials() else []
@@ -125,11 +136,31 @@ pub State is saved_state.Stored {
   }
 }
 
-fn has_minimums(airport: Airport, switching: Kiosk, now: Moment) -> Bool {
-  groups_of(switching).all(group => {
-    in_use = airport.kiosks.count((_, kiosk) => group.has(kiosk) and kiosk.status(now) is :in_use)
-    in_use >= airport.minimum(group)
-  })
+// Whether this kiosk's area and airlines have their minimums at that moment. It counts the stored
+// rows for itself, so that it doesn't share a slip with the code that decides.
+fn State.has_minimums(self, kiosk: Kiosk, at: Moment) -> Bool {
+  claim result == @is_covered(kiosk, at)
+
+  rows = @kiosks.all().to_list()
+  area = @areas.get(kiosk.area) else return false
+  area.minimum <= rows.count(((_, it)) => it.area == kiosk.area and it.status(at) is :in_use)
+    and kiosk.airlines.all(name => {
+      @airlines.get(name) is some(airline)
+        and airline.minimum
+          <= rows.count(((_, it)) => it.airlines.has(name) and it.status(at) is :in_use)
+    })
+}
+
+// Rule 1, of the stored rows.
+pub spec fn State.is_covered(self, kiosk: Kiosk, at: Moment) -> Bool {
+  rows = @kiosks.entries()
+  area_is_covered = @areas.row(kiosk.area) is some(area)
+    and area.minimum <= rows.count(((_, it)) => it.area == kiosk.area and can_be_used(it, at))
+
+  area_is_covered and every name in kiosk.airlines {
+    @airlines.row(name) is some(airline)
+      and airline.minimum <= rows.count(((_, it)) => it.airlines.has(name) and can_be_used(it, at))
+  }
 }
 
 // A credential that the kiosk already had keeps its dates, and a new one is within the maximum.

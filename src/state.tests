@@ -33,15 +33,36 @@ fn is_allowed(north: Minimum, sk: Minimum, change: fn(edit Kiosk)) -> Bool {
 
 fn in_north(standing: Standing) -> Kiosk { Kiosk { area: "north", airlines: Set(), standing } }
 
-fn switch(edit kiosk: Kiosk, lifetime: Duration) {
-  new = Credential { serial: "new", issued_at: noon, expires_at: noon + lifetime }
-  kiosk.standing = :switching(Renewal { previous: kiosk.credential(), new, due_by: noon + 5m })
+fn switch(edit kiosk: Kiosk, lifetime: Duration, due_in: Duration = 5m) {
+  new = Credential { serial: "new-{lifetime}", issued_at: noon, expires_at: noon + lifetime }
+  kiosk.standing = :switching(Renewal { previous: kiosk.credential(), new, due_by: noon + due_in })
 }
 
 test "a routine renewal keeps every minimum" {
   expect is_allowed(north: 1, sk: 1, kiosk => switch(edit kiosk, day))
   expect not is_allowed(north: 2, sk: 1, kiosk => switch(edit kiosk, day))
   expect not is_allowed(north: 1, sk: 2, kiosk => switch(edit kiosk, day))
+}
+
+test "a routine renewal keeps every minimum for the whole switch" {
+  (north, sk) = each<(Minimum, Minimum)>((1, 0), (0, 1))
+
+  // The policy allows 5 minutes, and whichever of that and the renewal's own time is longer counts.
+  (due_in, cover_lasts, is_enough) =
+    each((5m, 5m + 1s, true), (5m, 5m, false), (1m, 4m, false), (20m, 10m, false))
+  var before = state_needing(north, sk)
+  cover = Credential { serial: "cover", issued_at: noon, expires_at: noon + cover_lasts }
+  _ = before.kiosks.update("b", kiosk => kiosk.standing = :holds(cover))
+  expect is_enough == passes_rules(before, state => {
+    _ = state.kiosks.update("a", kiosk => switch(edit kiosk, day, due_in))
+  })
+}
+
+test "two kiosks that start in one change don't cover for each other" {
+  expect not passes_rules(state_needing(north: 1, sk: 0), state => {
+    _ = state.kiosks.update("a", kiosk => switch(edit kiosk, day * 90))
+    _ = state.kiosks.update("b", kiosk => switch(edit kiosk, day * 60))
+  })
 }
 
 test "no credential is stretched" {
