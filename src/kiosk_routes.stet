@@ -110,7 +110,7 @@ fn accept_credential(state: State, installed: InstalledCredential, now: Moment) 
     code: "over_max_lifetime",
   )
 
-  if state.kiosks.find(it => it.serial, serial) is not none {
+  if state.holder(serial) is not none {
     fail error.conflict("Another kiosk has that serial.", code: "serial_taken")
   }
 

@@ -52,12 +52,21 @@ pub fn Kiosk.credential(self) -> Credential? {
 
 // The installed credential, and any that it's switching to.
 pub fn Kiosk.credentials(self) -> List<Credential> {
+  claim every it: Credential { result.has(it) == @has(it) }
+  claim result.size <= 2
+
   match @standing {
     :holds(credential) => [credential]
     :switching(Renewal { previous: some(previous), new, .. }) => [previous, new]
     :switching(renewal) => [renewal.new]
     :lacks | :withdrawn => []
   }
+}
+
+pub spec fn Kiosk.has(self, credential: Credential) -> Bool {
+  @standing == :holds(credential)
+    or @standing is :switching(renewal)
+      and (renewal.new == credential or renewal.previous == credential)
 }
 
 // Returns the credentials that it had. Any renewal that's under way ends with them.

@@ -40,6 +40,12 @@ fn start_renewal(edit state: State, id: Str, serial: Str, now: Moment) -> Kiosk 
       and state.is_covered(result, renewal.due_by)
   }
 
+  if state.holder(serial) is not none
+      or state.retired.has(serial)
+      or state.withdrawals.has(serial) {
+    panic("a new id has never been used")
+  }
+
   var kiosk = error.found(state.kiosks.get(id))
   (airport, turn) = (state.airport(), state.turns.get(id))
   renewal = renewals.start(airport, id, kiosk, turn, serial, now) catch refusal {

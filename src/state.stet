@@ -36,6 +36,11 @@ pub data KioskIndexes { serial: store.Index<Text> }
 
 KioskIndexes is store.Indexes<Text, Kiosk> {
   fn add_keys(edit self, _id: Text, kiosk: Kiosk) {
+    claim every serial: Text {
+      @serial.has(serial)
+        == ((old @serial).has(serial) or any it in kiosk.credentials() { it.serial == serial })
+    }
+
     for credential in kiosk.credentials() { @serial.add_unique(credential.serial) }
   }
 }
@@ -60,6 +65,65 @@ pub fn State.airport(self) -> Airport {
   }
 }
 
+pub spec fn State.holds(self, id: Str, credential: Credential) -> Bool {
+  @kiosks.row(id) is some(kiosk) and kiosk.has(credential)
+}
+
+// Whether a kiosk has this credential, with these very dates, or has given it up.
+pub spec fn State.has_seen(self, credential: Credential) -> Bool {
+  @retired.row(credential.serial) == credential.dates() or any id: Text { @holds(id, credential) }
+}
+
+// Rule 2, over a serial's whole life. No credential is ever forgotten, and each was within the
+// maximum when it was first seen. `has_one_life` adds that no two of them share a serial.
+spec fn keeps_history(before: State, after: State) -> Bool {
+  every it: Credential {
+    if before.has_seen(it) {
+      after.has_seen(it)
+    } else {
+      not after.has_seen(it) or it.expires_at - it.issued_at <= 24h * after.policy.max_lifetime_days
+    }
+  }
+}
+
+// A credential that a kiosk has isn't withdrawn, and nothing else on record contradicts it.
+pub spec fn State.is_valid(self) -> Bool {
+  every id: Text {
+    every held: Credential {
+      if @holds(id, held) { @is_sound(id, held) }
+    }
+  }
+}
+
+pub spec fn State.is_sound(self, id: Str, credential: Credential) -> Bool {
+  @withdrawals.row(credential.serial) is none
+    and (@retired.row(credential.serial) is none
+      or @retired.row(credential.serial) == credential.dates())
+    and every other_id: Text {
+      every other: Credential {
+        if @holds(other_id, other) and other.serial == credential.serial {
+          other_id == id and other == credential
+        }
+      }
+    }
+}
+
+// Returns the kiosk that has a credential with this serial.
+pub fn State.holder(self, serial: Str) -> (Text, Kiosk)? {
+  claim if result is some((id, kiosk)) {
+    identical(@kiosks.row(id), some(kiosk))
+      and any it in kiosk.credentials() { it.serial == serial }
+  }
+
+  claim every id: Text {
+    every held: Credential {
+      if @holds(id, held) and held.serial == serial { result is some((holder, _)) and holder == id }
+    }
+  }
+
+  @kiosks.find(it => it.serial, serial)
+}
+
 // Saves a kiosk, and retires any credential that it no longer has.
 pub fn State.put_kiosk(edit self, id: Str, kiosk: Kiosk) {
   @retire_credentials(id, kept: kiosk.credentials())
@@ -72,6 +136,20 @@ pub fn State.remove_kiosk(edit self, id: Str) {
 }
 
 fn State.retire_credentials(edit self, id: Str, kept: [Credential]) {
+  claim identical(self, State { ..old self, retired: @retired })
+  claim every held: Credential {
+    if @holds(id, held) and not kept.has(held) { @retired.row(held.serial) is not none }
+  }
+
+  claim every serial: Text {
+    @retired.row(serial) == (old @retired).row(serial)
+      or (old @retired).row(serial) is none
+        and @kiosks.row(id) is some(kiosk)
+        and any held in kiosk.credentials() {
+          held.serial == serial and @retired.row(serial) == held.dates()
+        }
+  }
+
   kiosk = @kiosks.get(id) else return
   for credential in kiosk.credentials() {
     if not kept.has(credential) and not @retired.has(credential.serial) {
@@ -120,7 +198,7 @@ pub State is saved_state.Stored {
     tx.guard_rule("a serial keeps its dates for good", dates_kept and retired_final)
 
     withdrawals_final = withdrawals.all_changes(before.withdrawals, (serial, was, _) => {
-      was is none and kiosks.count_by(it => it.serial, serial) == 0
+      was is none and after.holder(serial) is none
     })
 
     none_revived = kiosks.all_changes(before.kiosks, (_, _, now_is) => {
@@ -128,6 +206,15 @@ pub State is saved_state.Stored {
     })
 
     tx.guard_rule("a withdrawn credential never comes back", withdrawals_final and none_revived)
+
+    // No route or job can break those rules. Only the tests that do so on purpose skip this.
+    if not tx.skips_proof {
+      proved require if before.is_valid() { after.is_valid() }
+      proved require if before.is_valid() { none_stretched }
+      proved require if before.is_valid() { dates_kept and retired_final }
+      proved require if before.is_valid() { withdrawals_final and none_revived }
+      proved require if before.is_valid() { keeps_history(before, after) }
+    }
 
     tx.guard_rule("areas fit", areas.size() <= max_areas, message: "There are too many areas.")
     airlines_fit = airlines.size() <= max_airlines

@@ -62,7 +62,7 @@ fn validity(state: State, serial: Str, now: Moment) -> Validity {
     return Validity { valid: false, kiosk, withdrawn: WithdrawalView { at, by } }
   }
 
-  (id, kiosk) = state.kiosks.find(it => it.serial, serial) else return Validity { valid: false }
+  (id, kiosk) = state.holder(serial) else return Validity { valid: false }
   valid = kiosk.credentials().any(it => it.serial == serial and now < it.expires_at)
   Validity { valid, kiosk: id }
 }

@@ -68,3 +68,10 @@ proof fn is_counted_in(
     }
   }
 }
+
+pub proof fn new_state_is_valid() { claim State {}.is_valid() }
+
+pub proof fn has_one_life(state: State, first: Credential, second: Credential) {
+  require state.is_valid(), state.has_seen(first), state.has_seen(second)
+  claim if first.serial == second.serial { first == second }
+}
