@@ -45,6 +45,8 @@
 **Withdrawals and removals**
 - A withdrawal also takes any credential that the kiosk is switching to. The kiosk gets no new one
   until an operator reinstates it.
+- A withdrawal may use the store's reserve when the disk is full. If it still can't be saved, it gets
+  507 and has to be sent again.
 - Removing or editing a kiosk, or raising a minimum, is never refused for a shortage.
 - A credential is not valid once its kiosk is removed, or a renewal leaves it behind. Its serial may
   be entered again, for any kiosk, but only with exactly the dates that it had, and not if it was

@@ -4,7 +4,7 @@ import json { Json }
 import server/http { Request, Response, SignedIn, Staff }
 import server/verbs { Verbs }
 import ./airport { Name }
-import ./kiosks { Credential, Kiosk, Status }
+import ./kiosks { Credential, Dates, Kiosk, Status }
 import ./schedule
 import ./state { database, State }
 
@@ -96,6 +96,22 @@ fn check_groups_exist(state: State, kiosk: Kiosk) {
 }
 
 fn accept_credential(state: State, installed: InstalledCredential, now: Moment) -> Credential {
+  spec dates = Dates { issued_at: installed.issued_at, expires_at: installed.expires_at }
+  claim if succeeds {
+    result.serial == installed.serial and result.dates() == dates
+  }
+
+  // The rules would be kept by refusing everything, so this says that a good credential gets in.
+  claim succeeds
+    == (installed.issued_at <= now
+      and 0s < installed.expires_at - installed.issued_at <= 24h * state.policy.max_lifetime_days
+      and state.withdrawals.row(installed.serial) is none
+      and (state.retired.row(installed.serial) is none
+        or state.retired.row(installed.serial) == dates)
+      and every id: Text {
+        every held: Credential { not state.holds(id, held) or held.serial != installed.serial }
+      })
+
   InstalledCredential { serial, issued_at, expires_at } = installed
   credential = Credential { serial, issued_at, expires_at }
   error.check(

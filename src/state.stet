@@ -207,6 +207,15 @@ pub State is saved_state.Stored {
 
     tx.guard_rule("a withdrawn credential never comes back", withdrawals_final and none_revived)
 
+    all_withdrawn = kiosks.all_changes(before.kiosks, (_, was, now_is) => {
+      now_is?.standing != :withdrawn
+        or (was?.credentials() else []).all(it => withdrawals.has(it.serial))
+    })
+
+    kept_all_withdrawn =
+      tx.keeps_rule("a withdrawal takes all of a kiosk's credentials", all_withdrawn)
+    proved require kept_all_withdrawn
+
     // No route or job can break those rules. Only the tests that do so on purpose skip this.
     if not tx.skips_proof {
       proved require if before.is_valid() { after.is_valid() }

@@ -103,3 +103,16 @@ test "a withdrawn credential never comes back" {
     state.put_kiosk("a", in_north(:withdrawn))
   })
 }
+
+test "a withdrawal takes all of a kiosk's credentials" {
+  var before = state_needing(north: 0, sk: 0)
+  _ = before.kiosks.update("a", kiosk => switch(edit kiosk, day))
+  recorded = each(0..=2)
+  expect (recorded == 2) == passes_rules(before, state => {
+    for credential in (state.kiosks.get("a")?.credentials() else [])[..recorded] {
+      state.withdrawals.put(credential.serial, Withdrawal { kiosk: "a", at: noon, by: "olga" })
+    }
+
+    state.put_kiosk("a", in_north(:withdrawn))
+  })
+}

@@ -1,5 +1,5 @@
 import tasks
-import server/scenarios { Reply, day, power_loss, start, wait }
+import server/scenarios { Reply, day, main_host, power_loss, set_disk_fault, start, wait }
 import ./main { agent, operator, with_server }
 import ./scenes {
   add_kiosk, add_kiosks, begin, is_valid, report_failure, report_success, set_minimums, status_of,
@@ -64,6 +64,33 @@ test "whatever fails, an acknowledged withdrawal stands" {
     if reply.end is :status(200) { expect not is_valid("first-k0") }
     expect is_valid("first-k0") == (status_of("k0") == "in_use")
     expect agent().get("/plan").int_at("turns.size") == if is_valid("first-k0") { 2 } else { 0 }
+  })
+}
+
+test "a withdrawal gets through when the disk is too full for a renewal" {
+  with_server(() => {
+    set_minimums(area: 0, airline: 0)
+    add_kiosks(1, Clock.now() + day)
+    _ = add_kiosk("expired", Clock.now() - day)
+
+    // Unlike `set_disk_fault(:full)`, which fails every write, this lets the store use its reserve.
+    main_host().edit_disk(disk => { disk.free_bytes = 0 })
+    expect begin("expired").status() == 507
+    expect withdraw_k0().status() == 200
+    expect not is_valid("first-k0")
+  })
+}
+
+test "a withdrawal that the disk can't take at all isn't acknowledged, and can be repeated" {
+  with_server(() => {
+    set_minimums(area: 0, airline: 0)
+    add_kiosks(1, Clock.now() + day)
+    set_disk_fault(:full)
+    expect withdraw_k0().status() == 507
+    set_disk_fault(:ok)
+    wait(5s)
+    expect withdraw_k0().status() == 200
+    expect not is_valid("first-k0")
   })
 }
 
