@@ -19,7 +19,9 @@
    even after its kiosk is removed or renewed.
 3. An emergency withdrawal takes effect at once, whatever the shortage, and that credential is never
    valid again.
-4. Kiosks that share an area or an airline aren't given credentials that expire together.
+4. Kiosks that share an area or an airline aren't given credentials that expire together. A new
+   expiry is at least a tenth of the maximum lifetime, divided by the number of such neighbors, from
+   each of theirs.
 5. The forecast names the first time that an airline would fall short, and never a later one.
 6. Nothing that the service has acknowledged is lost in a crash.
 
@@ -40,6 +42,8 @@
 - After a failure, a kiosk whose old credential works gets another turn. One whose old credential
   doesn't has none, and may try again at once.
 - A new lifetime is between half the maximum and all of it, and is chosen when the renewal starts.
+- Entering a kiosk, or editing its area or airlines, may leave neighbors that expire together. They're
+  moved apart when they're next renewed.
 - A kiosk that's out of order counts toward no minimum, and can't start a renewal.
 
 **Withdrawals and removals**

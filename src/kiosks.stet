@@ -23,6 +23,16 @@ pub data Kiosk {
   failed_renewals: Int = 0,       // since the last one that worked
 }
 
+pub spec fn are_neighbors(first: Kiosk, second: Kiosk) -> Bool {
+  first.area == second.area or any name in first.airlines { second.airlines.has(name) }
+}
+
+pub fn Kiosk.is_neighbor_of(self, other: Kiosk) -> Bool {
+  claim result == are_neighbors(self, other)
+
+  @area == other.area or @airlines.has_any(other.airlines)
+}
+
 pub type Status = in_use | switching | overdue | expired | no_credential | withdrawn | out_of_order
 pub Status is Json
 

@@ -1,3 +1,5 @@
+import ./airport { Airline, max_kiosks }
+import ./kiosks { Credential, Renewal }
 import ./samples { airport_needing, day, install, noon }
 
 // Gives every kiosk a new credential at the same moment, and returns their lifetimes.
@@ -30,6 +32,45 @@ test "a lifetime isn't stretched to get clear of a neighbor" {
   install(edit airport, "a", "north", [], noon + day)
   install(edit airport, "b", "north", [], noon + day * 70)
   expect choose_expiry(airport, "a", airport.kiosk("a"), noon) == noon + day * 47 + 12h
+}
+
+// Making room between the airlines' wide gaps once shrank the area's to ten minutes.
+test "a kiosk that serves many small airlines still keeps clear of a large area's kiosks" {
+  var airport = airport_needing(north: 0, sk: 0), airlines = List<Text>()
+  for days in 46..90 {
+    airlines.push("airline-{days}")
+    airport.airlines["airline-{days}"] = Airline { minimum: 0 }
+    install(edit airport, "partner-{days}", "south", ["airline-{days}"], noon + day * days)
+  }
+
+  for number in 0..200 {
+    install(edit airport, "k{number}", "north", [], noon + day * 90)
+  }
+
+  install(edit airport, "a", "north", airlines, noon + day)
+
+  // A tenth of the maximum, shared among 244 neighbors, is 53 minutes.
+  expect choose_expiry(airport, "a", airport.kiosk("a"), noon) <= noon + day * 90 - 53m
+}
+
+// Every other kiosk is switching, and their expiries leave no room between them.
+test "the fullest airport has room for one more expiry, even with the shortest lifetime" {
+  var airport = airport_needing(north: 0, sk: 0)
+  airport.policy.max_lifetime_days = 1
+  install(edit airport, "a", "north", [], noon)
+  least = day / 10 / (max_kiosks - 1)
+  step = (least * 2).round_up(1s)
+  var last = noon + day + 500ms
+  for number in 1..max_kiosks {
+    install(edit airport, "k{number}", "north", [], last - step / 2)
+    edit other = airport.kiosks["k{number}"]
+    new = Credential { serial: "new-{number}", issued_at: noon, expires_at: last - step * 3 / 2 }
+    other.standing = :switching(Renewal { previous: other.credential(), new, due_by: noon + 5m })
+    last -= step * 2
+  }
+
+  expiry = choose_expiry(airport, "a", airport.kiosk("a"), noon)
+  expect noon + 12h <= expiry <= last
 }
 
 type Hours = Int where 0 <= it <= 90 * 24

@@ -53,6 +53,10 @@ pub fn start(
       and result.new.expires_at >= result.new.issued_at + 12h * airport.policy.max_lifetime_days
   }
 
+  claim if succeeds {
+    lifetimes.is_staggered(airport, id, kiosk, result.new.expires_at)
+  }
+
   // A kiosk that's in use may start exactly when it's in its turn and can be spared.
   claim if can_be_used(kiosk, now) {
     succeeds
