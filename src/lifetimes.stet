@@ -1,19 +1,23 @@
 // Staggers expiries. It only ever shortens a lifetime, and by no more than half.
-import ./airport { Airport, groups_of }
+import ./airport { Airport, Policy, groups_of }
 import ./kiosks { Kiosk, are_neighbors }
 
 // Another kiosk's expiry, and how far from it this kiosk's should be.
 data Neighbor { expires_at: Moment, gap: Duration }
 
-// Rule 4: an expiry is at least a tenth of the maximum lifetime, divided by the number of the
-// kiosk's neighbors, from that of each credential that they have or are switching to.
+// By at least a tenth of the maximum lifetime, divided by the number of neighbors.
+pub spec fn are_apart(first: Moment, second: Moment, policy: Policy, neighbors: Int) -> Bool {
+  (first - second).abs().micros()
+    >= (24h * policy.max_lifetime_days).micros() / 10 / max(neighbors, 1)
+}
+
+// Rule 4: this expiry is apart from that of each credential that a neighbor has or is switching to.
 pub spec fn is_staggered(airport: Airport, id: Str, kiosk: Kiosk, expires_at: Moment) -> Bool {
   count = airport.kiosks.count((other_id, other) => other_id != id and are_neighbors(kiosk, other))
-  least = 24h * airport.policy.max_lifetime_days / 10 / max(count, 1)
   every other_id, other in airport.kiosks {
-    other_id == id
-      or not are_neighbors(kiosk, other)
-      or every theirs in other.credentials() { (expires_at - theirs.expires_at).abs() >= least }
+    other_id == id or not are_neighbors(kiosk, other) or every theirs in other.credentials() {
+      are_apart(expires_at, theirs.expires_at, airport.policy, count)
+    }
   }
 }
 

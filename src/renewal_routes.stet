@@ -40,6 +40,11 @@ fn start_renewal(edit state: State, id: Str, serial: Str, now: Moment) -> Kiosk 
       and state.is_covered(result, renewal.due_by)
   }
 
+  claim if succeeds {
+    result.standing is :switching(renewal)
+      and state.is_staggered(id, result, renewal.new.expires_at)
+  }
+
   if state.holder(serial) is not none
       or state.retired.has(serial)
       or state.withdrawals.has(serial) {
@@ -52,9 +57,11 @@ fn start_renewal(edit state: State, id: Str, serial: Str, now: Moment) -> Kiosk 
     fail refused(refusal)
   }
 
+  spec expires_at = renewal.new.expires_at
   kiosk.standing = :switching(renewal)
   state.put_kiosk(id, kiosk)
-  proof state.is_covered_by_others(airport, id, kiosk, now + airport.policy.switch_time())
+  proof state.is_still_covered(airport, id, kiosk, now + airport.policy.switch_time())
+  proof state.is_still_staggered(airport, id, kiosk, expires_at)
   kiosk
 }
 

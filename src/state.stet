@@ -3,8 +3,9 @@ part lemmas/state
 
 import server/saved_state { Tx }
 import server/store
-import ./airport { Airline, Airport, Area, Group, Policy, default_policy, max_kiosks }
-import ./kiosks { Credential, Dates, Kiosk, Turn }
+import ./airport { Airline, Airport, Area, Policy, default_policy, max_kiosks }
+import ./kiosks { Credential, Dates, Kiosk, Turn, are_neighbors }
+import ./lifetimes
 import ./minimums { can_be_used, can_do_without }
 
 const max_areas = 500
@@ -179,6 +180,15 @@ pub State is saved_state.Stored {
     kept_minimums = tx.keeps_rule("a routine renewal keeps every minimum", minimums_kept)
     proved require kept_minimums
 
+    expiries_apart = kiosks.all_changes(before.kiosks, (id, was, now_is) => {
+      kiosk = now_is else return true
+      :switching(renewal) = kiosk.standing else return true
+      was?.standing == kiosk.standing or after.has_room_for(id, kiosk, renewal.new.expires_at)
+    })
+
+    kept_apart = tx.keeps_rule("a new expiry is apart from its neighbors'", expiries_apart)
+    proved require kept_apart
+
     none_stretched = kiosks.all_changes(before.kiosks, (_, was, now_is) => {
       earlier = was?.credentials() else []
       (now_is?.credentials() else []).all(credential => is_unstretched(credential, earlier, policy))
@@ -256,6 +266,30 @@ pub spec fn State.is_covered(self, kiosk: Kiosk, at: Moment) -> Bool {
   area_is_covered and every name in kiosk.airlines {
     @airlines.row(name) is some(airline)
       and airline.minimum <= rows.count(((_, it)) => it.airlines.has(name) and can_be_used(it, at))
+  }
+}
+
+fn State.has_room_for(self, id: Str, kiosk: Kiosk, expires_at: Moment) -> Bool {
+  claim result == @is_staggered(id, kiosk, expires_at)
+
+  rows = @kiosks.all().to_list()
+  count = rows.count(((other_id, other)) => other_id != id and kiosk.is_neighbor_of(other))
+  least = @policy.max_lifetime() / 10 / max(count, 1)
+  rows.all(((other_id, other)) => {
+    other_id == id
+      or not kiosk.is_neighbor_of(other)
+      or other.credentials().all(theirs => (expires_at - theirs.expires_at).abs() >= least)
+  })
+}
+
+// Rule 4, of the stored rows.
+pub spec fn State.is_staggered(self, id: Str, kiosk: Kiosk, expires_at: Moment) -> Bool {
+  rows = @kiosks.entries()
+  count = rows.count(((other_id, other)) => other_id != id and are_neighbors(kiosk, other))
+  every (other_id, other) in rows {
+    other_id == id or not are_neighbors(kiosk, other) or every theirs in other.credentials() {
+      lifetimes.are_apart(expires_at, theirs.expires_at, @policy, count)
+    }
   }
 }
 

@@ -39,9 +39,9 @@ fn switch(edit kiosk: Kiosk, lifetime: Duration, due_in: Duration = 5m) {
 }
 
 test "a routine renewal keeps every minimum" {
-  expect is_allowed(north: 1, sk: 1, kiosk => switch(edit kiosk, day))
-  expect not is_allowed(north: 2, sk: 1, kiosk => switch(edit kiosk, day))
-  expect not is_allowed(north: 1, sk: 2, kiosk => switch(edit kiosk, day))
+  expect is_allowed(north: 1, sk: 1, kiosk => switch(edit kiosk, day * 60))
+  expect not is_allowed(north: 2, sk: 1, kiosk => switch(edit kiosk, day * 60))
+  expect not is_allowed(north: 1, sk: 2, kiosk => switch(edit kiosk, day * 60))
 }
 
 test "a routine renewal keeps every minimum for the whole switch" {
@@ -54,14 +54,27 @@ test "a routine renewal keeps every minimum for the whole switch" {
   cover = Credential { serial: "cover", issued_at: noon, expires_at: noon + cover_lasts }
   _ = before.kiosks.update("b", kiosk => kiosk.standing = :holds(cover))
   expect is_enough == passes_rules(before, state => {
-    _ = state.kiosks.update("a", kiosk => switch(edit kiosk, day, due_in))
+    _ = state.kiosks.update("a", kiosk => switch(edit kiosk, day * 60, due_in))
   })
 }
 
 test "two kiosks that start in one change don't cover for each other" {
-  expect not passes_rules(state_needing(north: 1, sk: 0), state => {
+  north = each<Minimum>(0, 1)
+  expect (north == 0) == passes_rules(state_needing(north, sk: 0), state => {
     _ = state.kiosks.update("a", kiosk => switch(edit kiosk, day * 90))
     _ = state.kiosks.update("b", kiosk => switch(edit kiosk, day * 60))
+  })
+}
+
+test "a new expiry is apart from its neighbors'" {
+  // Kiosk b expires in a day, and a tenth of the maximum is 9.
+  expect is_allowed(north: 0, sk: 0, kiosk => switch(edit kiosk, day * 10))
+  (area, airline, is_stranger) =
+    each(("north", "DY", false), ("south", "SK", false), ("south", "DY", true))
+  expect is_stranger == is_allowed(north: 0, sk: 0, kiosk => {
+    kiosk.area = area
+    kiosk.airlines = Set.of<Text>([airline])
+    switch(edit kiosk, day * 10 - 1s)
   })
 }
 
@@ -106,7 +119,7 @@ test "a withdrawn credential never comes back" {
 
 test "a withdrawal takes all of a kiosk's credentials" {
   var before = state_needing(north: 0, sk: 0)
-  _ = before.kiosks.update("a", kiosk => switch(edit kiosk, day))
+  _ = before.kiosks.update("a", kiosk => switch(edit kiosk, day * 60))
   recorded = each(0..=2)
   expect (recorded == 2) == passes_rules(before, state => {
     for credential in (state.kiosks.get("a")?.credentials() else [])[..recorded] {

@@ -1,71 +1,77 @@
 // Lemmas for the proofs of `State.rules`.
 part of state
 
-// A renewal is decided on a copy of the rows. The other kiosks that it counted there are still in
-// the table once this one has been edited.
-pub proof fn State.is_covered_by_others(self, airport: Airport, id: Str, kiosk: Kiosk, at: Moment) {
-  require every name: Text { identical(airport.areas.get(name), @areas.row(name)) }
-  require every name: Text { identical(airport.airlines.get(name), @airlines.row(name)) }
-  require every other: Text {
-    other == id or identical(airport.kiosks.get(other), @kiosks.row(other))
-  }
+// A renewal is decided on a copy of the rows, and then edits only its own kiosk.
+spec fn State.agrees_but_for(self, airport: Airport, id: Str) -> Bool {
+  airport.policy == @policy
+    and (every name: Text { identical(airport.areas.get(name), @areas.row(name)) })
+    and (every name: Text { identical(airport.airlines.get(name), @airlines.row(name)) })
+    and every other: Text {
+      other == id or identical(airport.kiosks.get(other), @kiosks.row(other))
+    }
+}
 
+pub proof fn State.is_still_covered(self, airport: Airport, id: Str, kiosk: Kiosk, at: Moment) {
+  require @agrees_but_for(airport, id)
   claim if can_do_without(airport, id, kiosk, at) { @is_covered(kiosk, at) }
 
-  others_are_stored(self, airport.kiosks, id, :area(kiosk.area), at)
+  (entries, rows) = (airport.kiosks.entry_list(), @kiosks.entries())
+  counts_no_more(entries, rows, id, (_, it) => it.area == kiosk.area and can_be_used(it, at))
   prove every name in kiosk.airlines {
     airport.kiosks.count(
       (other, it) => other != id and it.airlines.has(name) and can_be_used(it, at)
-    ) <= @kiosks.entries().count(((_, it)) => it.airlines.has(name) and can_be_used(it, at))
+    ) <= rows.count(((_, it)) => it.airlines.has(name) and can_be_used(it, at))
   } by {
-    others_are_stored(self, airport.kiosks, id, :airline(name), at)
+    counts_no_more(entries, rows, id, (_, it) => it.airlines.has(name) and can_be_used(it, at))
   }
 }
 
-proof fn others_are_stored(
-  state: State,
-  kiosks: Map<Text, Kiosk>,
+pub proof fn State.is_still_staggered(
+  self,
+  airport: Airport,
   id: Str,
-  group: Group,
-  at: Moment,
+  kiosk: Kiosk,
+  expires_at: Moment,
 ) {
-  require every other: Text {
-    other == id or identical(kiosks.get(other), state.kiosks.row(other))
-  }
+  require @agrees_but_for(airport, id), lifetimes.is_staggered(airport, id, kiosk, expires_at)
+  claim @is_staggered(id, kiosk, expires_at)
 
-  claim kiosks.count((other, it) => other != id and group.has(it) and can_be_used(it, at))
-    <= state.kiosks.entries().count(((_, it)) => group.has(it) and can_be_used(it, at))
-
-  is_counted_in(
-    kiosks.entry_list(),
-    state.kiosks.entries(),
-    id,
-    it => group.has(it) and can_be_used(it, at),
-  )
+  (entries, rows) = (airport.kiosks.entry_list(), @kiosks.entries())
+  counts_no_more(entries, rows, id, (other, it) => other != id and are_neighbors(kiosk, it))
+  counted = airport.kiosks.count((other, it) => other != id and are_neighbors(kiosk, it))
+  stored = rows.count(((other, it)) => other != id and are_neighbors(kiosk, it))
+  more_neighbors_need_less(expires_at, @policy, counted, stored)
 }
 
-proof fn is_counted_in(
+proof fn more_neighbors_need_less(first: Moment, policy: Policy, fewer: Int, more: Int) {
+  require fewer <= more
+  claim every second: Moment {
+    if lifetimes.are_apart(first, second, policy, fewer) {
+      lifetimes.are_apart(first, second, policy, more)
+    }
+  }
+}
+
+// Each kiosk that's counted in the copy has a row of its own that's counted too.
+proof fn counts_no_more(
   entries: [MapEntry<Text, Kiosk>],
   rows: [(Text, Kiosk)],
   id: Str,
-  counts: fn(Kiosk) -> Bool,
+  counts: fn(Text, Kiosk) -> Bool,
 ) {
   require entries.all_distinct(it => it.key)
   require every entry in entries {
     entry.key == id or any row in rows { row.0 == entry.key and identical(row.1, entry.value) }
   }
 
-  claim entries.count(it => it.key != id and counts(it.value)) <= rows.count(row => counts(row.1))
+  claim entries.count(it => it.key != id and counts(it.key, it.value))
+    <= rows.count(row => counts(row.0, row.1))
 
-  if entries.size > 0 {
-    last = entries[entries.size - 1]
-    rest = entries[..entries.size - 1]
-    if last.key == id {
-      is_counted_in(rest, rows, id, counts)
-    } else if rows.find_where(row => row.0 == last.key and identical(row.1, last.value))
-        is some(at) {
-      is_counted_in(rest, rows.without(at), id, counts)
-    }
+  last = entries.last() else return
+  rest = entries[..entries.size - 1]
+  match rows.find_where(row => row.0 == last.key and identical(row.1, last.value)) {
+    some(at) => counts_no_more(rest, rows.without(at), id, counts)
+    none => counts_no_more(rest, rows, id, counts)
   }
 }
 
