@@ -1,5 +1,5 @@
-// The stored data, and the rules that every change has to pass.
-part lemmas/state
+// The stored data. The rules that every change has to pass are in state_rules.stet.
+part state_rules, state_lemmas
 
 import server/saved_state { Tx }
 import server/store
@@ -70,45 +70,6 @@ pub spec fn State.holds(self, id: Str, credential: Credential) -> Bool {
   @kiosks.row(id) is some(kiosk) and kiosk.has(credential)
 }
 
-// Whether a kiosk has this credential, with these very dates, or has given it up.
-pub spec fn State.has_seen(self, credential: Credential) -> Bool {
-  @retired.row(credential.serial) == credential.dates() or any id: Text { @holds(id, credential) }
-}
-
-// Rule 2, over a serial's whole life. No credential is ever forgotten, and each was within the
-// maximum when it was first seen. `has_one_life` adds that no two of them share a serial.
-spec fn keeps_history(before: State, after: State) -> Bool {
-  every it: Credential {
-    if before.has_seen(it) {
-      after.has_seen(it)
-    } else {
-      not after.has_seen(it) or it.expires_at - it.issued_at <= 24h * after.policy.max_lifetime_days
-    }
-  }
-}
-
-// A credential that a kiosk has isn't withdrawn, and nothing else on record contradicts it.
-pub spec fn State.is_valid(self) -> Bool {
-  every id: Text {
-    every held: Credential {
-      if @holds(id, held) { @is_sound(id, held) }
-    }
-  }
-}
-
-pub spec fn State.is_sound(self, id: Str, credential: Credential) -> Bool {
-  @withdrawals.row(credential.serial) is none
-    and (@retired.row(credential.serial) is none
-      or @retired.row(credential.serial) == credential.dates())
-    and every other_id: Text {
-      every other: Credential {
-        if @holds(other_id, other) and other.serial == credential.serial {
-          other_id == id and other == credential
-        }
-      }
-    }
-}
-
 // Returns the kiosk that has a credential with this serial.
 pub fn State.holder(self, serial: Str) -> (Text, Kiosk)? {
   claim if result is some((id, kiosk)) {
@@ -162,141 +123,4 @@ fn State.retire_credentials(edit self, id: Str, kept: [Credential]) {
 // Whether this serial was given up with other dates than these.
 pub fn State.is_redated(self, credential: Credential) -> Bool {
   @retired.get(credential.serial) is some(dates) and dates != credential.dates()
-}
-
-pub State is saved_state.Stored {
-  fn rules(before: State, after: State, edit tx: Tx) {
-    // A new table won't compile until it's listed here.
-    State { policy, areas, airlines, kiosks, withdrawals, retired, turns: _, reviews: _ } = after
-
-    // Time only takes kiosks out of use, so it's enough to look at the end of a switch.
-    minimums_kept = kiosks.all_changes(before.kiosks, (_, was, now_is) => {
-      kiosk = now_is else return true
-      :switching(renewal) = kiosk.standing else return true
-      end = max(renewal.due_by, tx.now + policy.switch_time())
-      was?.status(tx.now) != :in_use or after.has_minimums(kiosk, end)
-    })
-
-    kept_minimums = tx.keeps_rule("a routine renewal keeps every minimum", minimums_kept)
-    proved require kept_minimums
-
-    expiries_apart = kiosks.all_changes(before.kiosks, (id, was, now_is) => {
-      kiosk = now_is else return true
-      :switching(renewal) = kiosk.standing else return true
-      was?.standing == kiosk.standing or after.has_room_for(id, kiosk, renewal.new.expires_at)
-    })
-
-    kept_apart = tx.keeps_rule("a new expiry is apart from its neighbors'", expiries_apart)
-    proved require kept_apart
-
-    none_stretched = kiosks.all_changes(before.kiosks, (_, was, now_is) => {
-      earlier = was?.credentials() else []
-      (now_is?.credentials() else []).all(credential => is_unstretched(credential, earlier, policy))
-    })
-
-    tx.guard_rule("no credential is stretched", none_stretched)
-
-    dates_kept = kiosks.all_changes(before.kiosks, (_, was, now_is) => {
-      held = now_is?.credentials() else []
-      held.all(it => not after.is_redated(it))
-        and (was?.credentials() else []).all(
-          it => held.has(it) or retired.get(it.serial) == it.dates()
-        )
-    })
-
-    retired_final = retired.all_old_rows(before.retired, _ => false)
-    tx.guard_rule("a serial keeps its dates for good", dates_kept and retired_final)
-
-    withdrawals_final = withdrawals.all_changes(before.withdrawals, (serial, was, _) => {
-      was is none and after.holder(serial) is none
-    })
-
-    none_revived = kiosks.all_changes(before.kiosks, (_, _, now_is) => {
-      (now_is?.credentials() else []).all(credential => not withdrawals.has(credential.serial))
-    })
-
-    tx.guard_rule("a withdrawn credential never comes back", withdrawals_final and none_revived)
-
-    all_withdrawn = kiosks.all_changes(before.kiosks, (_, was, now_is) => {
-      now_is?.standing != :withdrawn
-        or (was?.credentials() else []).all(it => withdrawals.has(it.serial))
-    })
-
-    kept_all_withdrawn =
-      tx.keeps_rule("a withdrawal takes all of a kiosk's credentials", all_withdrawn)
-    proved require kept_all_withdrawn
-
-    // No route or job can break those rules. Only the tests that do so on purpose skip this.
-    if not tx.skips_proof {
-      proved require if before.is_valid() { after.is_valid() }
-      proved require if before.is_valid() { none_stretched }
-      proved require if before.is_valid() { dates_kept and retired_final }
-      proved require if before.is_valid() { withdrawals_final and none_revived }
-      proved require if before.is_valid() { keeps_history(before, after) }
-    }
-
-    tx.guard_rule("areas fit", areas.size() <= max_areas, message: "There are too many areas.")
-    airlines_fit = airlines.size() <= max_airlines
-    tx.guard_rule("airlines fit", airlines_fit, message: "There are too many airlines.")
-    tx.guard_rule("kiosks fit", kiosks.size() <= max_kiosks, message: "There are too many kiosks.")
-  }
-}
-
-// Whether this kiosk's area and airlines have their minimums at that moment. It counts the stored
-// rows for itself, so that it doesn't share a slip with the code that decides.
-fn State.has_minimums(self, kiosk: Kiosk, at: Moment) -> Bool {
-  claim result == @is_covered(kiosk, at)
-
-  rows = @kiosks.all().to_list()
-  area = @areas.get(kiosk.area) else return false
-  area.minimum <= rows.count(((_, it)) => it.area == kiosk.area and it.status(at) is :in_use)
-    and kiosk.airlines.all(name => {
-      @airlines.get(name) is some(airline)
-        and airline.minimum
-          <= rows.count(((_, it)) => it.airlines.has(name) and it.status(at) is :in_use)
-    })
-}
-
-// Rule 1, of the stored rows.
-pub spec fn State.is_covered(self, kiosk: Kiosk, at: Moment) -> Bool {
-  rows = @kiosks.entries()
-  area_is_covered = @areas.row(kiosk.area) is some(area)
-    and area.minimum <= rows.count(((_, it)) => it.area == kiosk.area and can_be_used(it, at))
-
-  area_is_covered and every name in kiosk.airlines {
-    @airlines.row(name) is some(airline)
-      and airline.minimum <= rows.count(((_, it)) => it.airlines.has(name) and can_be_used(it, at))
-  }
-}
-
-fn State.has_room_for(self, id: Str, kiosk: Kiosk, expires_at: Moment) -> Bool {
-  claim result == @is_staggered(id, kiosk, expires_at)
-
-  rows = @kiosks.all().to_list()
-  count = rows.count(((other_id, other)) => other_id != id and kiosk.is_neighbor_of(other))
-  least = @policy.max_lifetime() / 10 / max(count, 1)
-  rows.all(((other_id, other)) => {
-    other_id == id
-      or not kiosk.is_neighbor_of(other)
-      or other.credentials().all(theirs => (expires_at - theirs.expires_at).abs() >= least)
-  })
-}
-
-// Rule 4, of the stored rows.
-pub spec fn State.is_staggered(self, id: Str, kiosk: Kiosk, expires_at: Moment) -> Bool {
-  rows = @kiosks.entries()
-  count = rows.count(((other_id, other)) => other_id != id and are_neighbors(kiosk, other))
-  every (other_id, other) in rows {
-    other_id == id or not are_neighbors(kiosk, other) or every theirs in other.credentials() {
-      lifetimes.are_apart(expires_at, theirs.expires_at, @policy, count)
-    }
-  }
-}
-
-// A credential that the kiosk already had keeps its dates, and a new one is within the maximum.
-fn is_unstretched(credential: Credential, earlier: [Credential], policy: Policy) -> Bool {
-  match earlier.first_where(it => it.serial == credential.serial) {
-    some(original) => credential == original
-    none => credential.lifetime() <= policy.max_lifetime()
-  }
 }
