@@ -76,12 +76,12 @@ fn planned_outage(kiosk: Kiosk, turn: Turn?, turn_length: Duration, now: Moment)
   match (kiosk.outlook(now), turn) {
     (:down, _) => Outage { from: now, until: none }
     (:back_by(due_by), _) => Outage { from: now, until: due_by }
-    (:in_use_until(_), some(own)) => Outage { from: own.from, until: own.until }
+    (:in_use_until(expires_at), some(own)) if own.is_usable(now, expires_at) => Outage {
+      from: own.from,
+      until: own.until,
+    }
 
     // It expires, and is then replaced at once.
-    (:in_use_until(expires_at), none) => Outage {
-      from: expires_at,
-      until: expires_at + turn_length,
-    }
+    (:in_use_until(expires_at), _) => Outage { from: expires_at, until: expires_at + turn_length }
   }
 }

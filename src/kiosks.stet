@@ -101,8 +101,10 @@ pub fn Kiosk.outlook(self, now: Moment) -> Outlook {
   }
 }
 
+// `issued_at` is rounded down, so the renewal may have begun up to a second after it. A routine one
+// always begins at least a minute before the expiry.
 fn Renewal.is_routine(self) -> Bool {
-  @previous is some(previous) and @new.issued_at < previous.expires_at
+  @previous is some(previous) and previous.expires_at - @new.issued_at >= 1s
 }
 
 // The time that's set aside for a kiosk's routine renewal.
@@ -111,3 +113,8 @@ pub data Turn { from: Moment, until: Moment, in_quiet_hours: Bool }
 pub fn Turn.start_by(self) -> Moment { @from + (@until - @from) / 2 }
 
 pub fn Turn.is_open(self, now: Moment) -> Bool { @from <= now < @start_by() }
+
+// It can still be started, and ends before the kiosk's credential does.
+pub fn Turn.is_usable(self, now: Moment, expires_at: Moment) -> Bool {
+  now < @start_by() and @until <= expires_at
+}

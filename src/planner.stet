@@ -83,7 +83,7 @@ fn spare_kiosks(airport: Airport, now: Moment) -> (Map<Group, Size>, List<Int>) 
 // A turn is lost once it's too late to start, or if the policy has changed its length.
 fn Planner.slot_to_keep(self, previous: Turn?, expires_at: Moment) -> Int? {
   turn = try previous
-  is_usable = @now < turn.start_by() and turn.until <= expires_at
+  is_usable = turn.is_usable(@now, expires_at)
   if is_usable and turn.until - turn.from == @turn_length { @slot_at(turn.from) } else { none }
 }
 
