@@ -72,6 +72,10 @@ pub fn start(
 
   claim if kiosk.standing is :withdrawn | :switching(_) or kiosk.is_out_of_order { fails }
 
+  // Plans and forecasts count on it coming back only if it was in use.
+  claim if succeeds and result.is_routine() { can_be_used(kiosk, now) }
+  claim if succeeds and can_be_used(kiosk, now + 1s) { result.is_routine() }
+
   // It remembers the credential to go back to, and when the kiosk is due back.
   claim if succeeds {
     result.previous == kiosk.credential()
