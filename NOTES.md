@@ -33,6 +33,8 @@
   less. The first half of that is filled first, and an earlier turn is given only if it's all full.
 - A turn stays where it is unless it's missed, becomes unsafe, can move into quiet hours, or is
   needed by a kiosk that expires no later. So an agent should read the plan again before each turn.
+- While a new plan is waiting to be saved, as for a moment after the clock jumps, the plan and the
+  forecast show what it would be now. Its new turns can't be started until it's saved, and may move.
 - If an area or an airline has no kiosk to spare, its kiosks get no turns. Each is left to expire,
   and may then be renewed at once. Lower the minimum to renew them sooner.
 

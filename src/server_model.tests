@@ -1,0 +1,225 @@
+// Sends generated requests to the real server, with power cuts between them, and compares what it
+// then says with a plain record of what it acknowledged. This covers what the proofs don't: that
+// each route passes on what it was sent, and saves and shows the answer.
+import json
+import server/scenarios { Reply, day, move_clock, power_loss, start, wait }
+import ./main { agent, operator, with_server }
+import ./scenes { add_kiosk_holding, begin, is_valid, moment_at, set_minimums }
+
+with scenarios
+
+type Id = a | b | c
+
+// It picks one of the serials that have been seen, counting back from the newest.
+type Pick = Int where 0 <= it <= 3
+
+type Action =
+  | renew(Id)
+  | renew_next  // in its turn
+  | complete(Id)
+  | fail_renewal(Id, old_credential_works: Bool)
+  | withdraw(Id)
+  | reinstate(Id)
+  | enter_again(Id, Pick, keeps_dates: Bool)  // after removing it
+  | wait_days
+  | lose_power
+
+type Actions = List<Action> where it.size <= 14
+
+data Entered { held: Text? = none, pending: Text? = none, is_withdrawn: Bool = false }
+data Life { issued_at: Moment, expires_at: Moment }
+
+type Model {
+  kiosks: Map<Text, Entered> = Map(),
+  lives: Map<Text, Life> = Map(),  // by serial
+  withdrawn: Set<Text> = Set(),
+}
+
+// Of the three kiosks, SK needs this many.
+const minimum = 2
+
+fn Model.is_in_use(self, kiosk: Entered, at: Moment) -> Bool {
+  kiosk.pending is none and kiosk.held is some(serial) and at < @lives[serial].expires_at
+}
+
+fn Model.is_held(self, serial: Str) -> Bool {
+  @kiosks.any((_, kiosk) => kiosk.held == serial or kiosk.pending == serial)
+}
+
+fn Model.enter(edit self, id: Str, serial: Str, life: Life) {
+  is_allowed =
+    not @is_held(serial) and not @withdrawn.has(serial) and (@lives.get(serial) else life) == life
+  reply = add_kiosk_holding(id, serial, life.issued_at, life.expires_at)
+  expect reply.status() == if is_allowed { 201 } else { 409 }
+  if is_allowed {
+    @kiosks[id] = Entered { held: serial }
+    @lives[serial] = life
+  }
+}
+
+fn Model.renew(edit self, id: Str, is_its_turn: Bool) {
+  now = Clock.now()
+  reply = begin(id)
+  kiosk = @kiosks.get(id) else {
+    expect reply.status() == 404
+    return
+  }
+
+  cover = @kiosks.count((other_id, other) => other_id != id and @is_in_use(other, now + 5m))
+  is_allowed = kiosk.pending is none
+    and not kiosk.is_withdrawn
+    and (not @is_in_use(kiosk, now) or is_its_turn and cover >= minimum)
+  expect reply.status() == if is_allowed { 201 } else { 409 }
+  if not is_allowed { return }
+
+  serial = reply.text_at("renewal.credential.serial")
+  life = life_at(reply, "renewal.credential")
+  expect not @lives.has(serial) and day * 45 <= life.expires_at - life.issued_at <= day * 90
+  for theirs, other in @lives {
+    is_neighbors = @is_held(theirs) and kiosk.held != theirs
+    expect not is_neighbors or (life.expires_at - other.expires_at).abs() >= day * 4
+  }
+
+  @lives[serial] = life
+  @kiosks[id].pending = serial
+}
+
+// With no renewal under way, it names a serial that was never issued.
+fn Model.report(edit self, id: Str, outcome: Str, body: Str, held_after: Text?) {
+  kiosk = @kiosks.get(id) else return
+  reply = agent().post("/kiosks/{id}/renewals/{kiosk.pending else "unknown"}/{outcome}", body)
+  expect reply.status() == if kiosk.pending is none { 409 } else { 200 }
+  if kiosk.pending is not none { @kiosks[id] = Entered { held: held_after } }
+}
+
+fn Model.act(edit self, action: Action) {
+  match action {
+    :renew(id) => @renew(id.name, is_its_turn: has_open_turn(id.name))
+    :renew_next => {
+      plan = agent().get("/plan")
+      if plan.int_at("turns.size") == 0 { return }
+      move_clock(max(moment_at(plan, "turns.0.from") - Clock.now(), 0s) + 1s)
+      @renew(plan.text_at("turns.0.kiosk"), is_its_turn: true)
+    }
+    :complete(id) => @report(id.name, "complete", "", @kiosks.get(id.name)?.pending)
+    :fail_renewal(id, works) => {
+      body = json.object().put("old_credential_works", works).finish()
+      @report(id.name, "fail", body, if works { @kiosks.get(id.name)?.held } else { none })
+    }
+    :withdraw(id) => if @kiosks.get(id.name) is some(kiosk) {
+      expect operator().post("/kiosks/{id}/withdraw", "").status() == 200
+      @withdrawn.extend([kiosk.held, kiosk.pending].filter_map(serial => serial))
+      @kiosks[id.name] = Entered { is_withdrawn: true }
+    }
+    :reinstate(id) => if @kiosks.get(id.name) is some(kiosk) {
+      status = operator().post("/kiosks/{id}/reinstate", "").status()
+      expect status == if kiosk.is_withdrawn { 200 } else { 409 }
+      @kiosks[id.name].is_withdrawn = false
+    }
+    :enter_again(id, pick, keeps_dates) => {
+      was_there = @kiosks.swap_remove(id.name) is not none
+      expect operator().delete("/kiosks/{id}").status() == if was_there { 204 } else { 404 }
+      serial = @lives.keys().reversed()[pick % @lives.size]
+      fresh = Life { issued_at: Clock.now() - 1h, expires_at: Clock.now() + day * 89 }
+      @enter(id.name, serial, if keeps_dates { @lives[serial] } else { fresh })
+    }
+    :wait_days => {
+      move_clock(day * 12)
+      wait(3s)  // The job that saves a new plan takes up to 2 s to notice that the date has jumped.
+    }
+    :lose_power => {
+      power_loss()
+      start([])
+    }
+  }
+}
+
+fn life_at(reply: Reply, path: Str) -> Life {
+  Life {
+    issued_at: moment_at(reply, "{path}.issued_at"),
+    expires_at: moment_at(reply, "{path}.expires_at"),
+  }
+}
+
+fn has_open_turn(id: Str) -> Bool {
+  plan = agent().get("/plan")
+  List.filled_by(plan.int_at("turns.size"), number => "turns.{number}").any(turn => {
+    plan.text_at("{turn}.kiosk") == id and moment_at(plan, "{turn}.from") <= Clock.now()
+  })
+}
+
+fn Model.compare(self) {
+  now = Clock.now()
+  for serial, life in @lives {
+    expect is_valid(serial) == (@is_held(serial) and now < life.expires_at)
+  }
+
+  for id in Id.all {
+    shown = agent().get("/kiosks/{id}")
+    expect shown.status() == if @kiosks.has(id.name) { 200 } else { 404 }
+    kiosk = @kiosks.get(id.name) else continue
+    expect (shown.text_at("status") == "withdrawn") == kiosk.is_withdrawn
+    expect (shown.text_at("status") == "in_use") == @is_in_use(kiosk, now)
+    if kiosk.held is some(serial) {
+      expect shown.text_at("credential.serial") == serial
+      expect life_at(shown, "credential") == @lives[serial]
+    }
+  }
+
+  forecast = agent().get("/forecast")
+  in_use = @kiosks.filter_map((_, kiosk) => if @is_in_use(kiosk, now) { kiosk.held } else { none })
+  expect forecast.int_at("airlines.0.in_use") == in_use.size
+  if in_use.size < minimum {
+    expect forecast.is_time_near("first_shortfall.at", 0s)
+  } else {
+    expiries = in_use.map(serial => @lives[serial].expires_at).sorted()
+    expect moment_at(forecast, "airlines.0.short_if_renewals_stop_at")
+      == expiries[in_use.size - minimum]
+  }
+}
+
+fn run(actions: [Action]) {
+  with_server(() => {
+    set_minimums(area: 0, airline: minimum)
+    var model = Model {}
+    now = Clock.now()
+    for id in Id.all {
+      model.enter(id.name, "first-{id}", Life {
+        issued_at: now - day * 70,
+        expires_at: now + day * 20,
+      })
+    }
+
+    for action in actions {
+      model.act(action)
+      model.compare()
+    }
+
+    model.act(:lose_power)
+    model.compare()
+  })
+}
+
+test "the server agrees with a plain record of what it acknowledged" (actions: Actions) {
+  run(actions)
+}
+
+test "each kind of change outlasts a power cut" {
+  story: List<Action> = [
+    :renew_next,
+    :complete(:a),
+    :renew_next,
+    :fail_renewal(:b, true),
+    :renew_next,
+    :fail_renewal(:b, false),
+    :renew(:b),
+    :withdraw(:b),
+    :reinstate(:b),
+    :enter_again(:b, 1, false),
+    :enter_again(:b, 1, true),
+    :wait_days,
+    :enter_again(:b, 0, true),
+  ]
+
+  run(story.flat_map(action => [action, :lose_power]))
+}
