@@ -75,6 +75,12 @@ proof fn counts_no_more(
   }
 }
 
+// The rule looks only at the end of a switch, and this is why that covers all of it.
+pub proof fn is_covered_until_then(state: State, kiosk: Kiosk, at: Moment, end: Moment) {
+  require at <= end, state.is_covered(kiosk, end)
+  claim state.is_covered(kiosk, at)
+}
+
 pub proof fn new_state_is_valid() { claim State {}.is_valid() }
 
 pub proof fn has_one_life(state: State, first: Credential, second: Credential) {
