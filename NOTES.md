@@ -27,10 +27,11 @@
 
 ## Other rules
 **Turns**
-- A turn is twice `switch_minutes` long, and is quiet only if all of it is inside the quiet hours. An
-  area with no quiet hours may renew at any time.
-- Turns fall in the last quarter of the maximum lifetime before expiry, or the last 30 days if that's
-  less. The first half of that is filled first, and an earlier turn is given only if it's all full.
+- A turn is twice `switch_minutes` long, and is quiet only if all of it is inside the quiet hours.
+  An area with no quiet hours may renew at any time.
+- Turns fall in the last quarter of the maximum lifetime before expiry, or the last 30 days if
+  that's less. The first half of that is filled first, and an earlier turn is given only if it's all
+  full.
 - A turn stays where it is unless it's missed, becomes unsafe, can move into quiet hours, or is
   needed by a kiosk that expires no later. So an agent should read the plan again before each turn.
 - While a new plan is waiting to be saved, as for a moment after the clock jumps, the plan and the
@@ -44,15 +45,15 @@
 - After a failure, a kiosk whose old credential works gets another turn. One whose old credential
   doesn't has none, and may try again at once.
 - A new lifetime is between half the maximum and all of it, and is chosen when the renewal starts.
-- Entering a kiosk, or editing its area or airlines, may leave neighbors that expire together. They're
-  moved apart when they're next renewed.
+- Entering a kiosk, or editing its area or airlines, may leave neighbors that expire together.
+  They're moved apart when they're next renewed.
 - A kiosk that's out of order counts toward no minimum, and can't start a renewal.
 
 **Withdrawals and removals**
 - A withdrawal also takes any credential that the kiosk is switching to. The kiosk gets no new one
   until an operator reinstates it.
-- A withdrawal may use the store's reserve when the disk is full. If it still can't be saved, it gets
-  507 and has to be sent again.
+- A withdrawal may use the store's reserve when the disk is full. If it still can't be saved, it
+  gets 507 and has to be sent again.
 - Removing or editing a kiosk, or raising a minimum, is never refused for a shortage.
 - A credential is not valid once its kiosk is removed, or a renewal leaves it behind. Its serial may
   be entered again, for any kiosk, but only with exactly the dates that it had, and not if it was

@@ -52,30 +52,59 @@ Each setting is a list of `name:token`, separated by commas. It listens on `HOST
 | `POST /kiosks/:id/renewals/:serial/fail` | Reports that it doesn't, with `old_credential_works` true or false |
 
 An agent mustn't touch a kiosk until its start gets 201. A refusal looks like
-`{"error":"area_minimum","message":"…"}`. Any write can be retried under an `idempotency-key` header.
-`GET /healthz` needs no token.
+`{"error":"area_minimum","message":"…"}`. Any write can be retried under an `idempotency-key`
+header. `GET /healthz` needs no token.
 
 ## What's proved, and what isn't
 
-**Proved,** of the functions that make each decision:
-- A kiosk that's in use may start renewing exactly when it's in its turn, and its area and airlines
-  have their minimums without it for the whole time allowed for the switch.
-- A kiosk whose credential is missing or expired may always start, unless it's withdrawn or out of
-  order.
-- A new credential's lifetime is never over the maximum.
-- Withdrawing leaves a kiosk with no credential, and no start or report of a renewal undoes that. A
-  serial that's on record as withdrawn is never called valid.
-- Given when each kiosk is out of use, the time reported for a group is its first shortfall, and the
-  airline that's named is the earliest. Working out when each is out of use is only tested.
+The numbers are those of the rules in NOTES.md. Proofs about saved data take the store's word for
+what its tables do, and no proof says that a request can't panic or run out of time.
 
-**Checked on every change,** whichever route makes it: a routine start leaves every minimum met, no
-credential is over the maximum when it's added or has its dates edited, and no kiosk holds a
-withdrawn serial.
+**Proved for every route and job,** and also checked on each change as the server runs:
+- (1) When a kiosk that's in use starts switching, its area and airlines have their minimums without
+  it for the whole time allowed for the switch. A report that comes later than that isn't covered.
+- (2) A credential is within the maximum when it's first entered or issued, and its serial never has
+  any other dates, even after a removal or a renewal.
+- (3) Withdrawing a kiosk puts all of its credentials on record as withdrawn. That record never
+  changes, and no kiosk has those serials again.
+- (4) When a renewal starts, its expiry is at least a tenth of the maximum, divided by the number of
+  the kiosk's neighbors, from each of theirs. With 90 days, that's a day for 9 neighbors and 6
+  minutes for 1,999. It says nothing of dates that an operator enters, or kiosks that become
+  neighbors later.
 
-**Only tested:** that the routes give those functions the right data and save their answers; the
-choice of turns; quiet hours and clock changes; that expiries end up apart; who may call what; and
-that acknowledged changes survive crashes. The planner can find every usable turn for one group, but
-where areas and airlines overlap it may miss a plan that exists. The forecast then shows the result.
+Most of (2) and (3) is proved from a new server on. Data from an earlier release meets what those
+proofs suppose, but has no record of the serials that were removed or replaced before the upgrade.
+
+**Proved of the functions that the routes call:**
+- A kiosk that's in use may start renewing exactly when it's in its turn and can be spared. One
+  whose credential is missing or expired may always start, unless it's withdrawn, out of order or
+  already switching. A new lifetime is between half the maximum and all of it.
+- A report changes a kiosk only if it names the renewal that's under way. Success installs that
+  renewal's credential. Failure goes back to the old one if it still works, and otherwise leaves
+  none.
+- A withdrawal is refused only if there's no such kiosk. A serial is called valid exactly when it
+  isn't withdrawn, a kiosk has it, and it hasn't expired.
+- An entered credential is accepted exactly when its dates are in order, it's been issued, it's
+  within the maximum, and its serial isn't in use, withdrawn or on record with other dates.
+- (5) Given the kiosks and their turns, each airline's and area's `in_use`, `short_at` and
+  `short_if_renewals_stop_at` are exact, and `first_shortfall` is the earliest of any airline. One
+  that's short now is reported now. That's under what NOTES.md says the forecast supposes, so it
+  doesn't look past each kiosk's next turn.
+
+**Only checked as the server runs:** the limits on how many kiosks, areas and airlines there are,
+and that a newly made serial has never been used.
+
+**Only tested:**
+- (6) That acknowledged changes survive crashes and power cuts.
+- That each route passes on what it was sent, and shows the answer. Generated requests are compared
+  with a plain record, in src/server_model.tests.
+- That the search for an expiry ends, even in the fullest airport, and that it usually leaves wider
+  gaps than rule 4 needs.
+- That a withdrawal gets through on a full disk, if the store can use its reserve.
+- Who may call what, quiet hours and clock changes, the choice of turns, and keeping them up to
+  date. The planner can find every usable turn for one group, but where areas and airlines overlap
+  it may miss a plan that exists. The forecast then shows the result.
 
 It takes 2,000 kiosks with 100 airlines each, 500 areas and 500 airlines. At that size, the slowest
-request that we measured took half a second, and the server used under 200 MB.
+request that we measured took half a second, and the server used under 200 MB. Each serial
+that's given up is kept for good, and takes about 300 bytes of memory.
