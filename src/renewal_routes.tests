@@ -1,7 +1,10 @@
 import tasks
 import server/scenarios { day, kill }
 import ./main { agent, with_server }
-import ./scenes { add_kiosk, begin, report_failure, report_success, set_minimums, status_of }
+import ./scenes {
+  add_kiosk, add_kiosks, begin, report_failure, report_success, set_minimums, status_of,
+  wait_for_next_turn,
+}
 
 with scenarios
 
@@ -50,6 +53,24 @@ test "whatever fails, a retry gets the renewal that was saved" {
     retry = keyed.post("/kiosks/k1/renewals", "")
     if first.end is :status(201) { expect retry.body == first.body }
     expect report_success(retry).text_at("status") == "in_use"
+  })
+}
+
+test "a retried start gives no leave to touch a kiosk once its renewal has been called off" {
+  with_server(() => {
+    set_minimums(area: 1, airline: 1)
+    add_kiosks(2, Clock.now() + 1h)
+    keyed = agent().with_header("idempotency-key", "once")
+    expect wait_for_next_turn() == "k0"
+    lost = keyed.post("/kiosks/k0/renewals", "")
+
+    // The agent never saw that reply, so the kiosk is put back in use, and covers for the other.
+    _ = report_failure(lost, old_credential_works: true)
+    expect wait_for_next_turn() == "k1"
+    expect begin("k1").status() == 201
+    retry = keyed.post("/kiosks/k0/renewals", "")
+    expect retry.status() == 409 and retry.text_at("error") == "not_under_way"
+    expect status_of("k0") == "in_use"
   })
 }
 
