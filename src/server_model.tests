@@ -4,7 +4,7 @@
 import json
 import server/scenarios { Reply, day, move_clock, power_loss, start, wait }
 import ./main { agent, operator, with_server }
-import ./scenes { add_kiosk_holding, begin, is_valid, moment_at, set_minimums }
+import ./scenes { add_kiosk_holding, is_valid, moment_at, set_minimums }
 
 with scenarios
 
@@ -29,10 +29,14 @@ type Actions = List<Action> where it.size <= 14
 data Entered { held: Text? = none, pending: Text? = none, is_withdrawn: Bool = false }
 data Life { issued_at: Moment, expires_at: Moment }
 
+// A start that got 201, and the idempotency key that it was sent with.
+data Start { kiosk: Text, key: Text, serial: Text, at: Moment, reply: Text }
+
 type Model {
   kiosks: Map<Text, Entered> = Map(),
   lives: Map<Text, Life> = Map(),  // by serial
   withdrawn: Set<Text> = Set(),
+  starts: List<Start> = [],
 }
 
 // Of the three kiosks, SK needs this many.
@@ -59,7 +63,8 @@ fn Model.enter(edit self, id: Str, serial: Str, life: Life) {
 
 fn Model.renew(edit self, id: Str, is_its_turn: Bool) {
   now = Clock.now()
-  reply = begin(id)
+  key = "start-{@starts.size}"
+  reply = begin_once(id, key)
   kiosk = @kiosks.get(id) else {
     expect reply.status() == 404
     return
@@ -82,6 +87,7 @@ fn Model.renew(edit self, id: Str, is_its_turn: Bool) {
 
   @lives[serial] = life
   @kiosks[id].pending = serial
+  @starts.push(Start { kiosk: id, key, serial, at: now, reply: reply.body })
 }
 
 // With no renewal under way, it names a serial that was never issued.
@@ -134,6 +140,10 @@ fn Model.act(edit self, action: Action) {
   }
 }
 
+fn begin_once(id: Str, key: Str) -> Reply {
+  agent().with_header("idempotency-key", key).post("/kiosks/{id}/renewals", "")
+}
+
 fn life_at(reply: Reply, path: Str) -> Life {
   Life {
     issued_at: moment_at(reply, "{path}.issued_at"),
@@ -148,7 +158,21 @@ fn has_open_turn(id: Str) -> Bool {
   })
 }
 
+// An agent is told to touch a kiosk exactly while it's out of use for that very renewal, however
+// often it asks. A key lasts for a day, and after that a repeat is a new request.
+fn Model.repeat_starts(self) {
+  for earlier in @starts.filter(it => Clock.now() - it.at < 23h) {
+    reply = begin_once(earlier.kiosk, earlier.key)
+    if @kiosks.get(earlier.kiosk)?.pending == earlier.serial {
+      expect reply.status() == 201 and reply.body == earlier.reply
+    } else {
+      expect reply.status() == 409 and reply.text_at("error") == "not_under_way"
+    }
+  }
+}
+
 fn Model.compare(self) {
+  @repeat_starts()
   now = Clock.now()
   for serial, life in @lives {
     expect is_valid(serial) == (@is_held(serial) and now < life.expires_at)
