@@ -53,7 +53,8 @@ Each setting is a list of `name:token`, separated by commas. It listens on `HOST
 
 An agent mustn't touch a kiosk until its start gets 201. A refusal looks like
 `{"error":"area_minimum","message":"…"}`. Any write can be retried under an `idempotency-key`
-header. `GET /healthz` needs no token.
+header. A retried start gets its 201 again only while that renewal is under way, and after that 409
+`not_under_way`. `GET /healthz` needs no token.
 
 ## What's proved, and what isn't
 

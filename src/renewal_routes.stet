@@ -21,11 +21,27 @@ fn refused(refusal: Refusal) -> error.Error {
 }
 
 fn start(caller: SignedIn<Text>, request: Request, id: Str) -> Response {
-  database.write(request, caller, (state, tx) => {
+  response = database.write(request, caller, (state, tx) => {
     kiosk = start_renewal(edit state, id, tx.new_id(), tx.now)
     schedule.replan(edit state, tx.now)
     http.json_of(201, view(id, kiosk, tx.now))
   })
+
+  // A 201 is leave to take the kiosk out of use, so a retry gets it only while that still holds.
+  if response.is_repeat and not is_under_way(database.state(), id, serial_in(response)) {
+    fail refused(:not_under_way)
+  }
+
+  response
+}
+
+fn serial_in(started: Response) -> Text {
+  reply = json.parse(started.bytes() else panic("a start's reply has a body"))
+  reply.at("renewal").at("credential").at("serial").as_text() else panic("it shows the renewal")
+}
+
+fn is_under_way(state: State, id: Str, serial: Str) -> Bool {
+  state.kiosks.get(id)?.standing is some(:switching(renewal)) and renewal.new.serial == serial
 }
 
 fn start_renewal(edit state: State, id: Str, serial: Str, now: Moment) -> Kiosk {

@@ -71,6 +71,7 @@ test "a retried start gives no leave to touch a kiosk once its renewal has been 
     retry = keyed.post("/kiosks/k0/renewals", "")
     expect retry.status() == 409 and retry.text_at("error") == "not_under_way"
     expect status_of("k0") == "in_use"
+    expect keyed.post("/kiosks/k1/renewals", "").text_at("error") == "key_reused"
   })
 }
 
