@@ -1,5 +1,5 @@
 import tasks
-import server/scenarios { day, kill, start, wait }
+import server/scenarios { day, kill, move_clock, start, wait }
 import ./main { agent, operator, with_server }
 import ./scenes {
   add_kiosks, begin, moment_at, report_failure, report_success, set_minimums, wait_for_next_turn,
@@ -69,6 +69,18 @@ test "the plan follows the minimums, the policy and the kiosks" {
     expect moment_at(plan, "turns.0.until") - moment_at(plan, "turns.0.from") == 1h
     _ = operator().delete("/kiosks/k0")
     expect agent().get("/plan").json_at("without_turn") == `["k1"]`
+  })
+}
+
+test "the airport can still be edited if the clock is set back by years during a switch" {
+  with_server(() => {
+    set_minimums(area: 1, airline: 1)
+    add_kiosks(3, Clock.now() + day * 3)
+    started = begin(wait_for_next_turn())
+    move_clock(day * -10_000)
+    set_minimums(area: 1, airline: 0)
+    expect agent().get("/plan").int_at("turns.size") == 2
+    expect report_success(started).status() == 200
   })
 }
 
