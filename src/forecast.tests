@@ -1,3 +1,4 @@
+import tasks
 import ./kiosks { Credential, Renewal }
 import ./planner
 import ./renewals
@@ -181,4 +182,26 @@ test "every line of the forecast is exact, whatever state the kiosks are in" (
       }
     }
   }
+}
+
+// Up to fifty years either way.
+type ClockError = Int where -18_000 <= it <= 18_000
+
+test "planning and forecasting are cheap, whatever the clock shows" (
+  north: Few,
+  sk: Few,
+  fleet: Fleet,
+  days: ClockError,
+) {
+  var airport = airport_needing(north, sk)
+  for number, drawn in fleet { drawn.add_to(edit airport, "k{number}") }
+  previous = planner.plan(airport, Map(), noon)
+  now = noon + day * days
+  turns = tasks.isolated(limits: tasks.Limits { memory: 4 << 20 }, () => {
+    planned = planner.plan(airport, previous, now)
+    _ = forecast(airport, planned, now)
+    planned
+  })
+
+  expect turns.all((_, turn) => now < turn.start_by())
 }
