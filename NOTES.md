@@ -39,6 +39,10 @@
 - If an area or an airline has no kiosk to spare, its kiosks get no turns. Each is left to expire,
   and may then be renewed at once. Lower the minimum to renew them sooner.
 
+**The clock**
+- If it's set back so that a switch seems to have over an hour left, the plan does without that
+  kiosk until it reports.
+
 **Renewals**
 - A kiosk is out of use from the start of a renewal until it's reported, however late that is. After
   `switch_minutes` it shows as `overdue`. Both of its credentials are valid meanwhile.

@@ -26,9 +26,11 @@ pub type Minimum = Int where 0 <= it <= max_kiosks
 pub data Area { minimum: Minimum, quiet_hours: List<Window> = [] }
 pub data Airline { minimum: Minimum }
 
+pub const max_switch_minutes = 60
+
 // The shortest lifetime is many times the longest switch, so that it has room for several turns.
 pub type LifetimeDays = Int where 1 <= it <= 3_660
-pub type SwitchMinutes = Int where 1 <= it <= 60
+pub type SwitchMinutes = Int where 1 <= it <= max_switch_minutes
 
 pub data Policy is Json {
   max_lifetime_days: LifetimeDays,

@@ -3,9 +3,9 @@
 // Time is cut into slots of one turn each. Kiosks choose in order of expiry, so whichever haven't
 // chosen yet are still valid in any slot that the present one can use.
 import zone { Zone }
-import ./airport { Airport, Group, groups_of }
+import ./airport { Airport, Group, groups_of, max_switch_minutes }
 import ./bookings { Bookings, Groups, Slots }
-import ./kiosks { Turn }
+import ./kiosks { Kiosk, Outlook, Turn }
 import ./quiet_hours { Span, Window }
 
 // Turns begin this long before expiry, or a quarter of the maximum lifetime if that's less.
@@ -45,7 +45,7 @@ pub fn plan(airport: Airport, previous: Map<Text, Turn>, now: Moment) -> Map<Tex
   var candidates = List<Candidate>()
   for id, kiosk in airport.kiosks {
     groups = groups_of(kiosk).map(group => numbers[group])
-    match kiosk.outlook(now) {
+    match near_outlook(kiosk, now) {
       :down => {}
       :back_by(due_by) => planner.settle(Span { from: now, until: due_by }, groups)
       :in_use_until(expires_at) => {
@@ -66,6 +66,15 @@ pub fn plan(airport: Airport, previous: Map<Text, Turn>, now: Moment) -> Map<Tex
   turns
 }
 
+// A kiosk can be due back later than any switch lasts, if the clock has been set back. Booking it
+// slot by slot could take all of memory, so the plan does without it until it reports.
+fn near_outlook(kiosk: Kiosk, now: Moment) -> Outlook {
+  match kiosk.outlook(now) {
+    :back_by(due_by) if due_by - now > 1m * max_switch_minutes => :down
+    outlook => outlook
+  }
+}
+
 // Numbers the groups, and returns how many kiosks each can count on beyond its minimum.
 fn spare_kiosks(airport: Airport, now: Moment) -> (Map<Group, Size>, List<Int>) {
   var numbers = Map<Group, Size>(), spare = List<Int>()
@@ -73,7 +82,7 @@ fn spare_kiosks(airport: Airport, now: Moment) -> (Map<Group, Size>, List<Int>) 
     for group in groups_of(kiosk) {
       number = numbers.get_or_insert(group, spare.size)
       if number == spare.size { spare.push(-airport.minimum(group)) }
-      if kiosk.outlook(now) is not :down { spare[number] += 1 }
+      if near_outlook(kiosk, now) is not :down { spare[number] += 1 }
     }
   }
 
