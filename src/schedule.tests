@@ -84,6 +84,20 @@ test "the airport can still be edited if the clock is set back by years during a
   })
 }
 
+test "the turns come back when a clock that ran ahead is corrected" {
+  with_server(() => {
+    set_minimums(area: 2, airline: 2)
+    add_kiosks(3, Clock.now() + day * 20)
+    move_clock(day * 365)
+    wait(1m)
+    move_clock(day * -365)
+    expect agent().get("/plan").int_at("turns.size") == 3
+    expect agent().get("/forecast").json_at("first_shortfall") == "null"
+    wait(1m)
+    expect begin(wait_for_next_turn()).status() == 201
+  })
+}
+
 test "when every kiosk asks at once, only as many as can be spared go out of use" {
   with_server(() => {
     set_minimums(area: 1, airline: 2)
