@@ -107,3 +107,49 @@ test "when every kiosk asks at once, only as many as can be spared go out of use
     expect statuses.sorted() == [201, 201, 409, 409]
   })
 }
+
+// ## Whatever the clock does
+
+// It's measured from the kiosks' expiry, since the plan changes most around then.
+type HoursOff = Int where -1_000 <= it <= 1_000
+
+type Meanwhile = nothing | edited | restarted | down_when_corrected
+data WrongClock { hours: HoursOff, meanwhile: Meanwhile }
+type WrongClocks = List<WrongClock> where it.size <= 3
+
+fn WrongClock.happen(self, expiry: Moment) {
+  error = expiry + 1h * @hours - Clock.now()
+  move_clock(error)
+  wait(1m)
+  match @meanwhile {
+    :nothing => {}
+    :edited => set_minimums(area: 2, airline: 2)
+    :restarted | :down_when_corrected => kill()
+  }
+
+  if @meanwhile is :restarted { start([]) }
+  move_clock(-error)
+  if @meanwhile is :down_when_corrected { start([]) }
+  wait(1m)
+}
+
+test "once the clock is right, following the plan renews every kiosk in time" (
+  mishaps: WrongClocks,
+) {
+  with_server(() => {
+    set_minimums(area: 2, airline: 2)
+    expiry = Clock.now() + day * 2
+    add_kiosks(3, expiry)
+    for mishap in mishaps { mishap.happen(expiry) }
+
+    var renewed = Set<Text>()
+    for _ in 0..3 {
+      expect agent().get("/plan").int_at("turns.size") == 3
+      id = wait_for_next_turn()
+      expect report_success(begin(id)).status() == 200
+      renewed.add(id)
+    }
+
+    expect renewed.size == 3 and Clock.now() < expiry
+  })
+}
