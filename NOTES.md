@@ -40,6 +40,7 @@
   and may then be renewed at once. Lower the minimum to renew them sooner.
 
 **The clock**
+- If it's set back to before the plan was made, a new plan is saved in about half a minute.
 - If it's set back so that a switch seems to have over an hour left, the plan does without that
   kiosk until it reports.
 

@@ -25,7 +25,7 @@ fn add_routes(edit router: http.Router<Text>) {
   renewal_routes.add_routes(edit router)
   withdrawal_routes.add_routes(edit router)
   report_routes.add_routes(edit router)
-  schedule.add_job(edit router)
+  schedule.add_jobs(edit router)
   router.health("/healthz", () => true)
 }
 

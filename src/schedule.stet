@@ -1,15 +1,19 @@
 // Keeps the saved plan up to date. Each route that edits the airport calls `replan` in the same
-// change, and a background job does so when a turn is missed or a deadline passes.
+// change, and a background job does so when a turn is missed, a deadline passes or the clock is set
+// back.
+import tasks
 import server/http
 import server/jobs
+import server/rules
 import ./airport { Airport }
 import ./kiosks { Turn }
 import ./planner
 import ./state { database, State }
 
 const review_key = "plan"
+const clock_check_period = 30s
 
-pub fn add_job(edit router: http.Router<Text>) {
+pub fn add_jobs(edit router: http.Router<Text>) {
   router.background(
     () => jobs.when_due(
       database,
@@ -17,10 +21,27 @@ pub fn add_job(edit router: http.Router<Text>) {
       (state, tx, _) => replan(edit state, tx.now),
     )
   )
+
+  router.background(watch_clock)
+}
+
+// A plan that was made while the clock ran ahead has given up on kiosks that still have time. No
+// saved time falls due when the clock is corrected, so this has to look for itself.
+fn watch_clock() {
+  while tasks.sleep(clock_check_period) is :woke {
+    if database.state().planned_at > Clock.now() {
+      database.change(rules.no_caller(), (state, _) => replan_soon(edit state))
+    }
+  }
 }
 
 pub fn replan(edit state: State, now: Moment) {
-  claim identical(state, State { ..old state, turns: state.turns, reviews: state.reviews })
+  claim identical(state, State {
+    ..old state,
+    turns: state.turns,
+    reviews: state.reviews,
+    planned_at: now,
+  })
 
   airport = state.airport()
   previous = state.turns.all().to_map()
@@ -33,6 +54,7 @@ pub fn replan(edit state: State, now: Moment) {
     if previous.get(id) != turn { state.turns.put(id, turn) }
   }
 
+  state.planned_at = now
   match next_review(airport, turns, now) {
     some(at) => state.reviews.put(review_key, at)
     none => state.reviews.remove(review_key)
@@ -54,9 +76,10 @@ fn next_review(airport: Airport, turns: Map<Text, Turn>, now: Moment) -> Moment?
   deadlines.min()
 }
 
-// The job may be late, as it is on a full disk, so this doesn't trust a plan that's due for review.
+// The jobs may be late, as they are on a full disk, so this trusts a plan only from when it was
+// made until its review.
 pub fn current_turns(state: State, now: Moment) -> Map<Text, Turn> {
   saved = state.turns.all().to_map()
-  is_stale = state.reviews.get(review_key) is some(at) and at <= now
+  is_stale = now < state.planned_at or state.reviews.get(review_key) is some(at) and at <= now
   if is_stale { planner.plan(state.airport(), saved, now) } else { saved }
 }

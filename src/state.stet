@@ -27,6 +27,9 @@ pub type State {
 
   // Its one row says when the turns next have to be planned again.
   pub reviews: store.Table<Text, Moment, store.InMemory, ReviewIndexes> = store.Table(),
+
+  // What the clock showed when the turns were last planned.
+  pub planned_at: Moment = Moment.epoch(),
 }
 
 pub State is store.Tables

@@ -5,7 +5,17 @@ part of state
 pub State is saved_state.Stored {
   fn rules(before: State, after: State, edit tx: Tx) {
     // A new table won't compile until it's listed here.
-    State { policy, areas, airlines, kiosks, withdrawals, retired, turns: _, reviews: _ } = after
+    State {
+      policy,
+      areas,
+      airlines,
+      kiosks,
+      withdrawals,
+      retired,
+      turns: _,
+      reviews: _,
+      planned_at: _,
+    } = after
 
     // Time only takes kiosks out of use, so it's enough to look at the end of a switch.
     minimums_kept = kiosks.all_changes(before.kiosks, (_, was, now_is) => {
