@@ -1,6 +1,29 @@
 # Notes
 
 ## Open questions about the spec
+- **Should a kiosk have to wait after a failed renewal?** One with no valid credential may try again
+  at once, and each attempt's serial is kept for good. So an agent that never pauses can fill
+  memory, and all renewals then get 507 until the server is given more. With 32 MB, that took three
+  minutes and 431,000 attempts. A wait between attempts would slow that, but also a real repair.
+- **May the service trust its clock?** It does. If the clock runs past the expiries, every kiosk is
+  listed in `renew_now`, and no minimum holds it back. A credential that's issued then has dates in
+  the future, and once the clock is corrected it's valid for longer than the maximum, unless it's
+  withdrawn. Refusing such credentials would stop them all at once if the clock went back.
+- **How far ahead should the forecast look?** It stops at each kiosk's next turn, so `null` doesn't
+  mean never. With a 1-day maximum and a 60-minute switch, second renewals have crowded out first
+  ones, and left an airline short within a day. No such case was found with the default policy. The
+  alternative is to simulate further rounds.
+- **Should a renewal leave a margin for a late report?** Its cover only has to last for
+  `switch_minutes`. If it runs late, the others' turns may wait for it, and they may expire. The
+  forecast shows that once it's overdue. A margin would refuse some renewals that are safe.
+- **Does the plan have to be the best possible?** Turns are on a fixed grid, so quiet hours that are
+  shorter than two turns may hold none, and renewals then happen at any time of day. And when only a
+  few slots are left, overlapping areas and airlines may leave a kiosk without a turn that a full
+  search would find. The plan shows both. Mending either takes a different planner.
+- **Should a withdrawal count if it can't be saved?** It doesn't. If the disk fails every write, it
+  gets 507 and the credential stays valid. It could be held in memory, but a restart would undo it.
+- **Should there be a token that can only read?** There isn't, so whatever checks credentials needs
+  an agent's, and could also start renewals and report on them.
 - **What are quiet hours?** They're taken to be an area's slack hours, when routine renewals should
   happen. They're a preference: a kiosk that would otherwise expire gets a turn outside them.
 - **Where does an airline's minimum apply?** It's taken to count the airline's kiosks across the
@@ -10,6 +33,7 @@
   and reports back. Whatever accepts a credential has to ask this service whether it's still valid.
 - **What about a credential that's already longer than the maximum?** Entering one is refused.
   Lowering the maximum doesn't shorten those already issued, which could stop a whole area at once.
+  Nor does it bring their turns forward, so only a withdrawal or a removal ends one early.
 - **Can a credential's mistyped dates be corrected?** No, since the service can't tell a correction
   from a stretch, and rule 2 wins. Remove the kiosk, enter it with no credential, and renew it.
 
@@ -27,8 +51,8 @@
 
 ## Other rules
 **Turns**
-- A turn is twice `switch_minutes` long, and is quiet only if all of it is inside the quiet hours.
-  An area with no quiet hours may renew at any time.
+- A turn is twice `switch_minutes` long, and begins at a multiple of that length since 1970 in UTC.
+  It's quiet only if all of it is inside the quiet hours. An area with none may renew at any time.
 - Turns fall in the last quarter of the maximum lifetime before expiry, or the last 30 days if
   that's less. The first half of that is filled first, and an earlier turn is given only if it's all
   full.

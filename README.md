@@ -51,15 +51,19 @@ Each setting is a list of `name:token`, separated by commas. It listens on `HOST
 | `POST /kiosks/:id/renewals/:serial/complete` | Reports that the new credential works |
 | `POST /kiosks/:id/renewals/:serial/fail` | Reports that it doesn't, with `old_credential_works` true or false |
 
-An agent mustn't touch a kiosk until its start gets 201. A refusal looks like
-`{"error":"area_minimum","message":"…"}`. Any write can be retried under an `idempotency-key`
-header. A retried start gets its 201 again only while that renewal is under way, and after that 409
-`not_under_way`. `GET /healthz` needs no token.
+An agent mustn't touch a kiosk until its start gets 201, and should pause after a failure. A refusal
+looks like `{"error":"area_minimum","message":"…"}`. Any write can be retried under an
+`idempotency-key` header. A retried start gets its 201 again only while that renewal is under way,
+and after that 409 `not_under_way`. `GET /healthz` needs no token.
+
+Give each agent and script a token of its own. A withdrawal goes ahead of others' waiting writes,
+but can wait for seconds behind a large batch that was sent with the same token.
 
 ## What's proved, and what isn't
 
 The numbers are those of the rules in NOTES.md. Proofs about saved data take the store's word for
-what its tables do, and no proof says that a request can't panic or run out of time.
+what its tables do, and those about time take the clock's. No proof says that a request can't panic
+or run out of time.
 
 **Proved for every route and job,** and also checked on each change as the server runs:
 - (1) When a kiosk that's in use starts switching, its area and airlines have their minimums without
@@ -99,12 +103,14 @@ and that a newly made serial has never been used.
 - (6) That acknowledged changes survive crashes and power cuts.
 - That each route passes on what it was sent, and shows the answer. Generated requests are compared
   with a plain record, in src/server_model.tests.
+- That a retried start gets no 201 once its renewal has ended. Rule 1 depends on that.
+- That the plan recovers when a wrong clock is corrected.
 - That the search for an expiry ends, even in the fullest airport, and that it usually leaves wider
   gaps than rule 4 needs.
 - That a withdrawal gets through on a full disk, if the store can use its reserve.
 - Who may call what, quiet hours and clock changes, the choice of turns, and keeping them up to
-  date. The planner can find every usable turn for one group, but where areas and airlines overlap
-  it may miss a plan that exists. The forecast then shows the result.
+  date. For one group, the planner can use every slot of its grid, but where areas and airlines
+  overlap it may miss a plan that exists. The forecast then shows the result.
 
 It takes 2,000 kiosks with 100 airlines each, 500 areas and 500 airlines. At that size, the slowest
 request that we measured took half a second, and the server used under 200 MB. Each serial
