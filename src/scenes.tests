@@ -21,6 +21,12 @@ pub fn add_kiosk_holding(id: Str, serial: Str, issued_at: Moment, expires_at: Mo
   operator().post("/kiosks", kiosk.object("credential", credential).finish())
 }
 
+// It has no credential.
+pub fn add_bare_kiosk(id: Str) -> Reply {
+  kiosk = json.object().put("id", id).put("area", "north").put("airlines", ["SK"])
+  operator().post("/kiosks", kiosk.finish())
+}
+
 // Adds k0, k1 and so on, which all expire together.
 pub fn add_kiosks(count: Int, expires_at: Moment) {
   for number in 0..count { expect add_kiosk("k{number}", expires_at).status() == 201 }
