@@ -17,6 +17,8 @@ None.
 6. Nothing that the service has acknowledged is lost in a crash.
 7. No turn, however it was chosen, puts an area or an airline below its minimum.
 8. A reader's token changes nothing.
+9. However fast an agent retries, a kiosk that has no valid credential and keeps failing ends up
+   with one attempt an hour at most.
 
 ## Other rules
 **The airport**
@@ -59,6 +61,7 @@ None.
 - If it's set back to before the plan was made, a new plan is saved in about half a minute.
 - If it's set back so that a switch seems to have over an hour left, the plan does without that
   kiosk until it reports.
+- If it's set back so that a wait seems to have over an hour left, the kiosk doesn't have to wait.
 
 **Renewals**
 - A kiosk is out of use from the start of a renewal until it's reported, however late that is. After
@@ -66,11 +69,18 @@ None.
 - There's no margin for a late report. A renewal's cover only has to last for `switch_minutes`, so
   others may wait for one that's overdue, and expire.
 - After a failure, a kiosk whose old credential works gets another turn. One whose old credential
-  doesn't has none, and may try again at once.
+  doesn't has none, and needs no turn.
 - A new lifetime is between half the maximum and all of it, and is chosen when the renewal starts.
 - Entering a kiosk, or editing its area or airlines, may leave neighbors that expire together.
   They're moved apart when they're next renewed.
 - A kiosk that's out of order counts toward no minimum, and can't start a renewal.
+
+**Waiting after failures**
+- If a failure leaves a kiosk with no valid credential, and `failed_renewals` is then 3 or more, it
+  waits. That's 1 minute from the report at 3, and doubles with each failure, up to 60 minutes.
+- Meanwhile it shows `retry_at`, and the plan lists it under `waiting` in place of `renew_now`. An
+  agent's start gets 409 `too_soon`, unless another refusal applies. An operator's is allowed.
+- Any start that's allowed ends the wait. A restart, an edit, a withdrawal or a reinstatement doesn't.
 
 **Withdrawals and removals**
 - A withdrawal also takes any credential that the kiosk is switching to. The kiosk gets no new one

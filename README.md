@@ -44,17 +44,20 @@ Each setting is a list of `name:token`, separated by commas. It listens on `HOST
 | Agents and operators | What it does |
 |-|-|
 | `GET /policy`, `/areas`, `/airlines`, `/kiosks`, `/kiosks/:id` | Shows what's been entered, and each kiosk's `status` |
-| `GET /plan` | Lists the kiosks to `renew_now`, the `turns`, and the kiosks `without_turn` |
+| `GET /plan` | Lists the kiosks to `renew_now`, those `waiting` after failures, the `turns`, and the kiosks `without_turn` |
 | `GET /forecast` | Gives the `first_shortfall`, and for each airline and area `short_at` and `short_if_renewals_stop_at` |
 | `GET /credentials/:serial` | Says whether it's `valid` now, and who withdrew it |
 | `POST /kiosks/:id/renewals` | Starts a renewal. A routine one has to start from its turn's `from`, and before `start_by` |
 | `POST /kiosks/:id/renewals/:serial/complete` | Reports that the new credential works |
 | `POST /kiosks/:id/renewals/:serial/fail` | Reports that it doesn't, with `old_credential_works` true or false |
 
-An agent mustn't touch a kiosk until its start gets 201, and should pause after a failure. A refusal
-looks like `{"error":"area_minimum","message":"…"}`. Any write can be retried under an
-`idempotency-key` header. A retried start gets its 201 again only while that renewal is under way,
-and after that 409 `not_under_way`. `GET /healthz` needs no token.
+An agent mustn't touch a kiosk until its start gets 201. A refusal looks like
+`{"error":"area_minimum","message":"…"}`. Any write can be retried under an `idempotency-key`
+header. A retried start gets its 201 again only while that renewal is under way, and after that 409
+`not_under_way`. `GET /healthz` needs no token.
+
+From its third failure in a row, a kiosk with no valid credential waits, for 1 to 60 minutes. Until
+its `retry_at`, an agent's start gets 409 `too_soon`, but an operator can start it at once.
 
 Give each agent and script a token of its own. A withdrawal goes ahead of others' waiting writes,
 but can wait for seconds behind a large batch that was sent with the same token.
@@ -76,6 +79,8 @@ or run out of time.
   the kiosk's neighbors, from each of theirs. With 90 days, that's a day for 9 neighbors and 6
   minutes for 1,999. It says nothing of dates that an operator enters, or kiosks that become
   neighbors later.
+- (9) While a kiosk is waiting, only an operator can start it, and no other change to it shortens
+  the wait.
 
 Most of (2) and (3) is proved from a new server on. Data from an earlier release meets what those
 proofs suppose, but has no record of the serials that were removed or replaced before the upgrade.
@@ -83,10 +88,13 @@ proofs suppose, but has no record of the serials that were removed or replaced b
 **Proved of the functions that the routes call:**
 - A kiosk that's in use may start renewing exactly when it's in its turn and can be spared. One
   whose credential is missing or expired may always start, unless it's withdrawn, out of order or
-  already switching. A new lifetime is between half the maximum and all of it.
+  already switching, or an agent asks during its wait. A new lifetime is between half the maximum
+  and all of it.
 - A report changes a kiosk only if it names the renewal that's under way. Success installs that
   renewal's credential. Failure goes back to the old one if it still works, and otherwise leaves
   none.
+- (9) From the third failure on, one that leaves no valid credential sets a wait, which doubles from
+  a minute and is an hour from the ninth on. `retry_at` is never over an hour away.
 - A withdrawal is refused only if there's no such kiosk. A serial is called valid exactly when it
   isn't withdrawn, a kiosk has it, and it hasn't expired.
 - An entered credential is accepted exactly when its dates are in order, it's been issued, it's
@@ -104,6 +112,7 @@ and that a newly made serial has never been used.
 - That each route passes on what it was sent, and shows the answer. Generated requests are compared
   with a plain record, in src/server_model.tests.
 - That a retried start gets no 201 once its renewal has ended. Rule 1 depends on that.
+- (9) That those waits add up to one attempt an hour, through edits and power cuts.
 - That the plan recovers when a wrong clock is corrected.
 - That the search for an expiry ends, even in the fullest airport, and that it usually leaves wider
   gaps than rule 4 needs.

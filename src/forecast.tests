@@ -46,7 +46,7 @@ test "a kiosk that's renewed just after it expired isn't counted on to come back
   install(edit airport, "a", "north", ["SK"], noon + 500ms)
   install(edit airport, "b", "north", ["SK"], noon + 1h)
   now = noon + 700ms
-  renewal = renewals.start(airport, "a", airport.kiosk("a"), none, "new", now)
+  renewal = renewals.start(airport, "a", airport.kiosk("a"), none, "new", :agent, now)
   airport.kiosks["a"].standing = :switching(renewal)
   expect forecast(airport, Map(), now).first_shortfall?.at == noon + 1h
 }

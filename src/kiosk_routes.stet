@@ -5,6 +5,7 @@ import server/http { Request, Response, SignedIn, Staff }
 import server/verbs { Verbs }
 import ./airport { Name }
 import ./kiosks { Credential, Dates, Kiosk, Status }
+import ./retries
 import ./schedule
 import ./state { database, State }
 
@@ -27,6 +28,7 @@ pub data KioskView {
   credential: Credential?,
   renewal: RenewalView?,
   failed_renewals: Int,
+  retry_at: Moment?,
 }
 
 pub KioskView is Json { writes_null = true }
@@ -48,6 +50,7 @@ pub fn view(id: Str, kiosk: Kiosk, now: Moment) -> KioskView {
     credential: kiosk.credential(),
     renewal,
     failed_renewals: kiosk.failed_renewals,
+    retry_at: retries.retry_at(kiosk, now),
   }
 }
 

@@ -21,6 +21,7 @@ pub data Kiosk {
   standing: Standing,
   is_out_of_order: Bool = false,  // for a fault that has nothing to do with its credential
   failed_renewals: Int = 0,       // since the last one that worked
+  waits_until: Moment? = none,    // set by a failure, and cleared by a start
 }
 
 pub spec fn are_neighbors(first: Kiosk, second: Kiosk) -> Bool {
@@ -58,6 +59,10 @@ pub fn Kiosk.credential(self) -> Credential? {
     :switching(renewal) => renewal.previous
     :lacks | :withdrawn => none
   }
+}
+
+pub fn Kiosk.has_valid_credential(self, now: Moment) -> Bool {
+  @credential() is some(credential) and now < credential.expires_at
 }
 
 // The installed credential, and any that it's switching to.

@@ -11,13 +11,11 @@ import server/saved_state
 import ./kiosk_routes
 import ./renewal_routes
 import ./report_routes
+import ./roles { agent_role, operator_role }
 import ./schedule
 import ./setup_routes
 import ./state { database }
 import ./withdrawal_routes
-
-const agent_role = 0
-const operator_role = 1
 
 fn add_routes(edit router: http.Router<Text>) {
   setup_routes.add_routes(edit router)

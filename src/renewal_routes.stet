@@ -6,7 +6,8 @@ import server/verbs { Verbs }
 import ./kiosk_routes { view }
 import ./kiosks { Kiosk }
 import ./minimums { can_be_used }
-import ./renewals { Refusal }
+import ./renewals { Refusal, Starter }
+import ./roles { operator_role }
 import ./schedule
 import ./state { database, State }
 
@@ -22,7 +23,8 @@ fn refused(refusal: Refusal) -> error.Error {
 
 fn start(caller: SignedIn<Text>, request: Request, id: Str) -> Response {
   response = database.write(request, caller, (state, tx) => {
-    kiosk = start_renewal(edit state, id, tx.new_id(), tx.now)
+    starter: Starter = if tx.role >= operator_role { :operator } else { :agent }
+    kiosk = start_renewal(edit state, id, tx.new_id(), starter, tx.now)
     schedule.replan(edit state, tx.now)
     http.json_of(201, view(id, kiosk, tx.now))
   })
@@ -44,7 +46,7 @@ fn is_under_way(state: State, id: Str, serial: Str) -> Bool {
   state.kiosks.get(id)?.standing is some(:switching(renewal)) and renewal.new.serial == serial
 }
 
-fn start_renewal(edit state: State, id: Str, serial: Str, now: Moment) -> Kiosk {
+fn start_renewal(edit state: State, id: Str, serial: Str, starter: Starter, now: Moment) -> Kiosk {
   claim if succeeds {
     identical(state.kiosks.row(id), some(result))
       and state.kiosks.differs_only_at(old state.kiosks, id)
@@ -69,12 +71,13 @@ fn start_renewal(edit state: State, id: Str, serial: Str, now: Moment) -> Kiosk 
 
   var kiosk = error.found(state.kiosks.get(id))
   (airport, turn) = (state.airport(), state.turns.get(id))
-  renewal = renewals.start(airport, id, kiosk, turn, serial, now) catch refusal {
+  renewal = renewals.start(airport, id, kiosk, turn, serial, starter, now) catch refusal {
     fail refused(refusal)
   }
 
   spec expires_at = renewal.new.expires_at
   kiosk.standing = :switching(renewal)
+  kiosk.waits_until = none
   state.put_kiosk(id, kiosk)
   proof state.is_still_covered(airport, id, kiosk, now + airport.policy.switch_time())
   proof state.is_still_staggered(airport, id, kiosk, expires_at)
@@ -102,7 +105,12 @@ fn record_failure(
 ) -> Response {
   database.write(request, caller, (state, tx) => {
     var kiosk = error.found(state.kiosks.get(id))
-    renewals.record_failure(edit kiosk, serial, failure.old_credential_works) catch refusal {
+    renewals.record_failure(
+      edit kiosk,
+      serial,
+      failure.old_credential_works,
+      tx.now,
+    ) catch refusal {
       fail refused(refusal)
     }
 

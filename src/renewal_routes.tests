@@ -2,8 +2,8 @@ import tasks
 import server/scenarios { day, kill }
 import ./main { agent, with_server }
 import ./scenes {
-  add_bare_kiosk, add_kiosk, add_kiosks, begin, report_failure, report_success, set_minimums,
-  status_of, wait_for_next_turn,
+  add_kiosk, add_kiosks, begin, report_failure, report_success, set_minimums, status_of,
+  wait_for_next_turn,
 }
 
 with scenarios
@@ -89,15 +89,5 @@ test "a report that names any other serial is refused, and changes nothing" {
     }
 
     expect agent().get("/kiosks/k1").body == started.body
-  })
-}
-
-test "an agent that keeps failing is told to wait" {
-  with_server(() => {
-    set_minimums(area: 0, airline: 0)
-    _ = add_bare_kiosk("k")
-    for _ in 0..3 { _ = report_failure(begin("k"), old_credential_works: false) }
-    refusal = begin("k")
-    expect refusal.status() == 409 and refusal.text_at("error") == "too_soon"
   })
 }

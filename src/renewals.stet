@@ -3,6 +3,7 @@ import ./airport { Airport }
 import ./kiosks { Credential, Kiosk, Renewal, Turn }
 import ./lifetimes
 import ./minimums { can_be_used, can_do_without }
+import ./retries { retry_at }
 
 pub table Refusal   | reason: Literal {
   withdrawn         | "An operator has to reinstate the kiosk first."
@@ -11,13 +12,28 @@ pub table Refusal   | reason: Literal {
   area_minimum      | "The kiosk's area would be below its minimum."
   airline_minimum   | "One of the kiosk's airlines would be below its minimum."
   not_its_turn      | "It isn't this kiosk's turn."
+  too_soon          | "The kiosk keeps failing, and has to wait until its retry_at."
   not_under_way     | "That renewal isn't under way."
 }
 
-// A renewal is routine if it takes a kiosk out of use. Any other can only help, so it needn't wait.
-fn refusal_to_start(airport: Airport, id: Str, kiosk: Kiosk, turn: Turn?, now: Moment) -> Refusal? {
+pub type Starter = agent | operator
+
+// A renewal is routine if it takes a kiosk out of use. Any other can only help, so it needs no
+// turn.
+fn refusal_to_start(
+  airport: Airport,
+  id: Str,
+  kiosk: Kiosk,
+  turn: Turn?,
+  starter: Starter,
+  now: Moment,
+) -> Refusal? {
   match kiosk.status(now) {
-    :expired | :no_credential => none
+    :expired | :no_credential => if starter is :agent and retry_at(kiosk, now) is not none {
+      :too_soon
+    } else {
+      none
+    }
     :withdrawn => :withdrawn
     :out_of_order => :out_of_order
     :switching | :overdue => :already_switching
@@ -39,6 +55,7 @@ pub fn start(
   kiosk: Kiosk,
   turn: Turn?,
   serial: Str,
+  starter: Starter,
   now: Moment,
 ) -> Renewal {
   // Nobody is left short at any moment of a routine switch.
@@ -65,9 +82,12 @@ pub fn start(
         and can_do_without(airport, id, kiosk, now + 1m * airport.policy.switch_minutes))
   }
 
-  // A shortage never stops a kiosk that has no valid credential from getting one.
+  // A shortage never stops a kiosk that has no valid credential from getting one. Only a wait does,
+  // and only for an agent.
   claim if kiosk.standing is :lacks | :holds(_) and not kiosk.is_out_of_order {
-    can_be_used(kiosk, now) or succeeds
+    can_be_used(kiosk, now)
+      or succeeds
+        == (starter is :operator or not (kiosk.waits_until is some(at) and now < at <= now + 1h))
   }
 
   claim if kiosk.standing is :withdrawn | :switching(_) or kiosk.is_out_of_order { fails }
@@ -84,7 +104,7 @@ pub fn start(
       and result.due_by == now + 1m * airport.policy.switch_minutes
   }
 
-  if refusal_to_start(airport, id, kiosk, turn, now) is some(refusal) { fail refusal }
+  if refusal_to_start(airport, id, kiosk, turn, starter, now) is some(refusal) { fail refusal }
   issued_at = now.round_down(1s)
   expires_at = lifetimes.choose_expiry(airport, id, kiosk, issued_at)
   Renewal {
@@ -112,7 +132,7 @@ pub fn complete(edit kiosk: Kiosk, serial: Str) {
   kiosk.failed_renewals = 0
 }
 
-pub fn record_failure(edit kiosk: Kiosk, serial: Str, old_credential_works: Bool) {
+pub fn record_failure(edit kiosk: Kiosk, serial: Str, old_credential_works: Bool, now: Moment) {
   claim if old kiosk.standing is :withdrawn { kiosk.standing is :withdrawn }
 
   // Only the renewal that's under way can fail. The kiosk goes back to the credential that it had
@@ -130,7 +150,20 @@ pub fn record_failure(edit kiosk: Kiosk, serial: Str, old_credential_works: Bool
       ..old kiosk,
       standing: kiosk.standing,
       failed_renewals: old kiosk.failed_renewals + 1,
+      waits_until: kiosk.waits_until,
     })
+  }
+
+  // From the third failure on, a kiosk that's left with no valid credential waits.
+  claim if succeeds {
+    (kiosk.waits_until is none)
+      == (kiosk.failed_renewals < 3 or kiosk.standing is :holds(held) and now < held.expires_at)
+  }
+
+  // The wait doubles from a minute, and from the ninth failure on it's an hour.
+  claim if succeeds and kiosk.waits_until is some(at) {
+    at
+      == now + if kiosk.failed_renewals >= 9 { 1h } else { 1m * (1 << (kiosk.failed_renewals - 3)) }
   }
 
   // Whatever is reported, a failure never puts a kiosk in use on a credential that it didn't have.
@@ -143,6 +176,10 @@ pub fn record_failure(edit kiosk: Kiosk, serial: Str, old_credential_works: Bool
   }
 
   kiosk.failed_renewals += 1
+  kiosk.waits_until = match retries.wait_after(kiosk.failed_renewals) {
+    some(wait) if not kiosk.has_valid_credential(now) => now + wait
+    else => none
+  }
 }
 
 fn under_way(kiosk: Kiosk, serial: Str) -> Renewal {

@@ -10,7 +10,7 @@ fn pair() -> Airport {
 // Every kiosk is given a turn, so that the minimums alone decide.
 fn begin(edit airport: Airport, id: Str, now: Moment) {
   turn = Turn { from: now, until: now + 10m, in_quiet_hours: true }
-  renewal = start(airport, id, airport.kiosk(id), turn, "new-{id}", now)
+  renewal = start(airport, id, airport.kiosk(id), turn, "new-{id}", :agent, now)
   airport.kiosks[id].standing = :switching(renewal)
 }
 
@@ -28,14 +28,14 @@ test "the second kiosk waits until the first has reported, however late" {
 test "a failure that keeps the old credential doesn't change its dates" {
   var airport = pair()
   begin(edit airport, "a", noon)
-  record_failure(edit airport.kiosks["a"], "new-a", old_credential_works: true)
+  record_failure(edit airport.kiosks["a"], "new-a", old_credential_works: true, noon)
   expect airport.kiosk("a") == Kiosk { ..pair().kiosk("a"), failed_renewals: 1 }
 }
 
 test "a failure that loses the old credential stops the others, and can be retried at once" {
   var airport = pair()
   begin(edit airport, "a", noon)
-  record_failure(edit airport.kiosks["a"], "new-a", old_credential_works: false)
+  record_failure(edit airport.kiosks["a"], "new-a", old_credential_works: false, noon)
   expect begin(edit airport, "b", noon) fails :area_minimum
   begin(edit airport, "a", noon)
 }
@@ -46,7 +46,7 @@ test "a report has to name the renewal that's under way" {
   begin(edit airport, "a", noon)
   expect complete(edit airport.kiosks["a"], "first-a") fails :not_under_way
   for _ in 0..2 { complete(edit airport.kiosks["a"], "new-a") }
-  expect record_failure(edit airport.kiosks["a"], "new-a", true) fails :not_under_way
+  expect record_failure(edit airport.kiosks["a"], "new-a", true, noon) fails :not_under_way
 }
 
 test "a kiosk that's out of order neither renews nor covers for another" {

@@ -3,6 +3,7 @@ import json { Json }
 import server/http { Request, SignedIn }
 import server/verbs { Verbs }
 import ./forecast { Forecast }
+import ./retries { retry_at }
 import ./schedule
 import ./state { database }
 
@@ -21,6 +22,7 @@ data TurnView is Json {
 
 data PlanView is Json {
   renew_now: List<Text> = [],     // kiosks with no valid credential, which need no turn
+  waiting: List<Text> = [],       // those that would be there, but have failed too often
   turns: List<TurnView> = [],     // earliest first
   without_turn: List<Text> = [],  // kiosks in use that will expire, since none can be spared
 }
@@ -32,6 +34,7 @@ fn show_plan(_: SignedIn<Text>, request: Request) -> PlanView {
     var plan = PlanView {}
     for (id, kiosk) in state.kiosks.all().to_list() {
       match (kiosk.status(now), turns.get(id)) {
+        (:expired | :no_credential, _) if retry_at(kiosk, now) is not none => plan.waiting.push(id)
         (:expired | :no_credential, _) => plan.renew_now.push(id)
         (:in_use, none) => plan.without_turn.push(id)
         (:in_use, some(turn)) => plan.turns.push(TurnView {

@@ -1,11 +1,138 @@
-// An agent that keeps failing, and never pauses unless it's refused.
-import server/scenarios { day, power_loss, start, wait }
-import ./main { operator, with_server }
+import tasks
+import server/scenarios { Reply, day, move_clock, power_loss, start, stored_rows, wait }
+import ./main { agent, operator, with_server }
 import ./scenes {
-  add_bare_kiosk, add_kiosk, begin, report_failure, set_minimums, wait_for_next_turn,
+  add_bare_kiosk, add_kiosk, begin, moment_at, report_failure, report_success, set_minimums,
+  wait_for_next_turn,
 }
 
 with scenarios
+
+// Kiosk k has no credential. Returns the reply to the third report.
+fn fail_three_times() -> Reply {
+  set_minimums(area: 0, airline: 0)
+  _ = add_bare_kiosk("k")
+  for _ in 0..2 {
+    expect report_failure(begin("k"), old_credential_works: false).json_at("retry_at") == "null"
+  }
+
+  report_failure(begin("k"), old_credential_works: false)
+}
+
+fn begin_as_operator() -> Reply { operator().post("/kiosks/k/renewals", "") }
+
+// The plan's `waiting` and `renew_now`.
+fn listed() -> (Text, Text) {
+  plan = agent().get("/plan")
+  (plan.json_at("waiting"), plan.json_at("renew_now"))
+}
+
+// Whether `retry_at` is this far away, but for the time that the last request took.
+fn waits_for(kiosk: Reply, length: Duration) -> Bool {
+  length - 100ms < moment_at(kiosk, "retry_at") - Clock.now() <= length
+}
+
+// `wait` drops any fraction of a millisecond.
+fn wait_until(moment: Moment) { wait(moment - Clock.now().round_down(1ms)) }
+
+test "an agent that keeps failing is told to wait" {
+  with_server(() => {
+    third = fail_three_times()
+    expect waits_for(third, 1m)
+    if each(false, true) { start([]) }
+
+    rows = stored_rows()
+    refusal = agent().with_header("idempotency-key", "fourth").post("/kiosks/k/renewals", "")
+    expect refusal.status() == 409 and refusal.text_at("error") == "too_soon"
+    expect stored_rows() == rows
+    expect agent().get("/kiosks/k").body == third.body
+    expect listed() == (`["k"]`, "[]")
+
+    wait_until(moment_at(third, "retry_at") - 100ms)
+    expect begin("k").text_at("error") == "too_soon"
+    wait_until(moment_at(third, "retry_at"))
+    expect listed() == ("[]", `["k"]`)
+    expect agent().get("/kiosks/k").json_at("retry_at") == "null"
+    expect begin("k").status() == 201
+  })
+}
+
+test "an operator needn't wait, and the wait doubles up to an hour" {
+  with_server(() => {
+    _ = fail_three_times()
+    for minutes in [2, 4, 8, 16, 32, 60, 60] {
+      started = begin_as_operator()
+      expect started.status() == 201 and started.json_at("retry_at") == "null"
+      expect waits_for(report_failure(started, old_credential_works: false), 1m * minutes)
+    }
+
+    done = report_success(begin_as_operator())
+    expect done.int_at("failed_renewals") == 0 and done.json_at("retry_at") == "null"
+    expect operator().post("/kiosks/k/withdraw", "").json_at("retry_at") == "null"
+  })
+}
+
+test "a kiosk that's waiting can be withdrawn or marked out of order, which then comes first" {
+  with_server(() => {
+    _ = fail_three_times()
+    status = each("withdrawn", "out_of_order")
+    changed = if status == "withdrawn" {
+      operator().post("/kiosks/k/withdraw", "")
+    } else {
+      operator().put("/kiosks/k", `{"area":"north","airlines":[],"out_of_order":true}`)
+    }
+
+    expect changed.text_at("status") == status
+    expect listed() == ("[]", "[]")
+    expect begin("k").text_at("error") == status
+  })
+}
+
+test "failures that leave the old credential working count, but bring no wait" {
+  with_server(() => {
+    set_minimums(area: 0, airline: 0)
+    _ = add_kiosk("k", Clock.now() + day)
+    for _ in 0..4 {
+      failed = report_failure(begin(wait_for_next_turn()), old_credential_works: true)
+      expect failed.json_at("retry_at") == "null"
+    }
+
+    expect waits_for(report_failure(begin(wait_for_next_turn()), old_credential_works: false), 4m)
+  })
+}
+
+test "agents that retry at the same time get three attempts between them" {
+  with_server(() => {
+    set_minimums(area: 0, airline: 0)
+    _ = add_bare_kiosk("k")
+    attempts = simulate(only: [], () => tasks.map_index(3, _ => {
+      List.filled_by(4, _ => try_and_fail(old_credential_works: false)).count(it => it)
+    }))
+
+    expect attempts.sum() == 3
+  })
+}
+
+type MinutesOff = Int where -600_000 <= it <= 600_000
+
+test "no clock makes a kiosk wait for over an hour" (error: MinutesOff) {
+  with_server(() => {
+    _ = fail_three_times()
+    move_clock(1m * error)
+    kiosk = agent().get("/kiosks/k")
+    is_waiting = kiosk.json_at("retry_at") != "null"
+    expect (listed().0 == `["k"]`) == is_waiting
+    if is_waiting {
+      expect begin("k").text_at("error") == "too_soon"
+      expect moment_at(kiosk, "retry_at") - Clock.now() <= 1h
+      wait_until(moment_at(kiosk, "retry_at"))
+    }
+
+    expect begin("k").status() == 201
+  })
+}
+
+// ## However it goes on failing
 
 // How the kiosk came to have no valid credential.
 type Cause = never_had_one | expired | broke_in_its_turn

@@ -16,6 +16,8 @@ type Pick = Int where 0 <= it <= 3
 type Action =
   | renew(Id)
   | renew_next  // in its turn
+  | renew_as_operator(Id)
+  | keep_failing(Id)  // three more times, if it may
   | complete(Id)
   | fail_renewal(Id, old_credential_works: Bool)
   | withdraw(Id)
@@ -30,13 +32,15 @@ data Entered { held: Text? = none, pending: Text? = none, is_withdrawn: Bool = f
 data Life { issued_at: Moment, expires_at: Moment }
 
 // A start that got 201, and the idempotency key that it was sent with.
-data Start { kiosk: Text, key: Text, serial: Text, at: Moment, reply: Text }
+data Start { kiosk: Text, key: Text, by_operator: Bool, serial: Text, at: Moment, reply: Text }
 
 type Model {
   kiosks: Map<Text, Entered> = Map(),
   lives: Map<Text, Life> = Map(),  // by serial
   withdrawn: Set<Text> = Set(),
   starts: List<Start> = [],
+  failures: Map<Text, Int> = Map(),  // by kiosk
+  waits: Map<Text, Moment> = Map(),  // by kiosk
 }
 
 // Of the three kiosks, SK needs this many.
@@ -50,6 +54,11 @@ fn Model.is_held(self, serial: Str) -> Bool {
   @kiosks.any((_, kiosk) => kiosk.held == serial or kiosk.pending == serial)
 }
 
+fn Model.retry_at(self, id: Str, now: Moment) -> Moment? {
+  at = try @waits.get(id)
+  if now < at { at } else { none }
+}
+
 fn Model.enter(edit self, id: Str, serial: Str, life: Life) {
   is_allowed =
     not @is_held(serial) and not @withdrawn.has(serial) and (@lives.get(serial) else life) == life
@@ -58,13 +67,15 @@ fn Model.enter(edit self, id: Str, serial: Str, life: Life) {
   if is_allowed {
     @kiosks[id] = Entered { held: serial }
     @lives[serial] = life
+    @failures[id] = 0
+    _ = @waits.swap_remove(id)
   }
 }
 
-fn Model.renew(edit self, id: Str, is_its_turn: Bool) {
+fn Model.renew(edit self, id: Str, is_its_turn: Bool, by_operator: Bool = false) {
   now = Clock.now()
   key = "start-{@starts.size}"
-  reply = begin_once(id, key)
+  reply = begin_once(id, key, by_operator)
   kiosk = @kiosks.get(id) else {
     expect reply.status() == 404
     return
@@ -74,6 +85,7 @@ fn Model.renew(edit self, id: Str, is_its_turn: Bool) {
   is_allowed = kiosk.pending is none
     and not kiosk.is_withdrawn
     and (not @is_in_use(kiosk, now) or is_its_turn and cover >= minimum)
+    and (by_operator or @retry_at(id, now) is none)
   expect reply.status() == if is_allowed { 201 } else { 409 }
   if not is_allowed { return }
 
@@ -87,7 +99,8 @@ fn Model.renew(edit self, id: Str, is_its_turn: Bool) {
 
   @lives[serial] = life
   @kiosks[id].pending = serial
-  @starts.push(Start { kiosk: id, key, serial, at: now, reply: reply.body })
+  _ = @waits.swap_remove(id)
+  @starts.push(Start { kiosk: id, key, by_operator, serial, at: now, reply: reply.body })
 }
 
 // With no renewal under way, it names a serial that was never issued.
@@ -95,7 +108,14 @@ fn Model.report(edit self, id: Str, outcome: Str, body: Str, held_after: Text?) 
   kiosk = @kiosks.get(id) else return
   reply = agent().post("/kiosks/{id}/renewals/{kiosk.pending else "unknown"}/{outcome}", body)
   expect reply.status() == if kiosk.pending is none { 409 } else { 200 }
-  if kiosk.pending is not none { @kiosks[id] = Entered { held: held_after } }
+  if kiosk.pending is none { return }
+
+  @kiosks[id] = Entered { held: held_after }
+  @failures[id] = if outcome == "fail" { @failures[id] + 1 } else { 0 }
+  if @failures[id] >= 3 and not @is_in_use(@kiosks[id], Clock.now()) {
+    expect reply.is_time_near("retry_at", min(1m * 2.pow(@failures[id] - 3), 1h))
+    @waits[id] = moment_at(reply, "retry_at")
+  }
 }
 
 fn Model.act(edit self, action: Action) {
@@ -106,6 +126,11 @@ fn Model.act(edit self, action: Action) {
       if plan.int_at("turns.size") == 0 { return }
       move_clock(max(moment_at(plan, "turns.0.from") - Clock.now(), 0s) + 1s)
       @renew(plan.text_at("turns.0.kiosk"), is_its_turn: true)
+    }
+    :renew_as_operator(id) => @renew(id.name, has_open_turn(id.name), by_operator: true)
+    :keep_failing(id) => for _ in 0..3 {
+      @act(:renew(id))
+      @act(:fail_renewal(id, false))
     }
     :complete(id) => @report(id.name, "complete", "", @kiosks.get(id.name)?.pending)
     :fail_renewal(id, works) => {
@@ -140,8 +165,9 @@ fn Model.act(edit self, action: Action) {
   }
 }
 
-fn begin_once(id: Str, key: Str) -> Reply {
-  agent().with_header("idempotency-key", key).post("/kiosks/{id}/renewals", "")
+fn begin_once(id: Str, key: Str, by_operator: Bool) -> Reply {
+  caller = if by_operator { operator() } else { agent() }
+  caller.with_header("idempotency-key", key).post("/kiosks/{id}/renewals", "")
 }
 
 fn life_at(reply: Reply, path: Str) -> Life {
@@ -162,7 +188,7 @@ fn has_open_turn(id: Str) -> Bool {
 // often it asks. A key lasts for a day, and after that a repeat is a new request.
 fn Model.repeat_starts(self) {
   for earlier in @starts.filter(it => Clock.now() - it.at < 23h) {
-    reply = begin_once(earlier.kiosk, earlier.key)
+    reply = begin_once(earlier.kiosk, earlier.key, earlier.by_operator)
     if @kiosks.get(earlier.kiosk)?.pending == earlier.serial {
       expect reply.status() == 201 and reply.body == earlier.reply
     } else {
@@ -184,6 +210,8 @@ fn Model.compare(self) {
     kiosk = @kiosks.get(id.name) else continue
     expect (shown.text_at("status") == "withdrawn") == kiosk.is_withdrawn
     expect (shown.text_at("status") == "in_use") == @is_in_use(kiosk, now)
+    expect shown.int_at("failed_renewals") == @failures[id.name]
+    expect shown.json_at("retry_at") == json.encode(@retry_at(id.name, now))
     if kiosk.held is some(serial) {
       expect shown.text_at("credential.serial") == serial
       expect life_at(shown, "credential") == @lives[serial]
@@ -236,7 +264,11 @@ test "each kind of change outlasts a power cut" {
     :fail_renewal(:b, true),
     :renew_next,
     :fail_renewal(:b, false),
+    :keep_failing(:b),
     :renew(:b),
+    :renew_as_operator(:b),
+    :fail_renewal(:b, true),
+    :renew_as_operator(:b),
     :withdraw(:b),
     :reinstate(:b),
     :enter_again(:b, 1, false),

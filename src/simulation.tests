@@ -97,12 +97,20 @@ test "whatever goes wrong, no routine start leaves anyone short" (
         match fate {
           :works => renewals.complete(edit kiosk, serial)
           :fails_safely | :fails_badly =>
-            renewals.record_failure(edit kiosk, serial, fate is :fails_safely)
+            renewals.record_failure(edit kiosk, serial, fate is :fails_safely, now)
           :is_withdrawn => { _ = kiosk.withdraw() }
           :no_show | :hangs => {}
         }
       } else if fate is not :no_show {
-        renewal = renewals.start(airport, id, kiosk, turns.get(id), "s{step}", now) catch _ {
+        renewal = renewals.start(
+          airport,
+          id,
+          kiosk,
+          turns.get(id),
+          "s{step}",
+          :agent,
+          now,
+        ) catch _ {
           // The plan never offers a turn that's then refused.
           expect turns.get(id)?.is_open(now) != true
           continue
@@ -139,7 +147,7 @@ test "over two years, kiosks that were installed together stay apart and never e
     (id, turn) = (next.key, next.value)
     now = turn.from
     expect airport.kiosks.all((_, kiosk) => now < valid_until(kiosk))
-    renewal = renewals.start(airport, id, airport.kiosk(id), turn, "s{renewed}", now)
+    renewal = renewals.start(airport, id, airport.kiosk(id), turn, "s{renewed}", :agent, now)
     airport.kiosks[id].standing = :switching(renewal)
     turns = plan(airport, turns, now)
     renewals.complete(edit airport.kiosks[id], renewal.new.serial)

@@ -7,6 +7,8 @@ import ./airport { Airline, Airport, Area, Policy, default_policy, max_kiosks }
 import ./kiosks { Credential, Dates, Kiosk, Turn, are_neighbors }
 import ./lifetimes
 import ./minimums { can_be_used, can_do_without }
+import ./retries { retry_at }
+import ./roles { operator_role }
 
 const max_areas = 500
 const max_airlines = 500

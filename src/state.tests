@@ -2,6 +2,7 @@
 // notice if a rule were weakened.
 import ./airport { Minimum }
 import ./kiosks { Renewal, Standing }
+import ./roles { agent_role }
 import ./samples { airport_needing, day, install, noon }
 
 // Kiosks a and b share north and SK, and the serial "stolen" has been withdrawn.
@@ -15,8 +16,8 @@ fn state_needing(north: Minimum, sk: Minimum) -> State {
   state
 }
 
-fn passes_rules(before: State, change: fn(edit State)) -> Bool {
-  var after = copy before, tx = saved_state.fake_tx("bot", noon)
+fn passes_rules(before: State, role: Int = agent_role, change: fn(edit State)) -> Bool {
+  var after = copy before, tx = saved_state.fake_tx("bot", noon, role)
   change(edit after)
   saved_state.run_rules(before, after, edit tx)
   tx.broken_rule is none
@@ -127,5 +128,19 @@ test "a withdrawal takes all of a kiosk's credentials" {
     }
 
     state.put_kiosk("a", in_north(:withdrawn))
+  })
+}
+
+test "only an operator's start cuts a wait short" {
+  var before = state_needing(north: 0, sk: 0)
+  (until, is_over) = each((noon + 1s, false), (noon, true))
+  before.put_kiosk("c", Kiosk { ..in_north(:lacks), waits_until: until })
+  role = each(agent_role, operator_role)
+  expect (is_over or role == operator_role) == passes_rules(before, role, state => {
+    _ = state.kiosks.update("c", kiosk => switch(edit kiosk, day * 60))
+  })
+
+  expect is_over == passes_rules(before, role, state => {
+    _ = state.kiosks.update("c", kiosk => kiosk.waits_until = none)
   })
 }

@@ -74,6 +74,19 @@ pub State is saved_state.Stored {
       tx.keeps_rule("a withdrawal takes all of a kiosk's credentials", all_withdrawn)
     proved require kept_all_withdrawn
 
+    waits_kept = kiosks.all_changes(before.kiosks, (_, was, now_is) => {
+      (some(earlier), some(kiosk)) = (was, now_is) else return true
+      if earlier.standing is :switching(_) or retry_at(earlier, tx.now) is none { return true }
+      if kiosk.standing is :switching(_) {
+        tx.role >= operator_role
+      } else {
+        kiosk.waits_until == earlier.waits_until
+      }
+    })
+
+    kept_waits = tx.keeps_rule("only an operator's start cuts a wait short", waits_kept)
+    proved require kept_waits
+
     // No route or job can break those rules. Only the tests that do so on purpose skip this.
     if not tx.skips_proof {
       proved require if before.is_valid() { after.is_valid() }

@@ -29,7 +29,8 @@ test "a withdrawal stops the others' turns until the kiosk is reinstated and ren
     set_minimums(area: 1, airline: 0)
     add_kiosks(2, Clock.now() + day)
     _ = withdraw_k0()
-    expect agent().get("/plan").body == `{"renew_now":[],"turns":[],"without_turn":["k1"]}`
+    expect agent().get("/plan").body
+      == `{"renew_now":[],"waiting":[],"turns":[],"without_turn":["k1"]}`
     expect begin("k0").text_at("error") == "withdrawn"
     expect operator().post("/kiosks/k1/reinstate", "").text_at("error") == "not_withdrawn"
     expect operator().post("/kiosks/k0/reinstate", "").text_at("status") == "no_credential"
