@@ -1,5 +1,5 @@
 import time
-import ./airport { Minimum }
+import ./airport { Minimum, Policy, SwitchMinutes }
 import ./quiet_hours { window }
 import ./samples { airport_needing, day, install, noon }
 
@@ -78,4 +78,22 @@ test "a turn moves when the quiet hours do" {
   turns = plan(airport, Map(), noon)
   airport.areas["north"].quiet_hours = [window("22:00", "23:00")]
   expect time.time_of_day(plan(airport, turns, noon)["k0"].from).hour == 22
+}
+
+// ## Quiet hours that hold no whole turn
+
+test "six kiosks get six nights, though no turn fits inside the quiet hours" {
+  (switch_minutes, time_zone, quiet_until, starts) = each<(SwitchMinutes, Text, Text, List<Text>)>(
+    (45, "UTC", "04:00", ["01:30:00", "03:00:00"]),
+    (30, "Asia/Kolkata", "03:00", ["20:00:00", "21:00:00"]),
+  )
+
+  var airport = installed_together(6, 2, noon + day * 40)
+  airport.policy = Policy { ..airport.policy, switch_minutes, time_zone }
+  airport.areas["north"].quiet_hours = [window("02:00", quiet_until)]
+  turns = plan(airport, Map(), noon).values()
+  expect Set.of(turns.map(turn => time.date(turn.from))).size == 6
+  for turn in turns {
+    expect starts.has("{time.time_of_day(turn.from)}") and not turn.in_quiet_hours
+  }
 }
