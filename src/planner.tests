@@ -1,4 +1,4 @@
-import time
+import time { TimeOfDay }
 import ./airport { Minimum, Policy, SwitchMinutes }
 import ./quiet_hours { window }
 import ./samples { airport_needing, day, install, noon }
@@ -95,5 +95,69 @@ test "six kiosks get six nights, though no turn fits inside the quiet hours" {
   expect Set.of(turns.map(turn => time.date(turn.from))).size == 6
   for turn in turns {
     expect starts.has("{time.time_of_day(turn.from)}") and not turn.in_quiet_hours
+  }
+}
+
+// ## Against a count of each turn's quiet minutes
+
+table Place | time_zone: Str   | minutes_ahead: Int {
+  greenwich | "UTC"            | 0
+  india     | "Asia/Kolkata"   | 330
+  nepal     | "Asia/Kathmandu" | 345
+}
+
+type MinuteOfDay = Int where 0 <= it < 1_440
+type QuietMinutes = Int where 1 <= it <= 240
+data Night { place: Place, from: MinuteOfDay, length: QuietMinutes }
+
+fn Night.window(self) -> Window {
+  Window {
+    from: TimeOfDay.from_ms_since_midnight(@from * 60_000),
+    to: TimeOfDay.from_ms_since_midnight((@from + @length) % 1_440 * 60_000),
+  }
+}
+
+fn Night.minutes_in(self, from: Moment, length: Duration) -> Int {
+  first = (from - Moment.epoch()) / 1m + @place.minutes_ahead
+  List.filled_by(length / 1m, minute => (first + minute - @from) % 1_440).count(it => it < @length)
+}
+
+test "a turn is as quiet as any that's free, whatever the switch and the quiet hours" (
+  switch_minutes: SwitchMinutes,
+  night: Night,
+  count: Few,
+  spare: Few,
+  expiry_minute: MinuteOfDay,
+  was_planned_before: Bool,
+) {
+  // A maximum of 12 days makes the lead 3.
+  expiry = noon + day * 5 + 1m * expiry_minute
+  var airport = airport_needing(north: count, sk: 0)
+  airport.policy = Policy {
+    max_lifetime_days: 12,
+    switch_minutes,
+    time_zone: night.place.time_zone,
+  }
+
+  for number in 0..count + spare { install(edit airport, "k{number}", "north", ["SK"], expiry) }
+  previous = if was_planned_before { plan(airport, Map(), noon) } else { Map() }
+  airport.areas["north"].quiet_hours = [night.window()]
+  turns = plan(airport, previous, noon)
+  expect plan(airport, turns, noon) == turns
+
+  length = 2m * switch_minutes
+  first = (expiry - day * 3).round_up(length)
+  free = List
+    .filled_by((expiry - first) / length, number => first + length * number)
+    .filter(from => turns.count((_, turn) => turn.from == from) < spare)
+    .map(from => (from, night.minutes_in(from, length)))
+  for id, turn in turns {
+    own = night.minutes_in(turn.from, length)
+    expect turn.in_quiet_hours == (1m * own == length)
+    for (from, minutes) in free.filter(((_, minutes)) => minutes > own) {
+      // It can only be a better part of some other night, or one that isn't worth moving for.
+      expect own > 0 and 1m * minutes < length
+      expect (from - turn.from).abs() > 12h or previous.get(id)?.from == turn.from
+    }
   }
 }
