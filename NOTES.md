@@ -32,12 +32,15 @@ None.
 **Turns**
 - A turn is twice `switch_minutes` long, and begins at a multiple of that length since 1970 in UTC.
   It's quiet only if all of it is inside the quiet hours. An area with none may renew at any time.
+- If no wholly quiet turn is free, one that's partly quiet is preferred to one that's wholly outside,
+  and shows `in_quiet_hours` false. Both kinds go to the night on which the fewest of the area renew,
+  where each stretch of quiet hours counts as a night. A partly quiet one then has the most quiet time.
 - The *lead* is a quarter of the maximum lifetime, or 30 days if that's less. Turns fall within the
   lead before expiry. Its first half is filled first, and an earlier turn is given only if it's all
   full.
-- A turn stays where it is unless it's missed, becomes unsafe, can move into quiet hours, is brought
-  forward by a lower maximum, or is needed by a kiosk that expires no later. So an agent should read
-  the plan again before each turn.
+- A turn stays where it is unless it's missed, becomes unsafe, can become wholly quiet, is wholly
+  outside and can become partly quiet, is brought forward by a lower maximum, or is needed by a kiosk
+  that expires no later. So an agent should read the plan again before each turn.
 - The plan needn't be the best possible. When few turns are left, overlapping areas and airlines may
   leave a kiosk without one that a full search would find.
 - While a new plan is waiting to be saved, as for a moment after the clock jumps, the plan and the

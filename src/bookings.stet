@@ -53,11 +53,14 @@ pub fn Bookings.in_area(self, slots: Slots, groups: Groups) -> Int {
   booked.partition_point(it => it < slots.end) - booked.partition_point(it => it < slots.first)
 }
 
+// How many kiosks are booked in this slot, in the whole airport.
+pub fn Bookings.in_airport(self, slot: Int) -> Int { @loads.get(slot)?.kiosks else 0 }
+
 // Of the slots that have room, returns the earliest with the fewest kiosks in the whole airport.
 pub fn Bookings.emptiest(self, slots: Slots, groups: Groups) -> Int? {
   var best: Int? = none, fewest = Int.max_value()
   for slot in slots.first..slots.end {
-    kiosks = @loads.get(slot)?.kiosks else 0
+    kiosks = @in_airport(slot)
     if kiosks < fewest and @has_room(slot, groups) {
       if kiosks == 0 { return slot }
       best = slot

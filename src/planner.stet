@@ -130,6 +130,7 @@ fn Planner.choose(self, kiosk: Candidate) -> Int? {
   // kiosk that keeps missing its turn can't take every one from those behind it.
   @quiet_slot(kiosk, early)
     else @quiet_slot(kiosk, late)
+    else @partly_quiet_slot(kiosk, early, late, kept)
     else kept
     else @expected.emptiest(@slots_inside(early), kiosk.groups)
     else @expected.emptiest(@slots_inside(late), kiosk.groups)
@@ -147,14 +148,48 @@ fn Planner.quiet_slot(self, kiosk: Candidate, range: Span) -> Int? {
   none
 }
 
-fn Planner.is_quiet(self, kiosk: Candidate, slot: Int) -> Bool {
-  parts = quiet_hours.spans(kiosk.quiet_hours, @local, @span_of(slot))
-  parts.sum(part => part.until - part.from) == @turn_length
+// For when no wholly quiet slot is free, which leaves the slots at the two ends of each night. It
+// spreads them as `quiet_slot` does, and then prefers the most quiet time.
+fn Planner.partly_quiet_slot(self, kiosk: Candidate, early: Span, late: Span, kept: Int?) -> Int? {
+  if kept is some(slot) and @quiet_time(kiosk, slot) > 0s { return slot }
+
+  range = Span {
+    from: early.from.round_up(@turn_length),
+    until: late.until.round_down(@turn_length),
+  }
+
+  nights = quiet_hours.spans(kiosk.quiet_hours, @local, range)
+  var free = List<(Int, Span)>()
+  for night in nights {
+    slots = @slots_touching(night)
+    for slot in [slots.first, slots.end - 1] {
+      if @expected.has_room(slot, kiosk.groups) { free.push((slot, night)) }
+    }
+  }
+
+  best = try free.min_by(
+    ((slot, night)) => (
+      night.from >= late.from,
+      @expected.in_area(@slots_touching(night), kiosk.groups),
+      -quiet_hours.time_inside(nights, @span_of(slot)),
+      @expected.in_airport(slot),
+    )
+  )
+
+  best.0
 }
 
-// Books every slot that the span touches.
+fn Planner.is_quiet(self, kiosk: Candidate, slot: Int) -> Bool {
+  @quiet_time(kiosk, slot) == @turn_length
+}
+
+fn Planner.quiet_time(self, kiosk: Candidate, slot: Int) -> Duration {
+  quiet_hours.spans(kiosk.quiet_hours, @local, @span_of(slot)).sum(part => part.until - part.from)
+}
+
 fn Planner.settle(edit self, span: Span, groups: Groups) {
-  for slot in @slot_at(span.from)..@slot_at(span.until.round_up(@turn_length)) {
+  slots = @slots_touching(span)
+  for slot in slots.first..slots.end {
     @settled.add(slot, groups)
     @expected.add(slot, groups)
   }
@@ -169,4 +204,8 @@ fn Planner.span_of(self, slot: Int) -> Span {
 
 fn Planner.slots_inside(self, span: Span) -> Slots {
   Slots { first: @slot_at(span.from.round_up(@turn_length)), end: @slot_at(span.until) }
+}
+
+fn Planner.slots_touching(self, span: Span) -> Slots {
+  Slots { first: @slot_at(span.from), end: @slot_at(span.until.round_up(@turn_length)) }
 }

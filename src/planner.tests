@@ -98,6 +98,42 @@ test "six kiosks get six nights, though no turn fits inside the quiet hours" {
   }
 }
 
+// A turn is 90 minutes, so they begin at 00:00, 01:30, 03:00 and so on.
+fn with_long_switch(count: Int, expires_at: Moment, windows: [Window]) -> Airport {
+  var airport = installed_together(count, 1, expires_at)
+  airport.policy.switch_minutes = 45
+  airport.areas["north"].quiet_hours = windows
+  airport
+}
+
+test "each night's quietest turn is used before any night has a second" {
+  windows = each<List<Window>>(
+    [window("02:45", "04:00")],
+    [window("00:00", "00:10"), window("02:45", "04:00")],
+  )
+  turns = plan(with_long_switch(6, noon + day * 40, windows), Map(), noon).values()
+  expect Set.of(turns.map(turn => time.date(turn.from))).size == 6
+  expect turns.all(turn => time.time_of_day(turn.from).hour == 3)
+}
+
+test "a turn that's wholly outside moves when a partly quiet one comes free" {
+  var airport = with_long_switch(3, noon + day, [window("02:00", "04:00")])
+  airport.areas["north"].minimum = 2
+  turns = plan(airport, Map(), noon)
+  expect turns.values().map(turn => turn.from - noon) == [13h + 30m, 15h, 90m]
+  airport.areas["north"].minimum = 1
+  _ = airport.kiosks["k0"].withdraw()
+  replanned = plan(airport, turns, noon)
+  expect replanned["k2"] == turns["k0"] and replanned["k1"] == turns["k1"]
+}
+
+test "a partly quiet turn moves when a wholly quiet one comes free" {
+  var airport = with_long_switch(2, noon + day * 40, [window("02:00", "04:00")])
+  turns = plan(airport, Map(), noon)
+  airport.areas["north"].quiet_hours = [window("02:00", "04:30")]
+  expect plan(airport, turns, noon).all((_, turn) => turn.in_quiet_hours)
+}
+
 // ## Against a count of each turn's quiet minutes
 
 table Place | time_zone: Str   | minutes_ahead: Int {

@@ -37,6 +37,13 @@ pub fn spans(windows: [Window], local: Zone, range: Span) -> List<Span> {
   if windows.is_empty() { inside } else { joined(inside) }
 }
 
+// How much of `range` is inside these spans, which are in order and don't overlap.
+pub fn time_inside(quiet: [Span], range: Span) -> Duration {
+  first = quiet.partition_point(span => span.until <= range.from)
+  end = quiet.partition_point(span => span.from < range.until)
+  quiet[first..end].sum(span => min(span.until, range.until) - max(span.from, range.from))
+}
+
 // The earlier and the later moment that a local time could mean. They differ when the clocks
 // change, and a window then takes whichever makes it shorter.
 fn readings(local: Zone, date: Date, time: TimeOfDay) -> (Moment, Moment) {

@@ -35,6 +35,12 @@ test "the night is shorter or longer when the clocks change" {
     == [span("10-30T23:00", "10-31T03:00")]
 }
 
+test "the quiet time of a range adds up the windows that it touches" {
+  quiet = [span("01-10T01:00", "01-10T02:00"), span("01-10T02:30", "01-10T04:00")]
+  expect time_inside(quiet, span("01-10T01:40", "01-10T03:00")) == 50m
+  expect time_inside(quiet, span("01-10T02:00", "01-10T02:30")) == 0s
+}
+
 type HalfHour = Int where 0 <= it < 48
 
 test "a span never has a time that the clock shows as busy" (from: HalfHour, to: HalfHour) {
