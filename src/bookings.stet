@@ -71,6 +71,14 @@ pub fn Bookings.emptiest(self, slots: Slots, groups: Groups) -> Int? {
   best
 }
 
+pub fn Bookings.earliest(self, slots: Slots, groups: Groups) -> Int? {
+  for slot in slots.first..slots.end {
+    if @has_room(slot, groups) { return slot }
+  }
+
+  none
+}
+
 pub fn Bookings.latest(self, slots: Slots, groups: Groups) -> Int? {
   for slot in reverse slots.first..slots.end {
     if @has_room(slot, groups) { return slot }

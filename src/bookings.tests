@@ -9,6 +9,7 @@ test "a slot has room until one of the kiosk's groups runs out" {
   expect bookings.has_room(7, north) and not bookings.has_room(7, south_sk)
   expect bookings.latest(Slots { first: 5, end: 8 }, south_sk) == 6
   expect bookings.latest(Slots { first: 7, end: 8 }, south_sk) is none
+  expect bookings.earliest(Slots { first: 7, end: 10 }, south_sk) == 8
   bookings.remove(7, north_sk)
   expect bookings.has_room(7, south_sk)
 }

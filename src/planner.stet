@@ -3,9 +3,9 @@
 // Time is cut into slots of one turn each. Kiosks choose in order of expiry, so whichever haven't
 // chosen yet are still valid in any slot that the present one can use.
 import zone { Zone }
-import ./airport { Airport, Group, groups_of, max_switch_minutes }
+import ./airport { Airport, Group, Policy, groups_of, max_switch_minutes }
 import ./bookings { Bookings, Groups, Slots }
-import ./kiosks { Kiosk, Outlook, Turn }
+import ./kiosks { Credential, Kiosk, Outlook, Turn }
 import ./quiet_hours { Span, Window }
 
 // Turns begin this long before expiry, or a quarter of the maximum lifetime if that's less.
@@ -17,7 +17,8 @@ data Candidate {
   groups: Groups,
   quiet_hours: List<Window>,
   expires_at: Moment,
-  promised: Int?,  // its slot in the previous plan
+  renew_by: Moment,  // earlier than that, if its credential is longer than the maximum
+  promised: Int?,    // its slot in the previous plan
 }
 
 type Planner {
@@ -36,7 +37,7 @@ pub fn plan(airport: Airport, previous: Map<Text, Turn>, now: Moment) -> Map<Tex
   var planner = Planner {
     now,
     turn_length: airport.policy.turn_length(),
-    lead: min(airport.policy.max_lifetime() / 4, longest_lead),
+    lead: lead_of(airport.policy),
     local: airport.policy.zone(),
     settled: Bookings.new(spare),
     expected: Bookings.new(spare),
@@ -52,7 +53,9 @@ pub fn plan(airport: Airport, previous: Map<Text, Turn>, now: Moment) -> Map<Tex
         promised = planner.slot_to_keep(previous.get(id), expires_at)
         if promised is some(slot) { planner.expected.add(slot, groups) }
         quiet_hours = airport.areas[kiosk.area].quiet_hours
-        candidates.push(Candidate { id, groups, quiet_hours, expires_at, promised })
+        credential = kiosk.credential() else panic("it's in use")
+        renew_by = deadline(credential, airport.policy, now)
+        candidates.push(Candidate { id, groups, quiet_hours, expires_at, renew_by, promised })
       }
     }
   }
@@ -64,6 +67,15 @@ pub fn plan(airport: Airport, previous: Map<Text, Turn>, now: Moment) -> Map<Tex
   }
 
   turns
+}
+
+fn lead_of(policy: Policy) -> Duration { min(policy.max_lifetime() / 4, longest_lead) }
+
+// The expiry that a turn is planned for. A credential that's longer than the maximum counts as
+// expiring when the maximum is up, but is left a whole lead to find a turn in.
+fn deadline(credential: Credential, policy: Policy, now: Moment) -> Moment {
+  supposed = credential.issued_at + policy.max_lifetime()
+  min(max(supposed, now + lead_of(policy)), credential.expires_at)
 }
 
 // A kiosk can be due back later than any switch lasts, if the clock has been set back. Booking it
@@ -111,7 +123,9 @@ fn Planner.book(edit self, kiosk: Candidate) -> Turn? {
 
 fn Planner.choose(self, kiosk: Candidate) -> Int? {
   if not @settled.has_spare(kiosk.groups) { return none }
-  kept = if kiosk.promised is some(slot) and @settled.has_room(slot, kiosk.groups) {
+  kept = if kiosk.promised is some(slot)
+      and @span_of(slot).until <= kiosk.renew_by
+      and @settled.has_room(slot, kiosk.groups) {
     some(slot)
   } else {
     none
@@ -121,10 +135,11 @@ fn Planner.choose(self, kiosk: Candidate) -> Int? {
 
   // The second half of the lead is left for retries, unless the first is full.
   next_slot = @span_of(@slot_at(@now) + 1).from
-  from = max(next_slot, kiosk.expires_at - @lead)
-  halfway = (from + (kiosk.expires_at - from) / 2).round_up(@turn_length)
-  early = Span { from, until: min(halfway, kiosk.expires_at) }
-  late = Span { from: early.until, until: kiosk.expires_at }
+  from = max(next_slot, kiosk.renew_by - @lead)
+  halfway = (from + (kiosk.renew_by - from) / 2).round_up(@turn_length)
+  early = Span { from, until: min(halfway, kiosk.renew_by) }
+  late = Span { from: early.until, until: kiosk.renew_by }
+  usable = @slots_inside(Span { from: next_slot, until: kiosk.expires_at })
 
   // Taking a turn that's promised to another is the last resort. It takes the latest, so that a
   // kiosk that keeps missing its turn can't take every one from those behind it.
@@ -134,7 +149,17 @@ fn Planner.choose(self, kiosk: Candidate) -> Int? {
     else kept
     else @expected.emptiest(@slots_inside(early), kiosk.groups)
     else @expected.emptiest(@slots_inside(late), kiosk.groups)
-    else @settled.latest(@slots_inside(Span { from: next_slot, until: late.until }), kiosk.groups)
+    else @slot_for_long_credential(kiosk, usable)
+    else @settled.latest(usable, kiosk.groups)
+}
+
+// A kiosk that's only planned as if it expired takes any free slot before it takes another's turn:
+// one that's in time if there is one, and otherwise the first after that.
+fn Planner.slot_for_long_credential(self, kiosk: Candidate, usable: Slots) -> Int? {
+  if kiosk.renew_by == kiosk.expires_at { return none }
+  too_late = @slot_at(kiosk.renew_by)
+  @expected.latest(Slots { ..usable, end: too_late }, kiosk.groups)
+    else @expected.earliest(Slots { ..usable, first: too_late }, kiosk.groups)
 }
 
 // Prefers the night on which the fewest of the kiosk's area renew, so that one bad night does

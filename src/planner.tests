@@ -1,5 +1,5 @@
 import time { TimeOfDay }
-import ./airport { Minimum, Policy, SwitchMinutes }
+import ./airport { LifetimeDays, Minimum, SwitchMinutes }
 import ./quiet_hours { window }
 import ./samples { airport_needing, day, install, noon }
 
@@ -132,6 +132,120 @@ test "a partly quiet turn moves when a wholly quiet one comes free" {
   turns = plan(airport, Map(), noon)
   airport.areas["north"].quiet_hours = [window("02:00", "04:30")]
   expect plan(airport, turns, noon).all((_, turn) => turn.in_quiet_hours)
+}
+
+// ## Credentials that are longer than the maximum
+
+// Returns the turns before and after the maximum is lowered from 90 days.
+fn lower_maximum(edit airport: Airport, days: LifetimeDays) -> (Map<Text, Turn>, Map<Text, Turn>) {
+  before = plan(airport, Map(), noon)
+  airport.policy.max_lifetime_days = days
+  after = plan(airport, before, noon)
+  expect plan(airport, after, noon) == after
+  (before, after)
+}
+
+test "a turn that's early enough for a lower maximum stays" {
+  var airport = installed_together(3, 2, noon + day * 89)
+  (before, after) = lower_maximum(edit airport, 80)
+  expect before == after
+}
+
+test "a turn that's brought forward stays as the time passes, and if the maximum goes back up" {
+  var airport = installed_together(3, 2, noon + day * 40)
+  (_, turns) = lower_maximum(edit airport, 30)
+  expect plan(airport, turns, turns["k0"].from) == turns
+  airport.policy.max_lifetime_days = 90
+  expect plan(airport, turns, noon) == turns
+}
+
+test "kiosks that don't fit in the lead get the next free turns, in order of real expiry" {
+  // With a maximum of 1 day, the lead is 6 hours, and has two more turns of 2 hours.
+  var airport = airport_needing(north: 4, sk: 0)
+  airport.policy.switch_minutes = 60
+  for days in reverse 41..=45 {
+    install(edit airport, "k{days}", "north", [], noon + day * days)
+  }
+
+  (_, turns) = lower_maximum(edit airport, 1)
+  expect List.filled_by(5, number => turns["k{41 + number}"].from - noon) == [2h, 4h, 6h, 8h, 10h]
+}
+
+test "a turn that's brought forward gives way to a kiosk that really expires, and takes none" {
+  var airport = airport_needing(north: 2, sk: 0)
+  airport.policy.switch_minutes = 60
+  for id in ["a", "b", "c"] { install(edit airport, id, "north", [], noon + day * 40) }
+  (_, turns) = lower_maximum(edit airport, 1)
+  airport.areas["north"].minimum = 3
+  install(edit airport, "urgent", "north", [], turns["a"].until)
+  replanned = plan(airport, turns, noon)
+  expect replanned["urgent"] == turns["a"] and replanned["a"].from == turns["c"].until
+  expect replanned["b"] == turns["b"] and replanned["c"] == turns["c"]
+}
+
+type Hours = Int where 0 <= it <= 72
+data Held { issued_hours_ago: Hours, hours_left: Hours, is_north: Bool }
+type Holders = List<Held> where it.size <= 10
+type ShortMaximum = Int where 1 <= it <= 4
+
+test "a lower maximum brings turns as far forward as there's room for, and leaves nobody short" (
+  holders: Holders,
+  earlier_days: ShortMaximum?,  // the maximum of any earlier plan
+  days: ShortMaximum,
+  north_spare: Few,
+  sk_spare: Few,
+) {
+  in_north = holders.count(it => it.is_north)
+  var airport =
+    airport_needing(north: max(in_north - north_spare, 0), sk: max(holders.size - sk_spare, 0))
+  airport.policy.switch_minutes = 60
+  airport.areas["north"].quiet_hours = [window("01:00", "03:00")]
+  for number, held in holders {
+    expires_at = noon + 1h * (held.hours_left + 1)
+    issued_at = noon - 1h * held.issued_hours_ago
+    airport.kiosks["k{number}"] = Kiosk {
+      area: if held.is_north { "north" } else { "south" },
+      airlines: Set.of<Text>(["SK"]),
+      standing: :holds(Credential { serial: "s{number}", issued_at, expires_at }),
+    }
+  }
+
+  airport.policy.max_lifetime_days = earlier_days else days
+  var previous = plan(airport, Map(), noon)
+  airport.policy.max_lifetime_days = days
+  loop {
+    turns = plan(airport, previous, noon)
+    for number, held in holders {
+      turn = turns.get("k{number}") else continue
+      expect turn.until <= noon + 1h * (held.hours_left + 1)
+      expect can_spare(airport, turns, "k{number}", turn.from)
+
+      // It's later than the maximum and the lead allow only if every turn before it is taken. One
+      // that another kiosk has just left is given out by the next plan.
+      in_time = noon + max(day * days - 1h * held.issued_hours_ago, 6h * days)
+      if turn.until > in_time and turns == previous {
+        for slot in 1..(turn.from - noon) / 2h {
+          expect not can_spare(airport, turns, "k{number}", noon + 2h * slot)
+        }
+      }
+    }
+
+    if turns == previous { break }
+    previous = turns
+  }
+}
+
+// Whether the kiosk's area and SK can do without it for the 2 hours from then. A kiosk that has no
+// turn is out of use for as long from its expiry.
+fn can_spare(airport: Airport, turns: Map<Text, Turn>, id: Str, from: Moment) -> Bool {
+  cover = airport.kiosks.filter((other_id, other) => {
+    out_from = turns.get(other_id)?.from else other.credential()?.expires_at else noon
+    other_id != id and (out_from - from).abs() >= 2h
+  })
+
+  area = airport.kiosk(id).area
+  cover.size >= airport.airlines["SK"].minimum
+    and cover.count((_, other) => other.area == area) >= airport.areas[area].minimum
 }
 
 // ## Against a count of each turn's quiet minutes

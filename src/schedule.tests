@@ -1,8 +1,11 @@
+import json
 import tasks
 import server/scenarios { day, kill, move_clock, start, wait }
+import ./airport { Policy, default_policy }
 import ./main { agent, operator, with_server }
 import ./scenes {
-  add_kiosks, begin, moment_at, report_failure, report_success, set_minimums, wait_for_next_turn,
+  add_kiosks, begin, is_valid, moment_at, report_failure, report_success, set_minimums,
+  wait_for_next_turn,
 }
 
 with scenarios
@@ -105,6 +108,62 @@ test "when every kiosk asks at once, only as many as can be spared go out of use
     _ = wait_for_next_turn()
     statuses = simulate(only: [], () => tasks.map_index(4, number => begin("k{number}").status()))
     expect statuses.sorted() == [201, 201, 409, 409]
+  })
+}
+
+// ## Lowering the maximum
+
+// Three kiosks have 90-day credentials. Returns when those expire.
+fn lower_maximum(minimum: Int, issued_days_ago: Int, to_days: Int) -> Moment {
+  set_minimums(area: 0, airline: 0)
+  area = "\{\"minimum\":{minimum},\"quiet_hours\":[\{\"from\":\"02:00\",\"to\":\"04:00\"}]}"
+  expect operator().put("/areas/north", area).status() == 200
+  expiry = Clock.now().round_down(1s) + day * (90 - issued_days_ago)
+  add_kiosks(3, expiry)
+  kiosks = agent().get("/kiosks").body
+  policy = Policy { ..default_policy, max_lifetime_days: to_days }
+  expect operator().put("/policy", json.encode(policy)).status() == 200
+  expect agent().get("/kiosks").body == kiosks
+  expiry
+}
+
+test "lowering the maximum brings the turns forward, and leaves the credentials alone" {
+  (issued_days_ago, to_days, earliest, latest) =
+    each((1, 7, day * 4 + 6h, day * 6), (50, 30, 0s, day * 7 + 12h))
+  with_server(() => {
+    expiry = lower_maximum(minimum: 2, issued_days_ago, to_days)
+    plan = agent().get("/plan")
+    var free_from = Clock.now() + earliest
+    for number in 0..3 {
+      expect plan.json_at("turns.{number}.in_quiet_hours") == "true"
+      expect moment_at(plan, "turns.{number}.from") >= free_from
+      free_from = moment_at(plan, "turns.{number}.until")
+      expect is_valid("first-k{number}")
+    }
+
+    expect free_from <= Clock.now() + latest
+    forecast = agent().get("/forecast")
+    expect forecast.json_at("areas.0.short_at") == "null"
+    expect moment_at(forecast, "areas.0.short_if_renewals_stop_at") == expiry
+
+    var renewed = Set<Text>()
+    for _ in 0..3 {
+      renewed.add(report_success(begin(wait_for_next_turn())).text_at("id"))
+    }
+
+    expect renewed.size == 3
+  })
+}
+
+test "with no kiosk to spare, credentials over the maximum stay in use until they really expire" {
+  with_server(() => {
+    expiry = lower_maximum(minimum: 3, issued_days_ago: 50, to_days: 30)
+    expect agent().get("/plan").int_at("without_turn.size") == 3
+    expect moment_at(agent().get("/forecast"), "areas.0.short_at") == expiry
+    wait(expiry - 1m - Clock.now())
+    expect agent().get("/forecast").int_at("areas.0.in_use") == 3
+    wait(2m)
+    expect agent().get("/plan").int_at("renew_now.size") == 3
   })
 }
 
