@@ -41,6 +41,7 @@ None.
 - A turn stays where it is unless it's missed, becomes unsafe, can become wholly quiet, is wholly
   outside and can become partly quiet, is brought forward by a lower maximum, or is needed by a kiosk
   that expires no later. So an agent should read the plan again before each turn.
+- A turn that one kiosk moves out of is offered to the others within about a minute.
 - The plan needn't be the best possible. When few turns are left, overlapping areas and airlines may
   leave a kiosk without one that a full search would find.
 - While a new plan is waiting to be saved, as for a moment after the clock jumps, the plan and the

@@ -1,6 +1,6 @@
 // Keeps the saved plan up to date. Each route that edits the airport calls `replan` in the same
-// change, and a background job does so when a turn is missed, a deadline passes or the clock is set
-// back.
+// change, and a background job does so when a turn is missed, a deadline passes, a turn has moved
+// or the clock is set back.
 import tasks
 import server/http
 import server/jobs
@@ -12,6 +12,7 @@ import ./state { database, State }
 
 const review_key = "plan"
 const clock_check_period = 30s
+const second_look_delay = 1m
 
 pub fn add_jobs(edit router: http.Router<Text>) {
   router.background(
@@ -55,7 +56,7 @@ pub fn replan(edit state: State, now: Moment) {
   }
 
   state.planned_at = now
-  match next_review(airport, turns, now) {
+  match next_review(airport, previous, turns, now) {
     some(at) => state.reviews.put(review_key, at)
     none => state.reviews.remove(review_key)
   }
@@ -66,13 +67,21 @@ pub fn replan(edit state: State, now: Moment) {
 pub fn replan_soon(edit state: State) { state.reviews.put(review_key, Moment.epoch()) }
 
 // The first time at which this plan would be out of date, if nothing else happened.
-fn next_review(airport: Airport, turns: Map<Text, Turn>, now: Moment) -> Moment? {
-  deadlines = airport.kiosks.filter_map((id, kiosk) => match kiosk.outlook(now) {
+fn next_review(
+  airport: Airport,
+  previous: Map<Text, Turn>,
+  turns: Map<Text, Turn>,
+  now: Moment,
+) -> Moment? {
+  var deadlines = airport.kiosks.filter_map((id, kiosk) => match kiosk.outlook(now) {
     :in_use_until(expires_at) => some(turns.get(id)?.start_by() else expires_at)
     :back_by(due_by) => some(due_by)
     :down => none
   })
 
+  // A kiosk that chose earlier may want the turn that another has just left.
+  has_moved = turns.any((id, turn) => previous.get(id) is some(was) and was.from != turn.from)
+  if has_moved { deadlines.push(now + second_look_delay) }
   deadlines.min()
 }
 

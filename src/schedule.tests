@@ -4,7 +4,7 @@ import server/scenarios { day, kill, move_clock, start, wait }
 import ./airport { Policy, default_policy }
 import ./main { agent, operator, with_server }
 import ./scenes {
-  add_kiosks, begin, is_valid, moment_at, report_failure, report_success, set_minimums,
+  add_kiosk, add_kiosks, begin, is_valid, moment_at, report_failure, report_success, set_minimums,
   wait_for_next_turn,
 }
 
@@ -108,6 +108,30 @@ test "when every kiosk asks at once, only as many as can be spared go out of use
     _ = wait_for_next_turn()
     statuses = simulate(only: [], () => tasks.map_index(4, number => begin("k{number}").status()))
     expect statuses.sorted() == [201, 201, 409, 409]
+  })
+}
+
+test "a turn that's wholly outside soon moves to one that another kiosk has left" {
+  with_server(() => {
+    // It's 09:00. Each night has one partly quiet turn, from 01:30, and "later" gets the first.
+    _ = operator().put("/policy", `{"max_lifetime_days":90,"switch_minutes":45,"time_zone":"UTC"}`)
+    set_minimums(area: 0, airline: 1)
+    _ = operator().put("/areas/south", `{"minimum":0}`)
+    _ = add_kiosk("sooner", Clock.now() + day)
+    _ = operator().put("/kiosks/sooner", `{"area":"south","airlines":["SK"],"out_of_order":false}`)
+    _ = add_kiosk("later", Clock.now() + day * 2)
+    night = `{"minimum":0,"quiet_hours":[{"from":"02:00","to":"03:00"}]}`
+    _ = operator().put("/areas/north", night)
+    _ = operator().put("/kiosks/sooner", `{"area":"north","airlines":["SK"],"out_of_order":false}`)
+    before = agent().get("/plan")
+    expect before.text_at("turns.1.kiosk") == "later"
+
+    // Only "later" lasts long enough for this wholly quiet turn.
+    _ = operator().put("/areas/north", night.replace("]", `,{"from":"09:00","to":"10:30"}]`))
+    wait(1m + 3s)
+    after = agent().get("/plan")
+    expect after.text_at("turns.0.kiosk") == "sooner"
+    expect after.text_at("turns.0.from") == before.text_at("turns.1.from")
   })
 }
 
