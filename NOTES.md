@@ -42,6 +42,7 @@ None.
   outside and can become partly quiet, is brought forward by a lower maximum, or is needed by a kiosk
   that expires no later. So an agent should read the plan again before each turn.
 - A turn that one kiosk moves out of is offered to the others within about a minute.
+- The plan is made again when the server starts, so an earlier release's turns follow these rules.
 - The plan needn't be the best possible. When few turns are left, overlapping areas and airlines may
   leave a kiosk without one that a full search would find.
 - While a new plan is waiting to be saved, as for a moment after the clock jumps, the plan and the

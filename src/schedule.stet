@@ -36,6 +36,14 @@ fn watch_clock() {
   }
 }
 
+// The saved plan may be from a release that chose turns by other rules, and its review may be
+// months away. It's still safe, so the server starts even if a new one can't be saved.
+pub fn replan_at_startup() {
+  database.change(rules.no_caller(), (state, tx) => replan(edit state, tx.now)) catch e {
+    Log.line("couldn't save a new plan: {e}")
+  }
+}
+
 pub fn replan(edit state: State, now: Moment) {
   claim identical(state, State {
     ..old state,

@@ -1,6 +1,6 @@
 import json
 import tasks
-import server/scenarios { day, kill, move_clock, start, wait }
+import server/scenarios { day, kill, main_host, move_clock, start, wait }
 import ./airport { Policy, default_policy }
 import ./main { agent, operator, with_server }
 import ./scenes {
@@ -128,10 +128,23 @@ test "a turn that's wholly outside soon moves to one that another kiosk has left
 
     // Only "later" lasts long enough for this wholly quiet turn.
     _ = operator().put("/areas/north", night.replace("]", `,{"from":"09:00","to":"10:30"}]`))
-    wait(1m + 3s)
+    is_restarted = each(false, true)
+    if is_restarted { start([]) } else { wait(1m + 3s) }
     after = agent().get("/plan")
     expect after.text_at("turns.0.kiosk") == "sooner"
     expect after.text_at("turns.0.from") == before.text_at("turns.1.from")
+  })
+}
+
+test "the server starts, and takes a withdrawal, with no room for a new plan" {
+  with_server(() => {
+    set_minimums(area: 0, airline: 0)
+    add_kiosks(1, Clock.now() + day * 3)
+    kill()
+    main_host().edit_disk(disk => { disk.free_bytes = 0 })
+    start([])
+    expect agent().get("/plan").int_at("turns.size") == 1
+    expect operator().post("/kiosks/k0/withdraw", "").status() == 200
   })
 }
 
