@@ -14,8 +14,9 @@ the credentials. The service holds no keys. NOTES.md has the finer rules.
     export OPERATOR_TOKENS=olga:[REDACTED] AGENT_TOKENS=bot:change-this-agent-token
     tmp/main
 
-Each setting is a list of `name:token`, separated by commas. It listens on `HOST` and `PORT`
-(127.0.0.1:8080), and saves its data in the folder `DATA` (data/). In another shell:
+Each setting is a list of `name:token`, separated by commas. So is `READER_TOKENS`, which is
+optional, and is for whatever only checks credentials or watches the plan. It listens on `HOST` and
+`PORT` (127.0.0.1:8080), and saves its data in the folder `DATA` (data/). In another shell:
 
     api() { curl -s -H 'Authorization: Bearer [REDACTED]' -X "$1" "127.0.0.1:8080$2" ${3:+--json "$3"}; echo; }
     api PUT /areas/north '{"minimum":2,"quiet_hours":[{"from":"23:30","to":"04:00"}]}'
@@ -41,12 +42,15 @@ Each setting is a list of `name:token`, separated by commas. It listens on `HOST
 | `PUT`, `DELETE /kiosks/:id` | `area`, `airlines`, `out_of_order` |
 | `POST /kiosks/:id/withdraw`, `/reinstate` | |
 
-| Agents and operators | What it does |
+| Readers, agents and operators | What it does |
 |-|-|
 | `GET /policy`, `/areas`, `/airlines`, `/kiosks`, `/kiosks/:id` | Shows what's been entered, and each kiosk's `status` |
 | `GET /plan` | Lists the kiosks to `renew_now`, those `waiting` after failures, the `turns`, and the kiosks `without_turn` |
 | `GET /forecast` | Gives the `first_shortfall`, and for each airline and area `short_at` and `short_if_renewals_stop_at` |
 | `GET /credentials/:serial` | Says whether it's `valid` now, and who withdrew it |
+
+| Agents and operators | What it does |
+|-|-|
 | `POST /kiosks/:id/renewals` | Starts a renewal. A routine one has to start from its turn's `from`, and before `start_by` |
 | `POST /kiosks/:id/renewals/:serial/complete` | Reports that the new credential works |
 | `POST /kiosks/:id/renewals/:serial/fail` | Reports that it doesn't, with `old_credential_works` true or false |
@@ -104,8 +108,8 @@ proofs suppose, but has no record of the serials that were removed or replaced b
   that's short now is reported now. That's under what NOTES.md says the forecast supposes, so it
   doesn't look past each kiosk's next turn.
 
-**Only checked as the server runs:** the limits on how many kiosks, areas and airlines there are,
-and that a newly made serial has never been used.
+**Only checked as the server runs:** (8) that no change is saved for a reader, the limits on how many
+kiosks, areas and airlines there are, and that a newly made serial has never been used.
 
 **Only tested:**
 - (6) That acknowledged changes survive crashes and power cuts.

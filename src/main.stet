@@ -11,7 +11,7 @@ import server/saved_state
 import ./kiosk_routes
 import ./renewal_routes
 import ./report_routes
-import ./roles { agent_role, operator_role }
+import ./roles { agent_role, operator_role, reader_role }
 import ./schedule
 import ./setup_routes
 import ./state { database }
@@ -30,8 +30,14 @@ fn add_routes(edit router: http.Router<Text>) {
 fn sign_in(
   operators: config.Tokens,
   agents: config.Tokens,
+  readers: config.Tokens,
   request: http.SignInRequest,
 ) -> auth.SignIn<Text> {
+  // Readers come first, so that a token that was given out for reading can never do more.
+  if auth.verify_token(request.bearer(), readers) is some(reader) {
+    return auth.by_proof(reader, reader_role)
+  }
+
   if auth.verify_token(request.bearer(), operators) is some(operator) {
     return auth.by_proof(operator, operator_role)
   }
@@ -45,6 +51,12 @@ fn main() {
   port = settings.port("PORT") else 8080
   operators = config.tokens_from_env("OPERATOR_TOKENS")
   agents = config.tokens_from_env("AGENT_TOKENS")
+  readers = if settings.has("READER_TOKENS") {
+    config.tokens_from_env("READER_TOKENS")
+  } else {
+    config.empty_tokens()
+  }
+
   http_config = http.Config {
     max_body: 65_536,
     cpu: 2s,  // Replanning the largest airport can take longer than the default.
@@ -61,7 +73,7 @@ fn main() {
         host,
         port,
         http_config,
-        request => sign_in(operators, agents, request),
+        request => sign_in(operators, agents, readers, request),
         http.coded_errors,
         add_routes,
         store: database.upkeep(),

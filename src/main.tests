@@ -1,7 +1,9 @@
 // These tests run the real server on a simulated network, disk and clock.
 import server/access_test { Customer }
 import server/request_search
-import server/scenarios { TestClient, anonymous, as_user, day, kill, served_routes, start }
+import server/scenarios {
+  TestClient, anonymous, as_user, day, kill, served_routes, start, stored_rows,
+}
 import ./scenes { add_kiosk, begin, report_failure, report_success, set_minimums }
 
 with scenarios
@@ -9,6 +11,12 @@ with scenarios
 pub fn with_server(scene: fn()) {
   settings = ["OPERATOR_TOKENS=olga:olga-token-0123456789", "AGENT_TOKENS=bot:bot-token-0123456789"]
   scenarios.run(main, settings: settings, scene)
+}
+
+// Restarts the server with a reader, whom the other scenes do without.
+fn add_reader(name: Str) -> TestClient {
+  start(["READER_TOKENS={name}:{name}-token-0123456789"])
+  signed_in(name)
 }
 
 fn signed_in(name: Str) -> TestClient {
@@ -41,6 +49,45 @@ test "a stranger can use no route, and an agent can only read and renew" {
       is_for_agents = method == "GET" or path.contains("/renewals")
       expect (agent().call(method, path, body).status() == 403) == not is_for_agents
     }
+  })
+}
+
+test "a reader sees all that an agent does, and changes nothing" {
+  with_server(() => {
+    set_minimums(area: 0, airline: 0)
+    for id in ["k0", "k1"] { _ = add_kiosk(id, Clock.now() - day) }
+    serial = begin("k0").text_at("renewal.credential.serial")
+    expect signed_in("gate").get("/plan").status() == 401
+    reader = add_reader("gate")
+    rows = stored_rows()
+    for (method, pattern) in served_routes() {
+      path = pattern.replace(":serial", serial)
+      if method == "GET" {
+        shown = reader.get(path.replace(":id", "k0"))
+        expect shown.status() == 200 and shown.body == agent().get(path.replace(":id", "k0")).body
+        continue
+      }
+
+      for id in ["k0", "k1", "north", "SK"] {
+        for body in ["", `{"old_credential_works":true}`, `{"minimum":1}`] {
+          expect reader.call(method, path.replace(":id", id), body).status() == 403
+        }
+      }
+    }
+
+    expect stored_rows() == rows
+  })
+}
+
+test "a token that's listed as a reader's can only read, wherever else it's listed" {
+  with_server(() => {
+    set_minimums(area: 0, airline: 0)
+    _ = add_kiosk("k0", Clock.now() - day)
+    name = each("olga", "bot")
+    keyed = signed_in(name).with_header("idempotency-key", "once")
+    expect keyed.post("/kiosks/k0/renewals", "").status() == 201
+    expect add_reader(name).get("/plan").status() == 200
+    expect keyed.post("/kiosks/k0/renewals", "").status() == 403
   })
 }
 

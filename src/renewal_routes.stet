@@ -1,13 +1,13 @@
 // The routes by which an agent starts a renewal and reports how it ended.
 import error
 import json { Json }
-import server/http { Request, Response, SignedIn }
+import server/http { Request, Response }
 import server/verbs { Verbs }
 import ./kiosk_routes { view }
 import ./kiosks { Kiosk }
 import ./minimums { can_be_used }
 import ./renewals { Refusal, Starter }
-import ./roles { operator_role }
+import ./roles { Renewer, operator_role }
 import ./schedule
 import ./state { database, State }
 
@@ -21,8 +21,8 @@ fn refused(refusal: Refusal) -> error.Error {
   error.conflict("{refusal.reason}", code: "{refusal}")
 }
 
-fn start(caller: SignedIn<Text>, request: Request, id: Str) -> Response {
-  response = database.write(request, caller, (state, tx) => {
+fn start(by: Renewer, request: Request, id: Str) -> Response {
+  response = database.write(request, by.caller, (state, tx) => {
     starter: Starter = if tx.role >= operator_role { :operator } else { :agent }
     kiosk = start_renewal(edit state, id, tx.new_id(), starter, tx.now)
     schedule.replan(edit state, tx.now)
@@ -84,8 +84,8 @@ fn start_renewal(edit state: State, id: Str, serial: Str, starter: Starter, now:
   kiosk
 }
 
-fn complete(caller: SignedIn<Text>, request: Request, id: Str, serial: Str) -> Response {
-  database.write(request, caller, (state, tx) => {
+fn complete(by: Renewer, request: Request, id: Str, serial: Str) -> Response {
+  database.write(request, by.caller, (state, tx) => {
     var kiosk = error.found(state.kiosks.get(id))
     renewals.complete(edit kiosk, serial) catch refusal { fail refused(refusal) }
     state.put_kiosk(id, kiosk)
@@ -97,13 +97,13 @@ fn complete(caller: SignedIn<Text>, request: Request, id: Str, serial: Str) -> R
 data Failure is Json { old_credential_works: Bool }
 
 fn record_failure(
-  caller: SignedIn<Text>,
+  by: Renewer,
   request: Request,
   id: Str,
   serial: Str,
   failure: Failure,
 ) -> Response {
-  database.write(request, caller, (state, tx) => {
+  database.write(request, by.caller, (state, tx) => {
     var kiosk = error.found(state.kiosks.get(id))
     renewals.record_failure(
       edit kiosk,

@@ -8,7 +8,7 @@ import ./kiosks { Credential, Dates, Kiosk, Turn, are_neighbors }
 import ./lifetimes
 import ./minimums { can_be_used, can_do_without }
 import ./retries { retry_at }
-import ./roles { operator_role }
+import ./roles { agent_role, operator_role }
 
 const max_areas = 500
 const max_airlines = 500

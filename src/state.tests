@@ -2,7 +2,7 @@
 // notice if a rule were weakened.
 import ./airport { Minimum }
 import ./kiosks { Renewal, Standing }
-import ./roles { agent_role }
+import ./roles { reader_role }
 import ./samples { airport_needing, day, install, noon }
 
 // Kiosks a and b share north and SK, and the serial "stolen" has been withdrawn.
@@ -143,4 +143,10 @@ test "only an operator's start cuts a wait short" {
   expect is_over == passes_rules(before, role, state => {
     _ = state.kiosks.update("c", kiosk => kiosk.waits_until = none)
   })
+}
+
+test "a reader changes nothing" {
+  role = each(reader_role, agent_role, operator_role)
+  before = state_needing(north: 0, sk: 0)
+  expect (role != reader_role) == passes_rules(before, role, state => state.remove_kiosk("a"))
 }

@@ -1,5 +1,5 @@
 // The rules that every change has to pass. Each is checked as the server runs, and all but the
-// limits on size are also proved for every route and job.
+// limits on size and the rule about readers are also proved for every route and job.
 part of state
 
 pub State is saved_state.Stored {
@@ -95,6 +95,9 @@ pub State is saved_state.Stored {
       proved require if before.is_valid() { withdrawals_final and none_revived }
       proved require if before.is_valid() { keeps_history(before, after) }
     }
+
+    // A job has no caller.
+    tx.guard_rule("a reader changes nothing", tx.caller_id == "" or tx.role >= agent_role)
 
     tx.guard_rule("areas fit", areas.size() <= max_areas, message: "There are too many areas.")
     airlines_fit = airlines.size() <= max_airlines
