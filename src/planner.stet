@@ -45,7 +45,10 @@ pub fn plan(airport: Airport, previous: Map<Text, Turn>, now: Moment) -> Map<Tex
 
   var candidates = List<Candidate>()
   for id, kiosk in airport.kiosks {
-    groups = groups_of(kiosk).map(group => numbers[group])
+    var groups = groups_of(kiosk).map(group => numbers[group])
+
+    // A full slot is passed over sooner if the airline with the least to spare is looked at first.
+    if groups[1..].find_min_by(number => spare[number]) is some(at) { groups.swap(1, 1 + at) }
     match near_outlook(kiosk, now) {
       :down => {}
       :back_by(due_by) => planner.settle(Span { from: now, until: due_by }, groups)
