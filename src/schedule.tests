@@ -1,7 +1,7 @@
 import json
 import tasks
 import server/scenarios { day, kill, main_host, move_clock, start, wait }
-import ./airport { Policy, default_policy }
+import ./airport { Policy, SwitchMinutes, default_policy }
 import ./main { agent, operator, with_server }
 import ./scenes {
   add_kiosk, add_kiosks, begin, is_valid, moment_at, report_failure, report_success, set_minimums,
@@ -108,6 +108,31 @@ test "when every kiosk asks at once, only as many as can be spared go out of use
     _ = wait_for_next_turn()
     statuses = simulate(only: [], () => tasks.map_index(4, number => begin("k{number}").status()))
     expect statuses.sorted() == [201, 201, 409, 409]
+  })
+}
+
+test "kiosks that are entered one by one get a night each, though no turn fits the quiet hours" {
+  (minutes, time_zone, quiet_until, starts) = each<(SwitchMinutes, Text, Text, List<Text>)>(
+    (45, "UTC", "04:00", ["01:30", "03:00"]),
+    (30, "Asia/Kolkata", "03:00", ["20:00", "21:00"]),
+  )
+
+  with_server(() => {
+    policy = Policy { ..default_policy, switch_minutes: minutes, time_zone }
+    _ = operator().put("/policy", json.encode(policy))
+    set_minimums(area: 2, airline: 0)
+    area = `{"minimum":2,"quiet_hours":[{"from":"02:00","to":"UNTIL"}]}`
+    _ = operator().put("/areas/north", area.replace("UNTIL", quiet_until))
+    add_kiosks(6, Clock.now() + day * 40)
+    plan = agent().get("/plan")
+    var nights = Set<Text>()
+    for number in 0..6 {
+      from = plan.text_at("turns.{number}.from")
+      nights.add(from[..10])
+      expect starts.has(from[11..16]) and plan.json_at("turns.{number}.in_quiet_hours") == "false"
+    }
+
+    expect nights.size == 6
   })
 }
 

@@ -13,11 +13,15 @@ from datetime import datetime, timedelta, timezone
 
 KIOSKS, AREAS, AIRLINES = 2000, 500, 500
 AIRLINES_EACH = int(sys.argv[1]) if len(sys.argv) > 1 else 2
-TOKEN = "operator-token-for-this-test"
+OPERATOR, AGENT, READER = (f"{role}-token-for-this-test" for role in ["operator", "agent", "reader"])
 
 
 def start(data):
-    tokens = {"OPERATOR_TOKENS": f"olga:{TOKEN}", "AGENT_TOKENS": "bot:agent-token-for-this-test"}
+    tokens = {
+        "OPERATOR_TOKENS": f"olga:{OPERATOR}",
+        "AGENT_TOKENS": f"bot:{AGENT}",
+        "READER_TOKENS": f"gate:{READER}",
+    }
     server = subprocess.Popen(
         [os.environ["PROGRAM"]], env={**os.environ, **tokens, "DATA": data}, stdout=subprocess.PIPE
     )
@@ -25,9 +29,9 @@ def start(data):
     return server
 
 
-def call(method, path, body=None, status=200):
+def call(method, path, body=None, status=200, token=OPERATOR):
     connection = http.client.HTTPConnection("127.0.0.1", int(os.environ["PORT"]), timeout=60)
-    headers = {"authorization": f"Bearer {TOKEN}", "content-type": "application/json"}
+    headers = {"authorization": f"Bearer {token}", "content-type": "application/json"}
     connection.request(method, path, body and json.dumps(body), headers)
     reply = connection.getresponse()
     text = reply.read()
@@ -71,6 +75,13 @@ def fill():
     call("POST", "/kiosks", kiosk(KIOSKS, now), 409)
 
 
+def renew(outcome, report, token):
+    started = call("POST", "/kiosks/k0/renewals", status=201, token=token)
+    serial = started["renewal"]["credential"]["serial"]
+    call("POST", f"/kiosks/k0/renewals/{serial}/{outcome}", report, token=token)
+    return serial
+
+
 def use():
     assert len(call("GET", "/kiosks")["kiosks"]) == KIOSKS
     assert len(call("GET", "/areas")["areas"]) == AREAS
@@ -86,12 +97,24 @@ def use():
     assert call("GET", "/forecast")["first_shortfall"]["airline"] == airline(0)
 
     call("POST", "/kiosks/k0/reinstate")
-    for outcome, body in [("fail", {"old_credential_works": False}), ("complete", None)]:
-        serial = call("POST", "/kiosks/k0/renewals", status=201)["renewal"]["credential"]["serial"]
-        call("POST", f"/kiosks/k0/renewals/{serial}/{outcome}", body)
+    call("POST", "/kiosks/k0/renewals", status=403, token=READER)
+    for _ in range(3):
+        renew("fail", {"old_credential_works": False}, AGENT)
+    assert call("POST", "/kiosks/k0/renewals", status=409, token=AGENT)["error"] == "too_soon"
+    assert call("GET", "/plan", token=READER)["waiting"] == ["k0"]
+    serial = renew("complete", None, OPERATOR)
     assert call("GET", "/forecast")["first_shortfall"] is None
 
+    # Every credential is now over the maximum, and the lead has room for under a tenth of them.
     call("PUT", "/policy", {"max_lifetime_days": 1, "switch_minutes": 2, "time_zone": "UTC"})
+    assert len(call("GET", "/plan")["turns"]) > KIOSKS / 2
+
+    # No turn of two hours fits in a window of half an hour.
+    call("PUT", f"/airlines/{airline(0)}", {"minimum": 0})
+    call("PUT", "/policy", {"max_lifetime_days": 3660, "switch_minutes": 60, "time_zone": "UTC"})
+    turns = call("GET", "/plan")["turns"]
+    assert len(turns) == KIOSKS and not any(turn["in_quiet_hours"] for turn in turns)
+
     call("PUT", "/kiosks/k1", {"area": "area-0", "airlines": [], "out_of_order": True})
     call("DELETE", "/kiosks/k1", status=204)
     return serial
