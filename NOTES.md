@@ -32,15 +32,17 @@ None.
 **Turns**
 - A turn is twice `switch_minutes` long, and begins at a multiple of that length since 1970 in UTC.
   It's quiet only if all of it is inside the quiet hours. An area with none may renew at any time.
-- If no wholly quiet turn is free, one that's partly quiet is preferred to one that's wholly outside,
-  and shows `in_quiet_hours` false. Both kinds go to the night on which the fewest of the area renew,
-  where each stretch of quiet hours counts as a night. A partly quiet one then has the most quiet time.
+- Quiet turns go to the night on which the fewest of the area renew. Each stretch of quiet hours
+  counts as a night.
+- If no wholly quiet turn is free, one that's partly quiet is preferred to one that's wholly
+  outside. Those are spread in the same way, and within a night the one with the most quiet time is
+  taken. They show `in_quiet_hours` false.
 - The *lead* is a quarter of the maximum lifetime, or 30 days if that's less. Turns fall within the
   lead before expiry. Its first half is filled first, and an earlier turn is given only if it's all
   full.
 - A turn stays where it is unless it's missed, becomes unsafe, can become wholly quiet, is wholly
-  outside and can become partly quiet, is brought forward by a lower maximum, or is needed by a kiosk
-  that expires no later. So an agent should read the plan again before each turn.
+  outside and can become partly quiet, is brought forward by a lower maximum, or is needed by a
+  kiosk that expires no later. So an agent should read the plan again before each turn.
 - A turn that one kiosk moves out of is offered to the others within about a minute.
 - The plan is made again when the server starts, so an earlier release's turns follow these rules.
 - The plan needn't be the best possible. When few turns are left, overlapping areas and airlines may
@@ -66,7 +68,8 @@ None.
 - If it's set back to before the plan was made, a new plan is saved in about half a minute.
 - If it's set back so that a switch seems to have over an hour left, the plan does without that
   kiosk until it reports.
-- If it's set back so that a wait seems to have over an hour left, the kiosk doesn't have to wait.
+- If it's set back so that a wait seems to have over an hour left, the kiosk isn't waiting, for as
+  long as it seems so. So `retry_at` is never over an hour away.
 
 **Renewals**
 - A kiosk is out of use from the start of a renewal until it's reported, however late that is. After
@@ -85,7 +88,8 @@ None.
   waits. That's 1 minute from the report at 3, and doubles with each failure, up to 60 minutes.
 - Meanwhile it shows `retry_at`, and the plan lists it under `waiting` in place of `renew_now`. An
   agent's start gets 409 `too_soon`, unless another refusal applies. An operator's is allowed.
-- Any start that's allowed ends the wait. A restart, an edit, a withdrawal or a reinstatement doesn't.
+- Any start that's allowed ends the wait. A restart, an edit or a withdrawal doesn't, so a kiosk
+  that's reinstated waits for the rest of it.
 
 **Withdrawals and removals**
 - A withdrawal also takes any credential that the kiosk is switching to. The kiosk gets no new one

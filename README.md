@@ -83,8 +83,8 @@ or run out of time.
   the kiosk's neighbors, from each of theirs. With 90 days, that's a day for 9 neighbors and 6
   minutes for 1,999. It says nothing of dates that an operator enters, or kiosks that become
   neighbors later.
-- (9) While a kiosk is waiting, only an operator can start it, and no other change to it shortens
-  the wait.
+- (9) While a kiosk is waiting, only an operator can start it, and nothing else that's done to it
+  changes the wait, short of removing it.
 
 Most of (2) and (3) is proved from a new server on. Data from an earlier release meets what those
 proofs suppose, but has no record of the serials that were removed or replaced before the upgrade.
@@ -108,22 +108,24 @@ proofs suppose, but has no record of the serials that were removed or replaced b
   that's short now is reported now. That's under what NOTES.md says the forecast supposes, so it
   doesn't look past each kiosk's next turn.
 
-**Only checked as the server runs:** (8) that no change is saved for a reader, the limits on how many
-kiosks, areas and airlines there are, and that a newly made serial has never been used.
+**Only checked as the server runs:** (8) that no change is saved for a reader, the limits on how
+many kiosks, areas and airlines there are, and that a newly made serial has never been used.
 
 **Only tested:**
 - (6) That acknowledged changes survive crashes and power cuts.
 - That each route passes on what it was sent, and shows the answer. Generated requests are compared
   with a plain record, in src/server_model.tests.
 - That a retried start gets no 201 once its renewal has ended. Rule 1 depends on that.
-- (9) That those waits add up to one attempt an hour, through edits and power cuts.
+- (9) That the waits hold a failing kiosk to one attempt an hour, through edits and power cuts.
+- (7) That the turns in a plan keep the minimums. One that didn't couldn't be started, by rule 1.
 - That the plan recovers when a wrong clock is corrected.
 - That the search for an expiry ends, even in the fullest airport, and that it usually leaves wider
   gaps than rule 4 needs.
 - That a withdrawal gets through on a full disk, if the store can use its reserve.
-- Who may call what, quiet hours and clock changes, the choice of turns, and keeping them up to
-  date. For one group, the planner can use every slot of its grid, but where areas and airlines
-  overlap it may miss a plan that exists. The forecast then shows the result.
+- Who may call what, quiet hours and clock changes, the choice of turns, bringing them forward for a
+  lower maximum, and keeping them up to date. For one group, the planner can use every slot of its
+  grid, but where areas and airlines overlap it may miss a plan that exists. The forecast then shows
+  the result.
 
 It takes 2,000 kiosks with 100 airlines each, 500 areas and 500 airlines. At that size, the slowest
 request that we measured took half a second, and the server used under 200 MB. Each serial

@@ -19,7 +19,12 @@ const longest_wait = 1h
 // When an agent may start this kiosk again, if it's waiting. A wait that seems longer than any can
 // be means that the clock has been set back, and it mustn't keep a kiosk out of use for that long.
 pub fn retry_at(kiosk: Kiosk, now: Moment) -> Moment? {
-  claim if result is some(at) { now < at <= now + 1h }
+  claim every at: Moment {
+    (result == at)
+      == (kiosk.waits_until == at
+        and now < at <= now + 1h
+        and not (kiosk.credential() is some(held) and now < held.expires_at))
+  }
 
   at = try kiosk.waits_until
   if now < at <= now + longest_wait and not kiosk.has_valid_credential(now) { at } else { none }
