@@ -187,13 +187,13 @@ test "a kiosk that keeps failing ends up with one attempt an hour" (
     set_minimums(area: 0, airline: 0)
     cause.happen()
     for _ in 0..9 {
-      wait(1h)
+      move_clock(1h)
       expect try_and_fail(says_old_one_works)
     }
 
     var last_attempt = Clock.now()
     for next in tries {
-      wait(1m * next.after)
+      move_clock(1m * next.after)
       next.meanwhile.happen()
       since = Clock.now() - last_attempt
       if try_and_fail(next.says_old_one_works) {
