@@ -4,7 +4,8 @@
 None.
 
 ## Rules that must always hold
-1. A routine renewal never starts if it would put an area or an airline below its minimum.
+1. A routine renewal never starts if, at any moment of its switch, it would put an area or an
+   airline below the minimum then in force.
 2. No credential is given a lifetime over the maximum, and no serial ever has its dates changed,
    even after its kiosk is removed or renewed.
 3. An emergency withdrawal takes effect at once, whatever the shortage, and that credential is never
@@ -12,13 +13,15 @@ None.
 4. Kiosks that share an area or an airline aren't given credentials that expire together. A new
    expiry is at least a tenth of the maximum lifetime, divided by the number of such neighbors, from
    each of theirs.
-5. The forecast names the first time that an airline would fall short, and never a later one, as far
-   as each kiosk's next turn. It doesn't look at the renewals after that, so `null` isn't "never".
+5. The forecast names the first time that an airline would be below the minimum then in force, and
+   never a later one, as far as each kiosk's next turn. It doesn't look at the renewals after that,
+   so `null` isn't "never".
 6. Nothing that the service has acknowledged is lost in a crash.
-7. No turn, however it was chosen, puts an area or an airline below its minimum.
+7. No turn, however it was chosen, puts an area or an airline below the minimum then in force.
 8. A reader's token changes nothing.
 9. However fast an agent retries, a kiosk that has no valid credential and keeps failing ends up
    with one attempt an hour at most.
+10. While an area or an airline has a stuck kiosk, no routine start takes it below its full minimum.
 
 ## Other rules
 **The airport**
@@ -28,6 +31,28 @@ None.
 - Whatever accepts a credential has to ask this service whether it's still valid.
 - A reader may make every GET that an agent may, and gets 403 for any write. A token that's in
   `READER_TOKENS` is a reader's, even if another setting lists it too.
+
+**Quiet minimums**
+- The *minimum in force* is an area's or an airline's `quiet_minimum` during its own quiet hours,
+  and its `minimum`, the *full minimum*, at all other times.
+- A `quiet_minimum` is from 0 up to the `minimum`, and needs quiet hours. Otherwise it gets 400. A
+  PUT that leaves it out, or sends null, removes it. A change takes effect at once, is never refused
+  for a shortage, and doesn't stop a switch that's under way.
+- An airline's quiet hours only set its minimum. `in_quiet_hours` and the preference for quiet turns
+  go by the area.
+- A window includes its `from` and not its `to`. If a clock change skips or repeats one of those,
+  the window takes whichever reading makes it shorter. But windows that cover the whole day keep the
+  quiet minimum in force through a clock change.
+- A switch includes the moment that it's due back. So one that's due back just as the quiet hours
+  end has to keep the full minimum.
+- A turn has to keep the minimums in force for all of its length, so one that's partly quiet has to
+  keep the full minimum.
+- A kiosk is *stuck* if it's `overdue`, or if its `failed_renewals` is above 0 and it has no valid
+  credential installed, also while it's waiting or being tried again. One that's withdrawn or out of
+  order isn't.
+- While an area or an airline has a stuck kiosk, its quiet minimum is *paused*: its starts and turns
+  go by its full minimum at all hours. The pause begins and ends by itself, and the plan follows at
+  once. The plan supposes that a pause lasts, and neither it nor a start foresees one.
 
 **Turns**
 - A turn is twice `switch_minutes` long, and begins at a multiple of that length since 1970 in UTC.
@@ -49,8 +74,9 @@ None.
   leave a kiosk without one that a full search would find.
 - While a new plan is waiting to be saved, as for a moment after the clock jumps, the plan and the
   forecast show what it would be now. Its new turns can't be started until it's saved, and may move.
-- If an area or an airline has no kiosk to spare, its kiosks get no turns. Each is left to expire,
-  and may then be renewed at once. Lower the minimum to renew them sooner.
+- If an area or an airline has no kiosk to spare for a whole turn, its kiosks get no turns. Each is
+  left to expire, and may then be renewed at once. Give it a quiet minimum, or lower its minimum, to
+  renew them sooner.
 
 **A credential that's longer than the maximum**
 - Entering one is refused. If the maximum is lowered, one that's in use keeps its dates and stays
@@ -106,9 +132,13 @@ None.
 - `short_at` supposes that routine renewals work, that a kiosk that's left to expire is back within
   one turn's length, and that any other kiosk that's out of use now stays out.
 - A shortage that has already begun is reported with the present time.
+- It goes by the minimum in force at each moment, paused or not. So a shortfall can begin just
+  because quiet hours end.
+- A line's `minimum` is the full minimum, and `minimum_now` is the one in force. `paused_by` has the
+  ids of its stuck kiosks, sorted, and is empty if there's no quiet minimum.
 
 **Limits**
 - Ids and serials are case-sensitive, and have 1 to 64 letters, digits or any of `-_.:`, beginning
   with a letter or a digit. No two kiosks may have the same serial.
-- The maximum lifetime is 1 to 3,660 days, a switch 1 to 60 minutes, and an area has at most 12
-  windows of quiet hours.
+- The maximum lifetime is 1 to 3,660 days, a switch 1 to 60 minutes, and an area or an airline
+  has at most 12 windows of quiet hours.
