@@ -23,8 +23,14 @@ fn is_name(text: Str) -> Bool {
 // How many kiosks have to stay in use.
 pub type Minimum = Int where 0 <= it <= max_kiosks
 
-pub data Area { minimum: Minimum, quiet_hours: List<Window> = [] }
-pub data Airline { minimum: Minimum }
+// What an area or an airline needs.
+pub data Needs {
+  minimum: Minimum,
+  quiet_hours: List<Window> = [],
+  quiet_minimum: Minimum? = none,  // in place of `minimum`, during those hours
+}
+  where quiet_minimum is none
+    or quiet_minimum is some(lower) and lower <= minimum and not quiet_hours.is_empty()
 
 pub const max_switch_minutes = 60
 
@@ -69,8 +75,8 @@ pub fn groups_of(kiosk: Kiosk) -> List<Group> {
 // All that decisions are made from, by id. It has every area and airline that a kiosk names.
 pub data Airport {
   policy: Policy,
-  areas: Map<Text, Area>,
-  airlines: Map<Text, Airline>,
+  areas: Map<Text, Needs>,
+  airlines: Map<Text, Needs>,
   kiosks: Map<Text, Kiosk>,
 }
 

@@ -1,4 +1,4 @@
-import ./airport { Airline, max_kiosks }
+import ./airport { Needs, max_kiosks }
 import ./kiosks { Credential, Renewal }
 import ./samples { airport_needing, day, install, noon }
 
@@ -39,7 +39,7 @@ test "a kiosk that serves many small airlines still keeps clear of a large area'
   var airport = airport_needing(north: 0, sk: 0), airlines = List<Text>()
   for days in 46..90 {
     airlines.push("airline-{days}")
-    airport.airlines["airline-{days}"] = Airline { minimum: 0 }
+    airport.airlines["airline-{days}"] = Needs { minimum: 0 }
     install(edit airport, "partner-{days}", "south", ["airline-{days}"], noon + day * days)
   }
 

@@ -1,5 +1,5 @@
 // Small airports for the tests of the core.
-import ./airport { Airline, Airport, Area, Minimum, default_policy }
+import ./airport { Airport, Minimum, Needs, default_policy }
 import ./kiosks { Credential, Kiosk }
 
 pub const noon = Moment.from_seconds(1_803_902_400)  // 2027-03-01 at 12:00 UTC
@@ -9,8 +9,8 @@ pub const day = 24h
 pub fn airport_needing(north: Minimum, sk: Minimum) -> Airport {
   Airport {
     policy: default_policy,
-    areas: Map.of_pairs([("north", Area { minimum: north }), ("south", Area { minimum: 0 })]),
-    airlines: Map.of_pairs([("SK", Airline { minimum: sk }), ("DY", Airline { minimum: 0 })]),
+    areas: Map.of_pairs([("north", Needs { minimum: north }), ("south", Needs { minimum: 0 })]),
+    airlines: Map.of_pairs([("SK", Needs { minimum: sk }), ("DY", Needs { minimum: 0 })]),
     kiosks: Map(),
   }
 }

@@ -4,7 +4,7 @@ import json { Json }
 import tzdata
 import server/http { Request, Response, SignedIn, Staff }
 import server/verbs { Verbs }
-import ./airport { Airline, Area, Minimum, Name, Policy }
+import ./airport { Minimum, Name, Needs, Policy }
 import ./quiet_hours { Window }
 import ./schedule
 import ./state { database }
@@ -37,26 +37,43 @@ fn put_policy(caller: Staff<Text>, request: Request, policy: Policy) -> Response
 
 type Windows = List<Window> where it.size <= 12, "must have at most 12 windows"
 
-data AreaBody is Json { minimum: Minimum, quiet_hours: Windows = [] }
-data AreaView is Json { id: Text, minimum: Int, quiet_hours: List<Window> }
-data AreaList is Json { areas: List<AreaView> }
+data NeedsBody is Json { minimum: Minimum, quiet_hours: Windows = [], quiet_minimum: Minimum? }
 
-fn area_view(id: Str, area: Area) -> AreaView {
-  AreaView { id, minimum: area.minimum, quiet_hours: area.quiet_hours }
+fn NeedsBody.checked(self) -> Needs {
+  if @quiet_minimum is some(lower) {
+    error.check(lower <= @minimum, "A quiet_minimum can't be above the minimum.")
+    error.check(not @quiet_hours.is_empty(), "A quiet_minimum needs quiet_hours.")
+  }
+
+  Needs { minimum: @minimum, quiet_hours: @quiet_hours, quiet_minimum: @quiet_minimum }
 }
+
+data NeedsView { id: Text, minimum: Int, quiet_hours: List<Window>, quiet_minimum: Int? }
+NeedsView is Json { writes_null = true }
+
+fn view(id: Str, needs: Needs) -> NeedsView {
+  NeedsView {
+    id,
+    minimum: needs.minimum,
+    quiet_hours: needs.quiet_hours,
+    quiet_minimum: needs.quiet_minimum,
+  }
+}
+
+data AreaList is Json { areas: List<NeedsView> }
 
 fn list_areas(_: SignedIn<Text>, request: Request) -> AreaList {
   database.read(request, state => {
-    AreaList { areas: state.areas.all().to_list().map(((id, area)) => area_view(id, area)) }
+    AreaList { areas: state.areas.all().to_list().map(((id, area)) => view(id, area)) }
   })
 }
 
-fn put_area(caller: Staff<Text>, request: Request, id: Name, body: AreaBody) -> Response {
+fn put_area(caller: Staff<Text>, request: Request, id: Name, body: NeedsBody) -> Response {
+  area = body.checked()
   database.write(request, caller, (state, tx) => {
-    area = Area { minimum: body.minimum, quiet_hours: body.quiet_hours }
     state.areas.put(id, area)
     schedule.replan(edit state, tx.now)
-    http.json_of(200, area_view(id, area))
+    http.json_of(200, view(id, area))
   })
 }
 
@@ -69,24 +86,21 @@ fn remove_area(caller: Staff<Text>, request: Request, id: Str) -> Response {
   })
 }
 
-data AirlineBody is Json { minimum: Minimum }
-data AirlineView is Json { id: Text, minimum: Int }
-data AirlineList is Json { airlines: List<AirlineView> }
+data AirlineList is Json { airlines: List<NeedsView> }
 
 fn list_airlines(_: SignedIn<Text>, request: Request) -> AirlineList {
   database.read(request, state => {
     rows = state.airlines.all().to_list()
-    AirlineList {
-      airlines: rows.map(((id, airline)) => AirlineView { id, minimum: airline.minimum }),
-    }
+    AirlineList { airlines: rows.map(((id, airline)) => view(id, airline)) }
   })
 }
 
-fn put_airline(caller: Staff<Text>, request: Request, id: Name, body: AirlineBody) -> Response {
+fn put_airline(caller: Staff<Text>, request: Request, id: Name, body: NeedsBody) -> Response {
+  airline = body.checked()
   database.write(request, caller, (state, tx) => {
-    state.airlines.put(id, Airline { minimum: body.minimum })
+    state.airlines.put(id, airline)
     schedule.replan(edit state, tx.now)
-    http.json_of(200, AirlineView { id, minimum: body.minimum })
+    http.json_of(200, view(id, airline))
   })
 }
 

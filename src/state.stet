@@ -3,7 +3,7 @@ part state_rules, state_lemmas
 
 import server/saved_state { Tx }
 import server/store
-import ./airport { Airline, Airport, Area, Policy, default_policy, max_kiosks }
+import ./airport { Airport, Needs, Policy, default_policy, max_kiosks }
 import ./kiosks { Credential, Dates, Kiosk, Turn, are_neighbors }
 import ./lifetimes
 import ./minimums { can_be_used, can_do_without }
@@ -17,8 +17,8 @@ pub data Withdrawal { kiosk: Text, at: Moment, by: Text }
 
 pub type State {
   pub policy: Policy = default_policy,
-  pub areas: store.Table<Text, Area> = store.Table(),
-  pub airlines: store.Table<Text, Airline> = store.Table(),
+  pub areas: store.Table<Text, Needs> = store.Table(),
+  pub airlines: store.Table<Text, Needs> = store.Table(),
   pub kiosks: store.Table<Text, Kiosk, store.InMemory, KioskIndexes> = store.Table(),
   pub withdrawals: store.Table<Text, Withdrawal> = store.Table(),  // by serial
   pub turns: store.Table<Text, Turn> = store.Table(),              // by kiosk
