@@ -3,7 +3,7 @@ import json { Json }
 import tzdata
 import zone { Zone }
 import ./kiosks { Kiosk }
-import ./quiet_hours { Window }
+import ./quiet_hours { Window, cover_the_day, is_quiet, span_around }
 
 pub const max_kiosks = 2_000
 
@@ -31,6 +31,32 @@ pub data Needs {
 }
   where quiet_minimum is none
     or quiet_minimum is some(lower) and lower <= minimum and not quiet_hours.is_empty()
+
+// The minimum in force at this moment.
+pub spec fn Needs.minimum_at(self, local: Zone, at: Moment) -> Int {
+  match @quiet_minimum {
+    some(lower) if cover_the_day(@quiet_hours) or is_quiet(@quiet_hours, local, at) => lower
+    else => @minimum
+  }
+}
+
+pub data InForce { minimum: Minimum, may_rise_at: Moment? }
+
+pub fn Needs.in_force(self, local: Zone, at: Moment) -> InForce {
+  claim result.minimum == @minimum_at(local, at)
+  claim if result.may_rise_at is some(end) { at < end }
+  claim every later: Moment {
+    later < at
+      or @minimum_at(local, later) <= result.minimum
+      or result.may_rise_at is some(end) and end <= later
+  }
+
+  full = InForce { minimum: @minimum, may_rise_at: none }
+  lower = @quiet_minimum else return full
+  if cover_the_day(@quiet_hours) { return InForce { minimum: lower, may_rise_at: none } }
+  quiet = span_around(@quiet_hours, local, at) else return full
+  InForce { minimum: lower, may_rise_at: quiet.until }
+}
 
 pub const max_switch_minutes = 60
 
@@ -84,13 +110,11 @@ pub fn Airport.kiosk(self, id: Str) -> read Kiosk {
   @kiosks.get(id) else panic("the kiosk has been entered")
 }
 
-pub fn Airport.minimum(self, group: Group) -> Minimum {
-  minimum = match group {
-    :area(name) => @areas.get(name)?.minimum
-    :airline(name) => @airlines.get(name)?.minimum
+pub fn Airport.needs(self, group: Group) -> read Needs {
+  match group {
+    :area(name) => @areas.get(name) else panic("a kiosk's area has been entered")
+    :airline(name) => @airlines.get(name) else panic("a kiosk's airlines have been entered")
   }
-
-  minimum else panic("a kiosk's area and airlines have been entered")
 }
 
 expect ["A", "t2-north", "0a:1F"].all(is_name)

@@ -3,6 +3,7 @@
 part forecast_spec
 
 import json { Json }
+import zone { Zone }
 import ./airport { Airport, Group, Policy }
 import ./kiosks { Kiosk, Turn }
 import ./minimums { can_be_used }
@@ -11,6 +12,7 @@ import ./outages { Outage, first_shortfall, in_use_at }
 pub data GroupForecast {
   id: Text,
   minimum: Int,
+  minimum_now: Int,
   in_use: Int,
   short_at: Moment?,                   // if every planned renewal works
   short_if_renewals_stop_at: Moment?,  // if none does
@@ -42,14 +44,14 @@ pub fn forecast(airport: Airport, turns: Map<Text, Turn>, now: Moment) -> Foreca
     now <= first.at
       and airport.airlines.get(first.airline) is some(airline)
       and count_as_planned(kiosks, turns, airport.policy, :airline(first.airline), now, first.at)
-        < airline.minimum
+        < airline.minimum_at(airport.policy.zone(), first.at)
   }
 
   claim every id, airline in airport.airlines {
     every at: Moment {
       if now <= at
           and count_as_planned(kiosks, turns, airport.policy, :airline(id), now, at)
-            < airline.minimum {
+            < airline.minimum_at(airport.policy.zone(), at) {
         result.first_shortfall is some(first) and first.at <= at
       }
     }
@@ -57,14 +59,16 @@ pub fn forecast(airport: Airport, turns: Map<Text, Turn>, now: Moment) -> Foreca
 
   // Whatever the plan hopes for, an airline that's short at this moment is reported at once.
   claim every id, airline in airport.airlines {
-    if count_unrenewed(kiosks, :airline(id), now) < airline.minimum {
+    if count_unrenewed(kiosks, :airline(id), now) < airline.minimum_at(airport.policy.zone(), now) {
       result.first_shortfall?.at == now
     }
   }
 
   proof hopes_for_nothing_yet(airport, turns, now)
-  airlines = airport.airlines.map((id, _) => for_group(airport, turns, id, :airline(id), now))
-  areas = airport.areas.map((id, _) => for_group(airport, turns, id, :area(id), now))
+  local = airport.policy.zone()
+  airlines =
+    airport.airlines.map((id, _) => for_group(airport, turns, id, :airline(id), local, now))
+  areas = airport.areas.map((id, _) => for_group(airport, turns, id, :area(id), local, now))
   Forecast { first_shortfall: earliest(airlines), airlines, areas }
 }
 
@@ -87,8 +91,10 @@ fn for_group(
   turns: Map<Text, Turn>,
   id: Str,
   group: Group,
+  local: Zone,
   now: Moment,
 ) -> GroupForecast {
+  proved require identical(local, airport.policy.zone())
   claim result.id == id and is_right(result, airport, turns, group, now)
 
   var planned = List<Outage>(), unrenewed = List<Outage>(), in_use = 0
@@ -117,13 +123,14 @@ fn for_group(
     }
   }
 
-  minimum = airport.minimum(group)
+  needs = airport.needs(group)
   GroupForecast {
     id,
-    minimum,
+    minimum: needs.minimum,
+    minimum_now: needs.in_force(local, now).minimum,
     in_use,
-    short_at: first_shortfall(planned, minimum, now),
-    short_if_renewals_stop_at: first_shortfall(unrenewed, minimum, now),
+    short_at: first_shortfall(planned, needs, local, now),
+    short_if_renewals_stop_at: first_shortfall(unrenewed, needs, local, now),
   }
 }
 

@@ -134,6 +134,7 @@ fn counted(fleet: Fleet, turns: Map<Text, Turn>, id: Str, minimum: Int) -> Group
   GroupForecast {
     id,
     minimum,
+    minimum_now: minimum,
     in_use: members.count(number => fleet[number].works_unrenewed(noon)),
     short_at: minutes.first_where(at => {
       members.count(number => fleet[number].works_as_planned(turns.get("k{number}"), at)) < minimum

@@ -64,23 +64,26 @@ spec fn is_right(
   now: Moment,
 ) -> Bool {
   kiosks = airport.kiosks.entry_list()
-  minimum = match group {
-    :area(name) => airport.areas.get(name)?.minimum
-    :airline(name) => airport.airlines.get(name)?.minimum
+  local = airport.policy.zone()
+  entered = match group {
+    :area(name) => airport.areas.get(name)
+    :airline(name) => airport.airlines.get(name)
   }
 
-  minimum is some(entered)
-    and line.minimum == entered
+  entered is some(needs)
+    and line.minimum == needs.minimum
+    and line.minimum_now == needs.minimum_at(local, now)
     and line.in_use == count_unrenewed(kiosks, group, now)
     and is_first(
       line.short_at,
       now,
-      at => count_as_planned(kiosks, turns, airport.policy, group, now, at) < line.minimum,
+      at => count_as_planned(kiosks, turns, airport.policy, group, now, at)
+        < needs.minimum_at(local, at),
     )
     and is_first(
       line.short_if_renewals_stop_at,
       now,
-      at => count_unrenewed(kiosks, group, at) < line.minimum,
+      at => count_unrenewed(kiosks, group, at) < needs.minimum_at(local, at),
     )
 }
 

@@ -8,10 +8,12 @@ pub fn group_left_short(airport: Airport, id: Str, kiosk: Kiosk, until: Moment) 
   claim (result is none) == can_do_without(airport, id, kiosk, until)
 
   area: Group = :area(kiosk.area)
-  if others_in_use(airport, id, area, until) < airport.minimum(area) { return area }
+  if others_in_use(airport, id, area, until) < airport.needs(area).minimum { return area }
   for name in kiosk.airlines {
     airline: Group = :airline(name)
-    if others_in_use(airport, id, airline, until) < airport.minimum(airline) { return airline }
+    if others_in_use(airport, id, airline, until) < airport.needs(airline).minimum {
+      return airline
+    }
   }
 
   none

@@ -96,7 +96,7 @@ fn spare_kiosks(airport: Airport, now: Moment) -> (Map<Group, Size>, List<Int>) 
   for _, kiosk in airport.kiosks {
     for group in groups_of(kiosk) {
       number = numbers.get_or_insert(group, spare.size)
-      if number == spare.size { spare.push(-airport.minimum(group)) }
+      if number == spare.size { spare.push(-airport.needs(group).minimum) }
       if near_outlook(kiosk, now) is not :down { spare[number] += 1 }
     }
   }

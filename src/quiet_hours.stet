@@ -1,4 +1,4 @@
-// Turns an area's daily quiet hours, which are in local time, into stretches of real time.
+// Turns daily quiet hours, which are in local time, into stretches of real time.
 import json { Json }
 import time { Date, TimeOfDay }
 import zone { LocalTime, Zone }
@@ -42,6 +42,41 @@ pub fn time_inside(quiet: [Span], range: Span) -> Duration {
   first = quiet.partition_point(span => span.until <= range.from)
   end = quiet.partition_point(span => span.from < range.until)
   quiet[first..end].sum(span => min(span.until, range.until) - max(span.from, range.from))
+}
+
+// Whether this moment is in one of the windows.
+pub spec fn is_quiet(windows: [Window], local: Zone, at: Moment) -> Bool {
+  any span in spans(windows, local, day_of(at)) { span.from <= at < span.until }
+}
+
+// Returns a stretch of quiet time that has this moment in it. It may be only part of a night.
+pub fn span_around(windows: [Window], local: Zone, at: Moment) -> Span? {
+  claim (result is not none) == is_quiet(windows, local, at)
+  claim if result is some(span) {
+    span.from <= at < span.until and every other: Moment {
+      if span.from <= other < span.until { is_quiet(windows, local, other) }
+    }
+  }
+
+  day = day_of(at)
+  span = try spans(windows, local, day).first_where(it => it.from <= at < it.until)
+  Span { from: max(span.from, day.from), until: min(span.until, day.until) }
+}
+
+// It's a day in UTC.
+fn day_of(at: Moment) -> Span {
+  day = at.micros().floor_div(24h.micros())
+  Span { from: Moment.epoch() + 24h * day, until: Moment.epoch() + 24h * (day + 1) }
+}
+
+// A search for a busy moment has to ask this first, or it would never end. Busy time can only begin
+// where a window ends.
+pub fn cover_the_day(windows: [Window]) -> Bool {
+  not windows.is_empty() and windows.all(ended => windows.any(other => other.has(ended.to)))
+}
+
+fn Window.has(self, time: TimeOfDay) -> Bool {
+  if @from < @to { @from <= time and time < @to } else { @from <= time or time < @to }
 }
 
 // The earlier and the later moment that a local time could mean. They differ when the clocks

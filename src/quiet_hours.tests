@@ -62,3 +62,14 @@ test "a span never has a time that the clock shows as busy" (from: HalfHour, to:
     }
   }
 }
+
+type Hour = Int where 0 <= it < 24
+data Hours { from: Hour, to: Hour }
+
+test "windows cover the day exactly when every hour is in one" (drawn: List<Hours>) {
+  kept = drawn.filter(it => it.from != it.to)
+  windows = kept.map(it => window("{it.from.zero_pad(2)}:00", "{it.to.zero_pad(2)}:00"))
+  expect cover_the_day(windows) == List.filled_by(24, hour => hour).all(hour => {
+    kept.any(it => (hour - it.from).floor_mod(24) < (it.to - it.from).floor_mod(24))
+  })
+}
