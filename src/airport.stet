@@ -58,6 +58,33 @@ pub fn Needs.in_force(self, local: Zone, at: Moment) -> InForce {
   InForce { minimum: lower, may_rise_at: quiet.until }
 }
 
+// Time only takes kiosks out of use. So there are enough from `from` to `end` if there are at the
+// end, and at the last moment that has the full minimum.
+pub fn Needs.hardest_moments(self, local: Zone, from: Moment, end: Moment) -> List<Moment> {
+  require from <= end
+  claim every hard in result { from <= hard <= end }
+  claim every at: Moment {
+    if from <= at <= end {
+      any hard in result {
+        at <= hard and @minimum_at(local, at) <= @minimum_at(local, hard)
+      }
+    }
+  }
+
+  if @quiet_minimum is none or cover_the_day(@quiet_hours) { return [end] }
+  var last = end
+  loop {
+    invariant from <= last <= end
+    invariant every at: Moment {
+      if last < at <= end { is_quiet(@quiet_hours, local, at) }
+    }
+
+    quiet = span_around(@quiet_hours, local, last) else return [last, end]
+    if quiet.from <= from { return [end] }
+    last = quiet.from - 1us
+  }
+}
+
 pub const max_switch_minutes = 60
 
 // The shortest lifetime is many times the longest switch, so that it has room for several turns.

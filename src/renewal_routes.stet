@@ -55,7 +55,7 @@ fn start_renewal(edit state: State, id: Str, serial: Str, starter: Starter, now:
   claim if succeeds and (old state).kiosks.row(id) is some(was) and can_be_used(was, now) {
     result.standing is :switching(renewal)
       and renewal.due_by == now + state.policy.switch_time()
-      and state.is_covered(result, renewal.due_by)
+      and state.stays_covered(result, now, renewal.due_by)
   }
 
   claim if succeeds {
@@ -79,7 +79,7 @@ fn start_renewal(edit state: State, id: Str, serial: Str, starter: Starter, now:
   kiosk.standing = :switching(renewal)
   kiosk.waits_until = none
   state.put_kiosk(id, kiosk)
-  proof state.is_still_covered(airport, id, kiosk, now + airport.policy.switch_time())
+  proof state.is_still_covered(airport, id, kiosk, now, now + airport.policy.switch_time())
   proof state.is_still_staggered(airport, id, kiosk, expires_at)
   kiosk
 }

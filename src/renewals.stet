@@ -39,7 +39,7 @@ fn refusal_to_start(
     :switching | :overdue => :already_switching
     :in_use => {
       until = now + airport.policy.switch_time()
-      match minimums.group_left_short(airport, id, kiosk, until) {
+      match minimums.group_left_short(airport, id, kiosk, now, until) {
         some(:area(_)) => :area_minimum
         some(:airline(_)) => :airline_minimum
         none => if turn?.is_open(now) == true { none } else { :not_its_turn }
@@ -61,7 +61,9 @@ pub fn start(
   // Nobody is left short at any moment of a routine switch.
   claim if succeeds and can_be_used(kiosk, now) {
     every at: Moment {
-      if at <= now + 1m * airport.policy.switch_minutes { can_do_without(airport, id, kiosk, at) }
+      if now <= at <= now + 1m * airport.policy.switch_minutes {
+        can_do_without(airport, id, kiosk, at)
+      }
     }
   }
 
@@ -77,9 +79,11 @@ pub fn start(
   // A kiosk that's in use may start exactly when it's in its turn and can be spared.
   claim if can_be_used(kiosk, now) {
     succeeds
-      == (turn is some(own)
-        and own.from <= now < own.start_by()
-        and can_do_without(airport, id, kiosk, now + 1m * airport.policy.switch_minutes))
+      == (turn is some(own) and own.from <= now < own.start_by() and every at: Moment {
+        if now <= at <= now + 1m * airport.policy.switch_minutes {
+          can_do_without(airport, id, kiosk, at)
+        }
+      })
   }
 
   // A shortage never stops a kiosk that has no valid credential from getting one. Only a wait does,

@@ -1,6 +1,7 @@
 // The stored data. The rules that every change has to pass are in state_rules.stet.
 part state_rules, state_lemmas
 
+import zone { Zone }
 import server/saved_state { Tx }
 import server/store
 import ./airport { Airport, Needs, Policy, default_policy, max_kiosks }

@@ -2,6 +2,7 @@
 // notice if a rule were weakened.
 import ./airport { Minimum }
 import ./kiosks { Renewal, Standing }
+import ./quiet_hours { window }
 import ./roles { reader_role }
 import ./samples { airport_needing, day, install, noon }
 
@@ -56,6 +57,23 @@ test "a routine renewal keeps every minimum for the whole switch" {
   _ = before.kiosks.update("b", kiosk => kiosk.standing = :holds(cover))
   expect is_enough == passes_rules(before, state => {
     _ = state.kiosks.update("a", kiosk => switch(edit kiosk, day * 60, due_in))
+  })
+}
+
+test "a routine renewal keeps the minimum that's in force at each moment" {
+  (from, to, is_enough) =
+    each(("12:00", "12:06", true), ("12:00", "12:05", false), ("12:01", "13:00", false))
+  var before = state_needing(north: 0, sk: 0)
+  quiet_minimum = each<Minimum>(1, 2)
+  needs = Needs { minimum: 2, quiet_hours: [window(from, to)], quiet_minimum }
+  if each(true, false) {
+    before.areas.put("north", needs)
+  } else {
+    before.airlines.put("SK", needs)
+  }
+
+  expect (is_enough and quiet_minimum == 1) == passes_rules(before, state => {
+    _ = state.kiosks.update("a", kiosk => switch(edit kiosk, day * 60))
   })
 }
 

@@ -11,7 +11,23 @@ spec fn State.agrees_but_for(self, airport: Airport, id: Str) -> Bool {
     }
 }
 
-pub proof fn State.is_still_covered(self, airport: Airport, id: Str, kiosk: Kiosk, at: Moment) {
+pub proof fn State.is_still_covered(
+  self,
+  airport: Airport,
+  id: Str,
+  kiosk: Kiosk,
+  now: Moment,
+  end: Moment,
+) {
+  require @agrees_but_for(airport, id)
+  claim every at: Moment {
+    if now <= at <= end and can_do_without(airport, id, kiosk, at) { @is_covered(kiosk, at) }
+  } by {
+    @is_still_covered_at(airport, id, kiosk, at)
+  }
+}
+
+proof fn State.is_still_covered_at(self, airport: Airport, id: Str, kiosk: Kiosk, at: Moment) {
   require @agrees_but_for(airport, id)
   claim if can_do_without(airport, id, kiosk, at) { @is_covered(kiosk, at) }
 
@@ -73,12 +89,6 @@ proof fn counts_no_more(
     some(at) => counts_no_more(rest, rows.without(at), id, counts)
     none => counts_no_more(rest, rows, id, counts)
   }
-}
-
-// The rule looks only at the end of a switch, and this is why that covers all of it.
-pub proof fn is_covered_until_then(state: State, kiosk: Kiosk, at: Moment, end: Moment) {
-  require at <= end, state.is_covered(kiosk, end)
-  claim state.is_covered(kiosk, at)
 }
 
 pub proof fn new_state_is_valid() { claim State {}.is_valid() }

@@ -17,12 +17,11 @@ pub State is saved_state.Stored {
       planned_at: _,
     } = after
 
-    // Time only takes kiosks out of use, so it's enough to look at the end of a switch.
     minimums_kept = kiosks.all_changes(before.kiosks, (_, was, now_is) => {
       kiosk = now_is else return true
       :switching(renewal) = kiosk.standing else return true
       end = max(renewal.due_by, tx.now + policy.switch_time())
-      was?.status(tx.now) != :in_use or after.has_minimums(kiosk, end)
+      was?.status(tx.now) != :in_use or after.has_minimums(kiosk, tx.now, end)
     })
 
     kept_minimums = tx.keeps_rule("a routine renewal keeps every minimum", minimums_kept)
@@ -106,30 +105,52 @@ pub State is saved_state.Stored {
   }
 }
 
-// Whether this kiosk's area and airlines have their minimums at that moment. It counts the stored
-// rows for itself, so that it doesn't share a slip with the code that decides.
-fn State.has_minimums(self, kiosk: Kiosk, at: Moment) -> Bool {
-  claim result == @is_covered(kiosk, at)
+// Whether this kiosk's area and airlines have their minimums from `now` to `end`. It counts the
+// stored rows for itself, so that it doesn't share a slip with the code that decides.
+fn State.has_minimums(self, kiosk: Kiosk, now: Moment, end: Moment) -> Bool {
+  require now <= end
+  claim result == @stays_covered(kiosk, now, end)
 
-  rows = @kiosks.all().to_list()
+  (rows, local) = (@kiosks.all().to_list(), @policy.zone())
   area = @areas.get(kiosk.area) else return false
-  area.minimum <= rows.count(((_, it)) => it.area == kiosk.area and it.status(at) is :in_use)
+  has_enough(rows, it => it.area == kiosk.area, area, local, now, end)
     and kiosk.airlines.all(name => {
       @airlines.get(name) is some(airline)
-        and airline.minimum
-          <= rows.count(((_, it)) => it.airlines.has(name) and it.status(at) is :in_use)
+        and has_enough(rows, it => it.airlines.has(name), airline, local, now, end)
     })
 }
 
+fn has_enough(
+  rows: [(Text, Kiosk)],
+  is_member: fn(Kiosk) -> Bool,
+  needs: Needs,
+  local: Zone,
+  now: Moment,
+  end: Moment,
+) -> Bool {
+  needs.hardest_moments(local, now, end).all(at => {
+    needs.in_force(local, at).minimum
+      <= rows.count(((_, it)) => is_member(it) and it.status(at) is :in_use)
+  })
+}
+
 // Rule 1, of the stored rows.
-pub spec fn State.is_covered(self, kiosk: Kiosk, at: Moment) -> Bool {
-  rows = @kiosks.entries()
+pub spec fn State.stays_covered(self, kiosk: Kiosk, now: Moment, end: Moment) -> Bool {
+  every at: Moment {
+    if now <= at <= end { @is_covered(kiosk, at) }
+  }
+}
+
+spec fn State.is_covered(self, kiosk: Kiosk, at: Moment) -> Bool {
+  (rows, local) = (@kiosks.entries(), @policy.zone())
   area_is_covered = @areas.row(kiosk.area) is some(area)
-    and area.minimum <= rows.count(((_, it)) => it.area == kiosk.area and can_be_used(it, at))
+    and area.minimum_at(local, at)
+      <= rows.count(((_, it)) => it.area == kiosk.area and can_be_used(it, at))
 
   area_is_covered and every name in kiosk.airlines {
     @airlines.row(name) is some(airline)
-      and airline.minimum <= rows.count(((_, it)) => it.airlines.has(name) and can_be_used(it, at))
+      and airline.minimum_at(local, at)
+        <= rows.count(((_, it)) => it.airlines.has(name) and can_be_used(it, at))
   }
 }
 
