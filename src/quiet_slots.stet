@@ -1,0 +1,131 @@
+// Says which slots are wholly inside each group's quiet hours. The planner may look through years
+// of slots for a thousand groups, so days that have the same clocks share one answer.
+import bitset { BitSet }
+import zone { Zone }
+import ./quiet_hours { Span, Window, cover_the_day }
+
+// Days are in UTC, and they and their minutes are counted from 1970.
+const day_minutes = 1_440
+
+pub type QuietSlots {
+  slot_minutes: Int,
+  first_day: Int,
+  kind_by_day: List<Size> = [],
+
+  // For each kind of day and each group, the minutes from which a slot would be wholly quiet.
+  starts: List<List<BitSet>> = [],
+}
+
+// All that quiet hours on a day depend on: the offsets from UTC before and after it, and how far
+// into it they change.
+data Clocks { before: Int, after: Int, change: Duration? }
+
+fn clocks_around(day: Moment, local: Zone) -> Clocks {
+  // A slot can run into the next day, and a clock change moves a window by a day at most.
+  (from, until) = (day - 24h, day + 72h)
+  Clocks {
+    before: local.offset_at(from).seconds,
+    after: local.offset_at(until).seconds,
+    change: if local.next_change(from) is some(at) and at <= until { at - day } else { none },
+  }
+}
+
+// It knows the slots that begin in `range`. A group that has no windows mustn't be asked about.
+pub fn QuietSlots.new(
+  windows_by_group: [List<Window>],
+  local: Zone,
+  slot_length: Duration,
+  range: Span,
+) -> QuietSlots {
+  first_day = (range.from.round_down(24h) - Moment.epoch()) / 24h
+  var quiet = QuietSlots { slot_minutes: slot_length / 1m, first_day }, kinds = Map<Clocks, Size>()
+  if windows_by_group.all(windows => windows.is_empty()) { return quiet }
+
+  for number in first_day..=(range.until - Moment.epoch()) / 24h {
+    day = Moment.epoch() + 24h * number
+    kind = kinds.get_or_insert(clocks_around(day, local), quiet.starts.size)
+    quiet.kind_by_day.push(kind)
+    if kind == quiet.starts.size {
+      quiet.starts.push(windows_by_group.map(it => quiet_starts(it, local, slot_length, day)))
+    }
+  }
+
+  quiet
+}
+
+fn quiet_starts(windows: [Window], local: Zone, slot_length: Duration, day: Moment) -> BitSet {
+  var starts = BitSet.new()
+  if windows.is_empty() { return starts }
+
+  range = Span { from: day, until: day + 24h + slot_length - 1m }
+  spans: List<Span> = if cover_the_day(windows) {
+    [range]
+  } else {
+    quiet_hours.spans(windows, local, range)
+  }
+
+  for span in spans {
+    (first, last) = (span.from.round_up(1m), span.until.round_down(1m) - slot_length)
+    if first <= last {
+      _ = starts.add_range((first - day) / 1m, (last - day) / 1m + 1)
+    }
+  }
+
+  starts
+}
+
+pub fn QuietSlots.has(self, slot: Int, group: Size) -> Bool {
+  (_, kind, minute) = @locate(slot)
+  @starts[kind][group].has(minute)
+}
+
+// Returns the minute at which the slot's day begins, that day's kind, and the slot's minute in it.
+fn QuietSlots.locate(self, slot: Int) -> (Int, Size, Int) {
+  minute = slot * @slot_minutes
+  day = minute.floor_div(day_minutes)
+  (day * day_minutes, @kind_by_day[day - @first_day], minute - day * day_minutes)
+}
+
+// The slots that are quiet for all of some groups.
+pub type Openings = all_slots | only(starts_by_kind: List<List<Size>>)
+
+pub fn QuietSlots.shared_by(self, groups: [Size]) -> Openings {
+  if groups.is_empty() { return :all_slots }
+
+  // No slot ever begins between these steps, so a kind of day that fits none has an empty list.
+  step = @slot_minutes.gcd(day_minutes)
+  :only(@starts.map(by_group => {
+    var shared = copy by_group[groups[0]]
+    for group in groups[1..] { shared.retain_all(by_group[group]) }
+    shared.list().filter(minute => minute % step == 0)
+  }))
+}
+
+// Returns the first open slot from `first`, up to and not including `end`.
+pub fn QuietSlots.first_open(self, openings: Openings, first: Int, end: Int) -> Int? {
+  var slot = first
+  while slot < end {
+    :only(starts_by_kind) = openings else return slot
+    (midnight, kind, minute) = @locate(slot)
+    starts = starts_by_kind[kind]
+    next = starts.get(starts.partition_point(it => it < minute)) else day_minutes
+    if next == minute { return slot }
+    slot = (midnight + next).ceil_div(@slot_minutes)
+  }
+
+  none
+}
+
+pub fn QuietSlots.last_open(self, openings: Openings, first: Int, end: Int) -> Int? {
+  var slot = end - 1
+  while slot >= first {
+    :only(starts_by_kind) = openings else return slot
+    (midnight, kind, minute) = @locate(slot)
+    starts = starts_by_kind[kind]
+    previous: Int = starts.get(starts.partition_point(it => it <= minute) - 1) else -1
+    if previous == minute { return slot }
+    slot = (midnight + previous).floor_div(@slot_minutes)
+  }
+
+  none
+}
