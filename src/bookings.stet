@@ -1,5 +1,6 @@
 // Counts how many of each group's kiosks are booked to be out of use in each slot of time. Slots
 // and groups are both numbered, since the planner asks about them millions of times.
+import ./quiet_slots { Openings, QuietSlots }
 
 // The slots from `first`, up to and not including `end`.
 pub data Slots { first: Int, end: Int }
@@ -7,16 +8,20 @@ pub data Slots { first: Int, end: Int }
 // A kiosk's groups. The first is its area.
 pub type Groups = List<Size> where not it.is_empty()
 
+// How many kiosks a group has beyond its full minimum, and beyond the one for its quiet hours.
+pub data Spare { always: Int, when_quiet: Int }
+
 data Load { kiosks: Int, by_group: List<Int> }
 
 pub type Bookings {
-  spare: List<Int>,  // how many kiosks each group has beyond its minimum
+  spare: List<Spare>,
+  quiet: Frozen<QuietSlots>,
   loads: Map<Int, Load>,
   slots_by_area: Map<Size, List<Int>>,  // in order
 }
 
-pub fn Bookings.new(take spare: List<Int>) -> Bookings {
-  Bookings { spare, loads: Map(), slots_by_area: Map() }
+pub fn Bookings.new(take spare: List<Spare>, take quiet: Frozen<QuietSlots>) -> Bookings {
+  Bookings { spare, quiet, loads: Map(), slots_by_area: Map() }
 }
 
 pub fn Bookings.add(edit self, slot: Int, groups: Groups) {
@@ -40,11 +45,25 @@ fn Bookings.adjust(edit self, slot: Int, groups: Groups, change: Int) {
 }
 
 // If this is false, no slot has room, so there's no use in searching.
-pub fn Bookings.has_spare(self, groups: Groups) -> Bool { groups.all(group => @spare[group] > 0) }
+pub fn Bookings.has_spare(self, groups: Groups) -> Bool {
+  groups.all(group => @spare[group].when_quiet > 0)
+}
 
 pub fn Bookings.has_room(self, slot: Int, groups: Groups) -> Bool {
-  load = @loads.get(slot) else return @has_spare(groups)
-  groups.all(group => load.by_group[group] < @spare[group])
+  load = @loads.get(slot) else return groups.all(group => @can_spare(group, slot, booked: 0))
+  groups.all(group => @can_spare(group, slot, load.by_group[group]))
+}
+
+fn Bookings.can_spare(self, group: Size, slot: Int, booked: Int) -> Bool {
+  spare = @spare[group]
+  booked < spare.always or booked < spare.when_quiet and @quiet.has(slot, group)
+}
+
+// The slots that would have room if nothing were booked. A search passes over all the others.
+pub fn Bookings.openings(self, groups: Groups) -> Openings {
+  require @has_spare(groups)
+
+  @quiet.shared_by(groups.filter(group => @spare[group].always <= 0))
 }
 
 // How many of this kiosk's area are booked in these slots.
@@ -57,32 +76,36 @@ pub fn Bookings.in_area(self, slots: Slots, groups: Groups) -> Int {
 pub fn Bookings.in_airport(self, slot: Int) -> Int { @loads.get(slot)?.kiosks else 0 }
 
 // Of the slots that have room, returns the earliest with the fewest kiosks in the whole airport.
-pub fn Bookings.emptiest(self, slots: Slots, groups: Groups) -> Int? {
-  var best: Int? = none, fewest = Int.max_value()
-  for slot in slots.first..slots.end {
+pub fn Bookings.emptiest(self, slots: Slots, groups: Groups, openings: Openings) -> Int? {
+  var best: Int? = none, fewest = Int.max_value(), first = slots.first
+  while @quiet.first_open(openings, first, slots.end) is some(slot) {
     kiosks = @in_airport(slot)
     if kiosks < fewest and @has_room(slot, groups) {
       if kiosks == 0 { return slot }
       best = slot
       fewest = kiosks
     }
+
+    first = slot + 1
   }
 
   best
 }
 
-pub fn Bookings.earliest(self, slots: Slots, groups: Groups) -> Int? {
-  for slot in slots.first..slots.end {
+pub fn Bookings.earliest(self, slots: Slots, groups: Groups, openings: Openings) -> Int? {
+  var first = slots.first
+  loop {
+    slot = try @quiet.first_open(openings, first, slots.end)
     if @has_room(slot, groups) { return slot }
+    first = slot + 1
   }
-
-  none
 }
 
-pub fn Bookings.latest(self, slots: Slots, groups: Groups) -> Int? {
-  for slot in reverse slots.first..slots.end {
+pub fn Bookings.latest(self, slots: Slots, groups: Groups, openings: Openings) -> Int? {
+  var end = slots.end
+  loop {
+    slot = try @quiet.last_open(openings, slots.first, end)
     if @has_room(slot, groups) { return slot }
+    end = slot
   }
-
-  none
 }

@@ -4,9 +4,10 @@
 // chosen yet are still valid in any slot that the present one can use.
 import zone { Zone }
 import ./airport { Airport, Group, Policy, groups_of, max_switch_minutes }
-import ./bookings { Bookings, Groups, Slots }
+import ./bookings { Bookings, Groups, Slots, Spare }
 import ./kiosks { Credential, Kiosk, Outlook, Turn }
 import ./quiet_hours { Span, Window }
+import ./quiet_slots { Openings, QuietSlots }
 
 // Turns begin this long before expiry, or a quarter of the maximum lifetime if that's less.
 const longest_lead = 720h
@@ -34,13 +35,15 @@ type Planner {
 // if it's not in use, or if no turn before its expiry would keep the minimums.
 pub fn plan(airport: Airport, previous: Map<Text, Turn>, now: Moment) -> Map<Text, Turn> {
   (numbers, spare) = spare_kiosks(airport, now)
+  local = airport.policy.zone()
+  quiet = Frozen.of(quiet_slots_of(airport, numbers, spare, local, now))
   var planner = Planner {
     now,
     turn_length: airport.policy.turn_length(),
     lead: lead_of(airport.policy),
-    local: airport.policy.zone(),
-    settled: Bookings.new(spare),
-    expected: Bookings.new(spare),
+    local,
+    settled: Bookings.new(spare, quiet),
+    expected: Bookings.new(spare, quiet),
   }
 
   var candidates = List<Candidate>()
@@ -48,7 +51,10 @@ pub fn plan(airport: Airport, previous: Map<Text, Turn>, now: Moment) -> Map<Tex
     var groups = groups_of(kiosk).map(group => numbers[group])
 
     // A full slot is passed over sooner if the airline with the least to spare is looked at first.
-    if groups[1..].find_min_by(number => spare[number]) is some(at) { groups.swap(1, 1 + at) }
+    if groups[1..].find_min_by(number => spare[number].when_quiet) is some(at) {
+      groups.swap(1, 1 + at)
+    }
+
     match near_outlook(kiosk, now) {
       :down => {}
       :back_by(due_by) => planner.settle(Span { from: now, until: due_by }, groups)
@@ -90,18 +96,47 @@ fn near_outlook(kiosk: Kiosk, now: Moment) -> Outlook {
   }
 }
 
-// Numbers the groups, and returns how many kiosks each can count on beyond its minimum.
-fn spare_kiosks(airport: Airport, now: Moment) -> (Map<Group, Size>, List<Int>) {
-  var numbers = Map<Group, Size>(), spare = List<Int>()
+// Numbers the groups, and returns how many kiosks each can count on beyond its minimums.
+fn spare_kiosks(airport: Airport, now: Moment) -> (Map<Group, Size>, List<Spare>) {
+  var numbers = Map<Group, Size>(), counts = List<Int>()
   for _, kiosk in airport.kiosks {
     for group in groups_of(kiosk) {
-      number = numbers.get_or_insert(group, spare.size)
-      if number == spare.size { spare.push(-airport.needs(group).minimum) }
-      if near_outlook(kiosk, now) is not :down { spare[number] += 1 }
+      number = numbers.get_or_insert(group, counts.size)
+      if number == counts.size { counts.push(0) }
+      if near_outlook(kiosk, now) is not :down { counts[number] += 1 }
     }
   }
 
+  spare = numbers.map((group, number) => {
+    needs = airport.needs(group)
+    Spare {
+      always: counts[number] - needs.minimum,
+      when_quiet: counts[number] - (needs.quiet_minimum else needs.minimum),
+    }
+  })
+
   (numbers, spare)
+}
+
+// Covers every slot that could be a turn, for the groups that can spare more in their quiet hours.
+fn quiet_slots_of(
+  airport: Airport,
+  numbers: Map<Group, Size>,
+  spare: [Spare],
+  local: Zone,
+  now: Moment,
+) -> QuietSlots {
+  windows: List<List<Window>> = numbers.map((group, number) => {
+    if spare[number].when_quiet > spare[number].always {
+      airport.needs(group).quiet_hours
+    } else {
+      []
+    }
+  })
+
+  last_expiry = airport.kiosks.filter_map((_, kiosk) => kiosk.credential()?.expires_at).max()
+  length = airport.policy.turn_length()
+  QuietSlots.new(windows, local, length, Span { from: now - length, until: last_expiry else now })
 }
 
 // A turn is lost once it's too late to start, or if the policy has changed its length.
@@ -143,34 +178,40 @@ fn Planner.choose(self, kiosk: Candidate) -> Int? {
   early = Span { from, until: min(halfway, kiosk.renew_by) }
   late = Span { from: early.until, until: kiosk.renew_by }
   usable = @slots_inside(Span { from: next_slot, until: kiosk.expires_at })
+  openings = @settled.openings(kiosk.groups)
 
   // Taking a turn that's promised to another is the last resort. It takes the latest, so that a
   // kiosk that keeps missing its turn can't take every one from those behind it.
-  @quiet_slot(kiosk, early)
-    else @quiet_slot(kiosk, late)
+  @quiet_slot(kiosk, early, openings)
+    else @quiet_slot(kiosk, late, openings)
     else @partly_quiet_slot(kiosk, early, late, kept)
     else kept
-    else @expected.emptiest(@slots_inside(early), kiosk.groups)
-    else @expected.emptiest(@slots_inside(late), kiosk.groups)
-    else @slot_for_long_credential(kiosk, usable)
-    else @settled.latest(usable, kiosk.groups)
+    else @expected.emptiest(@slots_inside(early), kiosk.groups, openings)
+    else @expected.emptiest(@slots_inside(late), kiosk.groups, openings)
+    else @slot_for_long_credential(kiosk, usable, openings)
+    else @settled.latest(usable, kiosk.groups, openings)
 }
 
 // A kiosk that's only planned as if it expired takes any free slot before it takes another's turn:
 // one that's in time if there is one, and otherwise the first after that.
-fn Planner.slot_for_long_credential(self, kiosk: Candidate, usable: Slots) -> Int? {
+fn Planner.slot_for_long_credential(
+  self,
+  kiosk: Candidate,
+  usable: Slots,
+  openings: Openings,
+) -> Int? {
   if kiosk.renew_by == kiosk.expires_at { return none }
   too_late = @slot_at(kiosk.renew_by)
-  @expected.latest(Slots { ..usable, end: too_late }, kiosk.groups)
-    else @expected.earliest(Slots { ..usable, first: too_late }, kiosk.groups)
+  @expected.latest(Slots { ..usable, end: too_late }, kiosk.groups, openings)
+    else @expected.earliest(Slots { ..usable, first: too_late }, kiosk.groups, openings)
 }
 
 // Prefers the night on which the fewest of the kiosk's area renew, so that one bad night does
 // little.
-fn Planner.quiet_slot(self, kiosk: Candidate, range: Span) -> Int? {
+fn Planner.quiet_slot(self, kiosk: Candidate, range: Span, openings: Openings) -> Int? {
   nights = quiet_hours.spans(kiosk.quiet_hours, @local, range).map(span => @slots_inside(span))
   for night in nights.sorted_by(slots => @expected.in_area(slots, kiosk.groups)) {
-    if @expected.emptiest(night, kiosk.groups) is some(slot) { return slot }
+    if @expected.emptiest(night, kiosk.groups, openings) is some(slot) { return slot }
   }
 
   none
