@@ -144,6 +144,24 @@ pub fn Airport.needs(self, group: Group) -> read Needs {
   }
 }
 
+// The stuck kiosks that pause this group's quiet minimum, sorted.
+pub fn Airport.paused_by(self, group: Group, now: Moment) -> List<Text> {
+  if @needs(group).quiet_minimum is none { return [] }
+  @kiosks
+    .filter_map((id, kiosk) => if kiosk.is_stuck(now) and group.has(kiosk) {
+      some(id)
+    } else {
+      none
+    })
+    .sorted()
+}
+
+// What starts and turns go by, so that faulty credentials can't take one kiosk after another.
+pub fn Airport.needs_for_renewals(self, group: Group, now: Moment) -> Needs {
+  needs = @needs(group)
+  if @paused_by(group, now).is_empty() { needs } else { Needs { ..needs, quiet_minimum: none } }
+}
+
 expect ["A", "t2-north", "0a:1F"].all(is_name)
 expect not ["", "..", "a/b", "a b", "é"].any(is_name)
 expect is_name("a".repeat(64)) and not is_name("a".repeat(65))

@@ -4,15 +4,16 @@ part forecast_spec
 
 import json { Json }
 import zone { Zone }
-import ./airport { Airport, Group, Policy }
-import ./kiosks { Kiosk, Turn }
-import ./minimums { can_be_used }
+import ./airport { Airport, Group, Needs, Policy }
+import ./kiosks { Kiosk, Turn, counts_as_stuck }
+import ./minimums { can_be_used, serves }
 import ./outages { Outage, first_shortfall, in_use_at }
 
 pub data GroupForecast {
   id: Text,
   minimum: Int,
   minimum_now: Int,
+  paused_by: List<Text>,
   in_use: Int,
   short_at: Moment?,                   // if every planned renewal works
   short_if_renewals_stop_at: Moment?,  // if none does
@@ -128,6 +129,7 @@ fn for_group(
     id,
     minimum: needs.minimum,
     minimum_now: needs.in_force(local, now).minimum,
+    paused_by: airport.paused_by(group, now),
     in_use,
     short_at: first_shortfall(planned, needs, local, now),
     short_if_renewals_stop_at: first_shortfall(unrenewed, needs, local, now),

@@ -135,6 +135,7 @@ fn counted(fleet: Fleet, turns: Map<Text, Turn>, id: Str, minimum: Int) -> Group
     id,
     minimum,
     minimum_now: minimum,
+    paused_by: [],
     in_use: members.count(number => fleet[number].works_unrenewed(noon)),
     short_at: minutes.first_where(at => {
       members.count(number => fleet[number].works_as_planned(turns.get("k{number}"), at)) < minimum

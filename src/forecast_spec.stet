@@ -26,10 +26,6 @@ spec fn works_as_planned(
   }
 }
 
-spec fn serves(kiosk: Kiosk, group: Group) -> Bool {
-  group == :area(kiosk.area) or group is :airline(name) and kiosk.airlines.has(name)
-}
-
 spec fn count_as_planned(
   kiosks: [MapEntry<Text, Kiosk>],
   turns: Map<Text, Turn>,
@@ -56,6 +52,22 @@ spec fn is_first(found: Moment?, now: Moment, is_short: fn(Moment) -> Bool) -> B
     }
 }
 
+spec fn names_the_stuck(
+  ids: [Text],
+  airport: Airport,
+  group: Group,
+  needs: Needs,
+  now: Moment,
+) -> Bool {
+  ids.is_sorted() and every id: Text {
+    ids.has(id)
+      == (needs.quiet_minimum is not none
+        and airport.kiosks.get(id) is some(kiosk)
+        and serves(kiosk, group)
+        and counts_as_stuck(kiosk, now))
+  }
+}
+
 spec fn is_right(
   line: GroupForecast,
   airport: Airport,
@@ -73,6 +85,7 @@ spec fn is_right(
   entered is some(needs)
     and line.minimum == needs.minimum
     and line.minimum_now == needs.minimum_at(local, now)
+    and names_the_stuck(line.paused_by, airport, group, needs, now)
     and line.in_use == count_unrenewed(kiosks, group, now)
     and is_first(
       line.short_at,

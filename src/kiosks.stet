@@ -65,6 +65,45 @@ pub fn Kiosk.has_valid_credential(self, now: Moment) -> Bool {
   @credential() is some(credential) and now < credential.expires_at
 }
 
+// A renewal has gone wrong for it, and it isn't back yet.
+pub spec fn counts_as_stuck(kiosk: Kiosk, now: Moment) -> Bool {
+  not kiosk.is_out_of_order and match kiosk.standing {
+    :withdrawn => false
+    :lacks => kiosk.failed_renewals > 0
+    :holds(held) => kiosk.failed_renewals > 0 and held.expires_at <= now
+    :switching(renewal) => renewal.due_by <= now
+      or kiosk.failed_renewals > 0
+        and not (renewal.previous is some(held) and now < held.expires_at)
+  }
+}
+
+pub fn Kiosk.is_stuck(self, now: Moment) -> Bool {
+  claim result == counts_as_stuck(self, now)
+
+  match @status(now) {
+    :in_use | :withdrawn | :out_of_order => false
+    :overdue => true
+    :switching | :expired | :no_credential =>
+      @failed_renewals > 0 and not @has_valid_credential(now)
+  }
+}
+
+// When it will become stuck, if nothing is reported or changed.
+pub fn Kiosk.gets_stuck_at(self, now: Moment) -> Moment? {
+  claim if result is some(at) { now < at and counts_as_stuck(self, at) }
+  claim every at: Moment {
+    if now < at and counts_as_stuck(self, at) and not counts_as_stuck(self, now) {
+      result is some(first) and first <= at
+    }
+  }
+
+  if @is_stuck(now) { return none }
+  var times = List<Moment>()
+  if @standing is :switching(renewal) { times.push(renewal.due_by) }
+  if @credential() is some(credential) { times.push(credential.expires_at) }
+  times.filter(at => now < at and @is_stuck(at)).min()
+}
+
 // The installed credential, and any that it's switching to.
 pub fn Kiosk.credentials(self) -> List<Credential> {
   claim every it: Credential { result.has(it) == @has(it) }

@@ -108,7 +108,7 @@ fn spare_kiosks(airport: Airport, now: Moment) -> (Map<Group, Size>, List<Spare>
   }
 
   spare = numbers.map((group, number) => {
-    needs = airport.needs(group)
+    needs = airport.needs_for_renewals(group, now)
     Spare {
       always: counts[number] - needs.minimum,
       when_quiet: counts[number] - (needs.quiet_minimum else needs.minimum),

@@ -1,11 +1,14 @@
 // Quiet minimums, through the real server. All dates are in 2027, and times are in UTC.
 import json
+import tasks
 import time
-import server/scenarios { Reply, day, move_clock, wait }
+import server/scenarios { Reply, day, kill, move_clock, set_disk_fault, start, wait }
 import ./airport { Policy, default_policy }
 import ./main { agent, operator, with_server }
 import ./quiet_hours { window }
-import ./scenes { begin, moment_at, report_success, wait_for_next_turn }
+import ./scenes {
+  add_bare_kiosk, begin, moment_at, report_failure, report_success, wait_for_next_turn,
+}
 
 with scenarios
 
@@ -188,5 +191,113 @@ test "removing a quiet minimum isn't refused for a shortage, and doesn't stop a 
     put_needs("/areas/north", 3, "01:00", "04:00", none)
     expect forecast().is_time_near("areas.0.short_at", 0s)
     expect report_success(started).status() == 200
+  })
+}
+
+// ## Pauses
+
+fn paused_by(line: Str = "areas.0") -> Text { forecast().json_at("{line}.paused_by") }
+
+// Adds a, b and c, and starts a in its turn.
+fn begin_first_turn() -> Reply {
+  add_three()
+  expect wait_for_next_turn() == "a"
+  begin("a")
+}
+
+test "a failure that leaves no credential pauses the quiet minimum until that kiosk is back" {
+  with_north(() => {
+    _ = report_failure(begin_first_turn(), old_credential_works: false)
+    expect agent().get("/plan").json_at("renew_now") == `["a"]`
+    expect paused_by() == `["a"]` and without_turn() == `["b","c"]`
+    expect refusal("b") == "area_minimum" and refusal("c") == "area_minimum"
+    expect forecast().int_at("areas.0.minimum_now") == 1
+    expect moment_at(forecast(), "areas.0.short_at") == june(2, "04:00")
+
+    retry = begin("a")
+    expect retry.status() == 201
+    expect paused_by() == `["a"]` and without_turn() == `["b","c"]`
+    _ = report_success(retry)
+    expect paused_by() == "[]"
+    expect_turns(3, "01:00", "04:00")
+  })
+}
+
+test "a kiosk that's out of order, withdrawn or removed pauses nothing" {
+  (method, path, body) = each(
+    ("PUT", "/kiosks/a", `{"area":"north","airlines":[],"out_of_order":true}`),
+    ("POST", "/kiosks/a/withdraw", ""),
+    ("DELETE", "/kiosks/a", ""),
+  )
+
+  with_north(() => {
+    _ = report_failure(begin_first_turn(), old_credential_works: false)
+    expect operator().call(method, path, body).status()
+      == if method == "DELETE" { 204 } else { 200 }
+    expect paused_by() == "[]"
+    expect_turns(2, "01:00", "04:00")
+    expect begin(wait_for_next_turn()).status() == 201
+  })
+}
+
+test "a failure that keeps the old credential causes no pause" {
+  with_north(() => {
+    _ = report_failure(begin_first_turn(), old_credential_works: true)
+    expect paused_by() == "[]"
+    expect_turns(3, "01:00", "04:00")
+  })
+}
+
+test "a kiosk that's overdue pauses its own area, until it reports" {
+  with_north(() => {
+    put_needs("/areas/south", 3, "01:00", "04:00", 1)
+    for id in ["x", "y", "z"] { add_kiosk(id, "south", [], june(21, "12:00") + day * 10) }
+    started = begin_first_turn()
+    planned = turns()
+    due_by = moment_at(started, "renewal.due_by")
+    wait_until(due_by - 1s)
+    expect paused_by() == "[]" and turns() == planned and planned.size == 5
+    wait_until(due_by)
+    for _ in 0..2 {
+      expect paused_by() == `["a"]` and without_turn() == `["b","c"]`
+      expect paused_by("areas.1") == "[]" and turns().size == 3
+      kill()
+      start([])
+    }
+
+    _ = report_success(started)
+    expect paused_by() == "[]" and paused_by("areas.1") == "[]" and turns().size == 6
+  })
+}
+
+test "a kiosk's first renewal pauses its airline once it's overdue, even if no plan can be saved" {
+  is_disk_full = each(false, true)
+  with_north(() => {
+    put_needs("/areas/north", 0, "01:00", "04:00", none)
+    put_needs("/airlines/SK", 3, "01:00", "04:00", 1)
+    add_three(["SK"])
+    for id in ["e", "d"] { _ = add_bare_kiosk(id) }
+    for id in ["e", "d"] { expect begin(id).status() == 201 }
+    expect paused_by("airlines.0") == "[]" and turns().size == 3
+    if is_disk_full { set_disk_fault(:full) }
+    wait(5m)
+    expect paused_by("airlines.0") == `["d","e"]` and without_turn() == `["a","b","c"]`
+
+    // North has the same kiosks, but no quiet minimum.
+    expect paused_by() == "[]"
+  })
+}
+
+test "when every kiosk asks at once at night, only as many as can be spared go out of use" {
+  with_north(() => {
+    put_needs("/areas/north", 4, "01:00", "01:20", 2)
+    for number in 0..4 { add_kiosk("k{number}", "north", [], june(2, "12:00")) }
+    _ = wait_for_next_turn()
+    statuses = simulate(only: [], () => tasks.map_index(4, number => begin("k{number}").status()))
+    expect statuses.sorted() == [201, 201, 409, 409]
+
+    // Neither reports, so the two whose turn is next are held back.
+    wait(10m)
+    expect turns().is_empty() and forecast().int_at("areas.0.paused_by.size") == 2
   })
 }

@@ -62,7 +62,7 @@ pub fn start(
   claim if succeeds and can_be_used(kiosk, now) {
     every at: Moment {
       if now <= at <= now + 1m * airport.policy.switch_minutes {
-        can_do_without(airport, id, kiosk, at)
+        can_do_without(airport, id, kiosk, now, at)
       }
     }
   }
@@ -81,7 +81,7 @@ pub fn start(
     succeeds
       == (turn is some(own) and own.from <= now < own.start_by() and every at: Moment {
         if now <= at <= now + 1m * airport.policy.switch_minutes {
-          can_do_without(airport, id, kiosk, at)
+          can_do_without(airport, id, kiosk, now, at)
         }
       })
   }

@@ -5,7 +5,7 @@ import tasks
 import server/http
 import server/jobs
 import server/rules
-import ./airport { Airport }
+import ./airport { Airport, groups_of }
 import ./kiosks { Turn }
 import ./planner
 import ./state { database, State }
@@ -86,6 +86,14 @@ fn next_review(
     :back_by(due_by) => some(due_by)
     :down => none
   })
+
+  // A kiosk that gets stuck pauses its groups' quiet minimums.
+  for _, kiosk in airport.kiosks {
+    at = kiosk.gets_stuck_at(now) else continue
+    if groups_of(kiosk).any(group => airport.needs(group).quiet_minimum is not none) {
+      deadlines.push(at)
+    }
+  }
 
   // A kiosk that chose earlier may want the turn that another has just left.
   has_moved = turns.any((id, turn) => previous.get(id) is some(was) and was.from != turn.from)

@@ -1,13 +1,12 @@
 // The stored data. The rules that every change has to pass are in state_rules.stet.
 part state_rules, state_lemmas
 
-import zone { Zone }
 import server/saved_state { Tx }
 import server/store
-import ./airport { Airport, Needs, Policy, default_policy, max_kiosks }
-import ./kiosks { Credential, Dates, Kiosk, Turn, are_neighbors }
+import ./airport { Airport, Group, Needs, Policy, default_policy, max_kiosks }
+import ./kiosks { Credential, Dates, Kiosk, Turn, are_neighbors, counts_as_stuck }
 import ./lifetimes
-import ./minimums { can_be_used, can_do_without }
+import ./minimums { can_be_used, can_do_without, is_enough, serves }
 import ./retries { retry_at }
 import ./roles { agent_role, operator_role }
 

@@ -77,6 +77,25 @@ test "a routine renewal keeps the minimum that's in force at each moment" {
   })
 }
 
+test "a routine renewal keeps the full minimum of a group that has a stuck kiosk" {
+  var before = state_needing(north: 0, sk: 0)
+  needs = Needs { minimum: 2, quiet_hours: [window("11:00", "13:00")], quiet_minimum: 1 }
+  is_area = each(true, false)
+  if is_area { before.areas.put("north", needs) } else { before.airlines.put("SK", needs) }
+  (area, airline, failed_renewals) = (each("north", "south"), each("SK", "DY"), each(0, 1))
+  before.put_kiosk("c", Kiosk {
+    area,
+    airlines: Set.of<Text>([airline]),
+    standing: :lacks,
+    failed_renewals,
+  })
+
+  is_paused = failed_renewals > 0 and if is_area { area == "north" } else { airline == "SK" }
+  expect is_paused != passes_rules(before, state => {
+    _ = state.kiosks.update("a", kiosk => switch(edit kiosk, day * 60))
+  })
+}
+
 test "two kiosks that start in one change don't cover for each other" {
   north = each<Minimum>(0, 1)
   expect (north == 0) == passes_rules(state_needing(north, sk: 0), state => {

@@ -20,25 +20,22 @@ pub proof fn State.is_still_covered(
   end: Moment,
 ) {
   require @agrees_but_for(airport, id)
-  claim every at: Moment {
-    if now <= at <= end and can_do_without(airport, id, kiosk, at) { @is_covered(kiosk, at) }
-  } by {
-    @is_still_covered_at(airport, id, kiosk, at)
+  claim if @kiosks.row(id) is some(own) and not counts_as_stuck(own, now) {
+    every at: Moment {
+      if now <= at <= end and can_do_without(airport, id, kiosk, now, at) {
+        @is_covered(kiosk, now, at)
+      }
+    }
   }
-}
-
-proof fn State.is_still_covered_at(self, airport: Airport, id: Str, kiosk: Kiosk, at: Moment) {
-  require @agrees_but_for(airport, id)
-  claim if can_do_without(airport, id, kiosk, at) { @is_covered(kiosk, at) }
 
   (entries, rows) = (airport.kiosks.entry_list(), @kiosks.entries())
-  counts_no_more(entries, rows, id, (_, it) => it.area == kiosk.area and can_be_used(it, at))
-  prove every name in kiosk.airlines {
-    airport.kiosks.count(
-      (other, it) => other != id and it.airlines.has(name) and can_be_used(it, at)
-    ) <= rows.count(((_, it)) => it.airlines.has(name) and can_be_used(it, at))
+  prove every group: Group {
+    every at: Moment {
+      airport.kiosks.count((other, it) => other != id and serves(it, group) and can_be_used(it, at))
+        <= rows.count(((_, it)) => serves(it, group) and can_be_used(it, at))
+    }
   } by {
-    counts_no_more(entries, rows, id, (_, it) => it.airlines.has(name) and can_be_used(it, at))
+    counts_no_more(entries, rows, id, (_, it) => serves(it, group) and can_be_used(it, at))
   }
 }
 

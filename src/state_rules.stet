@@ -111,47 +111,62 @@ fn State.has_minimums(self, kiosk: Kiosk, now: Moment, end: Moment) -> Bool {
   require now <= end
   claim result == @stays_covered(kiosk, now, end)
 
-  (rows, local) = (@kiosks.all().to_list(), @policy.zone())
+  rows = @kiosks.all().to_list()
   area = @areas.get(kiosk.area) else return false
-  has_enough(rows, it => it.area == kiosk.area, area, local, now, end)
-    and kiosk.airlines.all(name => {
-      @airlines.get(name) is some(airline)
-        and has_enough(rows, it => it.airlines.has(name), airline, local, now, end)
-    })
+  has_enough(rows, @policy, :area(kiosk.area), area, now, end) and kiosk.airlines.all(name => {
+    @airlines.get(name) is some(airline)
+      and has_enough(rows, @policy, :airline(name), airline, now, end)
+  })
 }
 
 fn has_enough(
   rows: [(Text, Kiosk)],
-  is_member: fn(Kiosk) -> Bool,
+  policy: Policy,
+  group: Group,
   needs: Needs,
-  local: Zone,
   now: Moment,
   end: Moment,
 ) -> Bool {
+  require now <= end
+
+  local = policy.zone()
+  is_paused = rows.any(((_, it)) => it.is_stuck(now) and group.has(it))
   needs.hardest_moments(local, now, end).all(at => {
-    needs.in_force(local, at).minimum
-      <= rows.count(((_, it)) => is_member(it) and it.status(at) is :in_use)
+    minimum = if is_paused { needs.minimum } else { needs.in_force(local, at).minimum }
+    minimum <= rows.count(((_, it)) => group.has(it) and it.status(at) is :in_use)
   })
 }
 
-// Rule 1, of the stored rows.
+// Rules 1 and 10, of the stored rows.
 pub spec fn State.stays_covered(self, kiosk: Kiosk, now: Moment, end: Moment) -> Bool {
   every at: Moment {
-    if now <= at <= end { @is_covered(kiosk, at) }
+    if now <= at <= end { @is_covered(kiosk, now, at) }
   }
 }
 
-spec fn State.is_covered(self, kiosk: Kiosk, at: Moment) -> Bool {
-  (rows, local) = (@kiosks.entries(), @policy.zone())
+spec fn State.is_covered(self, kiosk: Kiosk, now: Moment, at: Moment) -> Bool {
+  rows = @kiosks.entries()
   area_is_covered = @areas.row(kiosk.area) is some(area)
-    and area.minimum_at(local, at)
-      <= rows.count(((_, it)) => it.area == kiosk.area and can_be_used(it, at))
+    and are_enough(rows, @policy, :area(kiosk.area), area, now, at)
 
   area_is_covered and every name in kiosk.airlines {
     @airlines.row(name) is some(airline)
-      and airline.minimum_at(local, at)
-        <= rows.count(((_, it)) => it.airlines.has(name) and can_be_used(it, at))
+      and are_enough(rows, @policy, :airline(name), airline, now, at)
   }
+}
+
+// They keep the minimum that's in force at that moment, and the full one if any was stuck `now`.
+spec fn are_enough(
+  rows: [(Text, Kiosk)],
+  policy: Policy,
+  group: Group,
+  needs: Needs,
+  now: Moment,
+  at: Moment,
+) -> Bool {
+  in_use = rows.count(((_, it)) => serves(it, group) and can_be_used(it, at))
+  has_stuck = any (_, it) in rows { serves(it, group) and counts_as_stuck(it, now) }
+  in_use >= needs.minimum_at(policy.zone(), at) and (in_use >= needs.minimum or not has_stuck)
 }
 
 fn State.has_room_for(self, id: Str, kiosk: Kiosk, expires_at: Moment) -> Bool {
