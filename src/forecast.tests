@@ -2,7 +2,7 @@ import tasks
 import ./kiosks { Credential, Renewal }
 import ./planner
 import ./renewals
-import ./samples { airport_needing, day, install, noon }
+import ./samples { Lull, add_lull, airport_needing, day, install, needed_at, noon }
 
 fn as_planned(airport: Airport) -> Forecast {
   forecast(airport, planner.plan(airport, Map(), noon), noon)
@@ -74,6 +74,7 @@ data Drawn {
   minutes_left: Minutes,
   trouble: Condition?,  // none is `working` too, so that most kiosks are
   due_in: Few,          // and one more minute, if it's switching
+  has_failed: Bool,
 }
 
 type Fleet = List<Drawn> where it.size <= 12
@@ -96,6 +97,7 @@ fn Drawn.add_to(self, edit airport: Airport, id: Str) {
   area = if @is_north { "north" } else { "south" }
   install(edit airport, id, area, airlines.filter(name => @is_in(name)), @expiry())
   edit kiosk = airport.kiosks[id]
+  kiosk.failed_renewals = if @has_failed { 1 } else { 0 }
   new = Credential { serial: "new-{id}", issued_at: noon - 1m, expires_at: noon + day * 60 }
   renewal = Renewal { previous: kiosk.credential(), new, due_by: @due_by() }
   expired = Credential { serial: "old-{id}", issued_at: noon - day, expires_at: noon - 1m }
@@ -118,6 +120,15 @@ fn Drawn.add_to(self, edit airport: Airport, id: Str) {
 
 fn Drawn.works_unrenewed(self, at: Moment) -> Bool { @condition() is :working and at < @expiry() }
 
+fn Drawn.is_stuck(self) -> Bool {
+  match @condition() {
+    :overdue => true
+    :working | :switching => @has_failed and @minutes_left == 0
+    :recovering | :lacking => @has_failed
+    :withdrawn | :out_of_order => false
+  }
+}
+
 fn Drawn.works_as_planned(self, turn: Turn?, at: Moment) -> Bool {
   if @condition() is :switching { return at >= @due_by() }
   if not @works_unrenewed(noon) { return false }
@@ -128,20 +139,24 @@ fn Drawn.works_as_planned(self, turn: Turn?, at: Moment) -> Bool {
   }
 }
 
-fn counted(fleet: Fleet, turns: Map<Text, Turn>, id: Str, minimum: Int) -> GroupForecast {
+fn counted(fleet: Fleet, turns: Map<Text, Turn>, id: Str, needs: Needs) -> GroupForecast {
   members = List.filled_by(fleet.size, number => number).filter(number => fleet[number].is_in(id))
-  minutes = List.filled_by(150, minute => noon + 1m * minute)
+  minutes = List.filled_by(180, minute => noon + 1m * minute)
   GroupForecast {
     id,
-    minimum,
-    minimum_now: minimum,
-    paused_by: [],
+    minimum: needs.minimum,
+    minimum_now: needed_at(needs, noon),
+    paused_by: members
+      .filter(number => needs.quiet_minimum is not none and fleet[number].is_stuck())
+      .map(number => "k{number}")
+      .sorted(),
     in_use: members.count(number => fleet[number].works_unrenewed(noon)),
     short_at: minutes.first_where(at => {
-      members.count(number => fleet[number].works_as_planned(turns.get("k{number}"), at)) < minimum
+      members.count(number => fleet[number].works_as_planned(turns.get("k{number}"), at))
+        < needed_at(needs, at)
     }),
     short_if_renewals_stop_at: minutes.first_where(at => {
-      members.count(number => fleet[number].works_unrenewed(at)) < minimum
+      members.count(number => fleet[number].works_unrenewed(at)) < needed_at(needs, at)
     }),
   }
 }
@@ -152,16 +167,21 @@ test "every line of the forecast is exact, whatever state the kiosks are in" (
   sk: Few,
   dy: Few,
   fleet: Fleet,
+  north_lull: Lull?,
+  sk_lull: Lull?,
+  dy_lull: Lull?,
 ) {
   var airport = airport_needing(north, sk)
   airport.areas["south"].minimum = south
   airport.airlines["DY"].minimum = dy
+  add_lull(edit airport.areas["north"], north_lull)
+  add_lull(edit airport.airlines["SK"], sk_lull)
+  add_lull(edit airport.airlines["DY"], dy_lull)
   for number, drawn in fleet { drawn.add_to(edit airport, "k{number}") }
   turns = planner.plan(airport, Map(), noon)
   report = forecast(airport, turns, noon)
-  expect report.areas
-    == [counted(fleet, turns, "north", north), counted(fleet, turns, "south", south)]
-  expect report.airlines == [counted(fleet, turns, "SK", sk), counted(fleet, turns, "DY", dy)]
+  expect report.areas == airport.areas.map((id, needs) => counted(fleet, turns, id, needs))
+  expect report.airlines == airport.airlines.map((id, needs) => counted(fleet, turns, id, needs))
   first = report.airlines
     .filter(line => line.short_at is not none)
     .min_by(line => line.short_at else noon)
@@ -173,9 +193,11 @@ test "every line of the forecast is exact, whatever state the kiosks are in" (
     turn = turns.get("k{number}") else continue
     expect drawn.works_unrenewed(turn.until - 1s)
     for line in (report.areas + report.airlines).filter(line => drawn.is_in(line.id)) {
+      needs = airport.areas.get(line.id) else airport.airlines[line.id]
       for minute in 0..10 {
         at = turn.from + 1m * minute
-        expect line.minimum <= List
+        minimum = if line.paused_by.is_empty() { needed_at(needs, at) } else { line.minimum }
+        expect minimum <= List
           .filled_by(fleet.size, other => other)
           .count(
             other => fleet[other].is_in(line.id)
@@ -194,8 +216,12 @@ test "planning and forecasting are cheap, whatever the clock shows" (
   sk: Few,
   fleet: Fleet,
   days: ClockError,
+  north_lull: Lull?,
+  sk_lull: Lull?,
 ) {
   var airport = airport_needing(north, sk)
+  add_lull(edit airport.areas["north"], north_lull)
+  add_lull(edit airport.airlines["SK"], sk_lull)
   for number, drawn in fleet { drawn.add_to(edit airport, "k{number}") }
   previous = planner.plan(airport, Map(), noon)
   now = noon + day * days

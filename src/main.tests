@@ -97,6 +97,10 @@ fn set_up_airport(name: Str) -> Customer {
   _ = operator()
     .put("/policy", `{"max_lifetime_days":90,"switch_minutes":60,"time_zone":"Europe/Oslo"}`)
   _ = operator().put("/areas/south", `{"minimum":0,"quiet_hours":[{"from":"23:00","to":"04:00"}]}`)
+  _ = operator().put(
+    "/airlines/SK",
+    `{"minimum":1,"quiet_hours":[{"from":"22:00","to":"06:00"}],"quiet_minimum":0}`,
+  )
   for id in ["{name}-1", "{name}-2"] { _ = add_kiosk(id, Clock.now() + day) }
   _ = operator().put("/kiosks/{name}-2", `{"area":"south","airlines":["SK"],"out_of_order":false}`)
   for action in ["withdraw", "reinstate"] { _ = operator().post("/kiosks/{name}-1/{action}", "") }

@@ -1,6 +1,8 @@
 // Small airports for the tests of the core.
+import time { TimeOfDay }
 import ./airport { Airport, Minimum, Needs, default_policy }
 import ./kiosks { Credential, Kiosk }
+import ./quiet_hours { Window }
 
 pub const noon = Moment.from_seconds(1_803_902_400)  // 2027-03-01 at 12:00 UTC
 pub const day = 24h
@@ -19,4 +21,30 @@ pub fn install(edit airport: Airport, id: Str, area: Str, airlines: [Text], expi
   issued_at = expires_at - airport.policy.max_lifetime()
   credential = Credential { serial: "first-{id}", issued_at, expires_at }
   airport.kiosks[id] = Kiosk { area, airlines: Set.of(airlines), standing: :holds(credential) }
+}
+
+pub type LullMinutes = Int where 0 <= it <= 90
+pub type Fewer = Int where 0 <= it <= 3
+
+// A quiet minimum for one window a day, which is counted in minutes from 11:50.
+pub data Lull { begins: LullMinutes, lasts: LullMinutes, fewer: Fewer }
+
+pub fn add_lull(edit needs: Needs, drawn: Lull?) {
+  lull = drawn else return
+  (from, to) = (710 + lull.begins, 710 + lull.begins + lull.lasts + 1)
+  needs.quiet_hours = [
+    Window {
+      from: TimeOfDay.from_ms_since_midnight(from * 60_000),
+      to: TimeOfDay.from_ms_since_midnight(to * 60_000),
+    },
+  ]
+
+  needs.quiet_minimum = max(needs.minimum - lull.fewer, 0)
+}
+
+// The minimum in force, worked out the plain way. That's enough for UTC, and for a `Lull`.
+pub fn needed_at(needs: Needs, at: Moment) -> Int {
+  shown = time.time_of_day(at)
+  is_quiet = needs.quiet_hours.any(it => it.from <= shown and shown < it.to)
+  if is_quiet { needs.quiet_minimum else needs.minimum } else { needs.minimum }
 }
