@@ -50,13 +50,17 @@ pub fn Bookings.has_spare(self, groups: Groups) -> Bool {
 }
 
 pub fn Bookings.has_room(self, slot: Int, groups: Groups) -> Bool {
-  load = @loads.get(slot) else return groups.all(group => @can_spare(group, slot, booked: 0))
-  groups.all(group => @can_spare(group, slot, load.by_group[group]))
+  load = @loads.get(slot) else return @has_room_beside(slot, groups, _ => 0)
+  @has_room_beside(slot, groups, group => load.by_group[group])
 }
 
-fn Bookings.can_spare(self, group: Size, slot: Int, booked: Int) -> Bool {
-  spare = @spare[group]
-  booked < spare.always or booked < spare.when_quiet and @quiet.has(slot, group)
+fn Bookings.has_room_beside(self, slot: Int, groups: Groups, booked: fn(Size) -> Int) -> Bool {
+  first_full = groups.find_where(group => booked(group) >= @spare[group].always) else return true
+  rest = groups[first_full..]
+
+  // Most slots that a search looks at would be full at any hour, and that's quicker to find out.
+  rest.all(group => booked(group) < @spare[group].when_quiet)
+    and rest.all(group => booked(group) < @spare[group].always or @quiet.has(slot, group))
 }
 
 // The slots that would have room if nothing were booked. A search passes over all the others.

@@ -75,29 +75,28 @@ fn quiet_starts(windows: [Window], local: Zone, slot_length: Duration, day: Mome
 }
 
 pub fn QuietSlots.has(self, slot: Int, group: Size) -> Bool {
-  (_, kind, minute) = @locate(slot)
+  (kind, minute) = @locate(slot)
   @starts[kind][group].has(minute)
 }
 
-// Returns the minute at which the slot's day begins, that day's kind, and the slot's minute in it.
-fn QuietSlots.locate(self, slot: Int) -> (Int, Size, Int) {
+// Returns the kind of day on which the slot begins, and at which minute of it.
+fn QuietSlots.locate(self, slot: Int) -> (Size, Int) {
   minute = slot * @slot_minutes
   day = minute.floor_div(day_minutes)
-  (day * day_minutes, @kind_by_day[day - @first_day], minute - day * day_minutes)
+  (@kind_by_day[day - @first_day], minute - day * day_minutes)
 }
 
-// The slots that are quiet for all of some groups.
-pub type Openings = all_slots | only(starts_by_kind: List<List<Size>>)
+// The slots that are quiet for all of some groups. For each kind of day, it has the minutes from
+// which they could begin, in lists whose minutes are whole slots apart. A day uses one such list.
+pub type Openings = all_slots | only(List<List<List<Size>>>)
 
 pub fn QuietSlots.shared_by(self, groups: [Size]) -> Openings {
   if groups.is_empty() { return :all_slots }
-
-  // No slot ever begins between these steps, so a kind of day that fits none has an empty list.
-  step = @slot_minutes.gcd(day_minutes)
   :only(@starts.map(by_group => {
-    var shared = copy by_group[groups[0]]
+    var shared = copy by_group[groups[0]], lists = List.filled(@slot_minutes, List<Size>())
     for group in groups[1..] { shared.retain_all(by_group[group]) }
-    shared.list().filter(minute => minute % step == 0)
+    for minute in shared.iter() { lists[minute % @slot_minutes].push(minute) }
+    lists
   }))
 }
 
@@ -105,12 +104,12 @@ pub fn QuietSlots.shared_by(self, groups: [Size]) -> Openings {
 pub fn QuietSlots.first_open(self, openings: Openings, first: Int, end: Int) -> Int? {
   var slot = first
   while slot < end {
-    :only(starts_by_kind) = openings else return slot
-    (midnight, kind, minute) = @locate(slot)
-    starts = starts_by_kind[kind]
+    :only(lists_by_kind) = openings else return slot
+    (kind, minute) = @locate(slot)
+    starts = lists_by_kind[kind][minute % @slot_minutes]
     next = starts.get(starts.partition_point(it => it < minute)) else day_minutes
     if next == minute { return slot }
-    slot = (midnight + next).ceil_div(@slot_minutes)
+    slot += (next - minute).ceil_div(@slot_minutes)
   }
 
   none
@@ -119,12 +118,12 @@ pub fn QuietSlots.first_open(self, openings: Openings, first: Int, end: Int) -> 
 pub fn QuietSlots.last_open(self, openings: Openings, first: Int, end: Int) -> Int? {
   var slot = end - 1
   while slot >= first {
-    :only(starts_by_kind) = openings else return slot
-    (midnight, kind, minute) = @locate(slot)
-    starts = starts_by_kind[kind]
+    :only(lists_by_kind) = openings else return slot
+    (kind, minute) = @locate(slot)
+    starts = lists_by_kind[kind][minute % @slot_minutes]
     previous: Int = starts.get(starts.partition_point(it => it <= minute) - 1) else -1
     if previous == minute { return slot }
-    slot = (midnight + previous).floor_div(@slot_minutes)
+    slot -= (minute - previous).ceil_div(@slot_minutes)
   }
 
   none
