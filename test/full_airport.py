@@ -1,6 +1,7 @@
 #!/usr/bin/env python3
 """Fills the built server with as many kiosks, areas and airlines as it takes, all expiring on one
-night, and then uses every route and kills it. The argument is how many airlines each kiosk serves.
+night, and then uses every route and kills it. It does so again with 12 windows and a quiet minimum
+on every area and airline. The argument is how many airlines each kiosk serves.
 """
 import http.client
 import json
@@ -9,6 +10,7 @@ import subprocess
 import sys
 import tempfile
 import time
+from collections import Counter
 from datetime import datetime, timedelta, timezone
 
 KIOSKS, AREAS, AIRLINES = 2000, 500, 500
@@ -44,7 +46,7 @@ def airline(number):
     return f"airline-{number}".ljust(64, "x")
 
 
-def kiosk(number, now):
+def kiosk(number, now, left=timedelta(hours=40)):
     # Every kiosk serves airline 0.
     others = [1 + (number + step) % (AIRLINES - 1) for step in range(AIRLINES_EACH - 1)]
     return {
@@ -54,7 +56,7 @@ def kiosk(number, now):
         "credential": {
             "serial": f"first-{number}",
             "issued_at": (now - timedelta(days=1)).isoformat(),
-            "expires_at": (now + timedelta(hours=40)).isoformat(),
+            "expires_at": (now + left).isoformat(),
         },
     }
 
@@ -120,19 +122,79 @@ def use():
     return serial
 
 
-with tempfile.TemporaryDirectory() as data:
-    server = start(data)
-    try:
-        fill()
-        began = time.monotonic()
-        serial = use()
-        print(f"using every route of a full airport took {time.monotonic() - began:.1f} s")
-        server.kill()
-        server.wait()
+def needing(minimum, number):
+    # No two have quite the same windows.
+    windows = [
+        {"from": f"{hour:02}:00", "to": f"{hour:02}:30:00.{number:03}"} for hour in range(0, 24, 2)
+    ]
+    return {"minimum": minimum, "quiet_hours": windows, "quiet_minimum": max(minimum - 2, 0)}
+
+
+def set_switch(minutes):
+    policy = {"max_lifetime_days": 3660, "switch_minutes": minutes, "time_zone": "Europe/Oslo"}
+    call("PUT", "/policy", policy)
+
+
+def fill_with_quiet_minimums():
+    """Nobody has a kiosk to spare outside the quiet hours, and turns may be ten years off."""
+    call("PUT", "/policy", {"max_lifetime_days": 3660, "switch_minutes": 1, "time_zone": "UTC"})
+    now = datetime.now(timezone.utc)
+    kiosks = [kiosk(number, now, timedelta(days=3650)) for number in range(KIOSKS)]
+    served = Counter(name for each in kiosks for name in each["airlines"])
+    for number in range(AREAS):
+        call("PUT", f"/areas/area-{number}", needing(KIOSKS // AREAS, number))
+    for number in range(AIRLINES):
+        call("PUT", f"/airlines/{airline(number)}", needing(served[airline(number)], number))
+    for each in kiosks:
+        call("POST", "/kiosks", each, 201)
+
+
+def use_quiet_minimums():
+    assert all(len(each["quiet_hours"]) == 12 for each in call("GET", "/airlines")["airlines"])
+    assert call("GET", "/areas")["areas"][0]["quiet_minimum"] == KIOSKS // AREAS - 2
+    for minutes, count in [(1, KIOSKS), (59, 0), (15, KIOSKS), (7, KIOSKS)]:
+        set_switch(minutes)
+        turns = call("GET", "/plan")["turns"]
+        assert len(turns) == count and all(turn["in_quiet_hours"] for turn in turns)
+        assert (call("GET", "/forecast")["first_shortfall"] is None) == (count > 0)
+    call("POST", "/kiosks/k1/renewals", status=409)
+
+    # Every kiosk serves airline 0, so one that's stuck stops them all.
+    call("POST", "/kiosks/k0/withdraw")
+    call("POST", "/kiosks/k0/reinstate")
+    assert len(call("GET", "/plan")["turns"]) == KIOSKS - 1
+    renew("fail", {"old_credential_works": False}, AGENT)
+    assert call("GET", "/plan")["turns"] == []
+    assert call("GET", "/forecast")["airlines"][0]["paused_by"] == ["k0"]
+    assert call("POST", "/kiosks/k1/renewals", status=409)["error"].endswith("_minimum")
+    serial = renew("complete", None, AGENT)
+    assert len(call("GET", "/plan")["turns"]) == KIOSKS
+
+    # Its quiet hours never meet an area's.
+    apart = {**needing(KIOSKS, 0), "quiet_hours": [{"from": "01:00", "to": "01:30"}]}
+    call("PUT", f"/airlines/{airline(0)}", apart)
+    assert call("GET", "/plan")["turns"] == []
+    return serial
+
+
+def run(name, fill_airport, use_airport):
+    with tempfile.TemporaryDirectory() as data:
         server = start(data)
-        assert call("GET", f"/credentials/{serial}")["valid"]
-        assert not call("GET", "/credentials/first-0")["valid"]
-        server.terminate()
-        assert server.wait(30) == 0
-    finally:
-        server.kill()
+        try:
+            fill_airport()
+            began = time.monotonic()
+            serial = use_airport()
+            print(f"using {name} took {time.monotonic() - began:.1f} s")
+            server.kill()
+            server.wait()
+            server = start(data)
+            assert call("GET", f"/credentials/{serial}")["valid"]
+            assert not call("GET", "/credentials/first-0")["valid"]
+            server.terminate()
+            assert server.wait(30) == 0
+        finally:
+            server.kill()
+
+
+run("every route of a full airport", fill, use)
+run("a full airport with quiet minimums", fill_with_quiet_minimums, use_quiet_minimums)
