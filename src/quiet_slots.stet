@@ -41,12 +41,19 @@ pub fn QuietSlots.new(
   var quiet = QuietSlots { slot_minutes: slot_length / 1m, first_day }, kinds = Map<Clocks, Size>()
   if windows_by_group.all(windows => windows.is_empty()) { return quiet }
 
+  // Many groups usually have the same windows.
+  var distinct = Map<List<Window>, Size>(), positions = List<Size>()
+  for windows in windows_by_group {
+    positions.push(distinct.get_or_insert(windows, distinct.size))
+  }
+
   for number in first_day..=(range.until - Moment.epoch()) / 24h {
     day = Moment.epoch() + 24h * number
     kind = kinds.get_or_insert(clocks_around(day, local), quiet.starts.size)
     quiet.kind_by_day.push(kind)
     if kind == quiet.starts.size {
-      quiet.starts.push(windows_by_group.map(it => quiet_starts(it, local, slot_length, day)))
+      found = distinct.map((windows, _) => quiet_starts(windows, local, slot_length, day))
+      quiet.starts.push(positions.map(position => copy found[position]))
     }
   }
 
