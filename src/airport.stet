@@ -2,7 +2,7 @@
 import json { Json }
 import tzdata
 import zone { Zone }
-import ./kiosks { Kiosk }
+import ./kiosks { Kiosk, counts_as_stuck }
 import ./quiet_hours { Window, cover_the_day, is_quiet, span_around }
 
 pub const max_kiosks = 2_000
@@ -146,6 +146,15 @@ pub fn Airport.needs(self, group: Group) -> read Needs {
 
 // The stuck kiosks that pause this group's quiet minimum, sorted.
 pub fn Airport.paused_by(self, group: Group, now: Moment) -> List<Text> {
+  claim result.is_sorted()
+  claim every id: Text {
+    result.has(id)
+      == (@needs(group).quiet_minimum is not none
+        and @kiosks.get(id) is some(kiosk)
+        and group.has(kiosk)
+        and counts_as_stuck(kiosk, now))
+  }
+
   if @needs(group).quiet_minimum is none { return [] }
   @kiosks
     .filter_map((id, kiosk) => if kiosk.is_stuck(now) and group.has(kiosk) {

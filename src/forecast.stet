@@ -95,8 +95,8 @@ fn for_group(
   local: Zone,
   now: Moment,
 ) -> GroupForecast {
-  proved require identical(local, airport.policy.zone())
-  claim result.id == id and is_right(result, airport, turns, group, now)
+  claim result.id == id
+  claim if identical(local, airport.policy.zone()) { is_right(result, airport, turns, group, now) }
 
   var planned = List<Outage>(), unrenewed = List<Outage>(), in_use = 0
   spec kiosks = airport.kiosks.entry_list()

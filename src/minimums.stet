@@ -27,6 +27,11 @@ pub fn group_left_short(
 }
 
 fn can_spare(airport: Airport, id: Str, group: Group, now: Moment, until: Moment) -> Bool {
+  require now <= until
+  claim result == every at: Moment {
+    if now <= at <= until { is_enough(airport, id, group, airport.needs(group), now, at) }
+  }
+
   (needs, local) = (airport.needs_for_renewals(group, now), airport.policy.zone())
   needs.hardest_moments(local, now, until)
     .all(at => others_in_use(airport, id, group, at) >= needs.in_force(local, at).minimum)

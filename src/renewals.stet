@@ -1,8 +1,8 @@
 // The steps of a renewal: it starts, and then the agent reports that it worked or failed.
-import ./airport { Airport }
-import ./kiosks { Credential, Kiosk, Renewal, Turn }
+import ./airport { Airport, Group, Needs }
+import ./kiosks { Credential, Kiosk, Renewal, Turn, counts_as_stuck }
 import ./lifetimes
-import ./minimums { can_be_used, can_do_without }
+import ./minimums { can_be_used, can_do_without, serves }
 import ./retries { retry_at }
 
 pub table Refusal   | reason: Literal {
@@ -67,6 +67,17 @@ pub fn start(
     }
   }
 
+  // Whatever the windows and the zone come to, an area or an airline is left with the least that
+  // its operator allowed. That's its full minimum if it has no quiet one, or if a kiosk is stuck.
+  claim if succeeds and can_be_used(kiosk, now) {
+    (airport.areas.get(kiosk.area) is some(area)
+        and keeps_the_least(airport, id, :area(kiosk.area), area, now))
+      and every name in kiosk.airlines {
+        airport.airlines.get(name) is some(airline)
+          and keeps_the_least(airport, id, :airline(name), airline, now)
+      }
+  }
+
   claim if succeeds {
     result.new.expires_at - result.new.issued_at <= 24h * airport.policy.max_lifetime_days
       and result.new.expires_at >= result.new.issued_at + 12h * airport.policy.max_lifetime_days
@@ -115,6 +126,22 @@ pub fn start(
     previous: kiosk.credential(),
     new: Credential { serial, issued_at, expires_at },
     due_by: now + airport.policy.switch_time(),
+  }
+}
+
+spec fn keeps_the_least(
+  airport: Airport,
+  id: Str,
+  group: Group,
+  needs: Needs,
+  now: Moment,
+) -> Bool {
+  due_by = now + 1m * airport.policy.switch_minutes
+  left = airport.kiosks.count(
+    (other_id, other) => other_id != id and serves(other, group) and can_be_used(other, due_by)
+  )
+  left >= (needs.quiet_minimum else needs.minimum) and every _, other in airport.kiosks {
+    if serves(other, group) and counts_as_stuck(other, now) { left >= needs.minimum }
   }
 }
 

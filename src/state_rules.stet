@@ -128,6 +128,9 @@ fn has_enough(
   end: Moment,
 ) -> Bool {
   require now <= end
+  claim result == every at: Moment {
+    if now <= at <= end { are_enough(rows, policy, group, needs, now, at) }
+  }
 
   local = policy.zone()
   is_paused = rows.any(((_, it)) => it.is_stuck(now) and group.has(it))
