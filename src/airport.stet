@@ -74,7 +74,6 @@ pub fn Needs.hardest_moments(self, local: Zone, from: Moment, end: Moment) -> Li
   if @quiet_minimum is none or cover_the_day(@quiet_hours) { return [end] }
   var last = end
   loop {
-    invariant from <= last <= end
     invariant every at: Moment {
       if last < at <= end { is_quiet(@quiet_hours, local, at) }
     }
