@@ -41,8 +41,8 @@ data NeedsBody is Json { minimum: Minimum, quiet_hours: Windows = [], quiet_mini
 
 fn NeedsBody.checked(self) -> Needs {
   if @quiet_minimum is some(lower) {
-    error.check(lower <= @minimum, "A quiet_minimum can't be above the minimum.")
-    error.check(not @quiet_hours.is_empty(), "A quiet_minimum needs quiet_hours.")
+    _ = error.check_field("quiet_minimum", Size.of(@minimum - lower), "can't be above the minimum")
+    _ = error.check_field("quiet_minimum", @quiet_hours.get(0)?.from, "needs quiet_hours")
   }
 
   Needs { minimum: @minimum, quiet_hours: @quiet_hours, quiet_minimum: @quiet_minimum }

@@ -75,7 +75,8 @@ test "a quiet minimum is from 0 up to the minimum, and needs 1 to 12 windows" {
       expect operator().put("/{list}/x", needing_three(windows, quiet_minimum)).status() == 400
     }
 
-    expect operator().put("/{list}/x", `{"minimum":3,"quiet_minimum":1}`).status() == 400
+    reply = operator().put("/{list}/x", `{"minimum":3,"quiet_minimum":1}`)
+    expect reply.status() == 400 and reply.text_at("field") == "quiet_minimum"
     expect operator().get("/{list}").body == before
   })
 }
