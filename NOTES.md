@@ -52,7 +52,8 @@ None.
   order isn't.
 - While an area or an airline has a stuck kiosk, its quiet minimum is *paused*: its starts and turns
   go by its full minimum at all hours. The pause begins and ends by itself, and the plan follows at
-  once. The plan supposes that a pause lasts, and neither it nor a start foresees one.
+  once. The plan supposes that a pause lasts, and neither it nor a start foresees one. So kiosks
+  that start before the first one is stuck can still fail together.
 
 **Turns**
 - A turn is twice `switch_minutes` long, and begins at a multiple of that length since 1970 in UTC.

@@ -36,8 +36,7 @@ optional, and is for whatever only checks credentials or watches the plan. It li
 | Operators only | Body |
 |-|-|
 | `PUT /policy` | `max_lifetime_days` (90 at first), `switch_minutes` (5), `time_zone` (UTC) |
-| `PUT`, `DELETE /areas/:id` | `minimum`, and optionally `quiet_hours` |
-| `PUT`, `DELETE /airlines/:id` | `minimum` |
+| `PUT`, `DELETE /areas/:id`, `/airlines/:id` | `minimum`, and optionally `quiet_hours` and `quiet_minimum` |
 | `POST /kiosks` | `id`, `area`, `airlines`, and optionally the `credential` that it has |
 | `PUT`, `DELETE /kiosks/:id` | `area`, `airlines`, `out_of_order` |
 | `POST /kiosks/:id/withdraw`, `/reinstate` | |
@@ -46,7 +45,7 @@ optional, and is for whatever only checks credentials or watches the plan. It li
 |-|-|
 | `GET /policy`, `/areas`, `/airlines`, `/kiosks`, `/kiosks/:id` | Shows what's been entered, and each kiosk's `status` |
 | `GET /plan` | Lists the kiosks to `renew_now`, those `waiting` after failures, the `turns`, and the kiosks `without_turn` |
-| `GET /forecast` | Gives the `first_shortfall`, and for each airline and area `short_at` and `short_if_renewals_stop_at` |
+| `GET /forecast` | Gives the `first_shortfall`, and for each airline and area `minimum_now`, `paused_by`, `short_at` and `short_if_renewals_stop_at` |
 | `GET /credentials/:serial` | Says whether it's `valid` now, and who withdrew it |
 
 | Agents and operators | What it does |
@@ -60,6 +59,11 @@ An agent mustn't touch a kiosk until its start gets 201. A refusal looks like
 header. A retried start gets its 201 again only while that renewal is under way, and after that 409
 `not_under_way`. `GET /healthz` needs no token.
 
+An area or an airline with a `quiet_minimum` needs only that many kiosks in its own quiet hours, so
+it can be renewed at night even if it has none to spare by day. While one of its kiosks is stuck,
+because a renewal is overdue or has failed and left no valid credential, its starts and turns go by
+the full `minimum` at all hours. The forecast lists such kiosks in `paused_by`.
+
 From its third failure in a row, a kiosk with no valid credential waits, for 1 to 60 minutes. Until
 its `retry_at`, an agent's start gets 409 `too_soon`, but an operator can start it at once.
 
@@ -70,11 +74,14 @@ but can wait for seconds behind a large batch that was sent with the same token.
 
 The numbers are those of the rules in NOTES.md. Proofs about saved data take the store's word for
 what its tables do, and those about time take the clock's. No proof says that a request can't panic
-or run out of time.
+or run out of time. Those about the minimum in force take it as given which moments are quiet, since
+turning windows and a time zone into real time is only tested.
 
 **Proved for every route and job,** and also checked on each change as the server runs:
-- (1) When a kiosk that's in use starts switching, its area and airlines have their minimums without
-  it for the whole time allowed for the switch. A report that comes later than that isn't covered.
+- (1) When a kiosk that's in use starts switching, its area and airlines have the minimum in force
+  without it, at every moment of the time allowed for the switch. A report that comes later than
+  that isn't covered, and nor is a minimum that's changed meanwhile.
+- (10) Any of them that has a stuck kiosk at the start has its full minimum for all of that time.
 - (2) A credential is within the maximum when it's first entered or issued, and its serial never has
   any other dates, even after a removal or a renewal.
 - (3) Withdrawing a kiosk puts all of its credentials on record as withdrawn. That record never
@@ -103,10 +110,11 @@ proofs suppose, but has no record of the serials that were removed or replaced b
   isn't withdrawn, a kiosk has it, and it hasn't expired.
 - An entered credential is accepted exactly when its dates are in order, it's been issued, it's
   within the maximum, and its serial isn't in use, withdrawn or on record with other dates.
-- (5) Given the kiosks and their turns, each airline's and area's `in_use`, `short_at` and
-  `short_if_renewals_stop_at` are exact, and `first_shortfall` is the earliest of any airline. One
-  that's short now is reported now. That's under what NOTES.md says the forecast supposes, so it
-  doesn't look past each kiosk's next turn.
+- (5) Given the kiosks and their turns, each airline's and area's `in_use`, `minimum_now`,
+  `short_at` and `short_if_renewals_stop_at` are exact, by the minimum in force at each moment, and
+  `first_shortfall` is the earliest of any airline. One that's short now is reported now. That's
+  under what NOTES.md says the forecast supposes, so it doesn't look past each kiosk's next turn.
+- `paused_by` is sorted, and names just the stuck kiosks, or none if there's no quiet minimum.
 
 **Only checked as the server runs:** (8) that no change is saved for a reader, the limits on how
 many kiosks, areas and airlines there are, and that a newly made serial has never been used.
@@ -117,7 +125,8 @@ many kiosks, areas and airlines there are, and that a newly made serial has neve
   with a plain record, in src/server_model.tests.
 - That a retried start gets no 201 once its renewal has ended. Rule 1 depends on that.
 - (9) That the waits hold a failing kiosk to one attempt an hour, through edits and power cuts.
-- (7) That the turns in a plan keep the minimums. One that didn't couldn't be started, by rule 1.
+- (7) That the turns in a plan keep the minimums in force, and follow a pause as it begins and ends.
+  One that didn't keep them couldn't be started, by rules 1 and 10.
 - That the plan recovers when a wrong clock is corrected.
 - That the search for an expiry ends, even in the fullest airport, and that it usually leaves wider
   gaps than rule 4 needs.
@@ -127,6 +136,6 @@ many kiosks, areas and airlines there are, and that a newly made serial has neve
   grid, but where areas and airlines overlap it may miss a plan that exists. The forecast then shows
   the result.
 
-It takes 2,000 kiosks with 100 airlines each, 500 areas and 500 airlines. At that size, the slowest
-request that we measured took half a second, and the server used under 200 MB. Each serial
-that's given up is kept for good, and takes about 300 bytes of memory.
+It takes 2,000 kiosks with 100 airlines each, 500 areas and 500 airlines, each with 12 windows and a
+quiet minimum. At that size, the slowest request that we measured took 0.7 s, and the server used
+under 200 MB. Each serial that's given up is kept for good, and takes about 300 bytes of memory.
