@@ -137,5 +137,5 @@ many kiosks, areas and airlines there are, and that a newly made serial has neve
   the result.
 
 It takes 2,000 kiosks with 100 airlines each, 500 areas and 500 airlines, each with 12 windows and a
-quiet minimum. At that size, the slowest request that we measured took 0.7 s, and the server used
+quiet minimum. At that size, the slowest request that we measured took 0.8 s, and the server used
 under 200 MB. Each serial that's given up is kept for good, and takes about 300 bytes of memory.
