@@ -1,11 +1,15 @@
 # Notes
 
 ## Open questions about the spec
-None.
+- Should an early renewal be allowed to leave an area or an airline short? Its ticket says that a
+  kiosk that's in use starts at once, and doesn't mention minimums. SPEC.md says that a routine
+  renewal never goes below one, and excepts only a withdrawal. We kept that rule, so it gets 409
+  `area_minimum` or `airline_minimum`. To go ahead anyway, lower the minimum first.
 
 ## Rules that must always hold
 1. A routine renewal never starts if, at any moment of its switch, it would put an area or an
-   airline below the minimum then in force.
+   airline below the minimum then in force. Any renewal of a kiosk that's in use is routine, even an
+   early one.
 2. No credential is given a lifetime over the maximum, and no serial ever has its dates changed,
    even after its kiosk is removed or renewed.
 3. An emergency withdrawal takes effect at once, whatever the shortage, and that credential is never
@@ -22,6 +26,9 @@ None.
 9. However fast an agent retries, a kiosk that has no valid credential and keeps failing ends up
    with one attempt an hour at most.
 10. While an area or an airline has a stuck kiosk, no routine start takes it below its full minimum.
+11. Only an operator can start a kiosk that's in use outside its turn.
+12. If an early renewal fails and the old credential still works, the kiosk is back on that
+    credential, with the same dates.
 
 ## Other rules
 **The airport**
@@ -109,6 +116,14 @@ None.
 - Entering a kiosk, or editing its area or airlines, may leave neighbors that expire together.
   They're moved apart when they're next renewed.
 - A kiosk that's out of order counts toward no minimum, and can't start a renewal.
+
+**Early renewals**
+- An operator may renew a kiosk that's in use at any hour, with or without a turn, if it can be
+  spared. One that isn't in use gets what an operator's ordinary start would.
+- The kiosk gives up its turn. Another's turn moves only by the usual rules, as when the early
+  switch makes it unsafe. The renewal isn't refused for that, even if no other turn is left.
+- The new lifetime is chosen as usual, so a credential that's nearly new may be replaced by one that
+  expires sooner.
 
 **Waiting after failures**
 - If a failure leaves a kiosk with no valid credential, and `failed_renewals` is then 3 or more, it
