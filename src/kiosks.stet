@@ -145,8 +145,8 @@ pub fn Kiosk.outlook(self, now: Moment) -> Outlook {
   }
 }
 
-// `issued_at` is rounded down, so the renewal may have begun up to a second after it. A routine one
-// always begins at least a minute before the expiry.
+// `issued_at` is rounded down, so the renewal may have begun up to a second after it. So an early
+// one that begins in the very second of the expiry isn't counted on, though the kiosk was in use.
 pub fn Renewal.is_routine(self) -> Bool {
   @previous is some(previous) and previous.expires_at - @new.issued_at >= 1s
 }

@@ -16,10 +16,10 @@ pub table Refusal   | reason: Literal {
   not_under_way     | "That renewal isn't under way."
 }
 
-pub type Starter = agent | operator
+pub type Starter = agent | operator | operator_early
 
 // A renewal is routine if it takes a kiosk out of use. Any other can only help, so it needs no
-// turn.
+// turn. An early one needs none either, but it's routine, so it has to keep the minimums.
 fn refusal_to_start(
   airport: Airport,
   id: Str,
@@ -42,6 +42,7 @@ fn refusal_to_start(
       match minimums.group_left_short(airport, id, kiosk, now, until) {
         some(:area(_)) => :area_minimum
         some(:airline(_)) => :airline_minimum
+        none if starter is :operator_early => none
         none => if turn?.is_open(now) == true { none } else { :not_its_turn }
       }
     }
@@ -87,10 +88,12 @@ pub fn start(
     lifetimes.is_staggered(airport, id, kiosk, result.new.expires_at)
   }
 
-  // A kiosk that's in use may start exactly when it's in its turn and can be spared.
+  // A kiosk that's in use may start exactly when it can be spared, and either it's in its turn or
+  // an operator is renewing it early.
   claim if can_be_used(kiosk, now) {
+    is_in_turn = turn is some(own) and own.from <= now < own.start_by()
     succeeds
-      == (turn is some(own) and own.from <= now < own.start_by() and every at: Moment {
+      == ((is_in_turn or starter is :operator_early) and every at: Moment {
         if now <= at <= now + 1m * airport.policy.switch_minutes {
           can_do_without(airport, id, kiosk, now, at)
         }
@@ -102,7 +105,7 @@ pub fn start(
   claim if kiosk.standing is :lacks | :holds(_) and not kiosk.is_out_of_order {
     can_be_used(kiosk, now)
       or succeeds
-        == (starter is :operator or not (kiosk.waits_until is some(at) and now < at <= now + 1h))
+        == (starter is not :agent or not (kiosk.waits_until is some(at) and now < at <= now + 1h))
   }
 
   claim if kiosk.standing is :withdrawn | :switching(_) or kiosk.is_out_of_order { fails }

@@ -55,3 +55,31 @@ test "a kiosk that's out of order neither renews nor covers for another" {
   expect begin(edit airport, "a", noon) fails :out_of_order
   expect begin(edit airport, "b", noon) fails :area_minimum
 }
+
+fn begin_early(airport: Airport, id: Str, now: Moment) -> Renewal {
+  start(airport, id, airport.kiosk(id), none, "new-{id}", :operator_early, now)
+}
+
+test "an early renewal needs no turn, and is the one that a turn would have given" {
+  var airport = pair()
+  starter = each<Starter>(:agent, :operator)
+  expect start(airport, "a", airport.kiosk("a"), none, "new-a", starter, noon) fails :not_its_turn
+  early = begin_early(airport, "a", noon)
+  begin(edit airport, "a", noon)
+  expect airport.kiosk("a").standing == :switching(early)
+}
+
+test "an early renewal needs cover until it's due back" {
+  var airport = pair()
+  expect begin_early(airport, "a", noon + day - 5m - 1s).is_routine()
+  expect begin_early(airport, "a", noon + day - 5m) fails :area_minimum
+  airport.airlines["SK"].minimum = 2
+  expect begin_early(airport, "a", noon) fails :airline_minimum
+}
+
+test "an early renewal may begin up to the expiry, and is counted on until its last second" {
+  var airport = airport_needing(north: 0, sk: 0)
+  install(edit airport, "a", "north", [], noon + 500ms)
+  expect begin_early(airport, "a", noon - 1ms).is_routine()
+  expect not begin_early(airport, "a", noon).is_routine()
+}
