@@ -40,6 +40,7 @@ optional, and is for whatever only checks credentials or watches the plan. It li
 | `POST /kiosks` | `id`, `area`, `airlines`, and optionally the `credential` that it has |
 | `PUT`, `DELETE /kiosks/:id` | `area`, `airlines`, `out_of_order` |
 | `POST /kiosks/:id/withdraw`, `/reinstate` | |
+| `POST /kiosks/:id/renew-early` | |
 
 | Readers, agents and operators | What it does |
 |-|-|
@@ -50,7 +51,7 @@ optional, and is for whatever only checks credentials or watches the plan. It li
 
 | Agents and operators | What it does |
 |-|-|
-| `POST /kiosks/:id/renewals` | Starts a renewal. A routine one has to start from its turn's `from`, and before `start_by` |
+| `POST /kiosks/:id/renewals` | Starts a renewal. A kiosk that's in use has to start from its turn's `from`, and before `start_by` |
 | `POST /kiosks/:id/renewals/:serial/complete` | Reports that the new credential works |
 | `POST /kiosks/:id/renewals/:serial/fail` | Reports that it doesn't, with `old_credential_works` true or false |
 
@@ -58,6 +59,11 @@ An agent mustn't touch a kiosk until its start gets 201. A refusal looks like
 `{"error":"area_minimum","message":"…"}`. Any write can be retried under an `idempotency-key`
 header. A retried start gets its 201 again only while that renewal is under way, and after that 409
 `not_under_way`. `GET /healthz` needs no token.
+
+`renew-early` starts a renewal at once, at any hour, and the kiosk gives up any turn that it had.
+It's answered, retried and reported like any other start. It keeps the minimums too, so a kiosk that
+can't be spared gets 409 `area_minimum` or `airline_minimum`. A key lasts for a day, and after that
+a repeat would renew the kiosk again.
 
 An area or an airline with a `quiet_minimum` needs only that many kiosks in its own quiet hours, so
 it can be renewed at night even if it has none to spare by day. While one of its kiosks is stuck,

@@ -14,7 +14,7 @@ pub fn with_server(scene: fn()) {
 }
 
 // Restarts the server with a reader, whom the other scenes do without.
-fn add_reader(name: Str) -> TestClient {
+pub fn add_reader(name: Str) -> TestClient {
   start(["READER_TOKENS={name}:{name}-token-0123456789"])
   signed_in(name)
 }

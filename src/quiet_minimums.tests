@@ -7,14 +7,10 @@ import ./airport { Policy, default_policy }
 import ./main { agent, operator, with_server }
 import ./quiet_hours { window }
 import ./scenes {
-  add_bare_kiosk, begin, moment_at, report_failure, report_success, wait_for_next_turn,
+  add_bare_kiosk, begin, june, moment_at, report_failure, report_success, wait_for_next_turn,
 }
 
 with scenarios
-
-fn june(date: Int, clock: Str) -> Moment {
-  time.parse("2027-06-{date.zero_pad(2)}T{clock}:00Z") else panic("that's a moment")
-}
 
 fn wait_until(at: Moment) { wait(at - Clock.now()) }
 

@@ -1,7 +1,8 @@
-// The routes by which an agent starts a renewal and reports how it ended.
+// The routes by which an agent or an operator starts a renewal and reports how it ended.
 import error
 import json { Json }
-import server/http { Request, Response }
+import server/http { Request, Response, Staff }
+import server/saved_state { Author }
 import server/verbs { Verbs }
 import ./kiosk_routes { view }
 import ./kiosks { Kiosk }
@@ -13,6 +14,7 @@ import ./state { database, State }
 
 pub fn add_routes(edit router: http.Router<Text>) {
   router.write("POST /kiosks/:id/renewals", start)
+  router.write("POST /kiosks/:id/renew-early", renew_early)
   router.write("POST /kiosks/:id/renewals/:serial/complete", complete)
   router.write("POST /kiosks/:id/renewals/:serial/fail", record_failure)
 }
@@ -22,8 +24,22 @@ fn refused(refusal: Refusal) -> error.Error {
 }
 
 fn start(by: Renewer, request: Request, id: Str) -> Response {
-  response = database.write(request, by.caller, (state, tx) => {
-    starter: Starter = if tx.role >= operator_role { :operator } else { :agent }
+  answer_start(by.caller, request, id, is_early: false)
+}
+
+fn renew_early(by: Staff<Text>, request: Request, id: Str) -> Response {
+  answer_start(by, request, id, is_early: true)
+}
+
+table starter_of(is_operator: Bool, is_early: Bool) -> Starter {
+  false | _     => :agent
+  true  | false => :operator
+  true  | true  => :operator_early
+}
+
+fn answer_start(by: any Author, request: Request, id: Str, is_early: Bool) -> Response {
+  response = database.write(request, by, (state, tx) => {
+    starter = starter_of(tx.role >= operator_role, is_early)
     kiosk = start_renewal(edit state, id, tx.new_id(), starter, tx.now)
     schedule.replan(edit state, tx.now)
     http.json_of(201, view(id, kiosk, tx.now))

@@ -32,6 +32,10 @@ pub fn add_kiosks(count: Int, expires_at: Moment) {
   for number in 0..count { expect add_kiosk("k{number}", expires_at).status() == 201 }
 }
 
+pub fn june(date: Int, clock: Str) -> Moment {
+  time.parse("2027-06-{date.zero_pad(2)}T{clock}:00Z") else panic("that's a moment")
+}
+
 pub fn moment_at(reply: Reply, path: Str) -> Moment {
   time.parse(reply.text_at(path)) else panic("that's a moment")
 }
@@ -50,6 +54,8 @@ pub fn is_valid(serial: Str) -> Bool {
 }
 
 pub fn begin(id: Str) -> Reply { agent().post("/kiosks/{id}/renewals", "") }
+
+pub fn renew_early(id: Str) -> Reply { operator().post("/kiosks/{id}/renew-early", "") }
 
 fn path_of(started: Reply) -> Text {
   "/kiosks/{started.text_at("id")}/renewals/{started.text_at("renewal.credential.serial")}"

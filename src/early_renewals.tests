@@ -1,0 +1,171 @@
+// Early renewals, through the real server. All dates are in 2027, and times are in UTC.
+import json
+import server/scenarios { Reply, anonymous, day, kill, move_clock, start, stored_rows, wait }
+import ./main { add_reader, agent, operator, with_server }
+import ./scenes {
+  is_valid, june, moment_at, renew_early, report_failure, report_success, status_of,
+}
+
+with scenarios
+
+// It's noon on 1 June. North needs one of its kiosks a, b and c, which serve no airline.
+fn with_north(a_expires_at: Moment = june(21, "12:00"), scene: fn()) {
+  with_server(() => {
+    move_clock(june(1, "12:00") - Clock.now())
+    put("/areas/north", `{"minimum":1,"quiet_hours":[{"from":"01:00","to":"04:00"}]}`)
+    add_kiosk("a", a_expires_at)
+    for id in ["b", "c"] { add_kiosk(id, june(21, "12:00")) }
+    scene()
+  })
+}
+
+fn put(path: Str, body: Str) { expect operator().put(path, body).status() == 200 }
+
+fn add_kiosk(id: Str, expires_at: Moment) {
+  credential = json.object()
+    .put("serial", "first-{id}")
+    .put("issued_at", "2027-04-02T12:00:00Z")
+    .put("expires_at", expires_at)
+  kiosk = json.object().put("id", id).put("area", "north").put("airlines", List<Text>())
+  expect operator().post("/kiosks", kiosk.object("credential", credential).finish()).status() == 201
+}
+
+data Shown { from: Moment, until: Moment, in_quiet_hours: Bool }
+
+fn turn_of(id: Str) -> Shown? {
+  plan = agent().get("/plan")
+  turns = List.filled_by(plan.int_at("turns.size"), number => "turns.{number}")
+  turn = try turns.first_where(it => plan.text_at("{it}.kiosk") == id)
+  Shown {
+    from: moment_at(plan, "{turn}.from"),
+    until: moment_at(plan, "{turn}.until"),
+    in_quiet_hours: plan.json_at("{turn}.in_quiet_hours") == "true",
+  }
+}
+
+fn has_quiet_turn(id: Str, from: Moment, until: Moment) -> Bool {
+  turn_of(id) is some(turn) and turn.in_quiet_hours and from <= turn.from and turn.until <= until
+}
+
+fn refusal(reply: Reply) -> Text {
+  expect reply.status() == 409
+  reply.text_at("error")
+}
+
+fn new_serial(started: Reply) -> Text { started.text_at("renewal.credential.serial") }
+
+fn restart() {
+  kill()
+  start([])
+}
+
+test "an operator renews a kiosk early, and it gives up its turn" {
+  with_north(() => {
+    others = ["b", "c"].map(id => turn_of(id) else panic("it has a turn"))
+    expect turn_of("a") is not none
+    expect refusal(operator().post("/kiosks/a/renewals", "")) == "not_its_turn"
+    started = renew_early("a")
+    expect started.status() == 201 and started.text_at("status") == "switching"
+    expect started.body == agent().get("/kiosks/a").body
+    expect moment_at(started, "renewal.due_by").round_down(1s) == june(1, "12:05")
+    expect started.text_at("renewal.credential.issued_at") == "2027-06-01T12:00:00.000Z"
+    expect started.text_at("renewal.credential.expires_at") == "2027-08-30T12:00:00.000Z"
+    expect is_valid("first-a") and is_valid(new_serial(started))
+    expect turn_of("a") is none and stored_rows("turns").size == 2
+    expect turn_of("b") == others[0] and turn_of("c") == others[1]
+    expect agent().get("/forecast").int_at("areas.0.in_use") == 2
+  })
+}
+
+test "after an early renewal works, the next turn goes by the new expiry" {
+  with_north(() => {
+    started = renew_early("a")
+    wait(3m)
+    done = report_success(started)
+    expect done.text_at("status") == "in_use"
+    expect done.text_at("credential.serial") == new_serial(started)
+    expect is_valid(new_serial(started)) and not is_valid("first-a")
+    august_8 = june(1, "00:00") + day * 68
+    expect has_quiet_turn("a", august_8, moment_at(done, "credential.expires_at"))
+  })
+}
+
+test "after an early renewal fails, the kiosk is back on a credential that still works" {
+  with_north(() => {
+    first = agent().get("/kiosks/a").json_at("credential")
+    started = renew_early("a")
+    failed = report_failure(started, old_credential_works: true)
+    expect failed.text_at("status") == "in_use" and failed.json_at("credential") == first
+    expect failed.int_at("failed_renewals") == 1
+    expect is_valid("first-a") and not is_valid(new_serial(started))
+    expect has_quiet_turn("a", Clock.now(), june(21, "12:00"))
+  })
+}
+
+test "an early renewal that loses the old credential leaves the kiosk to be renewed now" {
+  with_north(() => {
+    _ = report_failure(renew_early("a"), old_credential_works: false)
+    expect status_of("a") == "no_credential"
+    expect agent().get("/plan").json_at("renew_now") == `["a"]`
+  })
+}
+
+test "an early renewal that isn't reported can't be started again, and becomes overdue" {
+  with_north(() => {
+    expect renew_early("a").status() == 201
+    expect refusal(renew_early("a")) == "already_switching"
+    wait(5m - 1s)
+    expect status_of("a") == "switching"
+    wait(1s)
+    expect status_of("a") == "overdue"
+    restart()
+    expect status_of("a") == "overdue"
+    expect refusal(renew_early("a")) == "already_switching"
+  })
+}
+
+test "only an operator may renew early, and only a kiosk that exists" {
+  with_north(() => {
+    reader = add_reader("gate")
+    rows = stored_rows()
+    expect agent().post("/kiosks/a/renew-early", "").status() == 403
+    expect reader.post("/kiosks/a/renew-early", "").status() == 403
+    expect anonymous().post("/kiosks/a/renew-early", "").status() == 401
+    expect renew_early("nobody").status() == 404
+    expect stored_rows() == rows
+  })
+}
+
+test "a kiosk that's withdrawn or out of order isn't renewed early" {
+  with_north(() => {
+    expect operator().post("/kiosks/a/withdraw", "").status() == 200
+    put("/kiosks/b", `{"area":"north","airlines":[],"out_of_order":true}`)
+    expect refusal(renew_early("a")) == "withdrawn"
+    expect refusal(renew_early("b")) == "out_of_order"
+    expect operator().post("/kiosks/a/reinstate", "").status() == 200
+    expect renew_early("a").status() == 201
+  })
+}
+
+test "a retried early renewal gets its 201 only while it's under way" {
+  with_north(() => {
+    keyed = operator().with_header("idempotency-key", "once")
+    started = keyed.post("/kiosks/a/renew-early", "")
+    for is_restarted in [false, true] {
+      if is_restarted { restart() }
+      retry = keyed.post("/kiosks/a/renew-early", "")
+      expect retry.status() == 201 and retry.body == started.body
+    }
+
+    done = report_success(started)
+    expect refusal(keyed.post("/kiosks/a/renew-early", "")) == "not_under_way"
+    expect agent().get("/kiosks/a").body == done.body
+  })
+}
+
+test "a kiosk that expires too soon for a turn can be renewed early" {
+  with_north(a_expires_at: june(1, "12:08"), () => {
+    expect agent().get("/plan").json_at("without_turn") == `["a"]`
+    expect renew_early("a").status() == 201
+  })
+}
