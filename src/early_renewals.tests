@@ -1,9 +1,11 @@
 // Early renewals, through the real server. All dates are in 2027, and times are in UTC.
 import json
+import tasks
 import server/scenarios { Reply, anonymous, day, kill, move_clock, start, stored_rows, wait }
 import ./main { add_reader, agent, operator, with_server }
 import ./scenes {
-  is_valid, june, moment_at, renew_early, report_failure, report_success, status_of,
+  begin, is_valid, june, moment_at, renew_early, report_failure, report_success, status_of,
+  wait_for_next_turn,
 }
 
 with scenarios
@@ -11,13 +13,16 @@ with scenarios
 // It's noon on 1 June. North needs one of its kiosks a, b and c, which serve no airline.
 fn with_north(a_expires_at: Moment = june(21, "12:00"), scene: fn()) {
   with_server(() => {
-    move_clock(june(1, "12:00") - Clock.now())
+    move_to(june(1, "12:00"))
     put("/areas/north", `{"minimum":1,"quiet_hours":[{"from":"01:00","to":"04:00"}]}`)
     add_kiosk("a", a_expires_at)
     for id in ["b", "c"] { add_kiosk(id, june(21, "12:00")) }
     scene()
   })
 }
+
+// `move_clock` drops any fraction of a millisecond.
+fn move_to(moment: Moment) { move_clock(moment - Clock.now().round_down(1ms)) }
 
 fn put(path: Str, body: Str) { expect operator().put(path, body).status() == 200 }
 
@@ -167,5 +172,99 @@ test "a kiosk that expires too soon for a turn can be renewed early" {
   with_north(a_expires_at: june(1, "12:08"), () => {
     expect agent().get("/plan").json_at("without_turn") == `["a"]`
     expect renew_early("a").status() == 201
+  })
+}
+
+test "an early renewal that would leave an area or an airline short is refused" {
+  with_north(() => {
+    put("/airlines/SK", `{"minimum":1}`)
+    put("/kiosks/a", `{"area":"north","airlines":["SK"],"out_of_order":false}`)
+    expect refusal(renew_early("a")) == "airline_minimum"
+    put("/airlines/SK", `{"minimum":0}`)
+    for id in ["a", "b"] { expect renew_early(id).status() == 201 }
+    rows = stored_rows()
+    expect refusal(renew_early("c")) == "area_minimum"
+    expect stored_rows() == rows
+
+    // This is how an operator goes ahead anyway.
+    put("/areas/north", `{"minimum":0}`)
+    expect renew_early("c").status() == 201
+  })
+}
+
+test "an early renewal goes by the minimum in force, and by a pause" {
+  with_north(() => {
+    quiet_hours = `"quiet_hours":[{"from":"01:00","to":"04:00"}]`
+    put("/areas/north", "\{\"minimum\":3,\"quiet_minimum\":1,{quiet_hours}}")
+    expect refusal(renew_early("a")) == "area_minimum"
+    move_to(june(2, "03:55"))
+    expect refusal(renew_early("a")) == "area_minimum"
+    move_to(june(3, "02:00"))
+    _ = report_failure(renew_early("a"), old_credential_works: false)
+    expect refusal(renew_early("b")) == "area_minimum"
+
+    // No shortage stops a kiosk that's out of use already.
+    _ = report_success(renew_early("a"))
+    expect renew_early("b").status() == 201
+  })
+}
+
+test "a turn that an early renewal has made unsafe moves, and can't be started" {
+  with_north(() => {
+    put("/areas/north", `{"minimum":2,"quiet_hours":[{"from":"01:00","to":"04:00"}]}`)
+    turn = turn_of("b") else panic("it has a turn")
+    move_to(turn.from - 2m)
+    expect renew_early("c").status() == 201
+    expect has_quiet_turn("b", turn.until, june(21, "12:00"))
+    expect agent().get("/forecast").json_at("areas.0.short_at") == "null"
+    wait(3m)
+    expect refusal(begin("b")) == "area_minimum"
+  })
+}
+
+test "a kiosk that expires during its early renewal ends as the report says" {
+  with_north(a_expires_at: june(1, "12:02"), () => {
+    first = agent().get("/kiosks/a").json_at("credential")
+    started = renew_early("a")
+    wait(3m)
+    expect status_of("a") == "switching" and not is_valid("first-a")
+    if each(true, false) {
+      expect report_success(started).text_at("status") == "in_use"
+    } else {
+      failed = report_failure(started, old_credential_works: true)
+      expect failed.text_at("status") == "expired" and failed.json_at("credential") == first
+    }
+  })
+}
+
+test "a withdrawal during an early renewal leaves nothing to go back to" {
+  with_north(() => {
+    started = renew_early("a")
+    expect operator().post("/kiosks/a/withdraw", "").status() == 200
+    expect refusal(report_failure(started, old_credential_works: true)) == "not_under_way"
+    expect not is_valid("first-a") and not is_valid(new_serial(started))
+  })
+}
+
+test "of early renewals and a turn that start at once, only as many go ahead as can be spared" {
+  with_north(() => {
+    in_turn = wait_for_next_turn()
+    replies = simulate(only: [], () => tasks.map_index(4, number => {
+      if number == 3 { begin(in_turn) } else { renew_early(["a", "b", "c"][number]) }
+    }))
+
+    expect replies.map(reply => reply.status()).sorted() == [201, 201, 409, 409]
+    expect agent().get("/forecast").int_at("areas.0.in_use") == 1
+  })
+}
+
+test "whatever fails, a retry gets the early renewal that was saved" {
+  with_north(() => {
+    keyed = operator().with_header("idempotency-key", "once")
+    first = simulate(() => keyed.post("/kiosks/a/renew-early", ""))
+    retry = keyed.post("/kiosks/a/renew-early", "")
+    if first.end is :status(201) { expect retry.body == first.body }
+    expect report_success(retry).text_at("status") == "in_use"
+    expect refusal(keyed.post("/kiosks/a/renewals", "")) == "key_reused"
   })
 }
