@@ -6,16 +6,23 @@ import ./quiet_hours { window }
 import ./roles { reader_role }
 import ./samples { airport_needing, day, install, noon }
 
-// Kiosks a and b share north and SK, and the serial "stolen" has been withdrawn.
+// Kiosks a and b share north and SK, and both are in their turns. The serial "stolen" has been
+// withdrawn.
 fn state_needing(north: Minimum, sk: Minimum) -> State {
   var airport = airport_needing(north, sk), state = State {}
   for id in ["a", "b"] { install(edit airport, id, "north", ["SK"], noon + day) }
   for id, area in airport.areas { state.areas.put(id, area) }
   for id, airline in airport.airlines { state.airlines.put(id, airline) }
-  for id, kiosk in airport.kiosks { state.kiosks.put(id, kiosk) }
+  for id, kiosk in airport.kiosks {
+    state.kiosks.put(id, kiosk)
+    state.turns.put(id, turn_from(noon))
+  }
+
   state.withdrawals.put("stolen", Withdrawal { kiosk: "a", at: noon, by: "olga" })
   state
 }
+
+fn turn_from(from: Moment) -> Turn { Turn { from, until: from + 10m, in_quiet_hours: true } }
 
 fn passes_rules(before: State, role: Int = agent_role, change: fn(edit State)) -> Bool {
   var after = copy before, tx = saved_state.fake_tx("bot", noon, role)
@@ -101,6 +108,42 @@ test "two kiosks that start in one change don't cover for each other" {
   expect (north == 0) == passes_rules(state_needing(north, sk: 0), state => {
     _ = state.kiosks.update("a", kiosk => switch(edit kiosk, day * 90))
     _ = state.kiosks.update("b", kiosk => switch(edit kiosk, day * 60))
+  })
+}
+
+test "an operator's start has to keep the minimums too" {
+  north = each<Minimum>(1, 2)
+  var before = state_needing(north, sk: 0)
+  before.turns.remove("a")
+  expect (north == 1) == passes_rules(before, operator_role, state => {
+    _ = state.kiosks.update("a", kiosk => switch(edit kiosk, day * 60))
+  })
+}
+
+test "only an operator starts a kiosk outside its turn" {
+  var before = state_needing(north: 0, sk: 0)
+  (from, is_open) =
+    each<(Moment?, Bool)>((noon, true), (noon + 1s, false), (noon - 5m, false), (none, false))
+  if from is some(at) { before.turns.put("a", turn_from(at)) } else { before.turns.remove("a") }
+  role = each(agent_role, operator_role)
+  expect (is_open or role == operator_role) == passes_rules(before, role, state => {
+    state.turns.put("a", turn_from(noon))  // A change can't give itself a turn.
+    _ = state.kiosks.update("a", kiosk => switch(edit kiosk, day * 60))
+  })
+}
+
+test "a switch keeps the credential to go back to" {
+  var before = state_needing(north: 0, sk: 0)
+  if each(false, true) {
+    _ = before.kiosks.update("a", kiosk => switch(edit kiosk, day * 60))
+  }
+
+  is_forgotten = each(false, true)
+  expect is_forgotten != passes_rules(before, state => {
+    var kiosk = state.kiosks.get("a") else panic("it was installed")
+    if is_forgotten { kiosk.standing = :lacks }
+    switch(edit kiosk, day * 60)
+    state.put_kiosk("a", kiosk)
   })
 }
 

@@ -27,6 +27,25 @@ pub State is saved_state.Stored {
     kept_minimums = tx.keeps_rule("a routine renewal keeps every minimum", minimums_kept)
     proved require kept_minimums
 
+    turns_kept = kiosks.all_changes(before.kiosks, (id, was, now_is) => {
+      if was?.status(tx.now) != :in_use or now_is?.standing is not some(:switching(_)) {
+        return true
+      }
+
+      tx.role >= operator_role or before.turns.get(id)?.is_open(tx.now) == true
+    })
+
+    kept_turns = tx.keeps_rule("only an operator starts a kiosk outside its turn", turns_kept)
+    proved require kept_turns
+
+    old_remembered = kiosks.all_changes(before.kiosks, (_, was, now_is) => {
+      some(:switching(renewal)) = now_is?.standing else return true
+      renewal.previous == was?.credential()
+    })
+
+    kept_old = tx.keeps_rule("a switch keeps the credential to go back to", old_remembered)
+    proved require kept_old
+
     expiries_apart = kiosks.all_changes(before.kiosks, (id, was, now_is) => {
       kiosk = now_is else return true
       :switching(renewal) = kiosk.standing else return true
