@@ -4,7 +4,7 @@ import server/request_search
 import server/scenarios {
   TestClient, anonymous, as_user, day, kill, served_routes, start, stored_rows,
 }
-import ./scenes { add_kiosk, begin, report_failure, report_success, set_minimums }
+import ./scenes { add_kiosk, begin, renew_early, report_failure, report_success, set_minimums }
 
 with scenarios
 
@@ -106,6 +106,7 @@ fn set_up_airport(name: Str) -> Customer {
   for action in ["withdraw", "reinstate"] { _ = operator().post("/kiosks/{name}-1/{action}", "") }
   _ = report_failure(begin("{name}-1"), old_credential_works: false)
   _ = report_success(begin("{name}-1"))
+  _ = report_failure(renew_early("{name}-2"), old_credential_works: true)
   Customer { people: [operator(), agent()] }
 }
 

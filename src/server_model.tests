@@ -17,6 +17,7 @@ type Action =
   | renew(Id)
   | renew_next  // in its turn
   | renew_as_operator(Id)
+  | renew_early(Id)
   | keep_failing(Id)  // three more times, if it may
   | complete(Id)
   | fail_renewal(Id, old_credential_works: Bool)
@@ -31,8 +32,10 @@ type Actions = List<Action> where it.size <= 14
 data Entered { held: Text? = none, pending: Text? = none, is_withdrawn: Bool = false }
 data Life { issued_at: Moment, expires_at: Moment }
 
+type Asker = agent | operator | operator_early
+
 // A start that got 201, and the idempotency key that it was sent with.
-data Start { kiosk: Text, key: Text, by_operator: Bool, serial: Text, at: Moment, reply: Text }
+data Start { kiosk: Text, key: Text, by: Asker, serial: Text, at: Moment, reply: Text }
 
 type Model {
   kiosks: Map<Text, Entered> = Map(),
@@ -72,10 +75,10 @@ fn Model.enter(edit self, id: Str, serial: Str, life: Life) {
   }
 }
 
-fn Model.renew(edit self, id: Str, is_its_turn: Bool, by_operator: Bool = false) {
+fn Model.renew(edit self, id: Str, is_its_turn: Bool, by: Asker = :agent) {
   now = Clock.now()
   key = "start-{@starts.size}"
-  reply = begin_once(id, key, by_operator)
+  reply = begin_once(id, key, by)
   kiosk = @kiosks.get(id) else {
     expect reply.status() == 404
     return
@@ -84,8 +87,8 @@ fn Model.renew(edit self, id: Str, is_its_turn: Bool, by_operator: Bool = false)
   cover = @kiosks.count((other_id, other) => other_id != id and @is_in_use(other, now + 5m))
   is_allowed = kiosk.pending is none
     and not kiosk.is_withdrawn
-    and (not @is_in_use(kiosk, now) or is_its_turn and cover >= minimum)
-    and (by_operator or @retry_at(id, now) is none)
+    and (not @is_in_use(kiosk, now) or (is_its_turn or by is :operator_early) and cover >= minimum)
+    and (by is not :agent or @retry_at(id, now) is none)
   expect reply.status() == if is_allowed { 201 } else { 409 }
   if not is_allowed { return }
 
@@ -100,7 +103,7 @@ fn Model.renew(edit self, id: Str, is_its_turn: Bool, by_operator: Bool = false)
   @lives[serial] = life
   @kiosks[id].pending = serial
   _ = @waits.swap_remove(id)
-  @starts.push(Start { kiosk: id, key, by_operator, serial, at: now, reply: reply.body })
+  @starts.push(Start { kiosk: id, key, by, serial, at: now, reply: reply.body })
 }
 
 // With no renewal under way, it names a serial that was never issued.
@@ -127,7 +130,8 @@ fn Model.act(edit self, action: Action) {
       move_clock(max(moment_at(plan, "turns.0.from") - Clock.now(), 0s) + 1s)
       @renew(plan.text_at("turns.0.kiosk"), is_its_turn: true)
     }
-    :renew_as_operator(id) => @renew(id.name, has_open_turn(id.name), by_operator: true)
+    :renew_as_operator(id) => @renew(id.name, has_open_turn(id.name), by: :operator)
+    :renew_early(id) => @renew(id.name, has_open_turn(id.name), by: :operator_early)
     :keep_failing(id) => for _ in 0..3 {
       @act(:renew(id))
       @act(:fail_renewal(id, false))
@@ -165,9 +169,10 @@ fn Model.act(edit self, action: Action) {
   }
 }
 
-fn begin_once(id: Str, key: Str, by_operator: Bool) -> Reply {
-  caller = if by_operator { operator() } else { agent() }
-  caller.with_header("idempotency-key", key).post("/kiosks/{id}/renewals", "")
+fn begin_once(id: Str, key: Str, by: Asker) -> Reply {
+  caller = if by is :agent { agent() } else { operator() }
+  route = if by is :operator_early { "renew-early" } else { "renewals" }
+  caller.with_header("idempotency-key", key).post("/kiosks/{id}/{route}", "")
 }
 
 fn life_at(reply: Reply, path: Str) -> Life {
@@ -188,7 +193,7 @@ fn has_open_turn(id: Str) -> Bool {
 // often it asks. A key lasts for a day, and after that a repeat is a new request.
 fn Model.repeat_starts(self) {
   for earlier in @starts.filter(it => Clock.now() - it.at < 23h) {
-    reply = begin_once(earlier.kiosk, earlier.key, earlier.by_operator)
+    reply = begin_once(earlier.kiosk, earlier.key, earlier.by)
     if @kiosks.get(earlier.kiosk)?.pending == earlier.serial {
       expect reply.status() == 201 and reply.body == earlier.reply
     } else {
@@ -260,6 +265,11 @@ test "each kind of change outlasts a power cut" {
   story: List<Action> = [
     :renew_next,
     :complete(:a),
+    :renew_early(:a),
+    :renew_early(:c),
+    :fail_renewal(:a, true),
+    :renew_early(:a),
+    :complete(:a),
     :renew_next,
     :fail_renewal(:b, true),
     :renew_next,
@@ -267,6 +277,8 @@ test "each kind of change outlasts a power cut" {
     :keep_failing(:b),
     :renew(:b),
     :renew_as_operator(:b),
+    :fail_renewal(:b, true),
+    :renew_early(:b),
     :fail_renewal(:b, true),
     :renew_as_operator(:b),
     :withdraw(:b),

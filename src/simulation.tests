@@ -4,7 +4,7 @@ import ./forecast { forecast }
 import ./kiosks { Kiosk, Turn }
 import ./planner { plan }
 import ./quiet_hours { window }
-import ./renewals
+import ./renewals { Starter }
 import ./samples { Lull, add_lull, airport_needing, day, install, needed_at, noon }
 
 type Few = Int where 0 <= it <= 3
@@ -131,13 +131,16 @@ fn with_pauses(airport: Airport, now: Moment) -> Airport {
 }
 
 type Luck = works | fails_safely | fails_badly | no_show | hangs | is_withdrawn
+type EarlyMinutes = List<Minutes> where it.size <= 3
 
-// Every minute, the agent tries to start every kiosk, and reports on those that are due.
+// Every minute, the agent tries to start every kiosk, and reports on those that are due. In a few
+// minutes, it's an operator who tries to start them early.
 test "whatever goes wrong, no routine start leaves anyone short" (
   north: Few,
   sk: Few,
   fleet: Fleet,
   luck: List<Luck>,
+  early_minutes: EarlyMinutes,
   lulls: Lulls,
 ) {
   var airport = crowded(north, sk, fleet, lulls), turns = Map<Text, Turn>(), step = 0
@@ -158,13 +161,19 @@ test "whatever goes wrong, no routine start leaves anyone short" (
           :no_show | :hangs => {}
         }
       } else if fate is not :no_show {
+        starter: Starter = if early_minutes.any(it => it == minute) {
+          :operator_early
+        } else {
+          :agent
+        }
+
         renewal = renewals.start(
           airport,
           id,
           kiosk,
           turns.get(id),
           "s{step}",
-          :agent,
+          starter,
           now,
         ) catch _ {
           // The plan never offers a turn that's then refused.
