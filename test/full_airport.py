@@ -77,8 +77,8 @@ def fill():
     call("POST", "/kiosks", kiosk(KIOSKS, now), 409)
 
 
-def renew(outcome, report, token):
-    started = call("POST", "/kiosks/k0/renewals", status=201, token=token)
+def renew(outcome, report, token, route="renewals"):
+    started = call("POST", f"/kiosks/k0/{route}", status=201, token=token)
     serial = started["renewal"]["credential"]["serial"]
     call("POST", f"/kiosks/k0/renewals/{serial}/{outcome}", report, token=token)
     return serial
@@ -104,7 +104,10 @@ def use():
         renew("fail", {"old_credential_works": False}, AGENT)
     assert call("POST", "/kiosks/k0/renewals", status=409, token=AGENT)["error"] == "too_soon"
     assert call("GET", "/plan", token=READER)["waiting"] == ["k0"]
-    serial = renew("complete", None, OPERATOR)
+    renew("complete", None, OPERATOR)
+    call("POST", "/kiosks/k0/renew-early", status=403, token=AGENT)
+    serial = renew("complete", None, OPERATOR, "renew-early")
+    renew("fail", {"old_credential_works": True}, OPERATOR, "renew-early")
     assert call("GET", "/forecast")["first_shortfall"] is None
 
     # Every credential is now over the maximum, and the lead has room for under a tenth of them.
@@ -167,13 +170,23 @@ def use_quiet_minimums():
     assert call("GET", "/plan")["turns"] == []
     assert call("GET", "/forecast")["airlines"][0]["paused_by"] == ["k0"]
     assert call("POST", "/kiosks/k1/renewals", status=409)["error"].endswith("_minimum")
-    serial = renew("complete", None, AGENT)
+    assert call("POST", "/kiosks/k1/renew-early", status=409)["error"].endswith("_minimum")
+    renew("complete", None, AGENT)
     assert len(call("GET", "/plan")["turns"]) == KIOSKS
 
     # Its quiet hours never meet an area's.
     apart = {**needing(KIOSKS, 0), "quiet_hours": [{"from": "01:00", "to": "01:30"}]}
     call("PUT", f"/airlines/{airline(0)}", apart)
     assert call("GET", "/plan")["turns"] == []
+
+    # Whatever the hour is, k0 can be spared once its own groups need one fewer.
+    call("PUT", "/areas/area-0", needing(KIOSKS // AREAS - 1, 0))
+    own = call("GET", "/kiosks/k0")["airlines"]
+    for number, line in enumerate(call("GET", "/forecast")["airlines"]):
+        if line["id"] in own:
+            call("PUT", f"/airlines/{line['id']}", needing(line["minimum"] - 1, number))
+    serial = renew("complete", None, OPERATOR, "renew-early")
+    assert len(call("GET", "/plan")["turns"]) == KIOSKS
     return serial
 
 
