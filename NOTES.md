@@ -124,6 +124,8 @@
   switch makes it unsafe. The renewal isn't refused for that, even if no other turn is left.
 - The new lifetime is chosen as usual, so a credential that's nearly new may be replaced by one that
   expires sooner.
+- If it begins in the very second in which the old credential expires, the plan and the forecast
+  don't count on the kiosk until it's reported.
 
 **Waiting after failures**
 - If a failure leaves a kiosk with no valid credential, and `failed_renewals` is then 3 or more, it

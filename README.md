@@ -84,9 +84,9 @@ or run out of time. Those about the minimum in force take it as given which mome
 turning windows and a time zone into real time is only tested.
 
 **Proved for every route and job,** and also checked on each change as the server runs:
-- (1) When a kiosk that's in use starts switching, its area and airlines have the minimum in force
-  without it, at every moment of the time allowed for the switch. A report that comes later than
-  that isn't covered, and nor is a minimum that's changed meanwhile.
+- (1) When a kiosk that's in use starts switching, even early, its area and airlines have the
+  minimum in force without it, at every moment of the time allowed for the switch. A report that
+  comes later than that isn't covered, and nor is a minimum that's changed meanwhile.
 - (10) Any of them that has a stuck kiosk at the start has its full minimum for all of that time.
 - (2) A credential is within the maximum when it's first entered or issued, and its serial never has
   any other dates, even after a removal or a renewal.
@@ -98,18 +98,22 @@ turning windows and a time zone into real time is only tested.
   neighbors later.
 - (9) While a kiosk is waiting, only an operator can start it, and nothing else that's done to it
   changes the wait, short of removing it.
+- (11) Unless the caller is an operator, a kiosk that's in use starts switching only while its turn
+  in the saved plan is open.
+- (12) For as long as a kiosk is switching, it keeps the credential that it had before, with the
+  same dates, to go back to.
 
 Most of (2) and (3) is proved from a new server on. Data from an earlier release meets what those
 proofs suppose, but has no record of the serials that were removed or replaced before the upgrade.
 
 **Proved of the functions that the routes call:**
-- A kiosk that's in use may start renewing exactly when it's in its turn and can be spared. One
-  whose credential is missing or expired may always start, unless it's withdrawn, out of order or
-  already switching, or an agent asks during its wait. A new lifetime is between half the maximum
-  and all of it.
+- A kiosk that's in use may start renewing exactly when it can be spared, and either it's in its
+  turn or an operator is renewing it early. One whose credential is missing or expired may always
+  start, unless it's withdrawn, out of order or already switching, or an agent asks during its wait.
+  A new lifetime is between half the maximum and all of it.
 - A report changes a kiosk only if it names the renewal that's under way. Success installs that
-  renewal's credential. Failure goes back to the old one if it still works, and otherwise leaves
-  none.
+  renewal's credential. (12) Failure goes back to the old one, with the same dates, if it still
+  works, and otherwise leaves none.
 - (9) From the third failure on, one that leaves no valid credential sets a wait, which doubles from
   a minute and is an hour from the ninth on. `retry_at` is never over an hour away.
 - A withdrawal is refused only if there's no such kiosk. A serial is called valid exactly when it
@@ -133,6 +137,7 @@ many kiosks, areas and airlines there are, and that a newly made serial has neve
 - (9) That the waits hold a failing kiosk to one attempt an hour, through edits and power cuts.
 - (7) That the turns in a plan keep the minimums in force, and follow a pause as it begins and ends.
   One that didn't keep them couldn't be started, by rules 1 and 10.
+- That a kiosk that's renewed early gives up its turn, and that any turn it makes unsafe is moved.
 - That the plan recovers when a wrong clock is corrected.
 - That the search for an expiry ends, even in the fullest airport, and that it usually leaves wider
   gaps than rule 4 needs.
@@ -143,5 +148,5 @@ many kiosks, areas and airlines there are, and that a newly made serial has neve
   the result.
 
 It takes 2,000 kiosks with 100 airlines each, 500 areas and 500 airlines, each with 12 windows and a
-quiet minimum. At that size, the slowest request that we measured took 0.8 s, and the server used
+quiet minimum. At that size, the slowest request that we measured took 1.1 s, and the server used
 under 200 MB. Each serial that's given up is kept for good, and takes about 300 bytes of memory.
