@@ -81,21 +81,24 @@ but can wait for seconds behind a large batch that was sent with the same token.
 The numbers are those of the rules in NOTES.md. Proofs about saved data take the store's word for
 what its tables do, and those about time take the clock's. No proof says that a request can't panic
 or run out of time. Those about the minimum in force take it as given which moments are quiet, since
-turning windows and a time zone into real time is only tested.
+turning windows and a time zone into real time is only tested. Nothing is proved about which turns
+the plan gives, or that they're spread over several nights.
 
 **Proved for every route and job,** and also checked on each change as the server runs:
 - (1) When a kiosk that's in use starts switching, even early, its area and airlines have the
-  minimum in force without it, at every moment of the time allowed for the switch. A report that
-  comes later than that isn't covered, and nor is a minimum that's changed meanwhile.
-- (10) Any of them that has a stuck kiosk at the start has its full minimum for all of that time.
+  minimum in force without it, at every moment until it's due back. That goes by the airport as it
+  is at the start, so a withdrawal, a removal or an edit meanwhile can still leave them short. It
+  doesn't cover the time after `due_by`, though a retried start still gets its 201 then.
+- (10) If that area or airline has a stuck kiosk at the start, the same holds of its full minimum.
 - (2) A credential is within the maximum when it's first entered or issued, and its serial never has
   any other dates, even after a removal or a renewal.
-- (3) Withdrawing a kiosk puts all of its credentials on record as withdrawn. That record never
-  changes, and no kiosk has those serials again.
-- (4) When a renewal starts, its expiry is at least a tenth of the maximum, divided by the number of
-  the kiosk's neighbors, from each of theirs. With 90 days, that's a day for 9 neighbors and 6
-  minutes for 1,999. It says nothing of dates that an operator enters, or kiosks that become
-  neighbors later.
+- (3) Withdrawing a kiosk puts its credential, and any that it's switching to, on record as
+  withdrawn. That record never changes, and no kiosk has those serials again. It doesn't cover one
+  that the kiosk gave up earlier, as in a failed renewal.
+- (4) A renewal's new expiry is kept apart from those of the kiosk's *neighbors*, which share its
+  area or an airline. The gap is at least a tenth of the maximum lifetime, divided by the number of
+  neighbors. With 90 days, that's a day for 9 neighbors and 6 minutes for 1,999. It says nothing of
+  dates that an operator enters, or kiosks that become neighbors later.
 - (9) While a kiosk is waiting, only an operator can start it, and nothing else that's done to it
   changes the wait, short of removing it.
 - (11) Unless the caller is an operator, a kiosk that's in use starts switching only while its turn
@@ -112,18 +115,21 @@ proofs suppose, but has no record of the serials that were removed or replaced b
   start, unless it's withdrawn, out of order or already switching, or an agent asks during its wait.
   A new lifetime is between half the maximum and all of it.
 - A report changes a kiosk only if it names the renewal that's under way. Success installs that
-  renewal's credential. (12) Failure goes back to the old one, with the same dates, if it still
-  works, and otherwise leaves none.
+  renewal's credential. (12) Failure goes back to the old one, with the same dates, if the report
+  says that it still works, and otherwise leaves none.
 - (9) From the third failure on, one that leaves no valid credential sets a wait, which doubles from
   a minute and is an hour from the ninth on. `retry_at` is never over an hour away.
-- A withdrawal is refused only if there's no such kiosk. A serial is called valid exactly when it
-  isn't withdrawn, a kiosk has it, and it hasn't expired.
+- Any kiosk may be withdrawn, whatever the shortage. But a withdrawal that can't be saved gets an
+  error, such as 507, and the credential stays valid.
+- A serial is called valid exactly when it isn't withdrawn, a kiosk has it, and it hasn't expired.
 - An entered credential is accepted exactly when its dates are in order, it's been issued, it's
   within the maximum, and its serial isn't in use, withdrawn or on record with other dates.
 - (5) Given the kiosks and their turns, each airline's and area's `in_use`, `minimum_now`,
   `short_at` and `short_if_renewals_stop_at` are exact, by the minimum in force at each moment, and
-  `first_shortfall` is the earliest of any airline. One that's short now is reported now. That's
-  under what NOTES.md says the forecast supposes, so it doesn't look past each kiosk's next turn.
+  `first_shortfall` is the earliest of any airline. One that's short now is reported now.
+  `short_at` and `first_shortfall` suppose that every planned renewal works, and that a kiosk that's
+  left to expire is back within one turn's length. They don't look past each kiosk's next turn, so
+  `null` isn't "never".
 - `paused_by` is sorted, and names just the stuck kiosks, or none if there's no quiet minimum.
 
 **Only checked as the server runs:** (8) that no change is saved for a reader, the limits on how
