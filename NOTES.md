@@ -1,10 +1,7 @@
 # Notes
 
 ## Open questions about the spec
-- Should an early renewal be allowed to leave an area or an airline short? Its ticket says that a
-  kiosk that's in use starts at once, and doesn't mention minimums. SPEC.md says that a routine
-  renewal never goes below one, and excepts only a withdrawal. We kept that rule, so it gets 409
-  `area_minimum` or `airline_minimum`. To go ahead anyway, lower the minimum first.
+None.
 
 ## Rules that must always hold
 1. A routine renewal never starts if, at any moment of its switch, it would put an area or an
@@ -119,7 +116,8 @@
 
 **Early renewals**
 - An operator may renew a kiosk that's in use at any hour, with or without a turn, if it can be
-  spared. One that isn't in use gets what an operator's ordinary start would.
+  spared. To go ahead when it can't, lower the minimum first. One that isn't in use gets what an
+  operator's ordinary start would.
 - The kiosk gives up its turn. Another's turn moves only by the usual rules, as when the early
   switch makes it unsafe. The renewal isn't refused for that, even if no other turn is left.
 - The new lifetime is chosen as usual, so a credential that's nearly new may be replaced by one that
