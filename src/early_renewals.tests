@@ -1,11 +1,11 @@
 // Early renewals, through the real server. All dates are in 2027, and times are in UTC.
 import json
 import tasks
-import server/scenarios { Reply, anonymous, day, kill, move_clock, start, stored_rows, wait }
+import server/scenarios { Reply, anonymous, day, stored_rows, wait }
 import ./main { add_reader, agent, operator, with_server }
 import ./scenes {
-  begin, is_valid, june, moment_at, renew_early, report_failure, report_success, status_of,
-  wait_for_next_turn,
+  begin, is_valid, june, moment_at, move_to, put, refusal, renew_early, report_failure,
+  report_success, restart, status_of, turn_of, wait_for_next_turn,
 }
 
 with scenarios
@@ -21,11 +21,6 @@ fn with_north(a_expires_at: Moment = june(21, "12:00"), scene: fn()) {
   })
 }
 
-// `move_clock` drops any fraction of a millisecond.
-fn move_to(moment: Moment) { move_clock(moment - Clock.now().round_down(1ms)) }
-
-fn put(path: Str, body: Str) { expect operator().put(path, body).status() == 200 }
-
 fn add_kiosk(id: Str, expires_at: Moment) {
   credential = json.object()
     .put("serial", "first-{id}")
@@ -35,34 +30,11 @@ fn add_kiosk(id: Str, expires_at: Moment) {
   expect operator().post("/kiosks", kiosk.object("credential", credential).finish()).status() == 201
 }
 
-data Shown { from: Moment, until: Moment, in_quiet_hours: Bool }
-
-fn turn_of(id: Str) -> Shown? {
-  plan = agent().get("/plan")
-  turns = List.filled_by(plan.int_at("turns.size"), number => "turns.{number}")
-  turn = try turns.first_where(it => plan.text_at("{it}.kiosk") == id)
-  Shown {
-    from: moment_at(plan, "{turn}.from"),
-    until: moment_at(plan, "{turn}.until"),
-    in_quiet_hours: plan.json_at("{turn}.in_quiet_hours") == "true",
-  }
-}
-
 fn has_quiet_turn(id: Str, from: Moment, until: Moment) -> Bool {
   turn_of(id) is some(turn) and turn.in_quiet_hours and from <= turn.from and turn.until <= until
 }
 
-fn refusal(reply: Reply) -> Text {
-  expect reply.status() == 409
-  reply.text_at("error")
-}
-
 fn new_serial(started: Reply) -> Text { started.text_at("renewal.credential.serial") }
-
-fn restart() {
-  kill()
-  start([])
-}
 
 test "an operator renews a kiosk early, and it gives up its turn" {
   with_north(() => {

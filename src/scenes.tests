@@ -1,7 +1,7 @@
 // Steps that the scenes share. They use one area, north, and one airline, SK.
 import json
 import time
-import server/scenarios { Reply, day, wait }
+import server/scenarios { Reply, day, kill, move_clock, start, wait }
 import ./main { agent, operator }
 
 pub fn set_minimums(area: Int, airline: Int) {
@@ -66,4 +66,32 @@ pub fn report_success(started: Reply) -> Reply { agent().post("{path_of(started)
 pub fn report_failure(started: Reply, old_credential_works: Bool) -> Reply {
   body = json.object().put("old_credential_works", old_credential_works).finish()
   agent().post("{path_of(started)}/fail", body)
+}
+
+// `move_clock` drops any fraction of a millisecond.
+pub fn move_to(moment: Moment) { move_clock(moment - Clock.now().round_down(1ms)) }
+
+pub fn put(path: Str, body: Str) { expect operator().put(path, body).status() == 200 }
+
+pub data Shown { from: Moment, until: Moment, in_quiet_hours: Bool }
+
+pub fn turn_of(id: Str) -> Shown? {
+  plan = agent().get("/plan")
+  turns = List.filled_by(plan.int_at("turns.size"), number => "turns.{number}")
+  turn = try turns.first_where(it => plan.text_at("{it}.kiosk") == id)
+  Shown {
+    from: moment_at(plan, "{turn}.from"),
+    until: moment_at(plan, "{turn}.until"),
+    in_quiet_hours: plan.json_at("{turn}.in_quiet_hours") == "true",
+  }
+}
+
+pub fn refusal(reply: Reply) -> Text {
+  expect reply.status() == 409
+  reply.text_at("error")
+}
+
+pub fn restart() {
+  kill()
+  start([])
 }
