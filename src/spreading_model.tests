@@ -1,0 +1,152 @@
+// Runs one generated area, and judges each new turn by a plain count of who renews on each night.
+// It works out the nights and the lead for itself, and shares no code with the planner.
+import time { TimeOfDay }
+import ./airport { Airport, LifetimeDays, Policy, SwitchMinutes }
+import ./kiosks { Turn }
+import ./planner { plan }
+import ./quiet_hours { Span, Window }
+import ./samples { airport_needing, day, install, noon }
+
+table Place | time_zone: Str | ahead: Duration {
+  greenwich | "UTC"          | 0m
+  india     | "Asia/Kolkata" | 330m
+}
+
+table Switch | minutes: SwitchMinutes {
+  usual      | 5
+  odd        | 7
+  long       | 45
+}
+
+table Maximum | days: LifetimeDays {
+  month       | 30
+  fortnight   | 14
+  three_days  | 3
+  one_day     | 1
+}
+
+table Quiet   | length: Duration {
+  three_hours | 3h
+  one_hour    | 1h
+  long        | 11h
+  always      | 24h  // The area has no quiet hours, so each day is a night.
+}
+
+type MinuteOfDay = Int where 0 <= it < 1_440
+
+data Setting { place: Place, switch: Switch, maximum: Maximum, quiet: Quiet, from: MinuteOfDay }
+
+fn Setting.windows(self) -> List<Window> {
+  if @quiet is :always { return [] }
+  (from, to) = (@from, (@from + @quiet.length / 1m) % 1_440)
+  [
+    Window {
+      from: TimeOfDay.from_ms_since_midnight(from * 60_000),
+      to: TimeOfDay.from_ms_since_midnight(to * 60_000),
+    },
+  ]
+}
+
+fn Setting.turn_length(self) -> Duration { 2m * @switch.minutes }
+
+// The last night that begins before the turn from this moment ends.
+fn Setting.night_of(self, from: Moment) -> Span {
+  offset = (if @quiet is :always { 0m } else { 1m * @from }) - @place.ahead
+  begins = (from + @turn_length() - 1m - offset).round_down(day) + offset
+  Span { from: begins, until: begins + @quiet.length }
+}
+
+// How much of the turn that has this moment in it is in the night.
+fn Setting.overlap(self, at: Moment, night: Span) -> Duration {
+  from = at.round_down(@turn_length())
+  max(min(from + @turn_length(), night.until) - max(from, night.from), 0s)
+}
+
+type Stage = before_lead | first_half | second_half
+type Quietness = wholly | partly | outside
+
+// A turn that a kiosk could be given, and how many of the area renew on its night.
+data Choice { from: Moment, stage: Stage, quietness: Quietness, renewing: Int }
+
+type Area { setting: Setting, airport: Airport, now: Moment = noon, turns: Map<Text, Turn> = Map() }
+
+fn Area.new(setting: Setting) -> Area {
+  var airport = airport_needing(north: 0, sk: 0)
+  airport.areas["north"].quiet_hours = setting.windows()
+  airport.policy = Policy {
+    max_lifetime_days: setting.maximum.days,
+    switch_minutes: setting.switch.minutes,
+    time_zone: setting.place.time_zone,
+  }
+
+  Area { setting, airport }
+}
+
+fn Area.expiry(self, id: Str) -> Moment {
+  @airport.kiosk(id).credential()?.expires_at else panic("it's in use")
+}
+
+// `others` says when each of the other kiosks is to be renewed.
+fn Area.choice(self, id: Str, from: Moment, others: Map<Text, Moment>) -> Choice {
+  (expiry, length) = (@expiry(id), @setting.turn_length())
+  lead = max(expiry - 6h * @setting.maximum.days, @now.round_down(length) + length)
+  night = @setting.night_of(from)
+  quiet = @setting.overlap(from, night)
+  Choice {
+    from,
+    stage: if from < lead {
+      :before_lead
+    } else if from - lead < expiry - from {
+      :first_half
+    } else {
+      :second_half
+    },
+    quietness: if quiet == length { :wholly } else if quiet > 0s { :partly } else { :outside },
+    renewing: others.count((_, at) => @setting.overlap(at, night) > 0s),
+  }
+}
+
+fn Area.judge(self, id: Str, turn: Turn, others: Map<Text, Moment>) {
+  length = @setting.turn_length()
+  first = @now.round_down(length) + length
+  free = List
+    .filled_by((@expiry(id) - first) / length, number => first + length * number)
+    .filter(from => others.all((_, at) => (at - from).abs() >= length))
+    .map(from => @choice(id, from, others))
+  chosen = @choice(id, turn.from, others)
+  if chosen.quietness is :outside or chosen.stage is :before_lead { return }
+  for other in free.filter(it => it.stage == chosen.stage and it.quietness == chosen.quietness) {
+    expect chosen.renewing <= other.renewing
+  }
+}
+
+// Kiosks choose in order of expiry, and each sees the turns that the others have by then.
+fn Area.replan(edit self) {
+  turns = plan(@airport, @turns, @now)
+  var others = Map.of(@turns.keys(), id => (id, @turns[id].from))
+  for id in @airport.kiosks.keys().sorted_by(id => @expiry(id)) {
+    was = others.swap_remove(id)
+    if turns.get(id) is some(turn) and was != turn.from { @judge(id, turn, others) }
+    others[id] = turns.get(id)?.from else @expiry(id)
+  }
+
+  @turns = turns
+}
+
+// How many minutes ago each kiosk's credential was issued.
+type Ages = List<MinuteOfDay> where it.size <= 8
+
+fn Area.enter(edit self, ages: Ages) {
+  for number, age in ages {
+    install(edit @airport, "k{number}", "north", [], noon - 1m * age + day * @setting.maximum.days)
+    @replan()
+  }
+}
+
+test "a new quiet turn takes a night on which the fewest of the area renew" (
+  setting: Setting,
+  ages: Ages,
+) {
+  var area = Area.new(setting)
+  area.enter(ages)
+}
