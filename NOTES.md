@@ -26,6 +26,8 @@ None.
 11. Only an operator can start a kiosk that's in use outside its turn.
 12. If an early renewal fails and the old credential still works, the kiosk is back on that
     credential, with the same dates.
+13. Of the nights that it may choose from, a new quiet turn takes one on which the fewest of the
+    area renew.
 
 ## Other rules
 **The airport**
@@ -62,8 +64,9 @@ None.
 **Turns**
 - A turn is twice `switch_minutes` long, and begins at a multiple of that length since 1970 in UTC.
   It's quiet only if all of it is inside the quiet hours. An area with none may renew at any time.
-- Quiet turns go to the night on which the fewest of the area renew. Each stretch of quiet hours
-  counts as a night.
+- Quiet turns go to the night on which the fewest of the area renew, at any time in that night, and
+  a tie goes to the earliest. Each stretch of quiet hours counts as a night, or each day if the area
+  has none. Within the night, it's the earliest turn with the fewest kiosks in the whole airport.
 - If no wholly quiet turn is free, one that's partly quiet is preferred to one that's wholly
   outside. Those are spread in the same way, and within a night the one with the most quiet time is
   taken. They show `in_quiet_hours` false.

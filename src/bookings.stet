@@ -5,6 +5,12 @@ import ./quiet_slots { Openings, QuietSlots }
 // The slots from `first`, up to and not including `end`.
 pub data Slots { first: Int, end: Int }
 
+pub fn Slots.is_empty(self) -> Bool { @end <= @first }
+
+pub fn Slots.within(self, other: Slots) -> Slots {
+  Slots { first: max(@first, other.first), end: min(@end, other.end) }
+}
+
 // A kiosk's groups. The first is its area.
 pub type Groups = List<Size> where not it.is_empty()
 

@@ -22,6 +22,10 @@ data Candidate {
   promised: Int?,    // its slot in the previous plan
 }
 
+// A stretch of an area's quiet hours, and how many of the area renew at any time in it. A kiosk's
+// lead may include only part of it.
+data Night { span: Span, renewing: Int }
+
 type Planner {
   now: Moment,
   turn_length: Duration,
@@ -179,12 +183,14 @@ fn Planner.choose(self, kiosk: Candidate) -> Int? {
   late = Span { from: early.until, until: kiosk.renew_by }
   usable = @slots_inside(Span { from: next_slot, until: kiosk.expires_at })
   openings = @settled.openings(kiosk.groups)
+  nights = quiet_hours.nights(kiosk.quiet_hours, @local, Span { from, until: kiosk.renew_by })
+    .map(span => Night { span, renewing: @expected.in_area(@slots_touching(span), kiosk.groups) })
 
   // Taking a turn that's promised to another is the last resort. It takes the latest, so that a
   // kiosk that keeps missing its turn can't take every one from those behind it.
-  @quiet_slot(kiosk, early, openings)
-    else @quiet_slot(kiosk, late, openings)
-    else @partly_quiet_slot(kiosk, early, late, kept)
+  @quiet_slot(kiosk, nights, @slots_inside(early), openings)
+    else @quiet_slot(kiosk, nights, @slots_inside(late), openings)
+    else @partly_quiet_slot(kiosk, nights, early, late, kept)
     else kept
     else @expected.emptiest(@slots_inside(early), kiosk.groups, openings)
     else @expected.emptiest(@slots_inside(late), kiosk.groups, openings)
@@ -208,10 +214,16 @@ fn Planner.slot_for_long_credential(
 
 // Prefers the night on which the fewest of the kiosk's area renew, so that one bad night does
 // little.
-fn Planner.quiet_slot(self, kiosk: Candidate, range: Span, openings: Openings) -> Int? {
-  nights = quiet_hours.spans(kiosk.quiet_hours, @local, range).map(span => @slots_inside(span))
-  for night in nights.sorted_by(slots => @expected.in_area(slots, kiosk.groups)) {
-    if @expected.emptiest(night, kiosk.groups, openings) is some(slot) { return slot }
+fn Planner.quiet_slot(
+  self,
+  kiosk: Candidate,
+  nights: [Night],
+  range: Slots,
+  openings: Openings,
+) -> Int? {
+  for night in nights.sorted_by(it => it.renewing) {
+    slots = @slots_inside(night.span).within(range)
+    if @expected.emptiest(slots, kiosk.groups, openings) is some(slot) { return slot }
   }
 
   none
@@ -219,28 +231,32 @@ fn Planner.quiet_slot(self, kiosk: Candidate, range: Span, openings: Openings) -
 
 // For when no wholly quiet slot is free, which leaves the slots at the two ends of each night. It
 // spreads them as `quiet_slot` does, and then prefers the most quiet time.
-fn Planner.partly_quiet_slot(self, kiosk: Candidate, early: Span, late: Span, kept: Int?) -> Int? {
+fn Planner.partly_quiet_slot(
+  self,
+  kiosk: Candidate,
+  nights: [Night],
+  early: Span,
+  late: Span,
+  kept: Int?,
+) -> Int? {
   if kept is some(slot) and @quiet_time(kiosk, slot) > 0s { return slot }
 
-  range = Span {
-    from: early.from.round_up(@turn_length),
-    until: late.until.round_down(@turn_length),
-  }
-
-  nights = quiet_hours.spans(kiosk.quiet_hours, @local, range)
-  var free = List<(Int, Span)>()
+  lead = @slots_inside(Span { from: early.from, until: late.until })
+  var free = List<(Int, Night)>()
   for night in nights {
-    slots = @slots_touching(night)
+    slots = @slots_touching(night.span).within(lead)
+    if slots.is_empty() { continue }
     for slot in [slots.first, slots.end - 1] {
       if @expected.has_room(slot, kiosk.groups) { free.push((slot, night)) }
     }
   }
 
+  quiet = nights.map(night => night.span)
   best = try free.min_by(
     ((slot, night)) => (
-      night.from >= late.from,
-      @expected.in_area(@slots_touching(night), kiosk.groups),
-      -quiet_hours.time_inside(nights, @span_of(slot)),
+      night.span.from >= late.from,
+      night.renewing,
+      -quiet_hours.time_inside(quiet, @span_of(slot)),
       @expected.in_airport(slot),
     )
   )

@@ -258,23 +258,23 @@ table Place | time_zone: Str   | minutes_ahead: Int {
 
 type MinuteOfDay = Int where 0 <= it < 1_440
 type QuietMinutes = Int where 1 <= it <= 240
-data Night { place: Place, from: MinuteOfDay, length: QuietMinutes }
+data Nightly { place: Place, from: MinuteOfDay, length: QuietMinutes }
 
-fn Night.window(self) -> Window {
+fn Nightly.window(self) -> Window {
   Window {
     from: TimeOfDay.from_ms_since_midnight(@from * 60_000),
     to: TimeOfDay.from_ms_since_midnight((@from + @length) % 1_440 * 60_000),
   }
 }
 
-fn Night.minutes_in(self, from: Moment, length: Duration) -> Int {
+fn Nightly.minutes_in(self, from: Moment, length: Duration) -> Int {
   first = (from - Moment.epoch()) / 1m + @place.minutes_ahead
   List.filled_by(length / 1m, minute => (first + minute - @from) % 1_440).count(it => it < @length)
 }
 
 test "a turn is as quiet as any that's free, whatever the switch and the quiet hours" (
   switch_minutes: SwitchMinutes,
-  night: Night,
+  night: Nightly,
   count: Few,
   spare: Few,
   expiry_minute: MinuteOfDay,

@@ -37,6 +37,16 @@ pub fn spans(windows: [Window], local: Zone, range: Span) -> List<Span> {
   if windows.is_empty() { inside } else { joined(inside) }
 }
 
+// A day and a clock change. Only windows that cover the whole day make a longer one.
+const longest_night = 26h
+
+// Returns the stretches of quiet time that `range` touches, in order, without cutting them short.
+pub fn nights(windows: [Window], local: Zone, range: Span) -> List<Span> {
+  wider = Span { from: range.from - longest_night, until: range.until + longest_night }
+  spans(windows, local, wider)
+    .filter(night => range.from < night.until and night.from < range.until)
+}
+
 // How much of `range` is inside these spans, which are in order and don't overlap.
 pub fn time_inside(quiet: [Span], range: Span) -> Duration {
   first = quiet.partition_point(span => span.until <= range.from)

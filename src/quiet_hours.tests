@@ -16,6 +16,11 @@ test "a window is in local time, and may run past midnight" {
     == [span("01-10T01:00", "01-10T03:00"), span("01-10T22:00", "01-11T02:00")]
 }
 
+test "a night is whole, however little of it is in the range" {
+  expect nights([window("23:00", "04:00")], oslo(), span("01-10T02:59", "01-11T22:00"))
+    == [span("01-09T22:00", "01-10T03:00"), span("01-10T22:00", "01-11T03:00")]
+}
+
 test "windows that touch or overlap are joined" {
   windows = [window("03:00", "05:00"), window("01:00", "03:00"), window("03:30", "04:00")]
   expect spans(windows, oslo(), span("01-09T12:00", "01-10T12:00"))

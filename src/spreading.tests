@@ -1,7 +1,6 @@
 // How an area's turns are spread over the nights, through the real server. All dates are in 2027,
 // and times are in UTC.
 import json
-import time
 import server/scenarios { day }
 import ./main { operator, with_server }
 import ./scenes { june, move_to, put, restart, turn_of }
