@@ -1,17 +1,22 @@
 // How an area's turns are spread over the nights, through the real server. All dates are in 2027,
 // and times are in UTC.
 import json
-import server/scenarios { day }
+import server/scenarios { day, wait }
 import ./main { operator, with_server }
-import ./scenes { june, move_to, put, restart, turn_of }
+import ./quiet_hours { window }
+import ./scenes {
+  begin, june, move_to, put, renew_early, report_failure, report_success, restart, turn_of,
+  wait_for_next_turn,
+}
 
 with scenarios
 
 const six: List<Text> = ["a", "b", "c", "d", "e", "f"]
 
-fn put_north(minimum: Int) { put("/areas/north", "\{\"minimum\":{minimum},{nightly}}") }
-
-const nightly = `"quiet_hours":[{"from":"01:00","to":"04:00"}]`
+fn put_north(minimum: Int, quiet_minimum: Int? = none) {
+  needs = json.object().put("minimum", minimum).put("quiet_minimum", quiet_minimum)
+  put("/areas/north", needs.put("quiet_hours", [window("01:00", "04:00")]).finish())
+}
 
 fn add_kiosk(id: Str, issued_at: Moment, lifetime: Duration) {
   credential = json.object()
@@ -57,5 +62,92 @@ test "a bank of 24 that was installed in a day has two turns on each of twelve n
     ids = List.filled_by(24, number => "k{number}")
     for number, id in ids { add_kiosk(id, june(1, "09:00") + 20m * number, day * 90) }
     expect nights(ids) == List.filled_by(24, number => august_8 + number / 2)
+  })
+}
+
+// ## Kiosks that have already renewed
+
+// It's noon on 1 June, and a to f have turns at 01:00 on 2 to 7 June.
+fn with_six(minimum: Int, quiet_minimum: Int?, scene: fn()) {
+  with_server(() => {
+    move_to(june(1, "12:00"))
+    put_north(minimum, quiet_minimum)
+    for id in six { add_kiosk(id, june(1, "12:00") - day * 60, day * 80) }
+    expect quiet_turns(six) == List.filled_by(6, number => june(2 + number, "01:00"))
+    scene()
+  })
+}
+
+fn expect_nights_across_restart(ids: [Text], expected: [Int]) {
+  expect nights(ids) == expected
+  restart()
+  expect nights(ids) == expected
+}
+
+test "six kiosks that each report a minute late renew on six nights" {
+  with_six(minimum: 5, quiet_minimum: none, () => {
+    for number, id in six {
+      move_to(june(2 + number, "01:00"))
+      started = begin(id)
+      wait(6m)
+      expect report_success(started).status() == 200
+      expect_nights_across_restart(six[number + 1..], [3, 4, 5, 6, 7][number..])
+    }
+  })
+}
+
+test "a failure that's mended brings no other kiosk into its night" {
+  with_six(minimum: 6, quiet_minimum: 1, () => {
+    started = begin(wait_for_next_turn())
+    wait(1m)
+    expect report_failure(started, old_credential_works: false).status() == 200
+    wait(1m)
+    retry = begin("a")
+    wait(1m)
+    expect report_success(retry).status() == 200
+    expect_nights_across_restart(six[1..], [3, 4, 5, 6, 7])
+  })
+}
+
+test "a kiosk that failed is tried again that night, and no other joins it" {
+  with_six(minimum: 5, quiet_minimum: none, () => {
+    _ = wait_for_next_turn()
+
+    // Kiosk f is the last to choose its turn.
+    id = each<Text>("a", "f")
+    started = renew_early(id)
+    wait(6m)
+    expect report_failure(started, old_credential_works: true).status() == 200
+    expect quiet_turns([id]) == [june(2, "01:10")]
+    expect_nights_across_restart(six.filter(other => other != id), [3, 4, 5, 6, 7])
+  })
+}
+
+test "a kiosk counts once toward its night, whatever has become of its renewal" {
+  with_six(minimum: 2, quiet_minimum: none, () => {
+    move_to(june(2, "01:08"))
+    started = renew_early("a")
+    match each("switching", "overdue", "failed", "withdrawn") {
+      "overdue" => wait(30m)
+      "failed" => expect report_failure(started, old_credential_works: true).status() == 200
+      "withdrawn" => {
+        expect report_success(started).status() == 200
+        expect operator().post("/kiosks/a/withdraw", "").status() == 200
+      }
+      else => {}
+    }
+
+    // The first half of their leads has the nights of 2 to 8 June, and only the last is empty.
+    for id in ["g", "h"] { add_kiosk(id, june(1, "12:00"), day * 14) }
+    expect quiet_turns(["g", "h"]).map(day_of) == [8, 2]
+  })
+}
+
+test "entering a credential that was issued tonight isn't a renewal" {
+  with_server(() => {
+    move_to(june(2, "01:05"))
+    put_north(0)
+    add_kiosk("a", june(2, "01:00"), day * 10)
+    expect quiet_turns(["a"]) == [june(2, "01:10")]
   })
 }
