@@ -1,10 +1,11 @@
 // Runs one generated area, and judges each new turn by a plain count of who renews on each night.
 // It works out the nights and the lead for itself, and shares no code with the planner.
 import time { TimeOfDay }
-import ./airport { Airport, LifetimeDays, Policy, SwitchMinutes }
+import ./airport { Airport, LifetimeDays, Needs, Policy, SwitchMinutes }
 import ./kiosks { Turn }
 import ./planner { plan }
 import ./quiet_hours { Span, Window }
+import ./renewals
 import ./samples { airport_needing, day, install, noon }
 
 table Place | time_zone: Str | ahead: Duration {
@@ -68,7 +69,13 @@ type Quietness = wholly | partly | outside
 // A turn that a kiosk could be given, and how many of the area renew on its night.
 data Choice { from: Moment, stage: Stage, quietness: Quietness, renewing: Int }
 
-type Area { setting: Setting, airport: Airport, now: Moment = noon, turns: Map<Text, Turn> = Map() }
+type Area {
+  setting: Setting,
+  airport: Airport,
+  now: Moment = noon,
+  turns: Map<Text, Turn> = Map(),
+  switches: List<(Text, Moment)> = [],  // the kiosk and the time of each start and each report
+}
 
 fn Area.new(setting: Setting) -> Area {
   var airport = airport_needing(north: 0, sk: 0)
@@ -92,6 +99,12 @@ fn Area.choice(self, id: Str, from: Moment, others: Map<Text, Moment>) -> Choice
   lead = max(expiry - 6h * @setting.maximum.days, @now.round_down(length) + length)
   night = @setting.night_of(from)
   quiet = @setting.overlap(from, night)
+  var renewing = Set<Text>()
+  for (other, at) in @switches + others.map((other, at) => (other, at)) {
+    is_own_failure = other == id and @airport.kiosk(id).failed_renewals > 0
+    if @setting.overlap(at, night) > 0s and not is_own_failure { renewing.add(other) }
+  }
+
   Choice {
     from,
     stage: if from < lead {
@@ -102,7 +115,7 @@ fn Area.choice(self, id: Str, from: Moment, others: Map<Text, Moment>) -> Choice
       :second_half
     },
     quietness: if quiet == length { :wholly } else if quiet > 0s { :partly } else { :outside },
-    renewing: others.count((_, at) => @setting.overlap(at, night) > 0s),
+    renewing: renewing.size,
   }
 }
 
@@ -123,8 +136,15 @@ fn Area.judge(self, id: Str, turn: Turn, others: Map<Text, Moment>) {
 // Kiosks choose in order of expiry, and each sees the turns that the others have by then.
 fn Area.replan(edit self) {
   turns = plan(@airport, @turns, @now)
-  var others = Map.of(@turns.keys(), id => (id, @turns[id].from))
-  for id in @airport.kiosks.keys().sorted_by(id => @expiry(id)) {
+  var in_use = List<Text>(), others = Map<Text, Moment>()
+  for id, kiosk in @airport.kiosks {
+    if kiosk.standing is :switching(renewal) { others[id] = max(renewal.due_by, @now) }
+    if kiosk.status(@now) is not :in_use { continue }
+    in_use.push(id)
+    if @turns.get(id) is some(turn) and @now < turn.start_by() { others[id] = turn.from }
+  }
+
+  for id in in_use.sorted_by(id => @expiry(id)) {
     was = others.swap_remove(id)
     if turns.get(id) is some(turn) and was != turn.from { @judge(id, turn, others) }
     others[id] = turns.get(id)?.from else @expiry(id)
@@ -143,10 +163,63 @@ fn Area.enter(edit self, ages: Ages) {
   }
 }
 
+// How many kiosks the area can do without.
+type Spare = all | one | all_at_night | one_at_night
+
+fn Area.set_minimums(edit self, spare: Spare) {
+  count = @airport.kiosks.size
+  lower = if spare is :all | :all_at_night { 0 } else { max(count - 1, 0) }
+  quiet_hours = @setting.windows()
+  @airport.areas["north"] = if spare is :all | :one or quiet_hours.is_empty() {
+    Needs { minimum: lower, quiet_hours }
+  } else {
+    Needs { minimum: count, quiet_hours, quiet_minimum: lower }
+  }
+
+  @replan()
+}
+
+type Report = works | fails_safely | fails_and_is_mended
+data Outcome { report: Report, is_late: Bool }
+type Outcomes = List<Outcome> where it.size <= 10
+
+fn Area.renew(edit self, id: Str, outcome: Outcome) {
+  serial = "s{@switches.size}"
+
+  // A turn that didn't keep the minimums would be refused here.
+  renewal =
+    renewals.start(@airport, id, @airport.kiosk(id), @turns.get(id), serial, :operator, @now)
+  @airport.kiosks[id].standing = :switching(renewal)
+  @switches.push((id, @now))
+  @replan()
+
+  @now = renewal.due_by + if outcome.is_late { 1m } else { -1m }
+  @switches.push((id, @now))
+  @replan()
+  if outcome.report is :works {
+    renewals.complete(edit @airport.kiosks[id], serial)
+  } else {
+    renewals.record_failure(edit @airport.kiosks[id], serial, outcome.report is :fails_safely, @now)
+  }
+
+  @replan()
+  if outcome.report is :fails_and_is_mended {
+    @renew(id, Outcome { report: :works, is_late: false })
+  }
+}
+
 test "a new quiet turn takes a night on which the fewest of the area renew" (
   setting: Setting,
   ages: Ages,
+  spare: Spare,
+  outcomes: Outcomes,
 ) {
   var area = Area.new(setting)
   area.enter(ages)
+  area.set_minimums(spare)
+  for outcome in outcomes {
+    next = area.turns.entry_list().min_by(entry => entry.value.from) else return
+    area.now = max(area.now, next.value.from)
+    area.renew(next.key, outcome)
+  }
 }
