@@ -67,6 +67,10 @@ None.
 - Quiet turns go to the night on which the fewest of the area renew, at any time in that night, and
   a tie goes to the earliest. Each stretch of quiet hours counts as a night, or each day if the area
   has none. Within the night, it's the earliest turn with the fewest kiosks in the whole airport.
+- A kiosk counts toward a night, once, if it has a turn in it, is left to expire in it, is switching
+  in it, or was last started or reported in it, even if it has since been withdrawn. A failure counts
+  for the other kiosks, but not for its own, which may be tried again that night. Entering a
+  credential isn't a renewal.
 - If no wholly quiet turn is free, one that's partly quiet is preferred to one that's wholly
   outside. Those are spread in the same way, and within a night the one with the most quiet time is
   taken. They show `in_quiet_hours` false.

@@ -7,6 +7,8 @@ pub data Slots { first: Int, end: Int }
 
 pub fn Slots.is_empty(self) -> Bool { @end <= @first }
 
+pub fn Slots.has(self, slot: Int?) -> Bool { slot is some(it) and @first <= it < @end }
+
 pub fn Slots.within(self, other: Slots) -> Slots {
   Slots { first: max(@first, other.first), end: min(@end, other.end) }
 }
@@ -19,28 +21,14 @@ pub data Spare { always: Int, when_quiet: Int }
 
 data Load { kiosks: Int, by_group: List<Int> }
 
-pub type Bookings {
-  spare: List<Spare>,
-  quiet: Frozen<QuietSlots>,
-  loads: Map<Int, Load>,
-  slots_by_area: Map<Size, List<Int>>,  // in order
-}
+pub type Bookings { spare: List<Spare>, quiet: Frozen<QuietSlots>, loads: Map<Int, Load> }
 
 pub fn Bookings.new(take spare: List<Spare>, take quiet: Frozen<QuietSlots>) -> Bookings {
-  Bookings { spare, quiet, loads: Map(), slots_by_area: Map() }
+  Bookings { spare, quiet, loads: Map() }
 }
 
-pub fn Bookings.add(edit self, slot: Int, groups: Groups) {
-  @adjust(slot, groups, 1)
-  edit slots = @slots_by_area.get_or_insert(groups[0], [])
-  slots.insert(slots.partition_point(it => it < slot), slot)
-}
-
-pub fn Bookings.remove(edit self, slot: Int, groups: Groups) {
-  @adjust(slot, groups, -1)
-  edit slots = @slots_by_area.get(groups[0]) else panic("it was booked")
-  _ = slots.remove(slots.partition_point(it => it < slot))
-}
+pub fn Bookings.add(edit self, slot: Int, groups: Groups) { @adjust(slot, groups, 1) }
+pub fn Bookings.remove(edit self, slot: Int, groups: Groups) { @adjust(slot, groups, -1) }
 
 fn Bookings.adjust(edit self, slot: Int, groups: Groups, change: Int) {
   group_count = @spare.size
@@ -74,12 +62,6 @@ pub fn Bookings.openings(self, groups: Groups) -> Openings {
   require @has_spare(groups)
 
   @quiet.shared_by(groups.filter(group => @spare[group].always <= 0))
-}
-
-// How many of this kiosk's area are booked in these slots.
-pub fn Bookings.in_area(self, slots: Slots, groups: Groups) -> Int {
-  booked = @slots_by_area.get(groups[0]) else return 0
-  booked.partition_point(it => it < slots.end) - booked.partition_point(it => it < slots.first)
 }
 
 // How many kiosks are booked in this slot, in the whole airport.

@@ -40,8 +40,6 @@ test "kiosks share a slot only when no empty one is left" {
   }
 
   expect bookings.emptiest(slots, north, :all_slots) is none
-  expect bookings.in_area(Slots { first: 6, end: 9 }, north) == 2
-  expect bookings.in_area(slots, south_sk) == 0
 }
 
 test "a group can spare more in a slot that's wholly inside its own quiet hours" {

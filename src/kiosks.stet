@@ -1,5 +1,6 @@
 // A kiosk, its credential, and whether passengers can use it.
 import json { Json }
+import server/store
 
 // A credential is valid up to `expires_at`, and not at that moment.
 pub data Credential is Json { serial: Text, issued_at: Moment, expires_at: Moment }
@@ -22,7 +23,30 @@ pub data Kiosk {
   is_out_of_order: Bool = false,  // for a fault that has nothing to do with its credential
   failed_renewals: Int = 0,       // since the last one that worked
   waits_until: Moment? = none,    // set by a failure, and cleared by a start
+  attempted_at: Moment? = none,   // when a renewal was last started or reported
 }
+
+pub Kiosk is store.Row {
+  version = 2
+
+  // Its credential's date is the only sign of when it was last renewed.
+  fn upgrade(take saved: KioskV1) -> Kiosk {
+    KioskV1 { area, airlines, standing, is_out_of_order, failed_renewals, waits_until } = take saved
+    kiosk = Kiosk { area, airlines, standing, is_out_of_order, failed_renewals, waits_until }
+    Kiosk { ..kiosk, attempted_at: kiosk.credential()?.issued_at }
+  }
+}
+
+data KioskV1 {
+  area: Text,
+  airlines: Set<Text>,
+  standing: Standing,
+  is_out_of_order: Bool = false,
+  failed_renewals: Int = 0,
+  waits_until: Moment? = none,
+}
+
+pub KioskV1 is store.Row
 
 pub spec fn are_neighbors(first: Kiosk, second: Kiosk) -> Bool {
   first.area == second.area or any name in first.airlines { second.airlines.has(name) }

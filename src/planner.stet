@@ -8,6 +8,7 @@ import ./bookings { Bookings, Groups, Slots, Spare }
 import ./kiosks { Credential, Kiosk, Outlook, Turn }
 import ./quiet_hours { Span, Window }
 import ./quiet_slots { Openings, QuietSlots }
+import ./tally { Tally }
 
 // Turns begin this long before expiry, or a quarter of the maximum lifetime if that's less.
 const longest_lead = 720h
@@ -18,8 +19,10 @@ data Candidate {
   groups: Groups,
   quiet_hours: List<Window>,
   expires_at: Moment,
-  renew_by: Moment,  // earlier than that, if its credential is longer than the maximum
-  promised: Int?,    // its slot in the previous plan
+  renew_by: Moment,    // earlier than that, if its credential is longer than the maximum
+  promised: Int?,      // its slot in the previous plan
+  last_attempt: Int?,  // the slot of its last renewal
+  has_failed: Bool,
 }
 
 // A stretch of an area's quiet hours, and how many of the area renew at any time in it. A kiosk's
@@ -31,8 +34,9 @@ type Planner {
   turn_length: Duration,
   lead: Duration,
   local: Zone,
-  settled: Bookings,   // what's been decided in this plan
-  expected: Bookings,  // that, and the promised turns of the kiosks that haven't chosen yet
+  settled: Bookings,     // what's been decided in this plan
+  expected: Bookings,    // that, and the promised turns of the kiosks that haven't chosen yet
+  tallies: List<Tally>,  // by area: what's expected, and the renewals that have begun or ended
 }
 
 // Returns the turns by kiosk, keeping as many of the `previous` ones as it can. A kiosk is left out
@@ -48,6 +52,7 @@ pub fn plan(airport: Airport, previous: Map<Text, Turn>, now: Moment) -> Map<Tex
     local,
     settled: Bookings.new(spare, quiet),
     expected: Bookings.new(spare, quiet),
+    tallies: List.filled(spare.size, Tally.new()),
   }
 
   var candidates = List<Candidate>()
@@ -59,16 +64,31 @@ pub fn plan(airport: Airport, previous: Map<Text, Turn>, now: Moment) -> Map<Tex
       groups.swap(1, 1 + at)
     }
 
+    last_attempt = planner.last_attempt_of(kiosk)
+    if last_attempt is some(slot) { planner.tallies[groups[0]].add_attempt(slot) }
     match near_outlook(kiosk, now) {
       :down => {}
       :back_by(due_by) => planner.settle(Span { from: now, until: due_by }, groups)
       :in_use_until(expires_at) => {
         promised = planner.slot_to_keep(previous.get(id), expires_at)
-        if promised is some(slot) { planner.expected.add(slot, groups) }
+        if promised is some(slot) {
+          planner.expected.add(slot, groups)
+          planner.tallies[groups[0]].add_turn(slot, last_attempt)
+        }
+
         quiet_hours = airport.areas[kiosk.area].quiet_hours
         credential = kiosk.credential() else panic("it's in use")
         renew_by = deadline(credential, airport.policy, now)
-        candidates.push(Candidate { id, groups, quiet_hours, expires_at, renew_by, promised })
+        candidates.push(Candidate {
+          id,
+          groups,
+          quiet_hours,
+          expires_at,
+          renew_by,
+          promised,
+          last_attempt,
+          has_failed: kiosk.failed_renewals > 0,
+        })
       }
     }
   }
@@ -150,9 +170,23 @@ fn Planner.slot_to_keep(self, previous: Turn?, expires_at: Moment) -> Int? {
   if is_usable and turn.until - turn.from == @turn_length { @slot_at(turn.from) } else { none }
 }
 
+// A switch that's under way is counted in the next slot if it may reach that, since a night could
+// begin there.
+fn Planner.last_attempt_of(self, kiosk: Kiosk) -> Int? {
+  :switching(renewal) = kiosk.standing else return @slot_at(try kiosk.attempted_at)
+  @slot_at(renewal.due_by).clamp(@slot_at(@now), @slot_at(@now) + 1)
+}
+
 fn Planner.book(edit self, kiosk: Candidate) -> Turn? {
-  if kiosk.promised is some(slot) { @expected.remove(slot, kiosk.groups) }
-  slot = @choose(kiosk) else {
+  area = kiosk.groups[0]
+  if kiosk.promised is some(slot) {
+    @expected.remove(slot, kiosk.groups)
+    @tallies[area].remove_turn(slot, kiosk.last_attempt)
+  }
+
+  chosen = @choose(kiosk)
+  @tallies[area].add_turn(chosen else @slot_at(kiosk.expires_at), kiosk.last_attempt)
+  slot = chosen else {
     // It will expire, and be out of use until its replacement is in.
     @settle(Span { from: kiosk.expires_at, until: kiosk.expires_at + @turn_length }, kiosk.groups)
     return none
@@ -184,7 +218,7 @@ fn Planner.choose(self, kiosk: Candidate) -> Int? {
   usable = @slots_inside(Span { from: next_slot, until: kiosk.expires_at })
   openings = @settled.openings(kiosk.groups)
   nights = quiet_hours.nights(kiosk.quiet_hours, @local, Span { from, until: kiosk.renew_by })
-    .map(span => Night { span, renewing: @expected.in_area(@slots_touching(span), kiosk.groups) })
+    .map(span => @night_for(kiosk, span))
 
   // Taking a turn that's promised to another is the last resort. It takes the latest, so that a
   // kiosk that keeps missing its turn can't take every one from those behind it.
@@ -210,6 +244,13 @@ fn Planner.slot_for_long_credential(
   too_late = @slot_at(kiosk.renew_by)
   @expected.latest(Slots { ..usable, end: too_late }, kiosk.groups, openings)
     else @expected.earliest(Slots { ..usable, first: too_late }, kiosk.groups, openings)
+}
+
+// A kiosk's own failure doesn't count against it, so that it may be tried again that night.
+fn Planner.night_for(self, kiosk: Candidate, span: Span) -> Night {
+  slots = @slots_touching(span)
+  own_failure = if kiosk.has_failed and slots.has(kiosk.last_attempt) { 1 } else { 0 }
+  Night { span, renewing: @tallies[kiosk.groups[0]].kiosks_in(slots) - own_failure }
 }
 
 // Prefers the night on which the fewest of the kiosk's area renew, so that one bad night does

@@ -94,6 +94,7 @@ fn start_renewal(edit state: State, id: Str, serial: Str, starter: Starter, now:
   spec expires_at = renewal.new.expires_at
   kiosk.standing = :switching(renewal)
   kiosk.waits_until = none
+  kiosk.attempted_at = now
   state.put_kiosk(id, kiosk)
   proof state.is_still_covered(airport, id, kiosk, now, now + airport.policy.switch_time())
   proof state.is_still_staggered(airport, id, kiosk, expires_at)
@@ -103,7 +104,7 @@ fn start_renewal(edit state: State, id: Str, serial: Str, starter: Starter, now:
 fn complete(by: Renewer, request: Request, id: Str, serial: Str) -> Response {
   database.write(request, by.caller, (state, tx) => {
     var kiosk = error.found(state.kiosks.get(id))
-    renewals.complete(edit kiosk, serial) catch refusal { fail refused(refusal) }
+    renewals.complete(edit kiosk, serial, tx.now) catch refusal { fail refused(refusal) }
     state.put_kiosk(id, kiosk)
     schedule.replan(edit state, tx.now)
     http.json_of(200, view(id, kiosk, tx.now))

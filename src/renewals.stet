@@ -149,13 +149,17 @@ spec fn keeps_the_least(
 }
 
 // A late report is accepted, and so is a repeat.
-pub fn complete(edit kiosk: Kiosk, serial: Str) {
+pub fn complete(edit kiosk: Kiosk, serial: Str, now: Moment) {
   claim if old kiosk.standing is :withdrawn { kiosk.standing is :withdrawn }
 
   // Only the renewal that's under way changes anything, and it installs its own credential.
   claim if old kiosk.standing is :switching(renewal) and renewal.new.serial == serial {
-    succeeds
-      and identical(kiosk, Kiosk { ..old kiosk, standing: :holds(renewal.new), failed_renewals: 0 })
+    succeeds and identical(kiosk, Kiosk {
+      ..old kiosk,
+      standing: :holds(renewal.new),
+      failed_renewals: 0,
+      attempted_at: now,
+    })
   } else {
     identical(kiosk, old kiosk)
       and succeeds == (kiosk.standing is :holds(held) and held.serial == serial)
@@ -164,6 +168,7 @@ pub fn complete(edit kiosk: Kiosk, serial: Str) {
   if kiosk.standing is :holds(credential) and credential.serial == serial { return }
   kiosk.standing = :holds(under_way(kiosk, serial).new)
   kiosk.failed_renewals = 0
+  kiosk.attempted_at = now
 }
 
 pub fn record_failure(edit kiosk: Kiosk, serial: Str, old_credential_works: Bool, now: Moment) {
@@ -185,6 +190,7 @@ pub fn record_failure(edit kiosk: Kiosk, serial: Str, old_credential_works: Bool
       standing: kiosk.standing,
       failed_renewals: old kiosk.failed_renewals + 1,
       waits_until: kiosk.waits_until,
+      attempted_at: now,
     })
   }
 
@@ -210,6 +216,7 @@ pub fn record_failure(edit kiosk: Kiosk, serial: Str, old_credential_works: Bool
   }
 
   kiosk.failed_renewals += 1
+  kiosk.attempted_at = now
   kiosk.waits_until = match retries.wait_after(kiosk.failed_renewals) {
     some(wait) if not kiosk.has_valid_credential(now) => now + wait
     else => none

@@ -21,7 +21,7 @@ test "the second kiosk waits until the first has reported, however late" {
   expect airport.kiosk("a").status(noon + 5m) is :overdue
   expect begin(edit airport, "a", noon + 1h) fails :already_switching
   expect begin(edit airport, "b", noon + 1h) fails :area_minimum
-  complete(edit airport.kiosks["a"], "new-a")
+  complete(edit airport.kiosks["a"], "new-a", noon + 1h)
   begin(edit airport, "b", noon + 1h)
 }
 
@@ -29,7 +29,7 @@ test "a failure that keeps the old credential doesn't change its dates" {
   var airport = pair()
   begin(edit airport, "a", noon)
   record_failure(edit airport.kiosks["a"], "new-a", old_credential_works: true, noon)
-  expect airport.kiosk("a") == Kiosk { ..pair().kiosk("a"), failed_renewals: 1 }
+  expect airport.kiosk("a") == Kiosk { ..pair().kiosk("a"), failed_renewals: 1, attempted_at: noon }
 }
 
 test "a failure that loses the old credential stops the others, and can be retried at once" {
@@ -42,10 +42,10 @@ test "a failure that loses the old credential stops the others, and can be retri
 
 test "a report has to name the renewal that's under way" {
   var airport = pair()
-  expect complete(edit airport.kiosks["a"], "new-a") fails :not_under_way
+  expect complete(edit airport.kiosks["a"], "new-a", noon) fails :not_under_way
   begin(edit airport, "a", noon)
-  expect complete(edit airport.kiosks["a"], "first-a") fails :not_under_way
-  for _ in 0..2 { complete(edit airport.kiosks["a"], "new-a") }
+  expect complete(edit airport.kiosks["a"], "first-a", noon) fails :not_under_way
+  for _ in 0..2 { complete(edit airport.kiosks["a"], "new-a", noon) }
   expect record_failure(edit airport.kiosks["a"], "new-a", true, noon) fails :not_under_way
 }
 

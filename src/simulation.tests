@@ -154,7 +154,7 @@ test "whatever goes wrong, no routine start leaves anyone short" (
         if now + 1m < renewal.due_by { continue }
         serial = copy renewal.new.serial
         match fate {
-          :works => renewals.complete(edit kiosk, serial)
+          :works => renewals.complete(edit kiosk, serial, now)
           :fails_safely | :fails_badly =>
             renewals.record_failure(edit kiosk, serial, fate is :fails_safely, now)
           :is_withdrawn => { _ = kiosk.withdraw() }
@@ -243,7 +243,7 @@ test "over two years, kiosks that were installed together stay apart and never e
     renewal = renewals.start(airport, id, airport.kiosk(id), turn, "s{renewed}", :agent, now)
     airport.kiosks[id].standing = :switching(renewal)
     turns = plan(airport, turns, now)
-    renewals.complete(edit airport.kiosks[id], renewal.new.serial)
+    renewals.complete(edit airport.kiosks[id], renewal.new.serial, now)
     renewed += 1
 
     expiries = airport.kiosks.map((_, kiosk) => valid_until(kiosk)).sorted()

@@ -131,7 +131,7 @@ test "a kiosk counts once toward its night, whatever has become of its renewal" 
       "overdue" => wait(30m)
       "failed" => expect report_failure(started, old_credential_works: true).status() == 200
       "withdrawn" => {
-        expect report_success(started).status() == 200
+        if each(true, false) { expect report_success(started).status() == 200 }
         expect operator().post("/kiosks/a/withdraw", "").status() == 200
       }
       else => {}

@@ -90,7 +90,7 @@ fn Area.new(setting: Setting) -> Area {
 }
 
 fn Area.expiry(self, id: Str) -> Moment {
-  @airport.kiosk(id).credential()?.expires_at else panic("it's in use")
+  @airport.kiosk(id).credential()?.expires_at else panic("it has a credential")
 }
 
 // `others` says when each of the other kiosks is to be renewed.
@@ -197,7 +197,7 @@ fn Area.renew(edit self, id: Str, outcome: Outcome) {
   @switches.push((id, @now))
   @replan()
   if outcome.report is :works {
-    renewals.complete(edit @airport.kiosks[id], serial)
+    renewals.complete(edit @airport.kiosks[id], serial, @now)
   } else {
     renewals.record_failure(edit @airport.kiosks[id], serial, outcome.report is :fails_safely, @now)
   }
@@ -206,6 +206,15 @@ fn Area.renew(edit self, id: Str, outcome: Outcome) {
   if outcome.report is :fails_and_is_mended {
     @renew(id, Outcome { report: :works, is_late: false })
   }
+}
+
+// A kiosk that has no turn is renewed as soon as it expires.
+fn Area.renew_next(edit self, outcome: Outcome) {
+  due = @airport.kiosks.keys()
+    .map(id => (@turns.get(id)?.from else @expiry(id), @turns.has(id), id))
+  (at, _, next) = due.min() else return
+  @now = max(@now, at)
+  @renew(next, outcome)
 }
 
 test "a new quiet turn takes a night on which the fewest of the area renew" (
@@ -217,9 +226,5 @@ test "a new quiet turn takes a night on which the fewest of the area renew" (
   var area = Area.new(setting)
   area.enter(ages)
   area.set_minimums(spare)
-  for outcome in outcomes {
-    next = area.turns.entry_list().min_by(entry => entry.value.from) else return
-    area.now = max(area.now, next.value.from)
-    area.renew(next.key, outcome)
-  }
+  for outcome in outcomes { area.renew_next(outcome) }
 }
