@@ -2,11 +2,12 @@
 // and times are in UTC.
 import json
 import server/scenarios { day, wait }
-import ./main { operator, with_server }
+import ./airport { LifetimeDays, Policy, default_policy }
+import ./main { agent, operator, with_server }
 import ./quiet_hours { window }
 import ./scenes {
-  begin, june, move_to, put, renew_early, report_failure, report_success, restart, turn_of,
-  wait_for_next_turn,
+  begin, june, moment_at, move_to, put, renew_early, report_failure, report_success, restart,
+  turn_of, wait_for_next_turn,
 }
 
 with scenarios
@@ -149,5 +150,65 @@ test "entering a credential that was issued tonight isn't a renewal" {
     put_north(0)
     add_kiosk("a", june(2, "01:00"), day * 10)
     expect quiet_turns(["a"]) == [june(2, "01:10")]
+  })
+}
+
+// ## Turns before the lead
+
+// It's 23:00 on 1 June. North can only spare kiosks at night, and a to f have new credentials,
+// whose leads have no night in them.
+fn with_short_lifetimes(days: LifetimeDays, scene: fn()) {
+  with_server(() => {
+    move_to(june(1, "23:00"))
+    put("/policy", json.encode(Policy { ..default_policy, max_lifetime_days: days }))
+    put_north(6, quiet_minimum: 1)
+    for id in six { add_kiosk(id, june(1, "23:00"), day * days) }
+    scene()
+  })
+}
+
+// Follows the plan, and reports each success after a minute. Returns who was renewed, and when.
+fn follow_plan(until: Moment) -> List<(Text, Moment)> {
+  var renewed = List<(Text, Moment)>()
+  loop {
+    plan = agent().get("/plan")
+    if plan.int_at("turns.size") == 0 { return renewed }
+    (id, from) = (plan.text_at("turns.0.kiosk"), moment_at(plan, "turns.0.from"))
+    if from >= until { return renewed }
+    move_to(max(from, Clock.now()))
+    expect agent().get("/forecast").int_at("areas.0.in_use") == 6
+    started = begin(id)
+    wait(1m)
+    expect report_success(started).status() == 200
+    renewed.push((id, from))
+  }
+}
+
+test "kiosks that need turns before their leads share out the nights, the latest first" {
+  with_short_lifetimes(3, () => {
+    expected = ["01:00", "01:10"].flat_map(clock => [4, 3, 2].map(date => june(date, clock)))
+    expect quiet_turns(six) == expected
+    restart()
+    expect quiet_turns(six) == expected
+  })
+}
+
+test "a kiosk that fails in a turn before its lead gets another" {
+  id = six[each(0..6)]
+  with_short_lifetimes(3, () => {
+    from = quiet_turns([id])[0]
+    _ = follow_plan(until: from)
+    move_to(from)
+    expect report_failure(begin(id), old_credential_works: true).status() == 200
+    expect turn_of(id) is some(turn) and from < turn.from and turn.until <= june(4, "23:00")
+  })
+}
+
+test "over ten days of short lifetimes, no kiosk expires or is renewed twice in a night" {
+  with_short_lifetimes(3, () => {
+    renewed = follow_plan(until: june(11, "23:00"))
+    move_to(june(11, "23:00"))
+    expect agent().get("/forecast").int_at("areas.0.in_use") == 6
+    expect Set.of(renewed.map(((id, at)) => (id, day_of(at)))).size == renewed.size
   })
 }
