@@ -66,8 +66,20 @@ fn Setting.overlap(self, at: Moment, night: Span) -> Duration {
 type Stage = before_lead | first_half | second_half
 type Quietness = wholly | partly | outside
 
-// A turn that a kiosk could be given, and how many of the area renew on its night.
-data Choice { from: Moment, stage: Stage, quietness: Quietness, renewing: Int }
+// A turn that a kiosk could be given.
+data Choice {
+  from: Moment,
+  night: Moment,
+  stage: Stage,
+  quietness: Quietness,
+  renewing: Int,      // how many of the area renew that night
+  own_renewals: Int,  // how often this kiosk has already been renewed in it
+}
+
+// Of the quiet turns before the lead, the least is the best.
+fn Choice.rank(self) -> (Int, Int, Duration, Moment) {
+  (@own_renewals, @renewing, noon - @night, @from)
+}
 
 type Area {
   setting: Setting,
@@ -75,6 +87,7 @@ type Area {
   now: Moment = noon,
   turns: Map<Text, Turn> = Map(),
   switches: List<(Text, Moment)> = [],  // the kiosk and the time of each start and each report
+  successes: List<(Text, Moment)> = [],
 }
 
 fn Area.new(setting: Setting) -> Area {
@@ -107,6 +120,7 @@ fn Area.choice(self, id: Str, from: Moment, others: Map<Text, Moment>) -> Choice
 
   Choice {
     from,
+    night: night.from,
     stage: if from < lead {
       :before_lead
     } else if from - lead < expiry - from {
@@ -116,6 +130,9 @@ fn Area.choice(self, id: Str, from: Moment, others: Map<Text, Moment>) -> Choice
     },
     quietness: if quiet == length { :wholly } else if quiet > 0s { :partly } else { :outside },
     renewing: renewing.size,
+    own_renewals: @successes.count(
+      ((other, at)) => other == id and @setting.overlap(at, night) > 0s
+    ),
   }
 }
 
@@ -127,7 +144,16 @@ fn Area.judge(self, id: Str, turn: Turn, others: Map<Text, Moment>) {
     .filter(from => others.all((_, at) => (at - from).abs() >= length))
     .map(from => @choice(id, from, others))
   chosen = @choice(id, turn.from, others)
-  if chosen.quietness is :outside or chosen.stage is :before_lead { return }
+  if chosen.stage is :before_lead {
+    for other in free.filter(it => it.quietness is :wholly and it.own_renewals < 2) {
+      expect chosen.quietness is :wholly and other.stage is :before_lead
+      expect chosen.rank() <= other.rank()
+    }
+
+    return
+  }
+
+  if chosen.quietness is :outside { return }
   for other in free.filter(it => it.stage == chosen.stage and it.quietness == chosen.quietness) {
     expect chosen.renewing <= other.renewing
   }
@@ -198,6 +224,7 @@ fn Area.renew(edit self, id: Str, outcome: Outcome) {
   @replan()
   if outcome.report is :works {
     renewals.complete(edit @airport.kiosks[id], serial, @now)
+    @successes.push((id, @now))
   } else {
     renewals.record_failure(edit @airport.kiosks[id], serial, outcome.report is :fails_safely, @now)
   }
@@ -217,14 +244,27 @@ fn Area.renew_next(edit self, outcome: Outcome) {
   @renew(next, outcome)
 }
 
+fn run(setting: Setting, ages: Ages, spare: Spare, outcomes: Outcomes) {
+  var area = Area.new(setting)
+  area.enter(ages)
+  area.set_minimums(spare)
+  for outcome in outcomes { area.renew_next(outcome) }
+}
+
 test "a new quiet turn takes a night on which the fewest of the area renew" (
   setting: Setting,
   ages: Ages,
   spare: Spare,
   outcomes: Outcomes,
 ) {
-  var area = Area.new(setting)
-  area.enter(ages)
-  area.set_minimums(spare)
-  for outcome in outcomes { area.renew_next(outcome) }
+  run(setting, ages, spare, outcomes)
+}
+
+test "a turn before the lead is quiet, on the emptiest night, and not where it has just renewed" (
+  drawn: Setting,
+  ages: Ages,
+  outcomes: Outcomes,
+) {
+  maximum = each<Maximum>(:three_days, :one_day)
+  run(Setting { ..drawn, maximum }, ages, each<Spare>(:all_at_night, :one_at_night), outcomes)
 }
