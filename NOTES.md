@@ -1,7 +1,12 @@
 # Notes
 
 ## Open questions about the spec
-None.
+- With a maximum of 1 day, a new credential may not last until the next night's turns. A kiosk that
+  can only be spared at night would then get the next quiet turn each time, all night long. We let
+  that happen once, and after that it gets the last safe turn, so it's renewed about three times.
+  Should it go straight to the last turn?
+- Should an upgrade spread the turns that an earlier release put on one night? They're quiet and
+  safe, so they stay where they are. README.md says how an operator has them chosen again.
 
 ## Rules that must always hold
 1. A routine renewal never starts if, at any moment of its switch, it would put an area or an
@@ -77,6 +82,10 @@ None.
 - The *lead* is a quarter of the maximum lifetime, or 30 days if that's less. Turns fall within the
   lead before expiry. Its first half is filled first, and an earlier turn is given only if it's all
   full.
+- A turn before the lead is a free quiet one if there is one, chosen as any other, except that a tie
+  between nights goes to the latest. Otherwise it's the last safe turn.
+- A kiosk gets such a quiet turn in a night in which it has already renewed only if no later night
+  has one free, and not if it has renewed twice in that night.
 - A turn stays where it is unless it's missed, becomes unsafe, can become wholly quiet, is wholly
   outside and can become partly quiet, is brought forward by a lower maximum, or is needed by a
   kiosk that expires no later. So an agent should read the plan again before each turn.

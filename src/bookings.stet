@@ -1,5 +1,6 @@
 // Counts how many of each group's kiosks are booked to be out of use in each slot of time. Slots
 // and groups are both numbered, since the planner asks about them millions of times.
+import ./quiet_hours { Window }
 import ./quiet_slots { Openings, QuietSlots }
 
 // The slots from `first`, up to and not including `end`.
@@ -57,11 +58,12 @@ fn Bookings.has_room_beside(self, slot: Int, groups: Groups, booked: fn(Size) ->
     and rest.all(group => booked(group) < @spare[group].always or @quiet.has(slot, group))
 }
 
-// The slots that would have room if nothing were booked. A search passes over all the others.
-pub fn Bookings.openings(self, groups: Groups) -> Openings {
+// The slots that would have room if nothing were booked. A search passes over all the others, and
+// over any that are outside the `windows`, if there are some.
+pub fn Bookings.openings(self, groups: Groups, windows: [Window] = []) -> Openings {
   require @has_spare(groups)
 
-  @quiet.shared_by(groups.filter(group => @spare[group].always <= 0))
+  @quiet.shared_by(groups.filter(group => @spare[group].always <= 0), windows)
 }
 
 // How many kiosks are booked in this slot, in the whole airport.

@@ -24,6 +24,7 @@ pub data Kiosk {
   failed_renewals: Int = 0,       // since the last one that worked
   waits_until: Moment? = none,    // set by a failure, and cleared by a start
   attempted_at: Moment? = none,   // when a renewal was last started or reported
+  renewed_at: List<Moment> = [],  // when the last two that worked were reported
 }
 
 pub Kiosk is store.Row {

@@ -23,6 +23,7 @@ data Candidate {
   promised: Int?,      // its slot in the previous plan
   last_attempt: Int?,  // the slot of its last renewal
   has_failed: Bool,
+  renewed_at: List<Moment>,
 }
 
 // A stretch of an area's quiet hours, and how many of the area renew at any time in it. A kiosk's
@@ -34,9 +35,10 @@ type Planner {
   turn_length: Duration,
   lead: Duration,
   local: Zone,
-  settled: Bookings,     // what's been decided in this plan
-  expected: Bookings,    // that, and the promised turns of the kiosks that haven't chosen yet
+  settled: Bookings,  // what's been decided in this plan
+  expected: Bookings,  // that, and the promised turns of the kiosks that haven't chosen yet
   tallies: List<Tally>,  // by area: what's expected, and the renewals that have begun or ended
+  known_nights: Map<(Size, Moment), List<Span>> = Map(),  // by area and day, as they're needed
 }
 
 // Returns the turns by kiosk, keeping as many of the `previous` ones as it can. A kiosk is left out
@@ -88,6 +90,7 @@ pub fn plan(airport: Airport, previous: Map<Text, Turn>, now: Moment) -> Map<Tex
           promised,
           last_attempt,
           has_failed: kiosk.failed_renewals > 0,
+          renewed_at: kiosk.renewed_at,
         })
       }
     }
@@ -197,7 +200,7 @@ fn Planner.book(edit self, kiosk: Candidate) -> Turn? {
   Turn { from: span.from, until: span.until, in_quiet_hours: @is_quiet(kiosk, slot) }
 }
 
-fn Planner.choose(self, kiosk: Candidate) -> Int? {
+fn Planner.choose(edit self, kiosk: Candidate) -> Int? {
   if not @settled.has_spare(kiosk.groups) { return none }
   kept = if kiosk.promised is some(slot)
       and @span_of(slot).until <= kiosk.renew_by
@@ -220,14 +223,18 @@ fn Planner.choose(self, kiosk: Candidate) -> Int? {
   nights = quiet_hours.nights(kiosk.quiet_hours, @local, Span { from, until: kiosk.renew_by })
     .map(span => @night_for(kiosk, span))
 
+  sooner = Slots { ..usable, end: @slots_inside(early).first }.within(usable)
+
   // Taking a turn that's promised to another is the last resort. It takes the latest, so that a
   // kiosk that keeps missing its turn can't take every one from those behind it.
   @quiet_slot(kiosk, nights, @slots_inside(early), openings)
     else @quiet_slot(kiosk, nights, @slots_inside(late), openings)
+    else (if sooner.has(kept) { @quiet_slot_before_lead(kiosk, sooner) } else { none })
     else @partly_quiet_slot(kiosk, nights, early, late, kept)
     else kept
     else @expected.emptiest(@slots_inside(early), kiosk.groups, openings)
     else @expected.emptiest(@slots_inside(late), kiosk.groups, openings)
+    else @quiet_slot_before_lead(kiosk, sooner)
     else @slot_for_long_credential(kiosk, usable, openings)
     else @settled.latest(usable, kiosk.groups, openings)
 }
@@ -268,6 +275,42 @@ fn Planner.quiet_slot(
   }
 
   none
+}
+
+// It spreads turns as `quiet_slot` does, but a tie goes to the latest night. A night in which the
+// kiosk has already renewed comes last. One in which it has done so twice is left out, or a
+// lifetime too short to reach the next night would be renewed in every slot of this one.
+fn Planner.quiet_slot_before_lead(edit self, kiosk: Candidate, range: Slots) -> Int? {
+  if range.is_empty() { return none }
+  openings = @expected.openings(kiosk.groups, kiosk.quiet_hours)
+
+  // There may be years of nights, so this visits only those with room, and stops at an empty one.
+  var free = List<((Int, Int), Slots)>(), rest = range
+  while @expected.latest(rest, kiosk.groups, openings) is some(slot) {
+    rest.end = slot
+    night = @night_for(kiosk, @night_around(kiosk, slot) else continue)
+    own_renewals = kiosk.renewed_at.count(at => @slots_touching(night.span).has(@slot_at(at)))
+    slots = @slots_inside(night.span).within(range)
+    if own_renewals < 2 { free.push(((own_renewals, night.renewing), slots)) }
+    if own_renewals == 0 and night.renewing == 0 { break }
+    rest.end = slots.first
+  }
+
+  (_, best) = try free.min_by(((rank, _)) => rank)
+  @expected.emptiest(best, kiosk.groups, openings)
+}
+
+// Returns the night that all of this slot is in.
+fn Planner.night_around(edit self, kiosk: Candidate, slot: Int) -> Span? {
+  turn = @span_of(slot)
+  day = turn.from.round_down(24h)
+  key = (kiosk.groups[0], day)
+  if not @known_nights.has(key) {
+    @known_nights[key] =
+      quiet_hours.nights(kiosk.quiet_hours, @local, Span { from: day, until: day + 24h })
+  }
+
+  @known_nights[key].first_where(night => night.from <= turn.from and turn.until <= night.until)
 }
 
 // For when no wholly quiet slot is free, which leaves the slots at the two ends of each night. It

@@ -1,5 +1,5 @@
 import time { TimeOfDay }
-import ./airport { LifetimeDays, Minimum, SwitchMinutes }
+import ./airport { LifetimeDays, Minimum, Needs, SwitchMinutes }
 import ./quiet_hours { window }
 import ./samples { airport_needing, day, install, noon }
 
@@ -78,6 +78,23 @@ test "a turn moves when the quiet hours do" {
   turns = plan(airport, Map(), noon)
   airport.areas["north"].quiet_hours = [window("22:00", "23:00")]
   expect time.time_of_day(plan(airport, turns, noon)["k0"].from).hour == 22
+}
+
+test "a turn before the lead is outside the quiet hours only until a quiet one comes free" {
+  // SK can only spare a kiosk in the early afternoon, and the lead begins after that.
+  var airport = installed_together(0, 0, noon)
+  airport.policy.max_lifetime_days = 3
+  install(edit airport, "k0", "north", ["SK"], noon + day * 3)
+  airport.airlines["SK"] = Needs {
+    minimum: 1,
+    quiet_hours: [window("13:00", "15:00")],
+    quiet_minimum: 0,
+  }
+
+  turns = plan(airport, Map(), noon)
+  expect turns["k0"].until == noon + day * 2 + 3h and plan(airport, turns, noon) == turns
+  airport.areas["north"].quiet_hours = [window("13:30", "14:00")]
+  expect plan(airport, turns, noon)["k0"].from == noon + day * 2 + 90m
 }
 
 // ## Quiet hours that hold no whole turn

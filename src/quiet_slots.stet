@@ -8,9 +8,11 @@ import ./quiet_hours { Span, Window, cover_the_day }
 const day_minutes = 1_440
 
 pub type QuietSlots {
+  local: Zone,
   slot_minutes: Int,
   first_day: Int,
   kind_by_day: List<Size> = [],
+  day_by_kind: List<Moment> = [],  // the first of that kind
 
   // For each kind of day and each group, the minutes from which a slot would be wholly quiet.
   starts: List<List<BitSet>> = [],
@@ -38,8 +40,8 @@ pub fn QuietSlots.new(
   range: Span,
 ) -> QuietSlots {
   first_day = (range.from.round_down(24h) - Moment.epoch()) / 24h
-  var quiet = QuietSlots { slot_minutes: slot_length / 1m, first_day }, kinds = Map<Clocks, Size>()
-  if windows_by_group.all(windows => windows.is_empty()) { return quiet }
+  var quiet = QuietSlots { local, slot_minutes: slot_length / 1m, first_day }
+  var kinds = Map<Clocks, Size>()
 
   // Many groups usually have the same windows.
   var distinct = Map<List<Window>, Size>(), positions = List<Size>()
@@ -52,6 +54,7 @@ pub fn QuietSlots.new(
     kind = kinds.get_or_insert(clocks_around(day, local), quiet.starts.size)
     quiet.kind_by_day.push(kind)
     if kind == quiet.starts.size {
+      quiet.day_by_kind.push(day)
       found = distinct.map((windows, _) => quiet_starts(windows, local, slot_length, day))
       quiet.starts.push(positions.map(position => copy found[position]))
     }
@@ -97,11 +100,18 @@ fn QuietSlots.locate(self, slot: Int) -> (Size, Int) {
 // which they could begin, in lists whose minutes are whole slots apart. A day uses one such list.
 pub type Openings = all_slots | only(List<List<List<Size>>>)
 
-pub fn QuietSlots.shared_by(self, groups: [Size]) -> Openings {
-  if groups.is_empty() { return :all_slots }
-  :only(@starts.map(by_group => {
-    var shared = copy by_group[groups[0]], lists = List.filled(@slot_minutes, List<Size>())
-    for group in groups[1..] { shared.retain_all(by_group[group]) }
+// If there are `windows`, the slots have to be inside those too.
+pub fn QuietSlots.shared_by(self, groups: [Size], windows: [Window] = []) -> Openings {
+  if groups.is_empty() and windows.is_empty() { return :all_slots }
+  :only(List.filled_by(@starts.size, kind => {
+    var shared = if windows.is_empty() {
+      copy @starts[kind][groups[0]]
+    } else {
+      quiet_starts(windows, @local, 1m * @slot_minutes, @day_by_kind[kind])
+    }
+
+    for group in groups { shared.retain_all(@starts[kind][group]) }
+    var lists = List.filled(@slot_minutes, List<Size>())
     for minute in shared.iter() { lists[minute % @slot_minutes].push(minute) }
     lists
   }))

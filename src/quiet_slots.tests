@@ -58,6 +58,7 @@ test "a slot is quiet exactly when a start would find it so, also around a clock
   }
 
   openings = quiet.shared_by([0, 1])
+  expect windows[1].is_empty() or quiet.shared_by([0], windows[1]) == openings
   for slot in begin..end {
     before = shared.partition_point(it => it < slot)
     expect quiet.first_open(openings, slot, end) == shared.get(before)

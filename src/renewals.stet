@@ -159,6 +159,7 @@ pub fn complete(edit kiosk: Kiosk, serial: Str, now: Moment) {
       standing: :holds(renewal.new),
       failed_renewals: 0,
       attempted_at: now,
+      renewed_at: (old kiosk).renewed_at.last_items(1) + [now],
     })
   } else {
     identical(kiosk, old kiosk)
@@ -169,6 +170,7 @@ pub fn complete(edit kiosk: Kiosk, serial: Str, now: Moment) {
   kiosk.standing = :holds(under_way(kiosk, serial).new)
   kiosk.failed_renewals = 0
   kiosk.attempted_at = now
+  kiosk.renewed_at = kiosk.renewed_at.last_items(1) + [now]
 }
 
 pub fn record_failure(edit kiosk: Kiosk, serial: Str, old_credential_works: Bool, now: Moment) {

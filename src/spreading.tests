@@ -212,3 +212,10 @@ test "over ten days of short lifetimes, no kiosk expires or is renewed twice in 
     expect Set.of(renewed.map(((id, at)) => (id, day_of(at)))).size == renewed.size
   })
 }
+
+test "a kiosk that no later night has room for is renewed again that night, but not over and over" {
+  with_short_lifetimes(1, () => {
+    renewed = follow_plan(until: june(2, "04:00"))
+    expect six.map(id => renewed.count(((other, _)) => other == id)).max() == 3
+  })
+}
