@@ -326,19 +326,19 @@ fn Planner.partly_quiet_slot(
   if kept is some(slot) and @quiet_time(kiosk, slot) > 0s { return slot }
 
   lead = @slots_inside(Span { from: early.from, until: late.until })
-  var free = List<(Int, Night)>()
+  var free = List<(Int, Night, Bool)>()
   for night in nights {
     slots = @slots_touching(night.span).within(lead)
     if slots.is_empty() { continue }
-    for slot in [slots.first, slots.end - 1] {
-      if @expected.has_room(slot, kiosk.groups) { free.push((slot, night)) }
-    }
+    ends = [slots.first, slots.end - 1].filter(slot => @expected.has_room(slot, kiosk.groups))
+    is_late = ends.all(slot => @span_of(slot).from >= late.from)
+    for slot in ends { free.push((slot, night, is_late)) }
   }
 
   quiet = nights.map(night => night.span)
   best = try free.min_by(
-    ((slot, night)) => (
-      night.span.from >= late.from,
+    ((slot, night, is_late)) => (
+      is_late,
       night.renewing,
       -quiet_hours.time_inside(quiet, @span_of(slot)),
       @expected.in_airport(slot),

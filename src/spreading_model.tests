@@ -139,9 +139,10 @@ fn Area.choice(self, id: Str, from: Moment, others: Map<Text, Moment>) -> Choice
 fn Area.judge(self, id: Str, turn: Turn, others: Map<Text, Moment>) {
   length = @setting.turn_length()
   first = @now.round_down(length) + length
+  needs_none = @airport.areas["north"].minimum == 0
   free = List
     .filled_by((@expiry(id) - first) / length, number => first + length * number)
-    .filter(from => others.all((_, at) => (at - from).abs() >= length))
+    .filter(from => needs_none or others.all((_, at) => (at - from).abs() >= length))
     .map(from => @choice(id, from, others))
   chosen = @choice(id, turn.from, others)
   if chosen.stage is :before_lead {
@@ -154,7 +155,12 @@ fn Area.judge(self, id: Str, turn: Turn, others: Map<Text, Moment>) {
   }
 
   if chosen.quietness is :outside { return }
-  for other in free.filter(it => it.stage == chosen.stage and it.quietness == chosen.quietness) {
+
+  // A partly quiet night is in the half that has its first free turn, though a later may be
+  // quieter.
+  opening = free.first_where(it => it.night == chosen.night and it.stage is not :before_lead)
+  stage = if chosen.quietness is :partly { opening?.stage else chosen.stage } else { chosen.stage }
+  for other in free.filter(it => it.stage == stage and it.quietness == chosen.quietness) {
     expect chosen.renewing <= other.renewing
   }
 }
@@ -267,4 +273,11 @@ test "a turn before the lead is quiet, on the emptiest night, and not where it h
 ) {
   maximum = each<Maximum>(:three_days, :one_day)
   run(Setting { ..drawn, maximum }, ages, each<Spare>(:all_at_night, :one_at_night), outcomes)
+}
+
+test "a night whose first-half turn is taken gets no second while a later night is empty" {
+  setting = Setting { place: :india, switch: :long, maximum: :fortnight, quiet: :one_hour, from: 1 }
+  run(setting, [0, 0, 0, 0, 0, 0, 0], :one, [
+    Outcome { report: :fails_and_is_mended, is_late: false },
+  ])
 }
