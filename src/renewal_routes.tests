@@ -1,9 +1,9 @@
 import tasks
-import server/scenarios { day, kill }
-import ./main { agent, with_server }
+import server/scenarios { day, kill, set_disk_fault, stored_rows }
+import ./main { agent, operator, with_server }
 import ./scenes {
-  add_kiosk, add_kiosks, begin, report_failure, report_success, set_minimums, status_of,
-  wait_for_next_turn,
+  add_kiosk, add_kiosks, begin, june, moment_at, move_to, put, refusal, report_failure,
+  report_success, restart, set_minimums, status_of, wait_for_next_turn,
 }
 
 with scenarios
@@ -72,6 +72,59 @@ test "a retried start gives no leave to touch a kiosk once its renewal has been 
     expect retry.status() == 409 and retry.text_at("error") == "not_under_way"
     expect status_of("k0") == "in_use"
     expect keyed.post("/kiosks/k1/renewals", "").text_at("error") == "key_reused"
+  })
+}
+
+test "a start that's repeated once it's due back is refused, until its renewal is reported" {
+  with_server(() => {
+    move_to(june(1, "12:00"))
+    set_minimums(area: 0, airline: 0)
+    put(
+      "/areas/north",
+      `{"minimum":6,"quiet_minimum":1,"quiet_hours":[{"from":"01:00","to":"04:00"}]}`,
+    )
+    add_kiosks(6, june(21, "12:00"))
+    (caller, path) = if each(true, false) {
+      (agent(), "/kiosks/k0/renewals")
+    } else {
+      (operator(), "/kiosks/k0/renew-early")
+    }
+
+    keyed = caller.with_header("idempotency-key", "once")
+    move_to(june(2, "01:00"))
+    lost = keyed.post(path, "")
+    move_to(june(2, "01:04"))
+    retry = keyed.post(path, "")
+    expect retry.status() == 201 and retry.body == lost.body
+
+    for at in [moment_at(lost, "renewal.due_by"), june(2, "08:00")] {
+      move_to(at)
+      for _ in 0..2 {
+        rows = stored_rows("kiosks")
+        expect refusal(keyed.post(path, "")) == "overdue"
+        expect stored_rows("kiosks") == rows
+        restart()
+      }
+    }
+
+    // This is how README.md tells the agent to end it.
+    shown = agent().get("/kiosks/k0")
+    expect shown.text_at("status") == "overdue"
+      and shown.json_at("renewal") == lost.json_at("renewal")
+    expect report_failure(shown, old_credential_works: true).text_at("status") == "in_use"
+    expect refusal(keyed.post(path, "")) == "not_under_way"
+  })
+}
+
+test "a new start gets no 201 if it's due back by the time that it's saved" {
+  with_server(() => {
+    put("/policy", `{"max_lifetime_days":90,"switch_minutes":1,"time_zone":"UTC"}`)
+    set_minimums(area: 0, airline: 0)
+    add_kiosks(1, Clock.now() - day)
+    set_disk_fault(:slow(1m))
+    expect refusal(agent().with_timeout(10m).post("/kiosks/k0/renewals", "")) == "overdue"
+    set_disk_fault(:ok)
+    expect status_of("k0") == "overdue"
   })
 }
 
