@@ -13,6 +13,8 @@ type Id = a | b | c
 // It picks one of the serials that have been seen, counting back from the newest.
 type Pick = Int where 0 <= it <= 3
 
+type Minutes = Int where 4 <= it <= 600
+
 type Action =
   | renew(Id)
   | renew_next  // in its turn
@@ -24,6 +26,7 @@ type Action =
   | withdraw(Id)
   | reinstate(Id)
   | enter_again(Id, Pick, keeps_dates: Bool)  // after removing it
+  | wait_minutes(Minutes)
   | wait_days
   | lose_power
 
@@ -158,15 +161,18 @@ fn Model.act(edit self, action: Action) {
       fresh = Life { issued_at: Clock.now() - 1h, expires_at: Clock.now() + day * 89 }
       @enter(id.name, serial, if keeps_dates { @lives[serial] } else { fresh })
     }
-    :wait_days => {
-      move_clock(day * 12)
-      wait(3s)  // The job that saves a new plan takes up to 2 s to notice that the date has jumped.
-    }
+    :wait_minutes(minutes) => jump(1m * minutes)
+    :wait_days => jump(day * 12)
     :lose_power => {
       power_loss()
       start([])
     }
   }
+}
+
+fn jump(length: Duration) {
+  move_clock(length)
+  wait(3s)  // The job that saves a new plan takes up to 2 s to notice that the date has jumped.
 }
 
 fn begin_once(id: Str, key: Str, by: Asker) -> Reply {
@@ -189,15 +195,17 @@ fn has_open_turn(id: Str) -> Bool {
   })
 }
 
-// An agent is told to touch a kiosk exactly while it's out of use for that very renewal, however
-// often it asks. A key lasts for a day, and after that a repeat is a new request.
+// An agent is told to touch a kiosk exactly while it's out of use for that very renewal, and isn't
+// due back, however often it asks. A key lasts for a day, and after that a repeat is a new request.
 fn Model.repeat_starts(self) {
   for earlier in @starts.filter(it => Clock.now() - it.at < 23h) {
     reply = begin_once(earlier.kiosk, earlier.key, earlier.by)
-    if @kiosks.get(earlier.kiosk)?.pending == earlier.serial {
-      expect reply.status() == 201 and reply.body == earlier.reply
-    } else {
+    if @kiosks.get(earlier.kiosk)?.pending != earlier.serial {
       expect reply.status() == 409 and reply.text_at("error") == "not_under_way"
+    } else if Clock.now() - earlier.at >= 5m {
+      expect reply.status() == 409 and reply.text_at("error") == "overdue"
+    } else {
+      expect reply.status() == 201 and reply.body == earlier.reply
     }
   }
 }
@@ -267,6 +275,8 @@ test "each kind of change outlasts a power cut" {
     :complete(:a),
     :renew_early(:a),
     :renew_early(:c),
+    :wait_minutes(4),
+    :wait_minutes(4),
     :fail_renewal(:a, true),
     :renew_early(:a),
     :complete(:a),
