@@ -33,6 +33,7 @@
     credential, with the same dates.
 13. Of the nights that it may choose from, a new quiet turn takes one on which the fewest of the
     area renew.
+14. No start, new or repeated, is answered with 201 once its renewal is due back.
 
 ## Other rules
 **The airport**
@@ -121,6 +122,8 @@
 **Renewals**
 - A kiosk is out of use from the start of a renewal until it's reported, however late that is. After
   `switch_minutes` it shows as `overdue`. Both of its credentials are valid meanwhile.
+- A new start that's due back before it can be answered, as on a stalled disk, gets 409 `overdue`
+  like a repeat. It has been saved, so it has to be reported.
 - There's no margin for a late report. A renewal's cover only has to last for `switch_minutes`, so
   others may wait for one that's overdue, and expire.
 - After a failure, a kiosk whose old credential works gets another turn. One whose old credential

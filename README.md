@@ -57,8 +57,14 @@ optional, and is for whatever only checks credentials or watches the plan. It li
 
 An agent mustn't touch a kiosk until its start gets 201. A refusal looks like
 `{"error":"area_minimum","message":"…"}`. Any write can be retried under an `idempotency-key`
-header. A retried start gets its 201 again only while that renewal is under way, and after that 409
-`not_under_way`. `GET /healthz` needs no token.
+header. A retried start gets its 201 again until the renewal's `due_by`, 409 `overdue` from then on,
+and 409 `not_under_way` once the renewal has ended. `GET /healthz` needs no token.
+
+An agent that gets `overdue`, and hasn't touched the kiosk, should leave it alone and end the
+renewal. Read `renewal.credential.serial` from `GET /kiosks/:id`, and send
+`{"old_credential_works":true}` to `POST /kiosks/:id/renewals/:serial/fail`. That counts as a failed
+renewal, and puts the kiosk back on the credential that it had, to wait for another turn. An agent
+that has touched it reports what happened, however late.
 
 `renew-early` starts a renewal at once, at any hour, and the kiosk gives up any turn that it had.
 It's answered, retried and reported like any other start. It keeps the minimums too, so a kiosk that
@@ -88,7 +94,7 @@ the plan gives, or that they're spread over several nights.
 - (1) When a kiosk that's in use starts switching, even early, its area and airlines have the
   minimum in force without it, at every moment until it's due back. That goes by the airport as it
   is at the start, so a withdrawal, a removal or an edit meanwhile can still leave them short. It
-  doesn't cover the time after `due_by`, though a retried start still gets its 201 then.
+  doesn't cover the time after `due_by`.
 - (10) If that area or airline has a stuck kiosk at the start, the same holds of its full minimum.
 - (2) A credential is within the maximum when it's first entered or issued, and its serial never has
   any other dates, even after a removal or a renewal.
@@ -139,7 +145,8 @@ many kiosks, areas and airlines there are, and that a newly made serial has neve
 - (6) That acknowledged changes survive crashes and power cuts.
 - That each route passes on what it was sent, and shows the answer. Generated requests are compared
   with a plain record, in src/server_model.tests.
-- That a retried start gets no 201 once its renewal has ended. Rule 1 depends on that.
+- (14) That no start gets 201 once its renewal is due back, nor a retried one once it has ended.
+  Rule 1 depends on that.
 - (9) That the waits hold a failing kiosk to one attempt an hour, through edits and power cuts.
 - (7) That the turns in a plan keep the minimums in force, and follow a pause as it begins and ends.
   One that didn't keep them couldn't be started, by rules 1 and 10.

@@ -4,7 +4,7 @@ import json { Json }
 import server/http { Request, Response, Staff }
 import server/saved_state { Author }
 import server/verbs { Verbs }
-import ./kiosk_routes { view }
+import ./kiosk_routes { RenewalView, view }
 import ./kiosks { Kiosk }
 import ./minimums { can_be_used }
 import ./renewals { Refusal, Starter }
@@ -46,16 +46,21 @@ fn answer_start(by: any Author, request: Request, id: Str, is_early: Bool) -> Re
   })
 
   // A 201 is leave to take the kiosk out of use, so a retry gets it only while that still holds.
-  if response.is_repeat and not is_under_way(database.state(), id, serial_in(response)) {
+  shown = renewal_in(response)
+  if response.is_repeat and not is_under_way(database.state(), id, shown.credential.serial) {
     fail refused(:not_under_way)
   }
 
+  // The minimums were only checked until `due_by`. Even a new start can be held up past that.
+  if Clock.now() >= shown.due_by { fail refused(:overdue) }
   response
 }
 
-fn serial_in(started: Response) -> Text {
-  reply = json.parse(started.bytes() else panic("a start's reply has a body"))
-  reply.at("renewal").at("credential").at("serial").as_text() else panic("it shows the renewal")
+data Started is Json { renewal: RenewalView }
+
+fn renewal_in(started: Response) -> RenewalView {
+  body = started.bytes() else panic("a start's reply has a body")
+  (json.decode<Started>(body) catch _ { panic("it shows the renewal") }).renewal
 }
 
 fn is_under_way(state: State, id: Str, serial: Str) -> Bool {

@@ -14,6 +14,7 @@ pub table Refusal   | reason: Literal {
   not_its_turn      | "It isn't this kiosk's turn."
   too_soon          | "The kiosk keeps failing, and has to wait until its retry_at."
   not_under_way     | "That renewal isn't under way."
+  overdue           | "That renewal is overdue. Don't begin it, and report how it ended."
 }
 
 pub type Starter = agent | operator | operator_early
