@@ -3,43 +3,15 @@
 night, and then uses every route and kills it. It does so again with 12 windows and a quiet minimum
 on every area and airline. The argument is how many airlines each kiosk serves.
 """
-import http.client
-import json
-import os
-import subprocess
 import sys
 import tempfile
-import time
 from collections import Counter
 from datetime import datetime, timedelta, timezone
 
+from harness import AGENT, OPERATOR, READER, call, report, start
+
 KIOSKS, AREAS, AIRLINES = 2000, 500, 500
 AIRLINES_EACH = int(sys.argv[1]) if len(sys.argv) > 1 else 2
-OPERATOR, AGENT, READER = (f"{role}-token-for-this-test" for role in ["operator", "agent", "reader"])
-
-
-def start(data):
-    tokens = {
-        "OPERATOR_TOKENS": f"olga:{OPERATOR}",
-        "AGENT_TOKENS": f"bot:{AGENT}",
-        "READER_TOKENS": f"gate:{READER}",
-    }
-    server = subprocess.Popen(
-        [os.environ["PROGRAM"]], env={**os.environ, **tokens, "DATA": data}, stdout=subprocess.PIPE
-    )
-    assert server.stdout.readline(), "the server didn't start"
-    return server
-
-
-def call(method, path, body=None, status=200, token=OPERATOR):
-    connection = http.client.HTTPConnection("127.0.0.1", int(os.environ["PORT"]), timeout=60)
-    headers = {"authorization": f"Bearer {token}", "content-type": "application/json"}
-    connection.request(method, path, body and json.dumps(body), headers)
-    reply = connection.getresponse()
-    text = reply.read()
-    connection.close()
-    assert reply.status == status, (method, path, reply.status, text[:200])
-    return json.loads(text) if text else None
 
 
 def airline(number):
@@ -77,10 +49,10 @@ def fill():
     call("POST", "/kiosks", kiosk(KIOSKS, now), 409)
 
 
-def renew(outcome, report, token, route="renewals"):
+def renew(outcome, body, token, route="renewals"):
     started = call("POST", f"/kiosks/k0/{route}", status=201, token=token)
     serial = started["renewal"]["credential"]["serial"]
-    call("POST", f"/kiosks/k0/renewals/{serial}/{outcome}", report, token=token)
+    call("POST", f"/kiosks/k0/renewals/{serial}/{outcome}", body, token=token)
     return serial
 
 
@@ -195,9 +167,8 @@ def run(name, fill_airport, use_airport):
         server = start(data)
         try:
             fill_airport()
-            began = time.monotonic()
             serial = use_airport()
-            print(f"using {name} took {time.monotonic() - began:.1f} s")
+            report(server, name)
             server.kill()
             server.wait()
             server = start(data)
