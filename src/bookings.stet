@@ -1,5 +1,6 @@
 // Counts how many of each group's kiosks are booked to be out of use in each slot of time. Slots
 // and groups are both numbered, since the planner asks about them millions of times.
+import bitset { BitSet }
 import ./quiet_hours { Window }
 import ./quiet_slots { Openings, QuietSlots }
 
@@ -14,13 +15,15 @@ pub fn Slots.within(self, other: Slots) -> Slots {
   Slots { first: max(@first, other.first), end: min(@end, other.end) }
 }
 
-// A kiosk's groups. The first is its area.
-pub type Groups = List<Size> where not it.is_empty()
+// A kiosk's area and airlines.
+pub type Groups = BitSet
 
 // How many kiosks a group has beyond its full minimum, and beyond the one for its quiet hours.
 pub data Spare { always: Int, when_quiet: Int }
 
-data Load { kiosks: Int, by_group: List<Int> }
+// A search may pass over thousands of slots for each kiosk, so it can't afford to look at a hundred
+// counts in each. `full` has the booked groups that can spare no more.
+data Load { kiosks: Int, by_group: List<Int>, full: Groups }
 
 pub type Bookings { spare: List<Spare>, quiet: Frozen<QuietSlots>, loads: Map<Int, Load> }
 
@@ -32,30 +35,39 @@ pub fn Bookings.add(edit self, slot: Int, groups: Groups) { @adjust(slot, groups
 pub fn Bookings.remove(edit self, slot: Int, groups: Groups) { @adjust(slot, groups, -1) }
 
 fn Bookings.adjust(edit self, slot: Int, groups: Groups, change: Int) {
-  group_count = @spare.size
-  edit load =
-    @loads.get_or_insert_by(slot, () => Load { kiosks: 0, by_group: List.filled(group_count, 0) })
+  var load = @loads.swap_remove(slot)
+    else Load { kiosks: 0, by_group: List.filled(@spare.size, 0), full: BitSet.new() }
   load.kiosks += change
-  for group in groups { load.by_group[group] += change }
+  for group in groups.iter() {
+    load.by_group[group] += change
+    if @can_spare_another(slot, group, load.by_group[group]) {
+      load.full.remove(group)
+    } else {
+      load.full.add(group)
+    }
+  }
+
+  @loads[slot] = load
+}
+
+fn Bookings.can_spare_another(self, slot: Int, group: Size, booked: Int) -> Bool {
+  spare = @spare[group]
+  booked < spare.always or booked < spare.when_quiet and @quiet.has(slot, group)
 }
 
 // If this is false, no slot has room, so there's no use in searching.
 pub fn Bookings.has_spare(self, groups: Groups) -> Bool {
-  groups.all(group => @spare[group].when_quiet > 0)
+  groups.iter().all(group => @spare[group].when_quiet > 0)
 }
 
 pub fn Bookings.has_room(self, slot: Int, groups: Groups) -> Bool {
-  load = @loads.get(slot) else return @has_room_beside(slot, groups, _ => 0)
-  @has_room_beside(slot, groups, group => load.by_group[group])
+  not @is_full(slot, groups)
+    and groups.iter().all(group => @can_spare_another(slot, group, booked: 0))
 }
 
-fn Bookings.has_room_beside(self, slot: Int, groups: Groups, booked: fn(Size) -> Int) -> Bool {
-  first_full = groups.find_where(group => booked(group) >= @spare[group].always) else return true
-  rest = groups[first_full..]
-
-  // Most slots that a search looks at would be full at any hour, and that's quicker to find out.
-  rest.all(group => booked(group) < @spare[group].when_quiet)
-    and rest.all(group => booked(group) < @spare[group].always or @quiet.has(slot, group))
+// A slot that's one of the kiosk's openings has room unless it's full.
+fn Bookings.is_full(self, slot: Int, groups: Groups) -> Bool {
+  @loads.get(slot) is some(load) and load.full.has_any(groups)
 }
 
 // The slots that would have room if nothing were booked. A search passes over all the others, and
@@ -63,7 +75,7 @@ fn Bookings.has_room_beside(self, slot: Int, groups: Groups, booked: fn(Size) ->
 pub fn Bookings.openings(self, groups: Groups, windows: [Window] = []) -> Openings {
   require @has_spare(groups)
 
-  @quiet.shared_by(groups.filter(group => @spare[group].always <= 0), windows)
+  @quiet.shared_by(groups.list().filter(group => @spare[group].always <= 0), windows)
 }
 
 // How many kiosks are booked in this slot, in the whole airport.
@@ -74,7 +86,7 @@ pub fn Bookings.emptiest(self, slots: Slots, groups: Groups, openings: Openings)
   var best: Int? = none, fewest = Int.max_value(), first = slots.first
   while @quiet.first_open(openings, first, slots.end) is some(slot) {
     kiosks = @in_airport(slot)
-    if kiosks < fewest and @has_room(slot, groups) {
+    if kiosks < fewest and not @is_full(slot, groups) {
       if kiosks == 0 { return slot }
       best = slot
       fewest = kiosks
@@ -90,7 +102,7 @@ pub fn Bookings.earliest(self, slots: Slots, groups: Groups, openings: Openings)
   var first = slots.first
   loop {
     slot = try @quiet.first_open(openings, first, slots.end)
-    if @has_room(slot, groups) { return slot }
+    if not @is_full(slot, groups) { return slot }
     first = slot + 1
   }
 }
@@ -99,7 +111,7 @@ pub fn Bookings.latest(self, slots: Slots, groups: Groups, openings: Openings) -
   var end = slots.end
   loop {
     slot = try @quiet.last_open(openings, slots.first, end)
-    if @has_room(slot, groups) { return slot }
+    if not @is_full(slot, groups) { return slot }
     end = slot
   }
 }

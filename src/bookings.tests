@@ -2,9 +2,9 @@ import zone { Zone }
 import ./quiet_hours { Span, Window, window }
 
 // Groups 0 and 1 are areas, and 2 is an airline.
-const north: Groups = [0]
-const north_sk: Groups = [0, 2]
-const south_sk: Groups = [1, 2]
+const north = BitSet.of([0])
+const north_sk = BitSet.of([0, 2])
+const south_sk = BitSet.of([1, 2])
 
 // Slots are an hour long, and those of the first two days are known.
 fn with_quiet_hours(spare: List<Spare>, windows: [List<Window>]) -> Bookings {

@@ -2,6 +2,7 @@
 //
 // Time is cut into slots of one turn each. Kiosks choose in order of expiry, so whichever haven't
 // chosen yet are still valid in any slot that the present one can use.
+import bitset { BitSet }
 import zone { Zone }
 import ./airport { Airport, Group, Policy, groups_of, max_switch_minutes }
 import ./bookings { Bookings, Groups, Slots, Spare }
@@ -16,6 +17,7 @@ const longest_lead = 720h
 // A kiosk that's in use, and so needs a turn.
 data Candidate {
   id: Text,
+  area: Size,
   groups: Groups,
   quiet_hours: List<Window>,
   expires_at: Moment,
@@ -59,15 +61,10 @@ pub fn plan(airport: Airport, previous: Map<Text, Turn>, now: Moment) -> Map<Tex
 
   var candidates = List<Candidate>()
   for id, kiosk in airport.kiosks {
-    var groups = groups_of(kiosk).map(group => numbers[group])
-
-    // A full slot is passed over sooner if the airline with the least to spare is looked at first.
-    if groups[1..].find_min_by(number => spare[number].when_quiet) is some(at) {
-      groups.swap(1, 1 + at)
-    }
-
+    area = numbers[Group.area(kiosk.area)]
+    groups = BitSet.of(groups_of(kiosk).map(group => numbers[group]))
     last_attempt = planner.last_attempt_of(kiosk)
-    if last_attempt is some(slot) { planner.tallies[groups[0]].add_attempt(slot) }
+    if last_attempt is some(slot) { planner.tallies[area].add_attempt(slot) }
     match near_outlook(kiosk, now) {
       :down => {}
       :back_by(due_by) => planner.settle(Span { from: now, until: due_by }, groups)
@@ -75,7 +72,7 @@ pub fn plan(airport: Airport, previous: Map<Text, Turn>, now: Moment) -> Map<Tex
         promised = planner.slot_to_keep(previous.get(id), expires_at)
         if promised is some(slot) {
           planner.expected.add(slot, groups)
-          planner.tallies[groups[0]].add_turn(slot, last_attempt)
+          planner.tallies[area].add_turn(slot, last_attempt)
         }
 
         quiet_hours = airport.areas[kiosk.area].quiet_hours
@@ -83,6 +80,7 @@ pub fn plan(airport: Airport, previous: Map<Text, Turn>, now: Moment) -> Map<Tex
         renew_by = deadline(credential, airport.policy, now)
         candidates.push(Candidate {
           id,
+          area,
           groups,
           quiet_hours,
           expires_at,
@@ -181,14 +179,13 @@ fn Planner.last_attempt_of(self, kiosk: Kiosk) -> Int? {
 }
 
 fn Planner.book(edit self, kiosk: Candidate) -> Turn? {
-  area = kiosk.groups[0]
   if kiosk.promised is some(slot) {
     @expected.remove(slot, kiosk.groups)
-    @tallies[area].remove_turn(slot, kiosk.last_attempt)
+    @tallies[kiosk.area].remove_turn(slot, kiosk.last_attempt)
   }
 
   chosen = @choose(kiosk)
-  @tallies[area].add_turn(chosen else @slot_at(kiosk.expires_at), kiosk.last_attempt)
+  @tallies[kiosk.area].add_turn(chosen else @slot_at(kiosk.expires_at), kiosk.last_attempt)
   slot = chosen else {
     // It will expire, and be out of use until its replacement is in.
     @settle(Span { from: kiosk.expires_at, until: kiosk.expires_at + @turn_length }, kiosk.groups)
@@ -230,7 +227,7 @@ fn Planner.choose(edit self, kiosk: Candidate) -> Int? {
   @quiet_slot(kiosk, nights, @slots_inside(early), openings)
     else @quiet_slot(kiosk, nights, @slots_inside(late), openings)
     else (if sooner.has(kept) { @quiet_slot_before_lead(kiosk, sooner) } else { none })
-    else @partly_quiet_slot(kiosk, nights, early, late, kept)
+    else @partly_quiet_slot(kiosk, nights, early, late, kept, openings)
     else kept
     else @expected.emptiest(@slots_inside(early), kiosk.groups, openings)
     else @expected.emptiest(@slots_inside(late), kiosk.groups, openings)
@@ -257,7 +254,7 @@ fn Planner.slot_for_long_credential(
 fn Planner.night_for(self, kiosk: Candidate, span: Span) -> Night {
   slots = @slots_touching(span)
   own_failure = if kiosk.has_failed and slots.has(kiosk.last_attempt) { 1 } else { 0 }
-  Night { span, renewing: @tallies[kiosk.groups[0]].kiosks_in(slots) - own_failure }
+  Night { span, renewing: @tallies[kiosk.area].kiosks_in(slots) - own_failure }
 }
 
 // Prefers the night on which the fewest of the kiosk's area renew, so that one bad night does
@@ -304,7 +301,7 @@ fn Planner.quiet_slot_before_lead(edit self, kiosk: Candidate, range: Slots) -> 
 fn Planner.night_around(edit self, kiosk: Candidate, slot: Int) -> Span? {
   turn = @span_of(slot)
   day = turn.from.round_down(24h)
-  key = (kiosk.groups[0], day)
+  key = (kiosk.area, day)
   if not @known_nights.has(key) {
     @known_nights[key] =
       quiet_hours.nights(kiosk.quiet_hours, @local, Span { from: day, until: day + 24h })
@@ -322,6 +319,7 @@ fn Planner.partly_quiet_slot(
   early: Span,
   late: Span,
   kept: Int?,
+  openings: Openings,
 ) -> Int? {
   if kept is some(slot) and @quiet_time(kiosk, slot) > 0s { return slot }
 
@@ -330,7 +328,10 @@ fn Planner.partly_quiet_slot(
   for night in nights {
     slots = @slots_touching(night.span).within(lead)
     if slots.is_empty() { continue }
-    ends = [slots.first, slots.end - 1].filter(slot => @expected.has_room(slot, kiosk.groups))
+    ends = [slots.first, slots.end - 1].filter(
+      slot => @expected.earliest(Slots { first: slot, end: slot + 1 }, kiosk.groups, openings)
+        is not none
+    )
     is_late = ends.all(slot => @span_of(slot).from >= late.from)
     for slot in ends { free.push((slot, night, is_late)) }
   }
