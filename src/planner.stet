@@ -143,7 +143,7 @@ fn spare_kiosks(airport: Airport, now: Moment) -> (Map<Group, Size>, List<Spare>
   (numbers, spare)
 }
 
-// Covers every slot that could be a turn, for the groups that can spare more in their quiet hours.
+// Covers every slot that could be booked, for the groups that can spare more in their quiet hours.
 fn quiet_slots_of(
   airport: Airport,
   numbers: Map<Group, Size>,
@@ -161,7 +161,8 @@ fn quiet_slots_of(
 
   last_expiry = airport.kiosks.filter_map((_, kiosk) => kiosk.credential()?.expires_at).max()
   length = airport.policy.turn_length()
-  QuietSlots.new(windows, local, length, Span { from: now - length, until: last_expiry else now })
+  until = max((last_expiry else now) + length, now + 1m * max_switch_minutes)
+  QuietSlots.new(windows, local, length, Span { from: now - length, until })
 }
 
 // A turn is lost once it's too late to start, or if the policy has changed its length.

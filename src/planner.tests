@@ -1,5 +1,6 @@
 import time { TimeOfDay }
 import ./airport { LifetimeDays, Minimum, Needs, SwitchMinutes }
+import ./kiosks { Renewal }
 import ./quiet_hours { window }
 import ./samples { airport_needing, day, install, noon }
 
@@ -95,6 +96,19 @@ test "a turn before the lead is outside the quiet hours only until a quiet one c
   expect turns["k0"].until == noon + day * 2 + 3h and plan(airport, turns, noon) == turns
   airport.areas["north"].quiet_hours = [window("13:30", "14:00")]
   expect plan(airport, turns, noon)["k0"].from == noon + day * 2 + 90m
+}
+
+test "a kiosk may be out of use on the day after the last expiry" {
+  expiry = noon + 12h - 1m
+  var airport = installed_together(4, 4, expiry)
+  airport.areas["north"].quiet_minimum = 0
+  if each(false, true) {
+    new = Credential { serial: "new", issued_at: expiry - 1m, expires_at: noon + day }
+    previous = airport.kiosk("k0").credential()
+    airport.kiosks["k0"].standing = :switching(Renewal { previous, new, due_by: expiry + 59m })
+  }
+
+  expect plan(airport, Map(), expiry - 1m).is_empty()
 }
 
 // ## Quiet hours that hold no whole turn
