@@ -65,7 +65,11 @@ pub fn Bookings.has_room(self, slot: Int, groups: Groups) -> Bool {
     and groups.iter().all(group => @can_spare_another(slot, group, booked: 0))
 }
 
-// A slot that's one of the kiosk's openings has room unless it's full.
+// The same as `has_room`, but quicker, for a caller that has the openings.
+pub fn Bookings.is_free(self, slot: Int, groups: Groups, openings: Openings) -> Bool {
+  @quiet.first_open(openings, slot, slot + 1) == slot and not @is_full(slot, groups)
+}
+
 fn Bookings.is_full(self, slot: Int, groups: Groups) -> Bool {
   @loads.get(slot) is some(load) and load.full.has_any(groups)
 }

@@ -217,22 +217,22 @@ fn Planner.choose(edit self, kiosk: Candidate) -> Int? {
   early = Span { from, until: min(halfway, kiosk.renew_by) }
   late = Span { from: early.until, until: kiosk.renew_by }
   usable = @slots_inside(Span { from: next_slot, until: kiosk.expires_at })
+  before_lead = Slots { ..usable, end: min(@slots_inside(early).first, usable.end) }
   openings = @settled.openings(kiosk.groups)
   nights = quiet_hours.nights(kiosk.quiet_hours, @local, Span { from, until: kiosk.renew_by })
     .map(span => @night_for(kiosk, span))
 
-  sooner = Slots { ..usable, end: @slots_inside(early).first }.within(usable)
-
-  // Taking a turn that's promised to another is the last resort. It takes the latest, so that a
-  // kiosk that keeps missing its turn can't take every one from those behind it.
+  // A kept turn that's already before the lead may move to a quiet one there, but one in the lead
+  // stays in it. Taking a turn that's promised to another is the last resort. It takes the latest,
+  // so that a kiosk that keeps missing its turn can't take every one from those behind it.
   @quiet_slot(kiosk, nights, @slots_inside(early), openings)
     else @quiet_slot(kiosk, nights, @slots_inside(late), openings)
-    else (if sooner.has(kept) { @quiet_slot_before_lead(kiosk, sooner) } else { none })
+    else (if before_lead.has(kept) { @quiet_slot_before_lead(kiosk, before_lead) } else { none })
     else @partly_quiet_slot(kiosk, nights, early, late, kept, openings)
     else kept
     else @expected.emptiest(@slots_inside(early), kiosk.groups, openings)
     else @expected.emptiest(@slots_inside(late), kiosk.groups, openings)
-    else @quiet_slot_before_lead(kiosk, sooner)
+    else @quiet_slot_before_lead(kiosk, before_lead)
     else @slot_for_long_credential(kiosk, usable, openings)
     else @settled.latest(usable, kiosk.groups, openings)
 }
@@ -329,10 +329,7 @@ fn Planner.partly_quiet_slot(
   for night in nights {
     slots = @slots_touching(night.span).within(lead)
     if slots.is_empty() { continue }
-    ends = [slots.first, slots.end - 1].filter(
-      slot => @expected.earliest(Slots { first: slot, end: slot + 1 }, kiosk.groups, openings)
-        is not none
-    )
+    ends = [slots.first, slots.end - 1].filter(it => @expected.is_free(it, kiosk.groups, openings))
     is_late = ends.all(slot => @span_of(slot).from >= late.from)
     for slot in ends { free.push((slot, night, is_late)) }
   }

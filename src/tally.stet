@@ -2,6 +2,7 @@
 // its last attempt and one for its next turn, and it counts once if a night has both.
 import ./bookings { Slots }
 
+// `last_attempt` is that of the same kiosk, if this is a turn.
 data Mark { slot: Int, last_attempt: Int? }
 
 pub type Tally { marks: List<Mark> }  // in order
