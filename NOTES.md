@@ -74,9 +74,10 @@
   a tie goes to the earliest. Each stretch of quiet hours counts as a night, or each day if the area
   has none. Within the night, it's the earliest turn with the fewest kiosks in the whole airport.
 - A kiosk counts toward a night, once, if it has a turn in it, is left to expire in it, is switching
-  in it, or was last started or reported in it, even if it has since been withdrawn. A failure counts
-  for the other kiosks, but not for its own, which may be tried again that night. Entering a
-  credential isn't a renewal.
+  in it, or was last started or reported in it. That goes by its present area, and outlasts a
+  withdrawal but not a removal. Entering a credential isn't a renewal.
+- A failure counts when another kiosk's turn is chosen, but not for the kiosk that failed, which may
+  be tried again that night.
 - If no wholly quiet turn is free, one that's partly quiet is preferred to one that's wholly
   outside. Those are spread in the same way, and within a night the one with the most quiet time is
   taken. They show `in_quiet_hours` false.
@@ -91,7 +92,8 @@
   outside and can become partly quiet, is brought forward by a lower maximum, or is needed by a
   kiosk that expires no later. So an agent should read the plan again before each turn.
 - A turn that one kiosk moves out of is offered to the others within about a minute.
-- The plan is made again when the server starts, so an earlier release's turns follow these rules.
+- The plan is made again when the server starts, so an earlier release's turns stay or move by
+  these rules.
 - The plan needn't be the best possible. When few turns are left, overlapping areas and airlines may
   leave a kiosk without one that a full search would find.
 - While a new plan is waiting to be saved, as for a moment after the clock jumps, the plan and the

@@ -79,6 +79,10 @@ the full `minimum` at all hours. The forecast lists such kiosks in `paused_by`.
 From its third failure in a row, a kiosk with no valid credential waits, for 1 to 60 minutes. Until
 its `retry_at`, an agent's start gets 409 `too_soon`, but an operator can start it at once.
 
+An upgrade keeps the turns that are quiet and safe, even if an earlier release put them all on one
+night. To have every turn chosen again, change `switch_minutes` with `PUT /policy`, and change it
+back. Take a backup before you upgrade, since an earlier release refuses this one's data.
+
 Give each agent and script a token of its own. A withdrawal goes ahead of others' waiting writes,
 but can wait for seconds behind a large batch that was sent with the same token.
 
@@ -150,6 +154,9 @@ many kiosks, areas and airlines there are, and that a newly made serial has neve
 - (9) That the waits hold a failing kiosk to one attempt an hour, through edits and power cuts.
 - (7) That the turns in a plan keep the minimums in force, and follow a pause as it begins and ends.
   One that didn't keep them couldn't be started, by rules 1 and 10.
+- (13) That a new quiet turn takes a night on which the fewest of the area renew, counting those
+  that already have, also before the lead. Generated areas are compared with a plain count, in
+  src/spreading_model.tests.
 - That a kiosk that's renewed early gives up its turn, and that any turn it makes unsafe is moved.
 - That the plan recovers when a wrong clock is corrected.
 - That the search for an expiry ends, even in the fullest airport, and that it usually leaves wider
@@ -160,6 +167,17 @@ many kiosks, areas and airlines there are, and that a newly made serial has neve
   grid, but where areas and airlines overlap it may miss a plan that exists. The forecast then shows
   the result.
 
+## Time and memory
+
 It takes 2,000 kiosks with 100 airlines each, 500 areas and 500 airlines, each with 12 windows and a
-quiet minimum. At that size, the slowest request that we measured took 1.1 s, and the server used
-under 200 MB. Each serial that's given up is kept for good, and takes about 300 bytes of memory.
+quiet minimum. A request may use 2 s of CPU time. We measured these on four cores, each with 2,000
+kiosks of 100 airlines:
+
+| Airport | Script | Slowest request | Peak memory |
+|-|-|-|-|
+| 500 areas and 500 airlines | slow/widest_airport.sh | 0.6 s | 140 MB |
+| The same, with expiries spread over ten years | | 0.9 s | 180 MB |
+| 20 areas, and 100 airlines with few kiosks to spare | test/tight_airport.py | 0.3 s | 70 MB |
+| Drawn policies, quiet hours and tight minimums | slow/drawn_airports.py | 0.8 s | 80 MB |
+
+Each serial that's given up is kept for good, and 60,000 of them took about 7 MB of memory.
