@@ -1,17 +1,9 @@
 # Notes
 
-## Open questions about the spec
-- With a maximum of 1 day, a new credential may not last until the next night's turns. A kiosk that
-  can only be spared at night would then get the next quiet turn each time, all night long. We let
-  that happen once, and after that it gets the last safe turn, so it's renewed about three times.
-  Should it go straight to the last turn?
-- Should an upgrade spread the turns that an earlier release put on one night? They're quiet and
-  safe, so they stay where they are. README.md says how an operator has them chosen again.
-
 ## Rules that must always hold
 1. A routine renewal never starts if, at any moment of its switch, it would put an area or an
-   airline below the minimum then in force. Any renewal of a kiosk that's in use is routine, even an
-   early one.
+   airline below the minimum then in force, or below its full minimum if it has a stuck kiosk. Any
+   renewal of a kiosk that's in use is routine, even an early one.
 2. No credential is given a lifetime over the maximum, and no serial ever has its dates changed,
    even after its kiosk is removed or renewed.
 3. An emergency withdrawal takes effect at once, whatever the shortage, and that credential is never
@@ -27,13 +19,12 @@
 8. A reader's token changes nothing.
 9. However fast an agent retries, a kiosk that has no valid credential and keeps failing ends up
    with one attempt an hour at most.
-10. While an area or an airline has a stuck kiosk, no routine start takes it below its full minimum.
-11. Only an operator can start a kiosk that's in use outside its turn.
-12. If an early renewal fails and the old credential still works, the kiosk is back on that
+10. Only an operator can start a kiosk that's in use outside its turn.
+11. If a renewal fails, early or not, and the old credential still works, the kiosk is back on that
     credential, with the same dates.
-13. Of the nights that it may choose from, a new quiet turn takes one on which the fewest of the
+12. Of the nights that it may choose from, a new quiet turn takes one on which the fewest of the
     area renew.
-14. No start, new or repeated, is answered with 201 once its renewal is due back.
+13. No start, new or repeated, is answered with 201 once its renewal is due back.
 
 ## Other rules
 **The airport**
@@ -87,7 +78,8 @@
 - A turn before the lead is a free quiet one if there is one, chosen as any other, except that a tie
   between nights goes to the latest. Otherwise it's the last safe turn.
 - A kiosk gets such a quiet turn in a night in which it has already renewed only if no later night
-  has one free, and not if it has renewed twice in that night.
+  has one free, and not if it has renewed twice in that night. So a maximum of 1 day may renew a
+  kiosk about three times in a night.
 - A turn stays where it is unless it's missed, becomes unsafe, can become wholly quiet, is wholly
   outside and can become partly quiet, is brought forward by a lower maximum, or is needed by a
   kiosk that expires no later. So an agent should read the plan again before each turn.

@@ -98,8 +98,8 @@ the plan gives, or that they're spread over several nights.
 - (1) When a kiosk that's in use starts switching, even early, its area and airlines have the
   minimum in force without it, at every moment until it's due back. That goes by the airport as it
   is at the start, so a withdrawal, a removal or an edit meanwhile can still leave them short. It
-  doesn't cover the time after `due_by`.
-- (10) If that area or airline has a stuck kiosk at the start, the same holds of its full minimum.
+  doesn't cover the time after `due_by`. If that area or airline has a stuck kiosk at the start, the
+  same holds of its full minimum.
 - (2) A credential is within the maximum when it's first entered or issued, and its serial never has
   any other dates, even after a removal or a renewal.
 - (3) Withdrawing a kiosk puts its credential, and any that it's switching to, on record as
@@ -111,9 +111,9 @@ the plan gives, or that they're spread over several nights.
   dates that an operator enters, or kiosks that become neighbors later.
 - (9) While a kiosk is waiting, only an operator can start it, and nothing else that's done to it
   changes the wait, short of removing it.
-- (11) Unless the caller is an operator, a kiosk that's in use starts switching only while its turn
+- (10) Unless the caller is an operator, a kiosk that's in use starts switching only while its turn
   in the saved plan is open.
-- (12) For as long as a kiosk is switching, it keeps the credential that it had before, with the
+- (11) For as long as a kiosk is switching, it keeps the credential that it had before, with the
   same dates, to go back to.
 
 Most of (2) and (3) is proved from a new server on. Data from an earlier release meets what those
@@ -125,7 +125,7 @@ proofs suppose, but has no record of the serials that were removed or replaced b
   start, unless it's withdrawn, out of order or already switching, or an agent asks during its wait.
   A new lifetime is between half the maximum and all of it.
 - A report changes a kiosk only if it names the renewal that's under way. Success installs that
-  renewal's credential. (12) Failure goes back to the old one, with the same dates, if the report
+  renewal's credential. (11) Failure goes back to the old one, with the same dates, if the report
   says that it still works, and otherwise leaves none.
 - (9) From the third failure on, one that leaves no valid credential sets a wait, which doubles from
   a minute and is an hour from the ninth on. `retry_at` is never over an hour away.
@@ -149,12 +149,12 @@ many kiosks, areas and airlines there are, and that a newly made serial has neve
 - (6) That acknowledged changes survive crashes and power cuts.
 - That each route passes on what it was sent, and shows the answer. Generated requests are compared
   with a plain record, in src/server_model.tests.
-- (14) That no start gets 201 once its renewal is due back, nor a retried one once it has ended.
+- (13) That no start gets 201 once its renewal is due back, nor a retried one once it has ended.
   Rule 1 depends on that.
 - (9) That the waits hold a failing kiosk to one attempt an hour, through edits and power cuts.
 - (7) That the turns in a plan keep the minimums in force, and follow a pause as it begins and ends.
-  One that didn't keep them couldn't be started, by rules 1 and 10.
-- (13) That a new quiet turn takes a night on which the fewest of the area renew, counting those
+  One that didn't keep them couldn't be started, by rule 1.
+- (12) That a new quiet turn takes a night on which the fewest of the area renew, counting those
   that already have, also before the lead. Generated areas are compared with a plain count, in
   src/spreading_model.tests.
 - That a kiosk that's renewed early gives up its turn, and that any turn it makes unsafe is moved.

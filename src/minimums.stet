@@ -43,8 +43,8 @@ fn others_in_use(airport: Airport, id: Str, group: Group, at: Moment) -> Int {
   })
 }
 
-// Rules 1 and 10, in the spec's terms, for a renewal that starts `now`: at this moment, the kiosk's
-// area and each of its airlines have enough in use without it.
+// Rule 1, in the spec's terms, for a renewal that starts `now`: at this moment, the kiosk's area
+// and each of its airlines have enough in use without it.
 pub spec fn can_do_without(
   airport: Airport,
   id: Str,

@@ -159,7 +159,7 @@ fn has_enough(
   })
 }
 
-// Rules 1 and 10, of the stored rows.
+// Rule 1, of the stored rows.
 pub spec fn State.stays_covered(self, kiosk: Kiosk, now: Moment, end: Moment) -> Bool {
   every at: Moment {
     if now <= at <= end { @is_covered(kiosk, now, at) }
