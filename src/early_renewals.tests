@@ -1,11 +1,10 @@
 // Early renewals, through the real server. All dates are in 2027, and times are in UTC.
-import json
 import tasks
 import server/scenarios { Reply, anonymous, day, stored_rows, wait }
 import ./main { add_reader, agent, operator, with_server }
 import ./scenes {
-  begin, is_valid, june, moment_at, move_to, put, refusal, renew_early, report_failure,
-  report_success, restart, status_of, turn_of, wait_for_next_turn,
+  add_april_kiosks, edit_kiosk, begin, is_valid, june, moment_at, move_to, put, refusal,
+  renew_early, report_failure, report_success, restart, status_of, turn_of, wait_for_next_turn,
 }
 
 with scenarios
@@ -15,19 +14,10 @@ fn with_north(a_expires_at: Moment = june(21, "12:00"), scene: fn()) {
   with_server(() => {
     move_to(june(1, "12:00"))
     put("/areas/north", `{"minimum":1,"quiet_hours":[{"from":"01:00","to":"04:00"}]}`)
-    add_kiosk("a", a_expires_at)
-    for id in ["b", "c"] { add_kiosk(id, june(21, "12:00")) }
+    add_april_kiosks(["a"], a_expires_at)
+    add_april_kiosks(["b", "c"])
     scene()
   })
-}
-
-fn add_kiosk(id: Str, expires_at: Moment) {
-  credential = json.object()
-    .put("serial", "first-{id}")
-    .put("issued_at", "2027-04-02T12:00:00Z")
-    .put("expires_at", expires_at)
-  kiosk = json.object().put("id", id).put("area", "north").put("airlines", List<Text>())
-  expect operator().post("/kiosks", kiosk.object("credential", credential).finish()).status() == 201
 }
 
 fn has_quiet_turn(id: Str, from: Moment, until: Moment) -> Bool {
@@ -116,7 +106,7 @@ test "only an operator may renew early, and only a kiosk that exists" {
 test "a kiosk that's withdrawn or out of order isn't renewed early" {
   with_north(() => {
     expect operator().post("/kiosks/a/withdraw", "").status() == 200
-    put("/kiosks/b", `{"area":"north","airlines":[],"out_of_order":true}`)
+    edit_kiosk("b", out_of_order: true)
     expect refusal(renew_early("a")) == "withdrawn"
     expect refusal(renew_early("b")) == "out_of_order"
     expect operator().post("/kiosks/a/reinstate", "").status() == 200
@@ -150,7 +140,7 @@ test "a kiosk that expires too soon for a turn can be renewed early" {
 test "an early renewal that would leave an area or an airline short is refused" {
   with_north(() => {
     put("/airlines/SK", `{"minimum":1}`)
-    put("/kiosks/a", `{"area":"north","airlines":["SK"],"out_of_order":false}`)
+    edit_kiosk("a", airlines: ["SK"])
     expect refusal(renew_early("a")) == "airline_minimum"
     put("/airlines/SK", `{"minimum":0}`)
     for id in ["a", "b"] { expect renew_early(id).status() == 201 }

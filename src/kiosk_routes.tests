@@ -1,8 +1,8 @@
 import server/scenarios { day, power_loss, start, wait }
 import ./main { agent, operator, with_server }
 import ./scenes {
-  add_kiosk, add_kiosk_holding, begin, is_valid, moment_at, report_failure, report_success,
-  set_minimums, status_of, wait_for_next_turn,
+  add_kiosk, post_kiosk, begin, first_credential, is_valid, moment_at, report_failure,
+  report_success, set_minimums, status_of, wait_for_next_turn,
 }
 
 with scenarios
@@ -10,7 +10,7 @@ with scenarios
 test "a kiosk is in use until its credential expires" {
   with_server(() => {
     set_minimums(area: 0, airline: 0)
-    expect add_kiosk("k1", Clock.now() + day).status() == 201
+    add_kiosk("k1", Clock.now() + day)
     wait(day - 1m)
     expect status_of("k1") == "in_use"
     wait(1m)
@@ -23,7 +23,7 @@ test "a kiosk is in use until its credential expires" {
 test "a kiosk that doesn't fit the airport or the policy is refused" {
   with_server(() => {
     set_minimums(area: 0, airline: 0)
-    _ = add_kiosk("k1", Clock.now() + day)
+    add_kiosk("k1", Clock.now() + day)
 
     // These dates are exactly 90 days apart.
     dates = `"issued_at":"2027-01-01T00:00:00Z","expires_at":"2027-04-01T00:00:00Z"`
@@ -48,7 +48,7 @@ test "a kiosk that doesn't fit the airport or the policy is refused" {
 test "editing a kiosk leaves its credential alone" {
   with_server(() => {
     set_minimums(area: 0, airline: 0)
-    credential = add_kiosk("k1", Clock.now() + day).json_at("credential")
+    credential = post_kiosk("k1", first_credential("k1", Clock.now() + day)).json_at("credential")
     edited = operator().put("/kiosks/k1", `{"area":"north","airlines":[],"out_of_order":true}`)
     expect edited.text_at("status") == "out_of_order"
     expect edited.json_at("credential") == credential
@@ -58,7 +58,7 @@ test "editing a kiosk leaves its credential alone" {
 test "an area or an airline can't be removed while it has kiosks" {
   with_server(() => {
     set_minimums(area: 0, airline: 0)
-    _ = add_kiosk("k1", Clock.now() + day)
+    add_kiosk("k1", Clock.now() + day)
     path = each("/areas/north", "/airlines/SK")
     expect operator().delete(path).text_at("error") == "has_kiosks"
     _ = operator().delete("/kiosks/k1")
@@ -71,23 +71,23 @@ test "a removed kiosk's serial can be entered again only with the dates that it 
   with_server(() => {
     set_minimums(area: 0, airline: 0)
     now = Clock.now() - 1500us  // The record has to keep a fraction of a second too.
-    (issued_at, expires_at) = (now - day * 70, now + day * 20)
-    expect add_kiosk_holding("k1", "s", issued_at, expires_at).status() == 201
+    first = Credential { serial: "s", issued_at: now - day * 70, expires_at: now + day * 20 }
+    expect post_kiosk("k1", first).status() == 201
     expect operator().delete("/kiosks/k1").status() == 204
     power_loss()
     start([])
 
     id = each("k1", "k2")
-    for (from, until) in [
-      (now - day, now + day * 89),
-      (issued_at + 1s, expires_at),
-      (issued_at, expires_at - 1s),
+    for redated in [
+      Credential { ..first, issued_at: now - day, expires_at: now + day * 89 },
+      Credential { ..first, issued_at: first.issued_at + 1s },
+      Credential { ..first, expires_at: first.expires_at - 1s },
     ] {
-      expect add_kiosk_holding(id, "s", from, until).text_at("error") == "dates_changed"
+      expect post_kiosk(id, redated).text_at("error") == "dates_changed"
       expect not is_valid("s")
     }
 
-    expect add_kiosk_holding(id, "s", issued_at, expires_at).status() == 201
+    expect post_kiosk(id, first).status() == 201
     expect is_valid("s")
     wait(day * 20)
     expect not is_valid("s")
@@ -99,7 +99,7 @@ type Loss = replaced | broken | never_installed
 test "a serial that a renewal left behind can't come back with later dates" {
   with_server(() => {
     set_minimums(area: 0, airline: 0)
-    _ = add_kiosk("k1", Clock.now() + day)
+    add_kiosk("k1", Clock.now() + day)
     started = begin(wait_for_next_turn())
     loss = each(Loss.all)
     _ = match loss {
@@ -112,7 +112,7 @@ test "a serial that a renewal left behind can't come back with later dates" {
     lost = if loss is :never_installed { "renewal.credential" } else { "credential" }
     serial = started.text_at("{lost}.serial")
     later = moment_at(started, "{lost}.expires_at") + 1m
-    expect add_kiosk_holding("k2", serial, later - day * 90, later).text_at("error")
-      == "dates_changed"
+    redated = Credential { serial, issued_at: later - day * 90, expires_at: later }
+    expect post_kiosk("k2", redated).text_at("error") == "dates_changed"
   })
 }

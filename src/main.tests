@@ -4,7 +4,9 @@ import server/request_search
 import server/scenarios {
   TestClient, anonymous, as_user, day, kill, served_routes, start, stored_rows,
 }
-import ./scenes { add_kiosk, begin, renew_early, report_failure, report_success, set_minimums }
+import ./scenes {
+  add_kiosk, begin, edit_kiosk, renew_early, report_failure, report_success, set_minimums,
+}
 
 with scenarios
 
@@ -55,7 +57,7 @@ test "a stranger can use no route, and an agent can only read and renew" {
 test "a reader sees all that an agent does, and changes nothing" {
   with_server(() => {
     set_minimums(area: 0, airline: 0)
-    for id in ["k0", "k1"] { _ = add_kiosk(id, Clock.now() - day) }
+    for id in ["k0", "k1"] { add_kiosk(id, Clock.now() - day) }
     serial = begin("k0").text_at("renewal.credential.serial")
     expect signed_in("gate").get("/plan").status() == 401
     reader = add_reader("gate")
@@ -82,7 +84,7 @@ test "a reader sees all that an agent does, and changes nothing" {
 test "a token that's listed as a reader's can only read, wherever else it's listed" {
   with_server(() => {
     set_minimums(area: 0, airline: 0)
-    _ = add_kiosk("k0", Clock.now() - day)
+    add_kiosk("k0", Clock.now() - day)
     name = each("olga", "bot")
     keyed = signed_in(name).with_header("idempotency-key", "once")
     expect keyed.post("/kiosks/k0/renewals", "").status() == 201
@@ -101,8 +103,8 @@ fn set_up_airport(name: Str) -> Customer {
     "/airlines/SK",
     `{"minimum":1,"quiet_hours":[{"from":"22:00","to":"06:00"}],"quiet_minimum":0}`,
   )
-  for id in ["{name}-1", "{name}-2"] { _ = add_kiosk(id, Clock.now() + day) }
-  _ = operator().put("/kiosks/{name}-2", `{"area":"south","airlines":["SK"],"out_of_order":false}`)
+  for id in ["{name}-1", "{name}-2"] { add_kiosk(id, Clock.now() + day) }
+  edit_kiosk("{name}-2", "south", ["SK"])
   for action in ["withdraw", "reinstate"] { _ = operator().post("/kiosks/{name}-1/{action}", "") }
   _ = report_failure(begin("{name}-1"), old_credential_works: false)
   _ = report_success(begin("{name}-1"))

@@ -7,7 +7,8 @@ import ./airport { Policy, default_policy }
 import ./main { agent, operator, with_server }
 import ./quiet_hours { window }
 import ./scenes {
-  add_bare_kiosk, begin, june, moment_at, report_failure, report_success, wait_for_next_turn,
+  add_april_kiosks, add_bare_kiosk, begin, june, moment_at, report_failure, report_success,
+  wait_for_next_turn,
 }
 
 with scenarios
@@ -24,15 +25,6 @@ fn put_policy(policy: Policy) {
   expect operator().put("/policy", json.encode(policy)).status() == 200
 }
 
-fn add_kiosk(id: Str, area: Str, airlines: [Text], expires_at: Moment) {
-  credential = json.object()
-    .put("serial", "first-{id}")
-    .put("issued_at", june(1, "12:00") - day * 60)
-    .put("expires_at", expires_at)
-  kiosk = json.object().put("id", id).put("area", area).put("airlines", airlines)
-  expect operator().post("/kiosks", kiosk.object("credential", credential).finish()).status() == 201
-}
-
 // It's noon on 1 June. North needs three kiosks, and one from 01:00 to 04:00.
 fn with_north(scene: fn()) {
   with_server(() => {
@@ -42,9 +34,7 @@ fn with_north(scene: fn()) {
   })
 }
 
-fn add_three(airlines: [Text] = []) {
-  for id in ["a", "b", "c"] { add_kiosk(id, "north", airlines, june(21, "12:00")) }
-}
+fn add_three(airlines: [Text] = []) { add_april_kiosks(["a", "b", "c"], airlines: airlines) }
 
 data Shown { from: Moment, until: Moment, in_quiet_hours: Bool }
 
@@ -104,8 +94,8 @@ test "the turns go if the quiet minimum is removed, or is no lower" {
 
 test "a shortfall begins when the quiet hours end" {
   with_north(() => {
-    add_kiosk("a", "north", [], june(21, "02:00"))
-    for id in ["b", "c"] { add_kiosk(id, "north", [], june(25, "12:00")) }
+    add_april_kiosks(["a"], june(21, "02:00"))
+    add_april_kiosks(["b", "c"], june(25, "12:00"))
     expect moment_at(forecast(), "areas.0.short_if_renewals_stop_at") == june(21, "04:00")
     expect operator().post("/kiosks/c/withdraw", "").status() == 200
     expect forecast().is_time_near("areas.0.short_at", 0s)
@@ -247,7 +237,7 @@ test "a failure that keeps the old credential causes no pause" {
 test "a kiosk that's overdue pauses its own area, until it reports" {
   with_north(() => {
     put_needs("/areas/south", 3, "01:00", "04:00", 1)
-    for id in ["x", "y", "z"] { add_kiosk(id, "south", [], june(21, "12:00") + day * 10) }
+    add_april_kiosks(["x", "y", "z"], june(21, "12:00") + day * 10, area: "south")
     started = begin_first_turn()
     planned = turns()
     due_by = moment_at(started, "renewal.due_by")
@@ -272,7 +262,7 @@ test "a kiosk's first renewal pauses its airline once it's overdue, even if no p
     put_needs("/areas/north", 0, "01:00", "04:00", none)
     put_needs("/airlines/SK", 3, "01:00", "04:00", 1)
     add_three(["SK"])
-    for id in ["e", "d"] { _ = add_bare_kiosk(id) }
+    for id in ["e", "d"] { add_bare_kiosk(id) }
     for id in ["e", "d"] { expect begin(id).status() == 201 }
     expect paused_by("airlines.0") == "[]" and turns().size == 3
     if is_disk_full { set_disk_fault(:full) }
@@ -287,7 +277,7 @@ test "a kiosk's first renewal pauses its airline once it's overdue, even if no p
 test "when every kiosk asks at once at night, only as many as can be spared go out of use" {
   with_north(() => {
     put_needs("/areas/north", 4, "01:00", "01:20", 2)
-    for number in 0..4 { add_kiosk("k{number}", "north", [], june(2, "12:00")) }
+    add_april_kiosks(["k0", "k1", "k2", "k3"], june(2, "12:00"))
     _ = wait_for_next_turn()
     statuses = simulate(only: [], () => tasks.map_index(4, number => begin("k{number}").status()))
     expect statuses.sorted() == [201, 201, 409, 409]

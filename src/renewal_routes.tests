@@ -11,7 +11,7 @@ with scenarios
 test "a renewal survives a crash, and ends with the credential that it was given" {
   with_server(() => {
     set_minimums(area: 0, airline: 0)
-    _ = add_kiosk("k1", Clock.now() - day)
+    add_kiosk("k1", Clock.now() - day)
     started = begin("k1")
     kill()
     scenarios.start([])
@@ -26,7 +26,7 @@ test "a renewal survives a crash, and ends with the credential that it was given
 test "a failed renewal is counted, and its serial is no use afterward" {
   with_server(() => {
     set_minimums(area: 0, airline: 0)
-    _ = add_kiosk("k1", Clock.now() - day)
+    add_kiosk("k1", Clock.now() - day)
     started = begin("k1")
     expect report_failure(started, old_credential_works: false).int_at("failed_renewals") == 1
     expect status_of("k1") == "no_credential"
@@ -38,7 +38,7 @@ test "a failed renewal is counted, and its serial is no use afterward" {
 test "when two agents start the same kiosk, only one gets it" {
   with_server(() => {
     set_minimums(area: 0, airline: 0)
-    _ = add_kiosk("k1", Clock.now() - day)
+    add_kiosk("k1", Clock.now() - day)
     statuses = simulate(only: [], () => tasks.map_index(2, _ => begin("k1").status()))
     expect statuses.sorted() == [201, 409]
   })
@@ -47,7 +47,7 @@ test "when two agents start the same kiosk, only one gets it" {
 test "whatever fails, a retry gets the renewal that was saved" {
   with_server(() => {
     set_minimums(area: 0, airline: 0)
-    _ = add_kiosk("k1", Clock.now() - day)
+    add_kiosk("k1", Clock.now() - day)
     keyed = agent().with_header("idempotency-key", "once")
     first = simulate(() => keyed.post("/kiosks/k1/renewals", ""))
     retry = keyed.post("/kiosks/k1/renewals", "")
@@ -131,7 +131,7 @@ test "a new start gets no 201 if it's due back by the time that it's saved" {
 test "a report that names any other serial is refused, and changes nothing" {
   with_server(() => {
     set_minimums(area: 0, airline: 0)
-    for id in ["k1", "k2"] { _ = add_kiosk(id, Clock.now() - day) }
+    for id in ["k1", "k2"] { add_kiosk(id, Clock.now() - day) }
     started = begin("k1")
     others = begin("k2").text_at("renewal.credential.serial")
     for serial in [others, "first-k1", "never-issued"] {

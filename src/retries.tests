@@ -2,8 +2,8 @@ import tasks
 import server/scenarios { Reply, day, move_clock, power_loss, start, stored_rows, wait }
 import ./main { agent, operator, with_server }
 import ./scenes {
-  add_bare_kiosk, add_kiosk, begin, moment_at, report_failure, report_success, set_minimums,
-  wait_for_next_turn,
+  add_bare_kiosk, add_kiosk, begin, edit_kiosk, moment_at, report_failure, report_success,
+  set_minimums, wait_for_next_turn,
 }
 
 with scenarios
@@ -11,7 +11,7 @@ with scenarios
 // Kiosk k has no credential. Returns the reply to the third report.
 fn fail_three_times() -> Reply {
   set_minimums(area: 0, airline: 0)
-  _ = add_bare_kiosk("k")
+  add_bare_kiosk("k")
   for _ in 0..2 {
     expect report_failure(begin("k"), old_credential_works: false).json_at("retry_at") == "null"
   }
@@ -91,7 +91,7 @@ test "a kiosk that's waiting can be withdrawn or marked out of order, which then
 test "failures that leave the old credential working count, but bring no wait" {
   with_server(() => {
     set_minimums(area: 0, airline: 0)
-    _ = add_kiosk("k", Clock.now() + day)
+    add_kiosk("k", Clock.now() + day)
     for _ in 0..4 {
       failed = report_failure(begin(wait_for_next_turn()), old_credential_works: true)
       expect failed.json_at("retry_at") == "null"
@@ -104,7 +104,7 @@ test "failures that leave the old credential working count, but bring no wait" {
 test "agents that retry at the same time get three attempts between them" {
   with_server(() => {
     set_minimums(area: 0, airline: 0)
-    _ = add_bare_kiosk("k")
+    add_bare_kiosk("k")
     attempts = simulate(only: [], () => tasks.map_index(3, _ => {
       List.filled_by(4, _ => try_and_fail(old_credential_works: false)).count(it => it)
     }))
@@ -144,10 +144,10 @@ type Tries = List<Try> where it.size <= 10
 
 fn Cause.happen(self) {
   match self {
-    :never_had_one => { _ = add_bare_kiosk("k") }
-    :expired => { _ = add_kiosk("k", Clock.now() - day) }
+    :never_had_one => add_bare_kiosk("k")
+    :expired => add_kiosk("k", Clock.now() - day)
     :broke_in_its_turn => {
-      _ = add_kiosk("k", Clock.now() + 1h)
+      add_kiosk("k", Clock.now() + 1h)
       _ = report_failure(begin(wait_for_next_turn()), old_credential_works: false)
     }
   }
@@ -160,10 +160,7 @@ fn Meanwhile.happen(self) {
       power_loss()
       start([])
     }
-    :repaired => for is_out in [true, false] {
-      body = "\{\"area\":\"north\",\"airlines\":[],\"out_of_order\":{is_out}}"
-      expect operator().put("/kiosks/k", body).status() == 200
-    }
+    :repaired => for is_out in [true, false] { edit_kiosk("k", out_of_order: is_out) }
     :reinstated => for action in ["withdraw", "reinstate"] {
       expect operator().post("/kiosks/k/{action}", "").status() == 200
     }

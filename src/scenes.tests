@@ -1,7 +1,9 @@
-// Steps that the scenes share. They use one area, north, and one airline, SK.
+// Steps that the scenes share. Unless they're told otherwise, they use the area north and the
+// airline SK.
 import json
 import time
 import server/scenarios { Reply, day, kill, move_clock, start, wait }
+import ./kiosks { Credential }
 import ./main { agent, operator }
 
 pub fn set_minimums(area: Int, airline: Int) {
@@ -10,26 +12,56 @@ pub fn set_minimums(area: Int, airline: Int) {
     == 200
 }
 
-pub fn add_kiosk(id: Str, expires_at: Moment) -> Reply {
-  add_kiosk_holding(id, "first-{id}", expires_at - day * 90, expires_at)
+// Returns the reply, for a scene that may be refused.
+pub fn post_kiosk(
+  id: Str,
+  credential: Credential?,
+  area: Str = "north",
+  airlines: [Text] = ["SK"],
+) -> Reply {
+  kiosk = json.object().put("id", id).put("area", area).put("airlines", airlines)
+  sent = if credential is some(held) { kiosk.put("credential", held) } else { kiosk }
+  operator().post("/kiosks", sent.finish())
 }
 
-pub fn add_kiosk_holding(id: Str, serial: Str, issued_at: Moment, expires_at: Moment) -> Reply {
-  credential =
-    json.object().put("serial", serial).put("issued_at", issued_at).put("expires_at", expires_at)
-  kiosk = json.object().put("id", id).put("area", "north").put("airlines", ["SK"])
-  operator().post("/kiosks", kiosk.object("credential", credential).finish())
+// Unless `issued_at` is given, its lifetime is 90 days.
+pub fn first_credential(id: Str, expires_at: Moment, issued_at: Moment? = none) -> Credential {
+  Credential { serial: "first-{id}", issued_at: issued_at else (expires_at - day * 90), expires_at }
+}
+
+pub fn add_kiosk(
+  id: Str,
+  expires_at: Moment,
+  issued_at: Moment? = none,
+  area: Str = "north",
+  airlines: [Text] = ["SK"],
+) {
+  expect post_kiosk(id, first_credential(id, expires_at, issued_at), area, airlines).status() == 201
 }
 
 // It has no credential.
-pub fn add_bare_kiosk(id: Str) -> Reply {
-  kiosk = json.object().put("id", id).put("area", "north").put("airlines", ["SK"])
-  operator().post("/kiosks", kiosk.finish())
-}
+pub fn add_bare_kiosk(id: Str) { expect post_kiosk(id, none).status() == 201 }
 
 // Adds k0, k1 and so on, which all expire together.
 pub fn add_kiosks(count: Int, expires_at: Moment) {
-  for number in 0..count { expect add_kiosk("k{number}", expires_at).status() == 201 }
+  for number in 0..count { add_kiosk("k{number}", expires_at) }
+}
+
+// For the scenes that are set in June. These kiosks' credentials were issued at noon on 2 April.
+pub fn add_april_kiosks(
+  ids: [Text],
+  expires_at: Moment = june(21, "12:00"),
+  area: Str = "north",
+  airlines: [Text] = [],
+) {
+  for id in ids {
+    add_kiosk(id, expires_at, june(1, "12:00") - day * 60, area, airlines)
+  }
+}
+
+pub fn edit_kiosk(id: Str, area: Str = "north", airlines: [Text] = [], out_of_order: Bool = false) {
+  kiosk = json.object().put("area", area).put("airlines", airlines)
+  put("/kiosks/{id}", kiosk.put("out_of_order", out_of_order).finish())
 }
 
 pub fn june(date: Int, clock: Str) -> Moment {

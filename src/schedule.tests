@@ -4,8 +4,8 @@ import server/scenarios { day, kill, main_host, move_clock, start, wait }
 import ./airport { Policy, SwitchMinutes, default_policy }
 import ./main { agent, operator, with_server }
 import ./scenes {
-  add_kiosk, add_kiosks, begin, is_valid, moment_at, report_failure, report_success, set_minimums,
-  wait_for_next_turn,
+  add_kiosk, add_kiosks, begin, edit_kiosk, is_valid, moment_at, report_failure, report_success,
+  set_minimums, wait_for_next_turn,
 }
 
 with scenarios
@@ -142,12 +142,12 @@ test "a turn that's wholly outside soon moves to one that another kiosk has left
     _ = operator().put("/policy", `{"max_lifetime_days":90,"switch_minutes":45,"time_zone":"UTC"}`)
     set_minimums(area: 0, airline: 1)
     _ = operator().put("/areas/south", `{"minimum":0}`)
-    _ = add_kiosk("sooner", Clock.now() + day)
-    _ = operator().put("/kiosks/sooner", `{"area":"south","airlines":["SK"],"out_of_order":false}`)
-    _ = add_kiosk("later", Clock.now() + day * 2)
+    add_kiosk("sooner", Clock.now() + day)
+    edit_kiosk("sooner", "south", ["SK"])
+    add_kiosk("later", Clock.now() + day * 2)
     night = `{"minimum":0,"quiet_hours":[{"from":"02:00","to":"03:00"}]}`
     _ = operator().put("/areas/north", night)
-    _ = operator().put("/kiosks/sooner", `{"area":"north","airlines":["SK"],"out_of_order":false}`)
+    edit_kiosk("sooner", "north", ["SK"])
     before = agent().get("/plan")
     expect before.text_at("turns.1.kiosk") == "later"
 

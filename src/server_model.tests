@@ -3,8 +3,9 @@
 // each route passes on what it was sent, and saves and shows the answer.
 import json
 import server/scenarios { Reply, day, move_clock, power_loss, start, wait }
+import ./kiosks { Credential }
 import ./main { agent, operator, with_server }
-import ./scenes { add_kiosk_holding, is_valid, moment_at, set_minimums }
+import ./scenes { post_kiosk, is_valid, moment_at, set_minimums }
 
 with scenarios
 
@@ -68,7 +69,8 @@ fn Model.retry_at(self, id: Str, now: Moment) -> Moment? {
 fn Model.enter(edit self, id: Str, serial: Str, life: Life) {
   is_allowed =
     not @is_held(serial) and not @withdrawn.has(serial) and (@lives.get(serial) else life) == life
-  reply = add_kiosk_holding(id, serial, life.issued_at, life.expires_at)
+  reply =
+    post_kiosk(id, Credential { serial, issued_at: life.issued_at, expires_at: life.expires_at })
   expect reply.status() == if is_allowed { 201 } else { 409 }
   if is_allowed {
     @kiosks[id] = Entered { held: serial }

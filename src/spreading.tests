@@ -6,8 +6,8 @@ import ./airport { LifetimeDays, Policy, default_policy }
 import ./main { agent, operator, with_server }
 import ./quiet_hours { window }
 import ./scenes {
-  begin, june, moment_at, move_to, put, renew_early, report_failure, report_success, restart,
-  turn_of, wait_for_next_turn,
+  add_april_kiosks, add_kiosk, begin, june, moment_at, move_to, put, renew_early, report_failure,
+  report_success, restart, turn_of, wait_for_next_turn,
 }
 
 with scenarios
@@ -17,15 +17,6 @@ const six: List<Text> = ["a", "b", "c", "d", "e", "f"]
 fn put_north(minimum: Int, quiet_minimum: Int? = none) {
   needs = json.object().put("minimum", minimum).put("quiet_minimum", quiet_minimum)
   put("/areas/north", needs.put("quiet_hours", [window("01:00", "04:00")]).finish())
-}
-
-fn add_kiosk(id: Str, issued_at: Moment, lifetime: Duration) {
-  credential = json.object()
-    .put("serial", "first-{id}")
-    .put("issued_at", issued_at)
-    .put("expires_at", issued_at + lifetime)
-  kiosk = json.object().put("id", id).put("area", "north").put("airlines", List<Text>())
-  expect operator().post("/kiosks", kiosk.object("credential", credential).finish()).status() == 201
 }
 
 // When each of these kiosks' turns begins.
@@ -48,7 +39,10 @@ test "kiosks that were installed ten minutes apart get a night each" {
   with_server(() => {
     move_to(june(1, "18:00"))
     if each(true, false) { put_north(2) } else { put("/areas/north", `{"minimum":2}`) }
-    for number, id in six { add_kiosk(id, june(1, "13:00") + 10m * number, day * 90) }
+    for number, id in six {
+      add_kiosk(id, june(1, "13:00") + 10m * number + day * 90, airlines: [])
+    }
+
     expect nights(six) == List.filled_by(6, number => august_8 + number)
     planned = quiet_turns(six)
     restart()
@@ -61,7 +55,10 @@ test "a bank of 24 that was installed in a day has two turns on each of twelve n
     move_to(june(1, "18:00"))
     put_north(16)
     ids = List.filled_by(24, number => "k{number}")
-    for number, id in ids { add_kiosk(id, june(1, "09:00") + 20m * number, day * 90) }
+    for number, id in ids {
+      add_kiosk(id, june(1, "09:00") + 20m * number + day * 90, airlines: [])
+    }
+
     expect nights(ids) == List.filled_by(24, number => august_8 + number / 2)
   })
 }
@@ -73,7 +70,7 @@ fn with_six(minimum: Int, quiet_minimum: Int?, scene: fn()) {
   with_server(() => {
     move_to(june(1, "12:00"))
     put_north(minimum, quiet_minimum)
-    for id in six { add_kiosk(id, june(1, "12:00") - day * 60, day * 80) }
+    add_april_kiosks(six)
     expect quiet_turns(six) == List.filled_by(6, number => june(2 + number, "01:00"))
     scene()
   })
@@ -139,7 +136,10 @@ test "a kiosk counts once toward its night, whatever has become of its renewal" 
     }
 
     // The first half of their leads has the nights of 2 to 8 June, and only the last is empty.
-    for id in ["g", "h"] { add_kiosk(id, june(1, "12:00"), day * 14) }
+    for id in ["g", "h"] {
+      add_kiosk(id, june(15, "12:00"), issued_at: june(1, "12:00"), airlines: [])
+    }
+
     expect quiet_turns(["g", "h"]).map(day_of) == [8, 2]
   })
 }
@@ -148,7 +148,7 @@ test "entering a credential that was issued tonight isn't a renewal" {
   with_server(() => {
     move_to(june(2, "01:05"))
     put_north(0)
-    add_kiosk("a", june(2, "01:00"), day * 10)
+    add_kiosk("a", june(12, "01:00"), issued_at: june(2, "01:00"), airlines: [])
     expect quiet_turns(["a"]) == [june(2, "01:10")]
   })
 }
@@ -162,7 +162,10 @@ fn with_short_lifetimes(days: LifetimeDays, scene: fn()) {
     move_to(june(1, "23:00"))
     put("/policy", json.encode(Policy { ..default_policy, max_lifetime_days: days }))
     put_north(6, quiet_minimum: 1)
-    for id in six { add_kiosk(id, june(1, "23:00"), day * days) }
+    for id in six {
+      add_kiosk(id, june(1 + days, "23:00"), issued_at: june(1, "23:00"), airlines: [])
+    }
+
     scene()
   })
 }

@@ -2,8 +2,8 @@ import tasks
 import server/scenarios { Reply, day, main_host, power_loss, set_disk_fault, start, wait }
 import ./main { agent, operator, with_server }
 import ./scenes {
-  add_kiosk, add_kiosks, begin, is_valid, report_failure, report_success, set_minimums, status_of,
-  wait_for_next_turn,
+  add_kiosk, add_kiosks, begin, first_credential, is_valid, post_kiosk, report_failure,
+  report_success, set_minimums, status_of, wait_for_next_turn,
 }
 
 with scenarios
@@ -72,7 +72,7 @@ test "a withdrawal gets through when the disk is too full for a renewal" {
   with_server(() => {
     set_minimums(area: 0, airline: 0)
     add_kiosks(1, Clock.now() + day)
-    _ = add_kiosk("expired", Clock.now() - day)
+    add_kiosk("expired", Clock.now() - day)
 
     // Unlike `set_disk_fault(:full)`, which fails every write, this lets the store use its reserve.
     main_host().edit_disk(disk => { disk.free_bytes = 0 })
@@ -110,7 +110,8 @@ test "a withdrawn credential can't be entered again" {
     add_kiosks(1, Clock.now() + day)
     _ = withdraw_k0()
     _ = operator().delete("/kiosks/k0")
-    expect add_kiosk("k0", Clock.now() + day).text_at("error") == "serial_withdrawn"
+    again = first_credential("k0", Clock.now() + day)
+    expect post_kiosk("k0", again).text_at("error") == "serial_withdrawn"
   })
 }
 
