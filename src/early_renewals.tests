@@ -3,8 +3,9 @@ import tasks
 import server/scenarios { Reply, anonymous, day, stored_rows, wait }
 import ./main { add_reader, agent, operator, with_server }
 import ./scenes {
-  add_april_kiosks, edit_kiosk, begin, is_valid, june, moment_at, move_to, put, refusal,
-  renew_early, report_failure, report_success, restart, status_of, turn_of, wait_for_next_turn,
+  add_april_kiosks, begin, edit_kiosk, is_valid, june, moment_at, move_to, one_to_four, put_needs,
+  refusal, renew_early, report_failure, report_success, restart, status_of, turn_of,
+  wait_for_next_turn,
 }
 
 with scenarios
@@ -13,7 +14,7 @@ with scenarios
 fn with_north(a_expires_at: Moment = june(21, "12:00"), scene: fn()) {
   with_server(() => {
     move_to(june(1, "12:00"))
-    put("/areas/north", `{"minimum":1,"quiet_hours":[{"from":"01:00","to":"04:00"}]}`)
+    put_needs("/areas/north", 1, one_to_four())
     add_april_kiosks(["a"], a_expires_at)
     add_april_kiosks(["b", "c"])
     scene()
@@ -139,25 +140,24 @@ test "a kiosk that expires too soon for a turn can be renewed early" {
 
 test "an early renewal that would leave an area or an airline short is refused" {
   with_north(() => {
-    put("/airlines/SK", `{"minimum":1}`)
+    put_needs("/airlines/SK", 1)
     edit_kiosk("a", airlines: ["SK"])
     expect refusal(renew_early("a")) == "airline_minimum"
-    put("/airlines/SK", `{"minimum":0}`)
+    put_needs("/airlines/SK", 0)
     for id in ["a", "b"] { expect renew_early(id).status() == 201 }
     rows = stored_rows()
     expect refusal(renew_early("c")) == "area_minimum"
     expect stored_rows() == rows
 
     // This is how an operator goes ahead anyway.
-    put("/areas/north", `{"minimum":0}`)
+    put_needs("/areas/north", 0)
     expect renew_early("c").status() == 201
   })
 }
 
 test "an early renewal goes by the minimum in force, and by a pause" {
   with_north(() => {
-    quiet_hours = `"quiet_hours":[{"from":"01:00","to":"04:00"}]`
-    put("/areas/north", "\{\"minimum\":3,\"quiet_minimum\":1,{quiet_hours}}")
+    put_needs("/areas/north", 3, one_to_four(), quiet_minimum: 1)
     expect refusal(renew_early("a")) == "area_minimum"
     move_to(june(2, "03:55"))
     expect refusal(renew_early("a")) == "area_minimum"
@@ -173,7 +173,7 @@ test "an early renewal goes by the minimum in force, and by a pause" {
 
 test "a turn that an early renewal has made unsafe moves, and can't be started" {
   with_north(() => {
-    put("/areas/north", `{"minimum":2,"quiet_hours":[{"from":"01:00","to":"04:00"}]}`)
+    put_needs("/areas/north", 2, one_to_four())
     turn = turn_of("b") else panic("it has a turn")
     move_to(turn.from - 2m)
     expect renew_early("c").status() == 201

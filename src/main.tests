@@ -4,8 +4,11 @@ import server/request_search
 import server/scenarios {
   TestClient, anonymous, as_user, day, kill, served_routes, start, stored_rows,
 }
+import ./airport { Policy }
+import ./quiet_hours { window }
 import ./scenes {
-  add_kiosk, begin, edit_kiosk, renew_early, report_failure, report_success, set_minimums,
+  add_kiosk, begin, edit_kiosk, put_needs, put_policy, renew_early, report_failure, report_success,
+  restart, set_minimums,
 }
 
 with scenarios
@@ -34,8 +37,7 @@ test "only an operator can enter an area, and it survives a crash" {
     expect signed_in("eve").put("/areas/north", `{"minimum":2}`).status() == 401
     expect agent().put("/areas/north", `{"minimum":2}`).status() == 403
     expect operator().put("/areas/north", `{"minimum":2}`).status() == 200
-    kill()
-    start([])
+    restart()
     expect agent().get("/areas").int_at("areas.0.minimum") == 2
   })
 }
@@ -96,13 +98,9 @@ test "a token that's listed as a reader's can only read, wherever else it's list
 // Sends each kind of write once, for the search to vary.
 fn set_up_airport(name: Str) -> Customer {
   set_minimums(area: 1, airline: 1)
-  _ = operator()
-    .put("/policy", `{"max_lifetime_days":90,"switch_minutes":60,"time_zone":"Europe/Oslo"}`)
-  _ = operator().put("/areas/south", `{"minimum":0,"quiet_hours":[{"from":"23:00","to":"04:00"}]}`)
-  _ = operator().put(
-    "/airlines/SK",
-    `{"minimum":1,"quiet_hours":[{"from":"22:00","to":"06:00"}],"quiet_minimum":0}`,
-  )
+  put_policy(Policy { max_lifetime_days: 90, switch_minutes: 60, time_zone: "Europe/Oslo" })
+  put_needs("/areas/south", 0, [window("23:00", "04:00")])
+  put_needs("/airlines/SK", 1, [window("22:00", "06:00")], quiet_minimum: 0)
   for id in ["{name}-1", "{name}-2"] { add_kiosk(id, Clock.now() + day) }
   edit_kiosk("{name}-2", "south", ["SK"])
   for action in ["withdraw", "reinstate"] { _ = operator().post("/kiosks/{name}-1/{action}", "") }

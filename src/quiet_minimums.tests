@@ -1,5 +1,4 @@
 // Quiet minimums, through the real server. All dates are in 2027, and times are in UTC.
-import json
 import tasks
 import time
 import server/scenarios { Reply, day, kill, move_clock, set_disk_fault, start, wait }
@@ -7,45 +6,23 @@ import ./airport { Policy, default_policy }
 import ./main { agent, operator, with_server }
 import ./quiet_hours { window }
 import ./scenes {
-  add_april_kiosks, add_bare_kiosk, begin, june, moment_at, report_failure, report_success,
-  wait_for_next_turn,
+  add_april_kiosks, add_bare_kiosk, begin, june, moment_at, move_to, one_to_four, put_needs,
+  put_policy, refusal, report_failure, report_success, restart, turns, wait_for_next_turn,
+  wait_until,
 }
 
 with scenarios
 
-fn wait_until(at: Moment) { wait(at - Clock.now()) }
-
-fn put_needs(path: Str, minimum: Int, from: Str, to: Str, quiet_minimum: Int?) {
-  body = json.object().put("minimum", minimum).put("quiet_hours", [window(from, to)])
-  sent = if quiet_minimum is some(lower) { body.put("quiet_minimum", lower) } else { body }
-  expect operator().put(path, sent.finish()).status() == 200
-}
-
-fn put_policy(policy: Policy) {
-  expect operator().put("/policy", json.encode(policy)).status() == 200
-}
-
 // It's noon on 1 June. North needs three kiosks, and one from 01:00 to 04:00.
 fn with_north(scene: fn()) {
   with_server(() => {
-    move_clock(june(1, "12:00") - Clock.now())
-    put_needs("/areas/north", 3, "01:00", "04:00", 1)
+    move_to(june(1, "12:00"))
+    put_needs("/areas/north", 3, one_to_four(), quiet_minimum: 1)
     scene()
   })
 }
 
 fn add_three(airlines: [Text] = []) { add_april_kiosks(["a", "b", "c"], airlines: airlines) }
-
-data Shown { from: Moment, until: Moment, in_quiet_hours: Bool }
-
-fn turns() -> List<Shown> {
-  plan = agent().get("/plan")
-  List.filled_by(plan.int_at("turns.size"), number => Shown {
-    from: moment_at(plan, "turns.{number}.from"),
-    until: moment_at(plan, "turns.{number}.until"),
-    in_quiet_hours: plan.json_at("turns.{number}.in_quiet_hours") == "true",
-  })
-}
 
 // No two of them are at once.
 fn expect_turns(count: Int, from: Str, to: Str, in_quiet_hours: Bool = true) {
@@ -60,12 +37,6 @@ fn expect_turns(count: Int, from: Str, to: Str, in_quiet_hours: Bool = true) {
 fn nights() -> Int { Set.of(turns().map(turn => time.date(turn.from))).size }
 fn without_turn() -> Text { agent().get("/plan").json_at("without_turn") }
 fn forecast() -> Reply { agent().get("/forecast") }
-
-fn refusal(id: Str) -> Text {
-  reply = begin(id)
-  expect reply.status() == 409
-  reply.text_at("error")
-}
 
 test "an area with no kiosk to spare by day is renewed at night" {
   with_north(() => {
@@ -86,7 +57,7 @@ test "the turns go if the quiet minimum is removed, or is no lower" {
   quiet_minimum = each<Int?>(none, 3)
   with_north(() => {
     add_three()
-    put_needs("/areas/north", 3, "01:00", "04:00", quiet_minimum)
+    put_needs("/areas/north", 3, one_to_four(), quiet_minimum)
     expect without_turn() == `["a","b","c"]`
     expect moment_at(forecast(), "areas.0.short_at") == june(21, "12:00")
   })
@@ -113,9 +84,9 @@ test "a turn that's partly quiet has to keep the full minimum" {
     put_policy(Policy { ..default_policy, switch_minutes: 45 })
     expect_turns(3, "01:30", "03:00")
     expect nights() == 3
-    put_needs("/areas/north", 3, "02:00", "04:00", 1)
+    put_needs("/areas/north", 3, [window("02:00", "04:00")], quiet_minimum: 1)
     expect without_turn() == `["a","b","c"]`
-    put_needs("/areas/north", 2, "02:00", "04:00", 1)
+    put_needs("/areas/north", 2, [window("02:00", "04:00")], quiet_minimum: 1)
     expect_turns(3, "01:30", "04:30", in_quiet_hours: false)
     expect nights() == 3
   })
@@ -124,18 +95,18 @@ test "a turn that's partly quiet has to keep the full minimum" {
 test "a start has to fit in the quiet hours, from beginning to end" {
   is_shortened = each(false, true)
   with_north(() => {
-    put_needs("/areas/north", 3, "01:00", "01:10", 1)
+    put_needs("/areas/north", 3, [window("01:00", "01:10")], quiet_minimum: 1)
     add_three()
     expect_turns(3, "01:00", "01:10")
     expect nights() == 3
     first = turns()[0].from
     wait_until(first - 2m)
-    expect refusal("a") == "area_minimum"
+    expect refusal(begin("a")) == "area_minimum"
     wait_until(first + 2m)
-    expect refusal("b") == "not_its_turn"
+    expect refusal(begin("b")) == "not_its_turn"
     if is_shortened {
-      put_needs("/areas/north", 3, "01:00", "01:05", 1)
-      expect refusal("a") == "area_minimum"
+      put_needs("/areas/north", 3, [window("01:00", "01:05")], quiet_minimum: 1)
+      expect refusal(begin("a")) == "area_minimum"
     } else {
       wait_until(first + 4m)
       expect begin("a").status() == 201
@@ -145,27 +116,27 @@ test "a start has to fit in the quiet hours, from beginning to end" {
 
 test "an airline's own quiet hours set its minimum, and the area's set the preference" {
   with_north(() => {
-    put_needs("/areas/north", 1, "01:00", "04:00", none)
-    put_needs("/airlines/SK", 3, "03:00", "05:00", 2)
+    put_needs("/areas/north", 1, one_to_four())
+    put_needs("/airlines/SK", 3, [window("03:00", "05:00")], quiet_minimum: 2)
     add_three(["SK"])
     expect_turns(3, "03:00", "04:00")
     expect nights() == 3 and forecast().json_at("first_shortfall") == "null"
     put_policy(Policy { ..default_policy, time_zone: "Europe/Oslo" })
     expect_turns(3, "01:00", "02:00")
     put_policy(default_policy)
-    put_needs("/airlines/SK", 3, "13:00", "15:00", 2)
+    put_needs("/airlines/SK", 3, [window("13:00", "15:00")], quiet_minimum: 2)
     expect_turns(3, "13:00", "15:00", in_quiet_hours: false)
-    expect refusal("a") == "airline_minimum"
+    expect refusal(begin("a")) == "airline_minimum"
     expect begin(wait_for_next_turn()).status() == 201
   })
 }
 
 test "an airline with quiet hours and no quiet minimum has its full minimum at all hours" {
   with_north(() => {
-    put_needs("/airlines/SK", 3, "01:00", "04:00", none)
+    put_needs("/airlines/SK", 3, one_to_four())
     add_three(["SK"])
     wait_until(june(2, "02:00"))
-    expect without_turn() == `["a","b","c"]` and refusal("a") == "airline_minimum"
+    expect without_turn() == `["a","b","c"]` and refusal(begin("a")) == "airline_minimum"
     expect forecast().int_at("airlines.0.minimum_now") == 3
   })
 }
@@ -174,7 +145,7 @@ test "removing a quiet minimum isn't refused for a shortage, and doesn't stop a 
   with_north(() => {
     add_three()
     started = begin(wait_for_next_turn())
-    put_needs("/areas/north", 3, "01:00", "04:00", none)
+    put_needs("/areas/north", 3, one_to_four())
     expect forecast().is_time_near("areas.0.short_at", 0s)
     expect report_success(started).status() == 200
   })
@@ -196,7 +167,7 @@ test "a failure that leaves no credential pauses the quiet minimum until that ki
     _ = report_failure(begin_first_turn(), old_credential_works: false)
     expect agent().get("/plan").json_at("renew_now") == `["a"]`
     expect paused_by() == `["a"]` and without_turn() == `["b","c"]`
-    expect refusal("b") == "area_minimum" and refusal("c") == "area_minimum"
+    expect refusal(begin("b")) == "area_minimum" and refusal(begin("c")) == "area_minimum"
     expect forecast().int_at("areas.0.minimum_now") == 1
     expect moment_at(forecast(), "areas.0.short_at") == june(2, "04:00")
 
@@ -236,7 +207,7 @@ test "a failure that keeps the old credential causes no pause" {
 
 test "a kiosk that's overdue pauses its own area, until it reports" {
   with_north(() => {
-    put_needs("/areas/south", 3, "01:00", "04:00", 1)
+    put_needs("/areas/south", 3, one_to_four(), quiet_minimum: 1)
     add_april_kiosks(["x", "y", "z"], june(21, "12:00") + day * 10, area: "south")
     started = begin_first_turn()
     planned = turns()
@@ -247,8 +218,7 @@ test "a kiosk that's overdue pauses its own area, until it reports" {
     for _ in 0..2 {
       expect paused_by() == `["a"]` and without_turn() == `["b","c"]`
       expect paused_by("areas.1") == "[]" and turns().size == 3
-      kill()
-      start([])
+      restart()
     }
 
     _ = report_success(started)
@@ -259,8 +229,8 @@ test "a kiosk that's overdue pauses its own area, until it reports" {
 test "a kiosk's first renewal pauses its airline once it's overdue, even if no plan can be saved" {
   is_disk_full = each(false, true)
   with_north(() => {
-    put_needs("/areas/north", 0, "01:00", "04:00", none)
-    put_needs("/airlines/SK", 3, "01:00", "04:00", 1)
+    put_needs("/areas/north", 0, one_to_four())
+    put_needs("/airlines/SK", 3, one_to_four(), quiet_minimum: 1)
     add_three(["SK"])
     for id in ["e", "d"] { add_bare_kiosk(id) }
     for id in ["e", "d"] { expect begin(id).status() == 201 }
@@ -276,7 +246,7 @@ test "a kiosk's first renewal pauses its airline once it's overdue, even if no p
 
 test "when every kiosk asks at once at night, only as many as can be spared go out of use" {
   with_north(() => {
-    put_needs("/areas/north", 4, "01:00", "01:20", 2)
+    put_needs("/areas/north", 4, [window("01:00", "01:20")], quiet_minimum: 2)
     add_april_kiosks(["k0", "k1", "k2", "k3"], june(2, "12:00"))
     _ = wait_for_next_turn()
     statuses = simulate(only: [], () => tasks.map_index(4, number => begin("k{number}").status()))

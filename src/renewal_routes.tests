@@ -1,9 +1,10 @@
 import tasks
 import server/scenarios { day, kill, set_disk_fault, stored_rows }
+import ./airport { Policy, default_policy }
 import ./main { agent, operator, with_server }
 import ./scenes {
-  add_kiosk, add_kiosks, begin, june, moment_at, move_to, put, refusal, report_failure,
-  report_success, restart, set_minimums, status_of, wait_for_next_turn,
+  add_kiosk, add_kiosks, begin, june, moment_at, move_to, one_to_four, put, put_needs, put_policy,
+  refusal, report_failure, report_success, restart, set_minimums, status_of, wait_for_next_turn,
 }
 
 with scenarios
@@ -13,8 +14,7 @@ test "a renewal survives a crash, and ends with the credential that it was given
     set_minimums(area: 0, airline: 0)
     add_kiosk("k1", Clock.now() - day)
     started = begin("k1")
-    kill()
-    scenarios.start([])
+    restart()
     expect status_of("k1") == "switching"
     done = report_success(started)
     expect done.text_at("status") == "in_use"
@@ -79,10 +79,7 @@ test "a start that's repeated once it's due back is refused, until its renewal i
   with_server(() => {
     move_to(june(1, "12:00"))
     set_minimums(area: 0, airline: 0)
-    put(
-      "/areas/north",
-      `{"minimum":6,"quiet_minimum":1,"quiet_hours":[{"from":"01:00","to":"04:00"}]}`,
-    )
+    put_needs("/areas/north", 6, one_to_four(), quiet_minimum: 1)
     add_kiosks(6, june(21, "12:00"))
     (caller, path) = if each(true, false) {
       (agent(), "/kiosks/k0/renewals")
@@ -118,7 +115,7 @@ test "a start that's repeated once it's due back is refused, until its renewal i
 
 test "a new start gets no 201 if it's due back by the time that it's saved" {
   with_server(() => {
-    put("/policy", `{"max_lifetime_days":90,"switch_minutes":1,"time_zone":"UTC"}`)
+    put_policy(Policy { ..default_policy, switch_minutes: 1 })
     set_minimums(area: 0, airline: 0)
     add_kiosks(1, Clock.now() - day)
     set_disk_fault(:slow(1m))

@@ -1,7 +1,8 @@
 import server/scenarios { day, set_disk_fault, wait }
 import ./main { agent, operator, with_server }
 import ./scenes {
-  add_kiosks, begin, moment_at, report_failure, report_success, set_minimums, wait_for_next_turn,
+  add_kiosks, begin, moment_at, report_failure, report_success, set_minimums, turns,
+  wait_for_next_turn,
 }
 
 with scenarios
@@ -34,10 +35,10 @@ test "the plan and the forecast move on from missed turns, even if a new plan ca
   with_server(() => {
     set_minimums(area: 0, airline: 1)
     add_kiosks(2, Clock.now() + day * 10)
-    last_turn_ends = moment_at(agent().get("/plan"), "turns.1.until")
+    last_turn_ends = turns()[1].until
     set_disk_fault(:full)
     wait(last_turn_ends + 1m - Clock.now())  // so that no slot begins during the next request
-    expect moment_at(agent().get("/plan"), "turns.0.from") > Clock.now()
+    expect turns()[0].from > Clock.now()
     expect agent().get("/forecast").json_at("first_shortfall") == "null"
   })
 }

@@ -3,7 +3,7 @@ import server/scenarios { Reply, day, move_clock, power_loss, start, stored_rows
 import ./main { agent, operator, with_server }
 import ./scenes {
   add_bare_kiosk, add_kiosk, begin, edit_kiosk, moment_at, report_failure, report_success,
-  set_minimums, wait_for_next_turn,
+  set_minimums, wait_for_next_turn, wait_until,
 }
 
 with scenarios
@@ -31,9 +31,6 @@ fn listed() -> (Text, Text) {
 fn waits_for(kiosk: Reply, length: Duration) -> Bool {
   length - 100ms < moment_at(kiosk, "retry_at") - Clock.now() <= length
 }
-
-// `wait` drops any fraction of a millisecond.
-fn wait_until(moment: Moment) { wait(moment - Clock.now().round_down(1ms)) }
 
 test "an agent that keeps failing is told to wait" {
   with_server(() => {

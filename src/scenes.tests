@@ -1,15 +1,33 @@
 // Steps that the scenes share. Unless they're told otherwise, they use the area north and the
 // airline SK.
-import json
+import json { Json }
 import time
 import server/scenarios { Reply, day, kill, move_clock, start, wait }
+import ./airport { Policy }
 import ./kiosks { Credential }
 import ./main { agent, operator }
+import ./quiet_hours { Window, window }
+
+// ## The airport
+
+pub fn put(path: Str, body: Str) { expect operator().put(path, body).status() == 200 }
+
+pub fn put_policy(policy: Policy) { put("/policy", json.encode(policy)) }
+
+// For an area or an airline. What isn't given isn't sent.
+pub fn put_needs(path: Str, minimum: Int, quiet_hours: [Window] = [], quiet_minimum: Int? = none) {
+  var needs = json.object().put("minimum", minimum)
+  if not quiet_hours.is_empty() { needs = needs.put("quiet_hours", quiet_hours) }
+  if quiet_minimum is some(lower) { needs = needs.put("quiet_minimum", lower) }
+  put(path, needs.finish())
+}
+
+// The quiet hours that most scenes use.
+pub fn one_to_four() -> List<Window> { [window("01:00", "04:00")] }
 
 pub fn set_minimums(area: Int, airline: Int) {
-  expect operator().put("/areas/north", json.object().put("minimum", area).finish()).status() == 200
-  expect operator().put("/airlines/SK", json.object().put("minimum", airline).finish()).status()
-    == 200
+  put_needs("/areas/north", area)
+  put_needs("/airlines/SK", airline)
 }
 
 // Returns the reply, for a scene that may be refused.
@@ -64,25 +82,57 @@ pub fn edit_kiosk(id: Str, area: Str = "north", airlines: [Text] = [], out_of_or
   put("/kiosks/{id}", kiosk.put("out_of_order", out_of_order).finish())
 }
 
+// ## Time
+
 pub fn june(date: Int, clock: Str) -> Moment {
   time.parse("2027-06-{date.zero_pad(2)}T{clock}:00Z") else panic("that's a moment")
 }
+
+// The time left, rounded up, since `wait` and `move_clock` drop any fraction of a millisecond.
+fn time_until(moment: Moment) -> Duration { moment - Clock.now().round_down(1ms) }
+
+pub fn wait_until(moment: Moment) { wait(time_until(moment)) }
+pub fn move_to(moment: Moment) { move_clock(time_until(moment)) }
+
+pub fn restart() {
+  kill()
+  start([])
+}
+
+// ## What the server shows
 
 pub fn moment_at(reply: Reply, path: Str) -> Moment {
   time.parse(reply.text_at(path)) else panic("that's a moment")
 }
 
-// Returns the kiosk whose turn it is.
-pub fn wait_for_next_turn() -> Text {
-  plan = agent().get("/plan")
-  wait(max(moment_at(plan, "turns.0.from") - Clock.now(), 0s) + 1s)
-  plan.text_at("turns.0.kiosk")
+pub fn refusal(reply: Reply) -> Text {
+  expect reply.status() == 409
+  reply.text_at("error")
 }
 
 pub fn status_of(id: Str) -> Text { agent().get("/kiosks/{id}").text_at("status") }
 
 pub fn is_valid(serial: Str) -> Bool {
   agent().get("/credentials/{serial}").json_at("valid") == "true"
+}
+
+pub data PlannedTurn is Json { kiosk: Text, from: Moment, until: Moment, in_quiet_hours: Bool }
+
+// The plan's turns, earliest first.
+pub fn turns() -> List<PlannedTurn> {
+  listed = agent().get("/plan").json_at("turns")
+  json.decode<List<PlannedTurn>>(listed) catch _ { panic("those are turns") }
+}
+
+pub fn turn_of(id: Str) -> PlannedTurn? { turns().first_where(turn => turn.kiosk == id) }
+
+// ## Renewals
+
+// Returns the kiosk whose turn it is.
+pub fn wait_for_next_turn() -> Text {
+  next = turns()[0]
+  wait(max(next.from - Clock.now(), 0s) + 1s)
+  next.kiosk
 }
 
 pub fn begin(id: Str) -> Reply { agent().post("/kiosks/{id}/renewals", "") }
@@ -98,32 +148,4 @@ pub fn report_success(started: Reply) -> Reply { agent().post("{path_of(started)
 pub fn report_failure(started: Reply, old_credential_works: Bool) -> Reply {
   body = json.object().put("old_credential_works", old_credential_works).finish()
   agent().post("{path_of(started)}/fail", body)
-}
-
-// `move_clock` drops any fraction of a millisecond.
-pub fn move_to(moment: Moment) { move_clock(moment - Clock.now().round_down(1ms)) }
-
-pub fn put(path: Str, body: Str) { expect operator().put(path, body).status() == 200 }
-
-pub data Shown { from: Moment, until: Moment, in_quiet_hours: Bool }
-
-pub fn turn_of(id: Str) -> Shown? {
-  plan = agent().get("/plan")
-  turns = List.filled_by(plan.int_at("turns.size"), number => "turns.{number}")
-  turn = try turns.first_where(it => plan.text_at("{it}.kiosk") == id)
-  Shown {
-    from: moment_at(plan, "{turn}.from"),
-    until: moment_at(plan, "{turn}.until"),
-    in_quiet_hours: plan.json_at("{turn}.in_quiet_hours") == "true",
-  }
-}
-
-pub fn refusal(reply: Reply) -> Text {
-  expect reply.status() == 409
-  reply.text_at("error")
-}
-
-pub fn restart() {
-  kill()
-  start([])
 }

@@ -1,11 +1,12 @@
-import json
 import tasks
+import time
 import server/scenarios { day, kill, main_host, move_clock, start, wait }
 import ./airport { Policy, SwitchMinutes, default_policy }
 import ./main { agent, operator, with_server }
+import ./quiet_hours { window }
 import ./scenes {
-  add_kiosk, add_kiosks, begin, edit_kiosk, is_valid, moment_at, report_failure, report_success,
-  set_minimums, wait_for_next_turn,
+  add_kiosk, add_kiosks, begin, edit_kiosk, is_valid, moment_at, put_needs, put_policy,
+  report_failure, report_success, set_minimums, turns, wait_for_next_turn,
 }
 
 with scenarios
@@ -19,7 +20,7 @@ test "a routine renewal starts only in its own turn" {
     expect begin("k1").text_at("error") == "not_its_turn"
     expect report_success(begin("k0")).status() == 200
     expect begin("k0").text_at("error") == "not_its_turn"
-    expect agent().get("/plan").text_at("turns.2.kiosk") == "k0"
+    expect turns()[2].kiosk == "k0"
   })
 }
 
@@ -42,7 +43,7 @@ test "a failed renewal is given a later turn" {
     set_minimums(area: 0, airline: 0)
     add_kiosks(1, Clock.now() + day * 3)
     _ = report_failure(begin(wait_for_next_turn()), old_credential_works: true)
-    expect moment_at(agent().get("/plan"), "turns.0.from") > Clock.now()
+    expect turns()[0].from > Clock.now()
     expect begin(wait_for_next_turn()).status() == 201
   })
 }
@@ -52,12 +53,12 @@ test "a renewal that's never reported holds the others back until it is" {
     set_minimums(area: 1, airline: 0)
     add_kiosks(2, Clock.now() + day * 3)
     started = begin(wait_for_next_turn())
-    expect agent().get("/plan").text_at("turns.0.kiosk") == "k1"
+    expect turns()[0].kiosk == "k1"
     wait(5m)
     expect agent().get("/plan").json_at("without_turn") == `["k1"]`
     expect begin("k1").text_at("error") == "area_minimum"
     _ = report_success(started)
-    expect agent().get("/plan").text_at("turns.0.kiosk") == "k1"
+    expect turns()[0].kiosk == "k1"
   })
 }
 
@@ -67,9 +68,9 @@ test "the plan follows the minimums, the policy and the kiosks" {
     add_kiosks(2, Clock.now() + day * 3)
     expect agent().get("/plan").int_at("without_turn.size") == 2
     set_minimums(area: 0, airline: 1)
-    _ = operator().put("/policy", `{"max_lifetime_days":90,"switch_minutes":30,"time_zone":"UTC"}`)
-    plan = agent().get("/plan")
-    expect moment_at(plan, "turns.0.until") - moment_at(plan, "turns.0.from") == 1h
+    put_policy(Policy { ..default_policy, switch_minutes: 30 })
+    turn = turns()[0]
+    expect turn.until - turn.from == 1h
     _ = operator().delete("/kiosks/k0")
     expect agent().get("/plan").json_at("without_turn") == `["k1"]`
   })
@@ -82,7 +83,7 @@ test "the airport can still be edited if the clock is set back by years during a
     started = begin(wait_for_next_turn())
     move_clock(day * -10_000)
     set_minimums(area: 1, airline: 0)
-    expect agent().get("/plan").int_at("turns.size") == 2
+    expect turns().size == 2
     expect report_success(started).status() == 200
   })
 }
@@ -94,7 +95,7 @@ test "the turns come back when a clock that ran ahead is corrected" {
     move_clock(day * 365)
     wait(1m)
     move_clock(day * -365)
-    expect agent().get("/plan").int_at("turns.size") == 3
+    expect turns().size == 3
     expect agent().get("/forecast").json_at("first_shortfall") == "null"
     wait(1m)
     expect begin(wait_for_next_turn()).status() == 201
@@ -113,51 +114,44 @@ test "when every kiosk asks at once, only as many as can be spared go out of use
 
 test "kiosks that are entered one by one get a night each, though no turn fits the quiet hours" {
   (minutes, time_zone, quiet_until, starts) = each<(SwitchMinutes, Text, Text, List<Text>)>(
-    (45, "UTC", "04:00", ["01:30", "03:00"]),
-    (30, "Asia/Kolkata", "03:00", ["20:00", "21:00"]),
+    (45, "UTC", "04:00", ["01:30:00", "03:00:00"]),
+    (30, "Asia/Kolkata", "03:00", ["20:00:00", "21:00:00"]),
   )
 
   with_server(() => {
-    policy = Policy { ..default_policy, switch_minutes: minutes, time_zone }
-    _ = operator().put("/policy", json.encode(policy))
+    put_policy(Policy { ..default_policy, switch_minutes: minutes, time_zone })
     set_minimums(area: 2, airline: 0)
-    area = `{"minimum":2,"quiet_hours":[{"from":"02:00","to":"UNTIL"}]}`
-    _ = operator().put("/areas/north", area.replace("UNTIL", quiet_until))
+    put_needs("/areas/north", 2, [window("02:00", quiet_until)])
     add_kiosks(6, Clock.now() + day * 40)
-    plan = agent().get("/plan")
-    var nights = Set<Text>()
-    for number in 0..6 {
-      from = plan.text_at("turns.{number}.from")
-      nights.add(from[..10])
-      expect starts.has(from[11..16]) and plan.json_at("turns.{number}.in_quiet_hours") == "false"
+    planned = turns()
+    expect Set.of(planned.map(turn => time.date(turn.from))).size == 6
+    for turn in planned {
+      expect starts.has("{time.time_of_day(turn.from)}") and not turn.in_quiet_hours
     }
-
-    expect nights.size == 6
   })
 }
 
 test "a turn that's wholly outside soon moves to one that another kiosk has left" {
   with_server(() => {
     // It's 09:00. Each night has one partly quiet turn, from 01:30, and "later" gets the first.
-    _ = operator().put("/policy", `{"max_lifetime_days":90,"switch_minutes":45,"time_zone":"UTC"}`)
+    put_policy(Policy { ..default_policy, switch_minutes: 45 })
     set_minimums(area: 0, airline: 1)
-    _ = operator().put("/areas/south", `{"minimum":0}`)
+    put_needs("/areas/south", 0)
     add_kiosk("sooner", Clock.now() + day)
     edit_kiosk("sooner", "south", ["SK"])
     add_kiosk("later", Clock.now() + day * 2)
-    night = `{"minimum":0,"quiet_hours":[{"from":"02:00","to":"03:00"}]}`
-    _ = operator().put("/areas/north", night)
+    night = window("02:00", "03:00")
+    put_needs("/areas/north", 0, [night])
     edit_kiosk("sooner", "north", ["SK"])
-    before = agent().get("/plan")
-    expect before.text_at("turns.1.kiosk") == "later"
+    left = turns()[1]
+    expect left.kiosk == "later"
 
     // Only "later" lasts long enough for this wholly quiet turn.
-    _ = operator().put("/areas/north", night.replace("]", `,{"from":"09:00","to":"10:30"}]`))
+    put_needs("/areas/north", 0, [night, window("09:00", "10:30")])
     is_restarted = each(false, true)
     if is_restarted { start([]) } else { wait(1m + 3s) }
-    after = agent().get("/plan")
-    expect after.text_at("turns.0.kiosk") == "sooner"
-    expect after.text_at("turns.0.from") == before.text_at("turns.1.from")
+    taken = turns()[0]
+    expect taken.kiosk == "sooner" and taken.from == left.from
   })
 }
 
@@ -168,7 +162,7 @@ test "the server starts, and takes a withdrawal, with no room for a new plan" {
     kill()
     main_host().edit_disk(disk => { disk.free_bytes = 0 })
     start([])
-    expect agent().get("/plan").int_at("turns.size") == 1
+    expect turns().size == 1
     expect operator().post("/kiosks/k0/withdraw", "").status() == 200
   })
 }
@@ -178,13 +172,11 @@ test "the server starts, and takes a withdrawal, with no room for a new plan" {
 // Three kiosks have 90-day credentials. Returns when those expire.
 fn lower_maximum(minimum: Int, issued_days_ago: Int, to_days: Int) -> Moment {
   set_minimums(area: 0, airline: 0)
-  area = "\{\"minimum\":{minimum},\"quiet_hours\":[\{\"from\":\"02:00\",\"to\":\"04:00\"}]}"
-  expect operator().put("/areas/north", area).status() == 200
+  put_needs("/areas/north", minimum, [window("02:00", "04:00")])
   expiry = Clock.now().round_down(1s) + day * (90 - issued_days_ago)
   add_kiosks(3, expiry)
   kiosks = agent().get("/kiosks").body
-  policy = Policy { ..default_policy, max_lifetime_days: to_days }
-  expect operator().put("/policy", json.encode(policy)).status() == 200
+  put_policy(Policy { ..default_policy, max_lifetime_days: to_days })
   expect agent().get("/kiosks").body == kiosks
   expiry
 }
@@ -194,12 +186,11 @@ test "lowering the maximum brings the turns forward, and leaves the credentials 
     each((1, 7, day * 4 + 6h, day * 6), (50, 30, 0s, day * 7 + 12h))
   with_server(() => {
     expiry = lower_maximum(minimum: 2, issued_days_ago, to_days)
-    plan = agent().get("/plan")
+    planned = turns()
     var free_from = Clock.now() + earliest
     for number in 0..3 {
-      expect plan.json_at("turns.{number}.in_quiet_hours") == "true"
-      expect moment_at(plan, "turns.{number}.from") >= free_from
-      free_from = moment_at(plan, "turns.{number}.until")
+      expect planned[number].in_quiet_hours and planned[number].from >= free_from
+      free_from = planned[number].until
       expect is_valid("first-k{number}")
     }
 
@@ -265,7 +256,7 @@ test "once the clock is right, following the plan renews every kiosk in time" (
 
     var renewed = Set<Text>()
     for _ in 0..3 {
-      expect agent().get("/plan").int_at("turns.size") == 3
+      expect turns().size == 3
       id = wait_for_next_turn()
       expect report_success(begin(id)).status() == 200
       renewed.add(id)

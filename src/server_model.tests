@@ -5,7 +5,7 @@ import json
 import server/scenarios { Reply, day, move_clock, power_loss, start, wait }
 import ./kiosks { Credential }
 import ./main { agent, operator, with_server }
-import ./scenes { post_kiosk, is_valid, moment_at, set_minimums }
+import ./scenes { is_valid, moment_at, post_kiosk, set_minimums, turn_of, turns }
 
 with scenarios
 
@@ -130,10 +130,9 @@ fn Model.act(edit self, action: Action) {
   match action {
     :renew(id) => @renew(id.name, is_its_turn: has_open_turn(id.name))
     :renew_next => {
-      plan = agent().get("/plan")
-      if plan.int_at("turns.size") == 0 { return }
-      move_clock(max(moment_at(plan, "turns.0.from") - Clock.now(), 0s) + 1s)
-      @renew(plan.text_at("turns.0.kiosk"), is_its_turn: true)
+      next = turns().first() else return
+      move_clock(max(next.from - Clock.now(), 0s) + 1s)
+      @renew(next.kiosk, is_its_turn: true)
     }
     :renew_as_operator(id) => @renew(id.name, has_open_turn(id.name), by: :operator)
     :renew_early(id) => @renew(id.name, has_open_turn(id.name), by: :operator_early)
@@ -190,12 +189,7 @@ fn life_at(reply: Reply, path: Str) -> Life {
   }
 }
 
-fn has_open_turn(id: Str) -> Bool {
-  plan = agent().get("/plan")
-  List.filled_by(plan.int_at("turns.size"), number => "turns.{number}").any(turn => {
-    plan.text_at("{turn}.kiosk") == id and moment_at(plan, "{turn}.from") <= Clock.now()
-  })
-}
+fn has_open_turn(id: Str) -> Bool { turn_of(id) is some(turn) and turn.from <= Clock.now() }
 
 // An agent is told to touch a kiosk exactly while it's out of use for that very renewal, and isn't
 // due back, however often it asks. A key lasts for a day, and after that a repeat is a new request.

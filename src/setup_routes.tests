@@ -45,9 +45,11 @@ test "an area has quiet hours, each of which has some length" {
 
 const night = `{"from":"01:00:00","to":"04:00:00"}`
 
+// These scenes are about the JSON itself, so they spell it out.
 fn needing_three(windows: Int, quiet_minimum: Str) -> Text {
-  quiet_hours = List.filled(windows, night).join(",")
-  "\{\"minimum\":3,\"quiet_hours\":[{quiet_hours}],\"quiet_minimum\":{quiet_minimum}}"
+  `{"minimum":3,"quiet_hours":[WINDOWS],"quiet_minimum":LOWER}`
+    .replace("WINDOWS", List.filled(windows, night).join(","))
+    .replace("LOWER", quiet_minimum)
 }
 
 test "an area or an airline has a quiet minimum until a PUT leaves it out" {
@@ -60,7 +62,7 @@ test "an area or an airline has a quiet minimum until a PUT leaves it out" {
       expect operator().get("/{list}").json_at("{list}.0") == shown
     }
 
-    reply = operator().put("/{list}/x", "\{\"minimum\":3,\"quiet_hours\":[{night}]}")
+    reply = operator().put("/{list}/x", `{"minimum":3,"quiet_hours":[` + night + "]}")
     expect reply.json_at("quiet_minimum") == "null" and reply.int_at("quiet_hours.size") == 1
     expect operator().get("/{list}").json_at("{list}.0") == reply.body
   })

@@ -1,23 +1,18 @@
 // How an area's turns are spread over the nights, through the real server. All dates are in 2027,
 // and times are in UTC.
-import json
 import server/scenarios { day, wait }
 import ./airport { LifetimeDays, Policy, default_policy }
 import ./main { agent, operator, with_server }
-import ./quiet_hours { window }
+import ./quiet_hours { Window }
 import ./scenes {
-  add_april_kiosks, add_kiosk, begin, june, moment_at, move_to, put, renew_early, report_failure,
-  report_success, restart, turn_of, wait_for_next_turn,
+  PlannedTurn, add_april_kiosks, add_kiosk, begin, june, move_to, one_to_four, put_needs,
+  put_policy, renew_early, report_failure, report_success, restart, turn_of, turns,
+  wait_for_next_turn,
 }
 
 with scenarios
 
 const six: List<Text> = ["a", "b", "c", "d", "e", "f"]
-
-fn put_north(minimum: Int, quiet_minimum: Int? = none) {
-  needs = json.object().put("minimum", minimum).put("quiet_minimum", quiet_minimum)
-  put("/areas/north", needs.put("quiet_hours", [window("01:00", "04:00")]).finish())
-}
 
 // When each of these kiosks' turns begins.
 fn quiet_turns(ids: [Text]) -> List<Moment> {
@@ -38,7 +33,7 @@ const august_8 = 30 + 31 + 8
 test "kiosks that were installed ten minutes apart get a night each" {
   with_server(() => {
     move_to(june(1, "18:00"))
-    if each(true, false) { put_north(2) } else { put("/areas/north", `{"minimum":2}`) }
+    put_needs("/areas/north", 2, quiet_hours: each<List<Window>>(one_to_four(), []))
     for number, id in six {
       add_kiosk(id, june(1, "13:00") + 10m * number + day * 90, airlines: [])
     }
@@ -53,7 +48,7 @@ test "kiosks that were installed ten minutes apart get a night each" {
 test "a bank of 24 that was installed in a day has two turns on each of twelve nights" {
   with_server(() => {
     move_to(june(1, "18:00"))
-    put_north(16)
+    put_needs("/areas/north", 16, one_to_four())
     ids = List.filled_by(24, number => "k{number}")
     for number, id in ids {
       add_kiosk(id, june(1, "09:00") + 20m * number + day * 90, airlines: [])
@@ -69,7 +64,7 @@ test "a bank of 24 that was installed in a day has two turns on each of twelve n
 fn with_six(minimum: Int, quiet_minimum: Int?, scene: fn()) {
   with_server(() => {
     move_to(june(1, "12:00"))
-    put_north(minimum, quiet_minimum)
+    put_needs("/areas/north", minimum, one_to_four(), quiet_minimum)
     add_april_kiosks(six)
     expect quiet_turns(six) == List.filled_by(6, number => june(2 + number, "01:00"))
     scene()
@@ -147,7 +142,7 @@ test "a kiosk counts once toward its night, whatever has become of its renewal" 
 test "entering a credential that was issued tonight isn't a renewal" {
   with_server(() => {
     move_to(june(2, "01:05"))
-    put_north(0)
+    put_needs("/areas/north", 0, one_to_four())
     add_kiosk("a", june(12, "01:00"), issued_at: june(2, "01:00"), airlines: [])
     expect quiet_turns(["a"]) == [june(2, "01:10")]
   })
@@ -160,8 +155,8 @@ test "entering a credential that was issued tonight isn't a renewal" {
 fn with_short_lifetimes(days: LifetimeDays, scene: fn()) {
   with_server(() => {
     move_to(june(1, "23:00"))
-    put("/policy", json.encode(Policy { ..default_policy, max_lifetime_days: days }))
-    put_north(6, quiet_minimum: 1)
+    put_policy(Policy { ..default_policy, max_lifetime_days: days })
+    put_needs("/areas/north", 6, one_to_four(), quiet_minimum: 1)
     for id in six {
       add_kiosk(id, june(1 + days, "23:00"), issued_at: june(1, "23:00"), airlines: [])
     }
@@ -174,9 +169,7 @@ fn with_short_lifetimes(days: LifetimeDays, scene: fn()) {
 fn follow_plan(until: Moment) -> List<(Text, Moment)> {
   var renewed = List<(Text, Moment)>()
   loop {
-    plan = agent().get("/plan")
-    if plan.int_at("turns.size") == 0 { return renewed }
-    (id, from) = (plan.text_at("turns.0.kiosk"), moment_at(plan, "turns.0.from"))
+    PlannedTurn { kiosk: id, from, .. } = turns().first() else return renewed
     if from >= until { return renewed }
     move_to(max(from, Clock.now()))
     expect agent().get("/forecast").int_at("areas.0.in_use") == 6

@@ -3,7 +3,7 @@ import server/scenarios { Reply, day, main_host, power_loss, set_disk_fault, sta
 import ./main { agent, operator, with_server }
 import ./scenes {
   add_kiosk, add_kiosks, begin, first_credential, is_valid, post_kiosk, report_failure,
-  report_success, set_minimums, status_of, wait_for_next_turn,
+  report_success, set_minimums, status_of, turns, wait_for_next_turn,
 }
 
 with scenarios
@@ -64,7 +64,7 @@ test "whatever fails, an acknowledged withdrawal stands" {
     reply = simulate(withdraw_k0)
     if reply.end is :status(200) { expect not is_valid("first-k0") }
     expect is_valid("first-k0") == (status_of("k0") == "in_use")
-    expect agent().get("/plan").int_at("turns.size") == if is_valid("first-k0") { 2 } else { 0 }
+    expect turns().size == if is_valid("first-k0") { 2 } else { 0 }
   })
 }
 
@@ -100,7 +100,7 @@ test "the plan follows a withdrawal even if the clock is set back" {
     set_minimums(area: 1, airline: 1)
     add_kiosks(2, Clock.now() + day)
     expect simulate(replay: "jump_back(date, 1)", withdraw_k0).status() == 200
-    expect agent().get("/plan").int_at("turns.size") == 0
+    expect turns().size == 0
   })
 }
 
