@@ -1,8 +1,8 @@
-import time { TimeOfDay }
+import time
 import ./airport { LifetimeDays, Minimum, Needs, SwitchMinutes }
 import ./kiosks { Renewal }
-import ./quiet_hours { window }
-import ./samples { airport_needing, day, install, noon }
+import ./quiet_hours { window, window_between }
+import ./samples { MinuteOfDay, Place, airport_needing, day, install, noon }
 
 // Kiosks k0, k1 and so on, which all expire together. North is quiet from 01:00 to 02:00, which is
 // six turns.
@@ -281,25 +281,13 @@ fn can_spare(airport: Airport, turns: Map<Text, Turn>, id: Str, from: Moment) ->
 
 // ## Against a count of each turn's quiet minutes
 
-table Place | time_zone: Str   | minutes_ahead: Int {
-  greenwich | "UTC"            | 0
-  india     | "Asia/Kolkata"   | 330
-  nepal     | "Asia/Kathmandu" | 345
-}
-
-type MinuteOfDay = Int where 0 <= it < 1_440
 type QuietMinutes = Int where 1 <= it <= 240
 data Nightly { place: Place, from: MinuteOfDay, length: QuietMinutes }
 
-fn Nightly.window(self) -> Window {
-  Window {
-    from: TimeOfDay.from_ms_since_midnight(@from * 60_000),
-    to: TimeOfDay.from_ms_since_midnight((@from + @length) % 1_440 * 60_000),
-  }
-}
+fn Nightly.window(self) -> Window { window_between(1m * @from, 1m * (@from + @length)) }
 
 fn Nightly.minutes_in(self, from: Moment, length: Duration) -> Int {
-  first = (from - Moment.epoch()) / 1m + @place.minutes_ahead
+  first = (from + @place.ahead - Moment.epoch()) / 1m
   List.filled_by(length / 1m, minute => (first + minute - @from) % 1_440).count(it => it < @length)
 }
 

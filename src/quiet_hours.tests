@@ -7,6 +7,12 @@ pub fn window(from: Str, to: Str) -> Window {
   }
 }
 
+// Both are counted from midnight, and may be on the next day.
+pub fn window_between(from: Duration, to: Duration) -> Window {
+  midnight = TimeOfDay.from_ms_since_midnight(0)
+  Window { from: midnight.plus(from), to: midnight.plus(to) }
+}
+
 fn oslo() -> Zone { tzdata.load("Europe/Oslo") else panic("that's a zone") }
 fn utc(text: Str) -> Moment { time.parse("2027-{text}:00Z") else panic("that's a moment") }
 fn span(from: Str, until: Str) -> Span { Span { from: utc(from), until: utc(until) } }
@@ -50,11 +56,7 @@ type HalfHour = Int where 0 <= it < 48
 
 test "a span never has a time that the clock shows as busy" (from: HalfHour, to: HalfHour) {
   if from == to { return }
-  quiet = Window {
-    from: TimeOfDay.from_ms_since_midnight(from * 1_800_000),
-    to: TimeOfDay.from_ms_since_midnight(to * 1_800_000),
-  }
-
+  quiet = window_between(30m * from, 30m * to)
   for range in [span("03-26T12:00", "03-30T12:00"), span("10-29T12:00", "11-02T12:00")] {
     found = spans([quiet], oslo(), range)
     expect found.size >= 3
@@ -73,7 +75,7 @@ data Hours { from: Hour, to: Hour }
 
 test "windows cover the day exactly when every hour is in one" (drawn: List<Hours>) {
   kept = drawn.filter(it => it.from != it.to)
-  windows = kept.map(it => window("{it.from.zero_pad(2)}:00", "{it.to.zero_pad(2)}:00"))
+  windows = kept.map(it => window_between(1h * it.from, 1h * it.to))
   expect cover_the_day(windows) == List.filled_by(24, hour => hour).all(hour => {
     kept.any(it => (hour - it.from).floor_mod(24) < (it.to - it.from).floor_mod(24))
   })

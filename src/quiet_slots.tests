@@ -1,15 +1,15 @@
-import time { TimeOfDay }
+import time
 import tzdata
 import ./airport { Needs, SwitchMinutes }
-import ./quiet_hours { window }
+import ./quiet_hours { window, window_between }
 
 // Each has two clock changes. They're alike, except in Apia, where the second skipped a whole day.
-table Place   | time_zone: Str        | change: Str            | next_change: Str {
-  oslo_spring | "Europe/Oslo"         | "2027-03-28T01:00:00Z" | "2028-03-26T01:00:00Z"
-  oslo_fall   | "Europe/Oslo"         | "2027-10-31T01:00:00Z" | "2028-10-29T01:00:00Z"
-  lord_howe   | "Australia/Lord_Howe" | "2027-10-02T15:30:00Z" | "2028-09-30T15:30:00Z"
-  nuuk        | "America/Nuuk"        | "2027-03-28T01:00:00Z" | "2028-03-26T01:00:00Z"
-  apia        | "Pacific/Apia"        | "2011-09-24T14:00:00Z" | "2011-12-30T10:00:00Z"
+table ClockChanges | time_zone: Str        | change: Str            | next_change: Str {
+  oslo_spring      | "Europe/Oslo"         | "2027-03-28T01:00:00Z" | "2028-03-26T01:00:00Z"
+  oslo_fall        | "Europe/Oslo"         | "2027-10-31T01:00:00Z" | "2028-10-29T01:00:00Z"
+  lord_howe        | "Australia/Lord_Howe" | "2027-10-02T15:30:00Z" | "2028-09-30T15:30:00Z"
+  nuuk             | "America/Nuuk"        | "2027-03-28T01:00:00Z" | "2028-03-26T01:00:00Z"
+  apia             | "Pacific/Apia"        | "2011-09-24T14:00:00Z" | "2011-12-30T10:00:00Z"
 }
 
 // They're 30 minutes apart, so that windows often touch and meet a clock change.
@@ -18,11 +18,9 @@ data Drawn { from: Step, to: Step, is_a_second_late: Bool }
 type Windows = List<Drawn> where it.size <= 4
 
 fn windows_of(drawn: Windows) -> List<Window> {
-  drawn.filter(it => it.from != it.to).map(it => Window {
-    from: TimeOfDay.from_ms_since_midnight(
-      it.from * 1_800_000 + if it.is_a_second_late { 1_000 } else { 0 }
-    ),
-    to: TimeOfDay.from_ms_since_midnight(it.to * 1_800_000),
+  drawn.filter(it => it.from != it.to).map(it => {
+    delay = if it.is_a_second_late { 1s } else { 0s }
+    window_between(30m * it.from + delay, 30m * it.to)
   })
 }
 
@@ -35,14 +33,14 @@ fn is_lowered(windows: [Window], local: Zone, from: Moment, length: Duration) ->
 }
 
 test "a slot is quiet exactly when a start would find it so, also around a clock change" (
-  place: Place,
+  changes: ClockChanges,
   switch_minutes: SwitchMinutes,
   first: Windows,
   second: Windows,
 ) {
-  local = tzdata.load(place.time_zone) else panic("that's a zone")
-  from = (time.parse(place.change) else panic("that's a moment")) - 120h
-  change = time.parse(place.next_change) else panic("that's a moment")
+  local = tzdata.load(changes.time_zone) else panic("that's a zone")
+  from = (time.parse(changes.change) else panic("that's a moment")) - 120h
+  change = time.parse(changes.next_change) else panic("that's a moment")
   (windows, length) = ([windows_of(first), windows_of(second)], 2m * switch_minutes)
   if windows.all(it => it.is_empty()) { return }
   quiet = QuietSlots.new(windows, local, length, Span { from, until: change + 72h })

@@ -1,8 +1,8 @@
 // Small airports for the tests of the core.
-import time { TimeOfDay }
+import time
 import ./airport { Airport, Minimum, Needs, default_policy }
 import ./kiosks { Credential, Kiosk }
-import ./quiet_hours { Window }
+import ./quiet_hours { window_between }
 
 pub const noon = Moment.from_seconds(1_803_902_400)  // 2027-03-01 at 12:00 UTC
 pub const day = 24h
@@ -23,6 +23,15 @@ pub fn install(edit airport: Airport, id: Str, area: Str, airlines: [Text], expi
   airport.kiosks[id] = Kiosk { area, airlines: Set.of(airlines), standing: :holds(credential) }
 }
 
+// These zones have no clock changes, so a plain model can work out their local time.
+pub table Place | time_zone: Str   | ahead: Duration {
+  greenwich     | "UTC"            | 0m
+  india         | "Asia/Kolkata"   | 330m
+  nepal         | "Asia/Kathmandu" | 345m
+}
+
+pub type MinuteOfDay = Int where 0 <= it < 1_440
+
 pub type LullMinutes = Int where 0 <= it <= 90
 pub type Fewer = Int where 0 <= it <= 3
 
@@ -31,14 +40,8 @@ pub data Lull { begins: LullMinutes, lasts: LullMinutes, fewer: Fewer }
 
 pub fn add_lull(edit needs: Needs, drawn: Lull?) {
   lull = drawn else return
-  (from, to) = (710 + lull.begins, 710 + lull.begins + lull.lasts + 1)
-  needs.quiet_hours = [
-    Window {
-      from: TimeOfDay.from_ms_since_midnight(from * 60_000),
-      to: TimeOfDay.from_ms_since_midnight(to * 60_000),
-    },
-  ]
-
+  from = 11h + 50m + 1m * lull.begins
+  needs.quiet_hours = [window_between(from, from + 1m * (lull.lasts + 1))]
   needs.quiet_minimum = max(needs.minimum - lull.fewer, 0)
 }
 

@@ -1,17 +1,11 @@
 // Runs one generated area, and judges each new turn by a plain count of who renews on each night.
 // It works out the nights and the lead for itself, and shares no code with the planner.
-import time { TimeOfDay }
 import ./airport { Airport, LifetimeDays, Needs, Policy, SwitchMinutes }
 import ./kiosks { Turn }
 import ./planner { plan }
-import ./quiet_hours { Span, Window }
+import ./quiet_hours { Span, Window, window_between }
 import ./renewals
-import ./samples { airport_needing, day, install, noon }
-
-table Place | time_zone: Str | ahead: Duration {
-  greenwich | "UTC"          | 0m
-  india     | "Asia/Kolkata" | 330m
-}
+import ./samples { MinuteOfDay, Place, airport_needing, day, install, noon }
 
 table Switch | minutes: SwitchMinutes {
   usual      | 5
@@ -33,19 +27,10 @@ table Quiet   | length: Duration {
   always      | 24h  // The area has no quiet hours, so each day is a night.
 }
 
-type MinuteOfDay = Int where 0 <= it < 1_440
-
 data Setting { place: Place, switch: Switch, maximum: Maximum, quiet: Quiet, from: MinuteOfDay }
 
 fn Setting.windows(self) -> List<Window> {
-  if @quiet is :always { return [] }
-  (from, to) = (@from, (@from + @quiet.length / 1m) % 1_440)
-  [
-    Window {
-      from: TimeOfDay.from_ms_since_midnight(from * 60_000),
-      to: TimeOfDay.from_ms_since_midnight(to * 60_000),
-    },
-  ]
+  if @quiet is :always { [] } else { [window_between(1m * @from, 1m * @from + @quiet.length)] }
 }
 
 fn Setting.turn_length(self) -> Duration { 2m * @switch.minutes }
