@@ -5,12 +5,11 @@ server, and PORT to a free port. The argument is a seed.
 """
 import random
 import sys
-import tempfile
 from datetime import datetime, timedelta, timezone
 from pathlib import Path
 
 sys.path.append(str(Path(__file__).resolve().parent.parent / "test"))
-from harness import call, report, start
+from harness import Server, add_kiosk, call, needs, put_policy
 
 KIOSKS, ROUNDS = 2000, 25
 AIRLINES = [f"L{number}" for number in range(100)]
@@ -22,25 +21,19 @@ draw = random.Random(int(sys.argv[1]) if len(sys.argv) > 1 else 0)
 
 
 def fill(areas, first_expiry, apart):
-    call("PUT", "/policy", {"max_lifetime_days": 3660, "switch_minutes": 5, "time_zone": "UTC"})
+    put_policy(max_lifetime_days=3660, switch_minutes=5)
     for number in range(areas):
         call("PUT", f"/areas/area-{number}", {"minimum": 0})
     for name in AIRLINES:
         call("PUT", f"/airlines/{name}", {"minimum": 0})
     now = datetime.now(timezone.utc)
     for number in range(KIOSKS):
-        credential = {
-            "serial": f"first-{number}",
-            "issued_at": (now - timedelta(days=5)).isoformat(),
-            "expires_at": (now + first_expiry + apart * number).isoformat(),
-        }
-        kiosk = {"id": f"k{number}", "area": f"area-{number % areas}", "airlines": AIRLINES}
-        call("POST", "/kiosks", {**kiosk, "credential": credential}, 201)
+        expires_at = now + first_expiry + apart * number
+        add_kiosk(number, areas, AIRLINES, now - timedelta(days=5), expires_at)
 
     most_of_the_day = [{"from": "08:00", "to": "06:00"}]
-    needs = {"minimum": KIOSKS, "quiet_hours": most_of_the_day, "quiet_minimum": KIOSKS - 20}
     for name in AIRLINES:
-        call("PUT", f"/airlines/{name}", needs)
+        call("PUT", f"/airlines/{name}", needs(KIOSKS, most_of_the_day, KIOSKS - 20))
 
 
 def draw_windows():
@@ -56,14 +49,12 @@ def draw_settings(areas):
         call("PUT", f"/areas/area-{number}", {"minimum": 50, "quiet_hours": windows})
     for name in AIRLINES[-2:]:
         spare, when_quiet = draw.choice([(0, 1), (0, 2), (1, 20), (2, 20), (20, 20)])
-        needs = {"minimum": KIOSKS - spare, "quiet_minimum": KIOSKS - when_quiet}
-        call("PUT", f"/airlines/{name}", {**needs, "quiet_hours": draw_windows()})
-    policy = {
-        "max_lifetime_days": draw.choice([1, 30, 3660, 3660]),
-        "switch_minutes": draw.choice([1, 5, 7, 60]),
-        "time_zone": draw.choice(["UTC", "Europe/Oslo"]),
-    }
-    call("PUT", "/policy", policy)
+        call("PUT", f"/airlines/{name}", needs(KIOSKS - spare, draw_windows(), KIOSKS - when_quiet))
+    put_policy(
+        max_lifetime_days=draw.choice([1, 30, 3660, 3660]),
+        switch_minutes=draw.choice([1, 5, 7, 60]),
+        time_zone=draw.choice(["UTC", "Europe/Oslo"]),
+    )
 
 
 def use():
@@ -77,17 +68,12 @@ def use():
 
 
 def run(name, areas, first_expiry, apart):
-    with tempfile.TemporaryDirectory() as data:
-        server = start(data)
-        try:
-            fill(areas, first_expiry, apart)
-            for number in range(ROUNDS):
-                draw_settings(areas)
-                use()
-                assert report(server, f"{name}, round {number}") < SECONDS_ALLOWED
-        finally:
-            server.kill()
-            server.wait()
+    with Server() as server:
+        fill(areas, first_expiry, apart)
+        for number in range(ROUNDS):
+            draw_settings(areas)
+            use()
+            assert server.report(f"{name}, round {number}") < SECONDS_ALLOWED
 
 
 run("twenty areas that expire in two weeks", 20, timedelta(hours=3), timedelta(minutes=9))

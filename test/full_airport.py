@@ -4,11 +4,10 @@ night, and then uses every route and kills it. It does so again with 12 windows 
 on every area and airline. The argument is how many airlines each kiosk serves.
 """
 import sys
-import tempfile
 from collections import Counter
 from datetime import datetime, timedelta, timezone
 
-from harness import AGENT, OPERATOR, READER, call, report, start
+from harness import AGENT, OPERATOR, READER, Server, add_kiosk, call, needs, put_policy
 
 KIOSKS, AREAS, AIRLINES = 2000, 500, 500
 AIRLINES_EACH = int(sys.argv[1]) if len(sys.argv) > 1 else 2
@@ -18,35 +17,27 @@ def airline(number):
     return f"airline-{number}".ljust(64, "x")
 
 
-def kiosk(number, now, left=timedelta(hours=40)):
+def airlines_of(number):
     # Every kiosk serves airline 0.
     others = [1 + (number + step) % (AIRLINES - 1) for step in range(AIRLINES_EACH - 1)]
-    return {
-        "id": f"k{number}",
-        "area": f"area-{number % AREAS}",
-        "airlines": [airline(each) for each in others + [0]],
-        "credential": {
-            "serial": f"first-{number}",
-            "issued_at": (now - timedelta(days=1)).isoformat(),
-            "expires_at": (now + left).isoformat(),
-        },
-    }
+    return [airline(each) for each in others + [0]]
 
 
 def fill():
-    call("PUT", "/policy", {"max_lifetime_days": 3660, "switch_minutes": 1, "time_zone": "Europe/Oslo"})
+    put_policy(max_lifetime_days=3660, switch_minutes=1, time_zone="Europe/Oslo")
     windows = [{"from": f"{hour:02}:00", "to": f"{hour:02}:30"} for hour in range(0, 24, 2)]
     for number in range(AREAS):
         call("PUT", f"/areas/area-{number}", {"minimum": 1, "quiet_hours": windows})
     for number in range(AIRLINES):
         call("PUT", f"/airlines/{airline(number)}", {"minimum": 0})
     now = datetime.now(timezone.utc)
+    dates = now - timedelta(days=1), now + timedelta(hours=40)
     for number in range(KIOSKS):
-        call("POST", "/kiosks", kiosk(number, now), 201)
+        add_kiosk(number, AREAS, airlines_of(number), *dates)
 
     call("PUT", "/areas/extra", {"minimum": 0}, 409)
     call("PUT", "/airlines/extra", {"minimum": 0}, 409)
-    call("POST", "/kiosks", kiosk(KIOSKS, now), 409)
+    add_kiosk(KIOSKS, AREAS, airlines_of(KIOSKS), *dates, status=409)
 
 
 def renew(outcome, body, token, route="renewals"):
@@ -83,12 +74,12 @@ def use():
     assert call("GET", "/forecast")["first_shortfall"] is None
 
     # Every credential is now over the maximum, and the lead has room for under a tenth of them.
-    call("PUT", "/policy", {"max_lifetime_days": 1, "switch_minutes": 2, "time_zone": "UTC"})
+    put_policy(max_lifetime_days=1, switch_minutes=2)
     assert len(call("GET", "/plan")["turns"]) > KIOSKS / 2
 
     # No turn of two hours fits in a window of half an hour.
     call("PUT", f"/airlines/{airline(0)}", {"minimum": 0})
-    call("PUT", "/policy", {"max_lifetime_days": 3660, "switch_minutes": 60, "time_zone": "UTC"})
+    put_policy(max_lifetime_days=3660, switch_minutes=60)
     turns = call("GET", "/plan")["turns"]
     assert len(turns) == KIOSKS and not any(turn["in_quiet_hours"] for turn in turns)
 
@@ -102,33 +93,28 @@ def needing(minimum, number):
     windows = [
         {"from": f"{hour:02}:00", "to": f"{hour:02}:30:00.{number:03}"} for hour in range(0, 24, 2)
     ]
-    return {"minimum": minimum, "quiet_hours": windows, "quiet_minimum": max(minimum - 2, 0)}
-
-
-def set_switch(minutes):
-    policy = {"max_lifetime_days": 3660, "switch_minutes": minutes, "time_zone": "Europe/Oslo"}
-    call("PUT", "/policy", policy)
+    return needs(minimum, windows, max(minimum - 2, 0))
 
 
 def fill_with_quiet_minimums():
     """Nobody has a kiosk to spare outside the quiet hours, and turns may be ten years off."""
-    call("PUT", "/policy", {"max_lifetime_days": 3660, "switch_minutes": 1, "time_zone": "UTC"})
+    put_policy(max_lifetime_days=3660, switch_minutes=1)
     now = datetime.now(timezone.utc)
-    kiosks = [kiosk(number, now, timedelta(days=3650)) for number in range(KIOSKS)]
-    served = Counter(name for each in kiosks for name in each["airlines"])
+    dates = now - timedelta(days=1), now + timedelta(days=3650)
+    served = Counter(name for number in range(KIOSKS) for name in airlines_of(number))
     for number in range(AREAS):
         call("PUT", f"/areas/area-{number}", needing(KIOSKS // AREAS, number))
     for number in range(AIRLINES):
         call("PUT", f"/airlines/{airline(number)}", needing(served[airline(number)], number))
-    for each in kiosks:
-        call("POST", "/kiosks", each, 201)
+    for number in range(KIOSKS):
+        add_kiosk(number, AREAS, airlines_of(number), *dates)
 
 
 def use_quiet_minimums():
     assert all(len(each["quiet_hours"]) == 12 for each in call("GET", "/airlines")["airlines"])
     assert call("GET", "/areas")["areas"][0]["quiet_minimum"] == KIOSKS // AREAS - 2
     for minutes, count in [(1, KIOSKS), (59, 0), (15, KIOSKS), (7, KIOSKS)]:
-        set_switch(minutes)
+        put_policy(max_lifetime_days=3660, switch_minutes=minutes, time_zone="Europe/Oslo")
         turns = call("GET", "/plan")["turns"]
         assert len(turns) == count and all(turn["in_quiet_hours"] for turn in turns)
         assert (call("GET", "/forecast")["first_shortfall"] is None) == (count > 0)
@@ -163,21 +149,15 @@ def use_quiet_minimums():
 
 
 def run(name, fill_airport, use_airport):
-    with tempfile.TemporaryDirectory() as data:
-        server = start(data)
-        try:
-            fill_airport()
-            serial = use_airport()
-            report(server, name)
-            server.kill()
-            server.wait()
-            server = start(data)
-            assert call("GET", f"/credentials/{serial}")["valid"]
-            assert not call("GET", "/credentials/first-0")["valid"]
-            server.terminate()
-            assert server.wait(30) == 0
-        finally:
-            server.kill()
+    with Server() as server:
+        fill_airport()
+        serial = use_airport()
+        server.report(name)
+        server.kill()
+        server.start()
+        assert call("GET", f"/credentials/{serial}")["valid"]
+        assert not call("GET", "/credentials/first-0")["valid"]
+        server.stop()
 
 
 run("every route of a full airport", fill, use)

@@ -2,10 +2,9 @@
 """Reinstates, starts and edits a kiosk in an airport of 2,000 that all serve the same 100 airlines.
 Few can be spared, so each plan has to pass over a great many full turns.
 """
-import tempfile
 from datetime import datetime, timedelta, timezone
 
-from harness import call, report, start
+from harness import Server, add_kiosk, call, needs, put_policy
 
 KIOSKS, AREAS = 2000, 20
 AIRLINES = [f"L{number}" for number in range(1, 101)]
@@ -21,29 +20,20 @@ def hours(begin, end):
     return [{"from": times[0], "to": times[1]}]
 
 
-def needing(minimum, quiet_hours, quiet_minimum):
-    return {"minimum": minimum, "quiet_hours": quiet_hours, "quiet_minimum": quiet_minimum}
-
-
 def fill():
     for number in range(AREAS):
         call("PUT", f"/areas/area-{number}", {"minimum": 50})
     for name in AIRLINES[:-1]:
-        call("PUT", f"/airlines/{name}", needing(2000, hours(8, 6), 1980))
+        call("PUT", f"/airlines/{name}", needs(2000, hours(8, 6), 1980))
     call("PUT", "/airlines/L100", {"minimum": 0})
     for number in range(KIOSKS):
-        credential = {
-            "serial": f"first-{number}",
-            "issued_at": (NOW - timedelta(days=66)).isoformat(),
-            "expires_at": (NOW + timedelta(hours=3, minutes=9 * number)).isoformat(),
-        }
-        kiosk = {"id": f"k{number}", "area": f"area-{number % AREAS}", "airlines": AIRLINES}
-        call("POST", "/kiosks", {**kiosk, "credential": credential}, 201)
+        expires_at = NOW + timedelta(hours=3, minutes=9 * number)
+        add_kiosk(number, AREAS, AIRLINES, NOW - timedelta(days=66), expires_at)
 
 
 def use():
-    call("PUT", "/policy", {"max_lifetime_days": 30, "switch_minutes": 5, "time_zone": "UTC"})
-    call("PUT", "/airlines/L100", needing(1998, hours(6, 8), 1980))
+    put_policy(max_lifetime_days=30, switch_minutes=5)
+    call("PUT", "/airlines/L100", needs(1998, hours(6, 8), 1980))
     assert len(call("GET", "/plan")["turns"]) == KIOSKS
     call("POST", "/kiosks/k0/withdraw")
     call("POST", "/kiosks/k0/reinstate")
@@ -51,12 +41,7 @@ def use():
     call("PUT", "/kiosks/k5", {"area": "area-5", "airlines": AIRLINES, "out_of_order": False})
 
 
-with tempfile.TemporaryDirectory() as data:
-    server = start(data)
-    try:
-        fill()
-        use()
-        assert report(server, "an airport with few kiosks to spare") < SECONDS_ALLOWED
-    finally:
-        server.kill()
-        server.wait()
+with Server() as server:
+    fill()
+    use()
+    assert server.report("an airport with few kiosks to spare") < SECONDS_ALLOWED
