@@ -1,8 +1,9 @@
+import json
 import server/scenarios { day, power_loss, start, wait }
 import ./main { agent, operator, with_server }
 import ./scenes {
-  add_kiosk, post_kiosk, begin, first_credential, is_valid, moment_at, report_failure,
-  report_success, set_minimums, status_of, wait_for_next_turn,
+  add_kiosk, begin, first_credential, is_valid, moment_at, one_to_four, post_kiosk, put_needs,
+  report_failure, report_success, set_minimums, status_of, wait_for_next_turn,
 }
 
 with scenarios
@@ -42,6 +43,23 @@ test "a kiosk that doesn't fit the airport or the policy is refused" {
 
     expect operator().post("/kiosks", body).status() == 201
     expect agent().get("/kiosks").int_at("kiosks.size") == 2
+  })
+}
+
+test "a kiosk serves up to 100 airlines, and each of them once" {
+  with_server(() => {
+    put_needs("/areas/north", 0, one_to_four())
+    airlines = List.filled_by(101, number => "L{number + 1}")
+    for name in airlines { put_needs("/airlines/{name}", 0) }
+    credential = first_credential("a", Clock.now() + day * 20)
+    entered = post_kiosk("a", credential, airlines: airlines)
+    expect entered.status() == 400 and entered.text_at("field") == "airlines"
+    expect post_kiosk("a", credential, airlines: airlines[..100]).status() == 201
+
+    body = json.object().put("area", "north").put("airlines", airlines).put("out_of_order", false)
+    edited = operator().put("/kiosks/a", body.finish())
+    expect edited.status() == 400 and edited.body == entered.body
+    expect post_kiosk("b", none, airlines: ["L1", "L1"]).json_at("airlines") == `["L1"]`
   })
 }
 

@@ -95,6 +95,13 @@ test "a token that's listed as a reader's can only read, wherever else it's list
   })
 }
 
+test "a token that's listed for an operator and for an agent is an operator's" {
+  with_server(() => {
+    start(["AGENT_TOKENS=bot:olga-token-0123456789"])
+    expect operator().put("/areas/north", `{"minimum":0}`).status() == 200
+  })
+}
+
 // Sends each kind of write once, for the search to vary.
 fn set_up_airport(name: Str) -> Customer {
   set_minimums(area: 1, airline: 1)

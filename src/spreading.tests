@@ -5,8 +5,8 @@ import ./airport { LifetimeDays, Policy, default_policy }
 import ./main { agent, operator, with_server }
 import ./quiet_hours { Window }
 import ./scenes {
-  PlannedTurn, add_april_kiosks, add_kiosk, begin, june, move_to, one_to_four, put_needs,
-  put_policy, renew_early, report_failure, report_success, restart, turn_of, turns,
+  PlannedTurn, add_april_kiosks, add_kiosk, begin, edit_kiosk, june, move_to, one_to_four,
+  put_needs, put_policy, renew_early, report_failure, report_success, restart, turn_of, turns,
   wait_for_next_turn,
 }
 
@@ -55,6 +55,22 @@ test "a bank of 24 that was installed in a day has two turns on each of twelve n
     }
 
     expect nights(ids) == List.filled_by(24, number => august_8 + number / 2)
+  })
+}
+
+test "turns that are bunched on one night stay there, until the switch is changed and changed back" {
+  with_server(() => {
+    move_to(june(1, "12:00"))
+    for area in six + ["north"] { put_needs("/areas/{area}", 0, one_to_four()) }
+    for id in six { add_april_kiosks([id], area: id) }
+    bunched = List.filled_by(6, number => june(2, "01:00") + 10m * number)
+    expect quiet_turns(six) == bunched
+    for id in six { edit_kiosk(id, area: "north") }
+    restart()
+    expect quiet_turns(six) == bunched
+    put_policy(Policy { ..default_policy, switch_minutes: 6 })
+    put_policy(default_policy)
+    expect quiet_turns(six) == List.filled_by(6, number => june(2 + number, "01:00"))
   })
 }
 
@@ -136,6 +152,20 @@ test "a kiosk counts once toward its night, whatever has become of its renewal" 
     }
 
     expect quiet_turns(["g", "h"]).map(day_of) == [8, 2]
+  })
+}
+
+test "a kiosk that has renewed counts toward its night only while it's in the area" {
+  with_six(minimum: 2, quiet_minimum: none, () => {
+    put_needs("/areas/south", 0, one_to_four())
+    move_to(june(2, "01:07"))
+    expect report_success(renew_early("a")).status() == 200
+    fate = each("stays", "is removed", "is moved")
+    if fate == "is removed" { expect operator().delete("/kiosks/a").status() == 204 }
+    if fate == "is moved" { edit_kiosk("a", area: "south") }
+    add_april_kiosks(["g"])
+    expect quiet_turns(["g"]) == [if fate == "stays" { june(8, "01:00") } else { june(2, "01:10") }]
+    expect quiet_turns(six[1..]) == List.filled_by(5, number => june(3 + number, "01:00"))
   })
 }
 

@@ -2,8 +2,9 @@ import tasks
 import server/scenarios { Reply, day, main_host, power_loss, set_disk_fault, start, wait }
 import ./main { agent, operator, with_server }
 import ./scenes {
-  add_kiosk, add_kiosks, begin, first_credential, is_valid, post_kiosk, report_failure,
-  report_success, set_minimums, status_of, turns, wait_for_next_turn,
+  add_april_kiosks, add_kiosk, add_kiosks, begin, first_credential, is_valid, june, move_to,
+  one_to_four, post_kiosk, put_needs, report_failure, report_success, set_minimums, status_of,
+  turns, wait_for_next_turn,
 }
 
 with scenarios
@@ -125,5 +126,49 @@ test "a credential stops being valid when it's replaced or expires" {
     expect not is_valid("first-k0") and is_valid("first-k1") and not is_valid("never-issued")
     wait(1h)
     expect not is_valid("first-k1")
+  })
+}
+
+// It's noon on 1 June, and north needs no kiosk.
+fn with_north(scene: fn()) {
+  with_server(() => {
+    move_to(june(1, "12:00"))
+    put_needs("/areas/north", 0, one_to_four())
+    scene()
+  })
+}
+
+test "a withdrawal under an old key gets the old answer, and withdraws nothing" {
+  with_north(() => {
+    add_april_kiosks(["a"])
+    keyed = operator().with_header("idempotency-key", "once")
+    expect keyed.post("/kiosks/a/withdraw", "").status() == 200
+    expect operator().post("/kiosks/a/reinstate", "").status() == 200
+    serial = report_success(begin("a")).text_at("credential.serial")
+    second = keyed.post("/kiosks/a/withdraw", "")
+    expect second.status() == 200 and second.text_at("status") == "withdrawn"
+    expect status_of("a") == "in_use" and is_valid(serial)
+  })
+}
+
+fn ask_about(serial: Str) -> Reply {
+  reply = agent().get("/credentials/{serial}")
+  expect reply.status() == 200
+  reply
+}
+
+test "any serial can be asked about, and the answer names its kiosk if it's held or withdrawn" {
+  with_north(() => {
+    add_april_kiosks(["a", "c", "d"])
+    add_april_kiosks(["b"], june(1, "11:00"))
+    expect operator().post("/kiosks/c/withdraw", "").status() == 200
+    for id in ["c", "d"] { expect operator().delete("/kiosks/{id}").status() == 204 }
+    expect ask_about("first-a").body == `{"valid":true,"kiosk":"a"}`
+    expect ask_about("first-b").body == `{"valid":false,"kiosk":"b"}`
+    withdrawn = ask_about("first-c")
+    expect withdrawn.json_at("valid") == "false" and withdrawn.text_at("kiosk") == "c"
+    expect withdrawn.text_at("withdrawn.by") == "olga"
+    expect ask_about("first-d").body == `{"valid":false}`
+    expect ask_about("never-entered").body == `{"valid":false}`
   })
 }
