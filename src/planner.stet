@@ -37,6 +37,7 @@ type Planner {
   turn_length: Duration,
   lead: Duration,
   local: Zone,
+  numbers: Map<Group, Size>,  // of the areas and airlines that have kiosks
   settled: Bookings,  // what's been decided in this plan
   expected: Bookings,  // that, and the promised turns of the kiosks that haven't chosen yet
   tallies: List<Tally>,  // by area: what's expected, and the renewals that have begun or ended
@@ -46,6 +47,15 @@ type Planner {
 // Returns the turns by kiosk, keeping as many of the `previous` ones as it can. A kiosk is left out
 // if it's not in use, or if no turn before its expiry would keep the minimums.
 pub fn plan(airport: Airport, previous: Map<Text, Turn>, now: Moment) -> Map<Text, Turn> {
+  var planner = Planner.new(airport, now)
+  candidates = planner.candidates(airport, previous)
+  planner.book_all(candidates)
+}
+
+// ## Before any kiosk chooses
+
+// It knows what each group can spare, and the renewals that have begun or ended.
+fn Planner.new(airport: Airport, now: Moment) -> Planner {
   (numbers, spare) = spare_kiosks(airport, now)
   local = airport.policy.zone()
   quiet = Frozen.of(quiet_slots_of(airport, numbers, spare, local, now))
@@ -54,53 +64,51 @@ pub fn plan(airport: Airport, previous: Map<Text, Turn>, now: Moment) -> Map<Tex
     turn_length: airport.policy.turn_length(),
     lead: lead_of(airport.policy),
     local,
+    numbers,
     settled: Bookings.new(spare, quiet),
     expected: Bookings.new(spare, quiet),
     tallies: List.filled(spare.size, Tally.new()),
   }
 
+  for _, kiosk in airport.kiosks { planner.count_last_attempt(kiosk) }
+  planner
+}
+
+fn Planner.count_last_attempt(edit self, kiosk: Kiosk) {
+  if @last_attempt_of(kiosk) is some(slot) { @tallies[@area_number(kiosk)].add_attempt(slot) }
+  if near_outlook(kiosk, @now) is :back_by(due_by) {
+    @settle(Span { from: @now, until: due_by }, @group_numbers(kiosk))
+  }
+}
+
+// They're in the order in which they choose.
+fn Planner.candidates(self, airport: Airport, previous: Map<Text, Turn>) -> List<Candidate> {
   var candidates = List<Candidate>()
   for id, kiosk in airport.kiosks {
-    area = numbers[Group.area(kiosk.area)]
-    groups = BitSet.of(groups_of(kiosk).map(group => numbers[group]))
-    last_attempt = planner.last_attempt_of(kiosk)
-    if last_attempt is some(slot) { planner.tallies[area].add_attempt(slot) }
-    match near_outlook(kiosk, now) {
-      :down => {}
-      :back_by(due_by) => planner.settle(Span { from: now, until: due_by }, groups)
-      :in_use_until(expires_at) => {
-        promised = planner.slot_to_keep(previous.get(id), expires_at)
-        if promised is some(slot) {
-          planner.expected.add(slot, groups)
-          planner.tallies[area].add_turn(slot, last_attempt)
-        }
-
-        quiet_hours = airport.areas[kiosk.area].quiet_hours
-        credential = kiosk.credential() else panic("it's in use")
-        renew_by = deadline(credential, airport.policy, now)
-        candidates.push(Candidate {
-          id,
-          area,
-          groups,
-          quiet_hours,
-          expires_at,
-          renew_by,
-          promised,
-          last_attempt,
-          has_failed: kiosk.failed_renewals > 0,
-          renewed_at: kiosk.renewed_at,
-        })
-      }
-    }
+    :in_use_until(expires_at) = kiosk.outlook(@now) else continue
+    credential = kiosk.credential() else panic("it's in use")
+    candidates.push(Candidate {
+      id,
+      area: @area_number(kiosk),
+      groups: @group_numbers(kiosk),
+      quiet_hours: airport.areas[kiosk.area].quiet_hours,
+      expires_at,
+      renew_by: deadline(credential, airport.policy, @now),
+      promised: @slot_to_keep(previous.get(id), expires_at),
+      last_attempt: @last_attempt_of(kiosk),
+      has_failed: kiosk.failed_renewals > 0,
+      renewed_at: kiosk.renewed_at,
+    })
   }
 
   candidates.sort_by(it => it.expires_at)
-  var turns = Map<Text, Turn>()
-  for candidate in candidates {
-    if planner.book(candidate) is some(turn) { turns[candidate.id] = turn }
-  }
+  candidates
+}
 
-  turns
+fn Planner.area_number(self, kiosk: Kiosk) -> Size { @numbers[Group.area(kiosk.area)] }
+
+fn Planner.group_numbers(self, kiosk: Kiosk) -> Groups {
+  BitSet.of(groups_of(kiosk).map(group => @numbers[group]))
 }
 
 fn lead_of(policy: Policy) -> Duration { min(policy.max_lifetime() / 4, longest_lead) }
@@ -179,12 +187,33 @@ fn Planner.last_attempt_of(self, kiosk: Kiosk) -> Int? {
   @slot_at(renewal.due_by).clamp(@slot_at(@now), @slot_at(@now) + 1)
 }
 
-fn Planner.book(edit self, kiosk: Candidate) -> Turn? {
-  if kiosk.promised is some(slot) {
-    @expected.remove(slot, kiosk.groups)
-    @tallies[kiosk.area].remove_turn(slot, kiosk.last_attempt)
+// ## Booking
+
+// Each promised turn is held until its own kiosk chooses, so that the others avoid it if they can.
+fn Planner.book_all(edit self, candidates: [Candidate]) -> Map<Text, Turn> {
+  for kiosk in candidates { @hold_promised(kiosk) }
+  var turns = Map<Text, Turn>()
+  for kiosk in candidates {
+    @release_promised(kiosk)
+    if @book(kiosk) is some(turn) { turns[kiosk.id] = turn }
   }
 
+  turns
+}
+
+fn Planner.hold_promised(edit self, kiosk: Candidate) {
+  slot = kiosk.promised else return
+  @expected.add(slot, kiosk.groups)
+  @tallies[kiosk.area].add_turn(slot, kiosk.last_attempt)
+}
+
+fn Planner.release_promised(edit self, kiosk: Candidate) {
+  slot = kiosk.promised else return
+  @expected.remove(slot, kiosk.groups)
+  @tallies[kiosk.area].remove_turn(slot, kiosk.last_attempt)
+}
+
+fn Planner.book(edit self, kiosk: Candidate) -> Turn? {
   chosen = @choose(kiosk)
   @tallies[kiosk.area].add_turn(chosen else @slot_at(kiosk.expires_at), kiosk.last_attempt)
   slot = chosen else {
