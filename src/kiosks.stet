@@ -16,6 +16,10 @@ pub data Renewal { previous: Credential?, new: Credential, due_by: Moment }
 
 pub type Standing = holds(Credential) | switching(Renewal) | lacks | withdrawn
 
+// How many times `renewed_at` keeps. The planner limits a kiosk's renewals in one night to this,
+// since it couldn't count any higher.
+pub const remembered_renewals = 2
+
 pub data Kiosk {
   area: Text,
   airlines: Set<Text>,
@@ -24,7 +28,7 @@ pub data Kiosk {
   failed_renewals: Int = 0,       // since the last one that worked
   waits_until: Moment? = none,    // set by a failure, and cleared by a start
   attempted_at: Moment? = none,   // when a renewal was last started or reported
-  renewed_at: List<Moment> = [],  // when the last two that worked were reported
+  renewed_at: List<Moment> = [],  // when the last few that worked were reported
 }
 
 pub Kiosk is store.Row {

@@ -6,7 +6,7 @@ import bitset { BitSet }
 import zone { Zone }
 import ./airport { Airport, Group, Policy, groups_of, max_switch_minutes }
 import ./bookings { Bookings, Groups, Slots, Spare }
-import ./kiosks { Credential, Kiosk, Outlook, Turn }
+import ./kiosks { Credential, Kiosk, Outlook, Turn, remembered_renewals }
 import ./quiet_hours { Span, Window }
 import ./quiet_slots { Openings, QuietSlots }
 import ./tally { Tally }
@@ -318,7 +318,7 @@ fn Planner.quiet_slot_before_lead(edit self, kiosk: Candidate, range: Slots) -> 
     night = @night_for(kiosk, @night_around(kiosk, slot) else continue)
     own_renewals = kiosk.renewed_at.count(at => @slots_touching(night.span).has(@slot_at(at)))
     slots = @slots_inside(night.span).within(range)
-    if own_renewals < 2 { free.push(((own_renewals, night.renewing), slots)) }
+    if own_renewals < remembered_renewals { free.push(((own_renewals, night.renewing), slots)) }
     if own_renewals == 0 and night.renewing == 0 { break }
     rest.end = slots.first
   }

@@ -1,6 +1,6 @@
 // The steps of a renewal: it starts, and then the agent reports that it worked or failed.
 import ./airport { Airport, Group, Needs }
-import ./kiosks { Credential, Kiosk, Renewal, Turn, counts_as_stuck }
+import ./kiosks { Credential, Kiosk, Renewal, Turn, counts_as_stuck, remembered_renewals }
 import ./lifetimes
 import ./minimums { can_be_used, can_do_without, serves }
 import ./retries { retry_at }
@@ -171,7 +171,7 @@ pub fn complete(edit kiosk: Kiosk, serial: Str, now: Moment) {
   kiosk.standing = :holds(under_way(kiosk, serial).new)
   kiosk.failed_renewals = 0
   kiosk.attempted_at = now
-  kiosk.renewed_at = kiosk.renewed_at.last_items(1) + [now]
+  kiosk.renewed_at = kiosk.renewed_at.last_items(remembered_renewals - 1) + [now]
 }
 
 pub fn record_failure(edit kiosk: Kiosk, serial: Str, old_credential_works: Bool, now: Moment) {
