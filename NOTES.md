@@ -61,28 +61,11 @@
 **Turns**
 - A turn is twice `switch_minutes` long, and begins at a multiple of that length since 1970 in UTC.
   It's quiet only if all of it is inside the quiet hours. An area with none may renew at any time.
-- Quiet turns go to the night on which the fewest of the area renew, at any time in that night, and
-  a tie goes to the earliest. Each stretch of quiet hours counts as a night, or each day if the area
-  has none. Within the night, it's the earliest turn with the fewest kiosks in the whole airport.
 - A kiosk counts toward a night, once, if it has a turn in it, is left to expire in it, is switching
   in it, or was last started or reported in it. That goes by its present area, and outlasts a
   withdrawal but not a removal. Entering a credential isn't a renewal.
 - A failure counts when another kiosk's turn is chosen, but not for the kiosk that failed, which may
   be tried again that night.
-- If no wholly quiet turn is free, one that's partly quiet is preferred to one that's wholly
-  outside. Those are spread in the same way, and within a night the one with the most quiet time is
-  taken. They show `in_quiet_hours` false.
-- The *lead* is a quarter of the maximum lifetime, or 30 days if that's less. Turns fall within the
-  lead before expiry. Its first half is filled first, and an earlier turn is given only if it's all
-  full.
-- A turn before the lead is a free quiet one if there is one, chosen as any other, except that a tie
-  between nights goes to the latest. Otherwise it's the last safe turn.
-- A kiosk gets such a quiet turn in a night in which it has already renewed only if no later night
-  has one free, and not if it has renewed twice in that night. So a maximum of 1 day may renew a
-  kiosk about three times in a night.
-- A turn stays where it is unless it's missed, becomes unsafe, can become wholly quiet, is wholly
-  outside and can become partly quiet, is brought forward by a lower maximum, or is needed by a
-  kiosk that expires no later. So an agent should read the plan again before each turn.
 - A turn that one kiosk moves out of is offered to the others within about a minute.
 - The plan is made again when the server starts, so an earlier release's turns stay or move by
   these rules.
@@ -94,12 +77,35 @@
   left to expire, and may then be renewed at once. Give it a quiet minimum, or lower its minimum, to
   renew them sooner.
 
+**Choosing a turn**
+- The *lead* is the time before expiry in which turns should fall. It's a quarter of the maximum
+  lifetime, or 30 days if that's less. Each stretch of an area's quiet hours is a *night*, or each
+  day if it has none. A turn is *free* if it's safe without moving anyone else's.
+- Kiosks choose in order of expiry. One that needs a new turn takes the first of these that it can.
+  In each of the first three, the lead's first half is filled before its second.
+  1. A free quiet turn in the lead, on the night that rule 12 gives, or the earliest in a tie.
+     Within the night, it's the earliest turn with the fewest kiosks in the whole airport.
+  2. A free turn in the lead that's partly quiet. Those are spread in the same way, and within a
+     night the one with the most quiet time is taken. They show `in_quiet_hours` false.
+  3. Any free turn in the lead, again the earliest with the fewest kiosks.
+  4. A free quiet turn before the lead, chosen as in 1, except that a tie goes to the latest night.
+     A night in which the kiosk has already renewed comes last, and is left out once it has renewed
+     twice in it. So a maximum of 1 day may renew a kiosk about three times in a night.
+  5. If its credential is longer than the maximum, the last free turn that's in time, or else the
+     first free one after that.
+  6. The last safe turn, even if a kiosk that expires no earlier has it.
+- A turn stays where it is unless it's missed, becomes unsafe, is brought forward by a lower maximum,
+  or is taken as in 6. So an agent should read the plan again before each turn. One that isn't wholly
+  quiet, and hasn't begun, also moves to the first of these that it can:
+  1. A free quiet turn in the lead.
+  2. A free quiet turn before the lead, if it's before the lead already.
+  3. A free turn in the lead that's partly quiet, if it's wholly outside the quiet hours.
+
 **A credential that's longer than the maximum**
 - Entering one is refused. If the maximum is lowered, one that's in use keeps its dates and stays
   valid, but its turn is planned as if it expired at `issued_at` plus the maximum.
 - If that's past, or less than the lead away, its turn falls within the lead from now.
-- If no safe turn is free by then, it gets the first free one after that, and takes another kiosk's
-  only if it would otherwise expire. A turn always ends by the real expiry.
+- A turn always ends by the real expiry.
 - The forecast, and the choice of who gives way to whom, go by real expiries.
 - Raising the maximum again doesn't put back a turn that was brought forward.
 

@@ -1,7 +1,10 @@
 // Gives each kiosk a turn to renew. It only proposes: `renewals.start` decides what may begin.
 //
 // Time is cut into slots of one turn each. Kiosks choose in order of expiry, so whichever haven't
-// chosen yet are still valid in any slot that the present one can use.
+// chosen yet are still valid in any slot that the present one can use. turn_choice.stet says how
+// each one chooses.
+part turn_choice
+
 import bitset { BitSet }
 import zone { Zone }
 import ./airport { Airport, Group, Policy, groups_of, max_switch_minutes }
@@ -28,10 +31,6 @@ data Candidate {
   renewed_at: List<Moment>,
 }
 
-// A stretch of an area's quiet hours, and how many of the area renew at any time in it. A kiosk's
-// lead may include only part of it.
-data Night { span: Span, renewing: Int }
-
 type Planner {
   now: Moment,
   turn_length: Duration,
@@ -41,7 +40,7 @@ type Planner {
   settled: Bookings,  // what's been decided in this plan
   expected: Bookings,  // that, and the promised turns of the kiosks that haven't chosen yet
   tallies: List<Tally>,  // by area: what's expected, and the renewals that have begun or ended
-  known_nights: Map<(Size, Moment), List<Span>> = Map(),  // by area and day, as they're needed
+  known_nights: Map<(Size, Span), List<Span>> = Map(),  // by area and range
 }
 
 // Returns the turns by kiosk, keeping as many of the `previous` ones as it can. A kiosk is left out
@@ -94,7 +93,7 @@ fn Planner.candidates(self, airport: Airport, previous: Map<Text, Turn>) -> List
       quiet_hours: airport.areas[kiosk.area].quiet_hours,
       expires_at,
       renew_by: deadline(credential, airport.policy, @now),
-      promised: @slot_to_keep(previous.get(id), expires_at),
+      promised: @promised_slot(previous.get(id), expires_at),
       last_attempt: @last_attempt_of(kiosk),
       has_failed: kiosk.failed_renewals > 0,
       renewed_at: kiosk.renewed_at,
@@ -174,7 +173,7 @@ fn quiet_slots_of(
 }
 
 // A turn is lost once it's too late to start, or if the policy has changed its length.
-fn Planner.slot_to_keep(self, previous: Turn?, expires_at: Moment) -> Int? {
+fn Planner.promised_slot(self, previous: Turn?, expires_at: Moment) -> Int? {
   turn = try previous
   is_usable = turn.is_usable(@now, expires_at)
   if is_usable and turn.until - turn.from == @turn_length { @slot_at(turn.from) } else { none }
@@ -227,154 +226,15 @@ fn Planner.book(edit self, kiosk: Candidate) -> Turn? {
   Turn { from: span.from, until: span.until, in_quiet_hours: @is_quiet(kiosk, slot) }
 }
 
-fn Planner.choose(edit self, kiosk: Candidate) -> Int? {
-  if not @settled.has_spare(kiosk.groups) { return none }
-  kept = if kiosk.promised is some(slot)
-      and @span_of(slot).until <= kiosk.renew_by
-      and @settled.has_room(slot, kiosk.groups) {
-    some(slot)
-  } else {
-    none
-  }
-
-  if kept is some(slot) and (slot <= @slot_at(@now) or @is_quiet(kiosk, slot)) { return slot }
-
-  // The second half of the lead is left for retries, unless the first is full.
-  next_slot = @span_of(@slot_at(@now) + 1).from
-  from = max(next_slot, kiosk.renew_by - @lead)
-  halfway = (from + (kiosk.renew_by - from) / 2).round_up(@turn_length)
-  early = Span { from, until: min(halfway, kiosk.renew_by) }
-  late = Span { from: early.until, until: kiosk.renew_by }
-  usable = @slots_inside(Span { from: next_slot, until: kiosk.expires_at })
-  before_lead = Slots { ..usable, end: min(@slots_inside(early).first, usable.end) }
-  openings = @settled.openings(kiosk.groups)
-  nights = quiet_hours.nights(kiosk.quiet_hours, @local, Span { from, until: kiosk.renew_by })
-    .map(span => @night_for(kiosk, span))
-
-  // A kept turn that's already before the lead may move to a quiet one there, but one in the lead
-  // stays in it. Taking a turn that's promised to another is the last resort. It takes the latest,
-  // so that a kiosk that keeps missing its turn can't take every one from those behind it.
-  @quiet_slot(kiosk, nights, @slots_inside(early), openings)
-    else @quiet_slot(kiosk, nights, @slots_inside(late), openings)
-    else (if before_lead.has(kept) { @quiet_slot_before_lead(kiosk, before_lead) } else { none })
-    else @partly_quiet_slot(kiosk, nights, early, late, kept, openings)
-    else kept
-    else @expected.emptiest(@slots_inside(early), kiosk.groups, openings)
-    else @expected.emptiest(@slots_inside(late), kiosk.groups, openings)
-    else @quiet_slot_before_lead(kiosk, before_lead)
-    else @slot_for_long_credential(kiosk, usable, openings)
-    else @settled.latest(usable, kiosk.groups, openings)
-}
-
-// A kiosk that's only planned as if it expired takes any free slot before it takes another's turn:
-// one that's in time if there is one, and otherwise the first after that.
-fn Planner.slot_for_long_credential(
-  self,
-  kiosk: Candidate,
-  usable: Slots,
-  openings: Openings,
-) -> Int? {
-  if kiosk.renew_by == kiosk.expires_at { return none }
-  too_late = @slot_at(kiosk.renew_by)
-  @expected.latest(Slots { ..usable, end: too_late }, kiosk.groups, openings)
-    else @expected.earliest(Slots { ..usable, first: too_late }, kiosk.groups, openings)
-}
-
-// A kiosk's own failure doesn't count against it, so that it may be tried again that night.
-fn Planner.night_for(self, kiosk: Candidate, span: Span) -> Night {
+fn Planner.settle(edit self, span: Span, groups: Groups) {
   slots = @slots_touching(span)
-  own_failure = if kiosk.has_failed and slots.has(kiosk.last_attempt) { 1 } else { 0 }
-  Night { span, renewing: @tallies[kiosk.area].kiosks_in(slots) - own_failure }
-}
-
-// Prefers the night on which the fewest of the kiosk's area renew, so that one bad night does
-// little.
-fn Planner.quiet_slot(
-  self,
-  kiosk: Candidate,
-  nights: [Night],
-  range: Slots,
-  openings: Openings,
-) -> Int? {
-  for night in nights.sorted_by(it => it.renewing) {
-    slots = @slots_inside(night.span).within(range)
-    if @expected.emptiest(slots, kiosk.groups, openings) is some(slot) { return slot }
+  for slot in slots.first..slots.end {
+    @settled.add(slot, groups)
+    @expected.add(slot, groups)
   }
-
-  none
 }
 
-// It spreads turns as `quiet_slot` does, but a tie goes to the latest night. A night in which the
-// kiosk has already renewed comes last. One in which it has done so twice is left out, or a
-// lifetime too short to reach the next night would be renewed in every slot of this one.
-fn Planner.quiet_slot_before_lead(edit self, kiosk: Candidate, range: Slots) -> Int? {
-  if range.is_empty() { return none }
-  openings = @expected.openings(kiosk.groups, kiosk.quiet_hours)
-
-  // There may be years of nights, so this visits only those with room, and stops at an empty one.
-  var free = List<((Int, Int), Slots)>(), rest = range
-  while @expected.latest(rest, kiosk.groups, openings) is some(slot) {
-    rest.end = slot
-    night = @night_for(kiosk, @night_around(kiosk, slot) else continue)
-    own_renewals = kiosk.renewed_at.count(at => @slots_touching(night.span).has(@slot_at(at)))
-    slots = @slots_inside(night.span).within(range)
-    if own_renewals < remembered_renewals { free.push(((own_renewals, night.renewing), slots)) }
-    if own_renewals == 0 and night.renewing == 0 { break }
-    rest.end = slots.first
-  }
-
-  (_, best) = try free.min_by(((rank, _)) => rank)
-  @expected.emptiest(best, kiosk.groups, openings)
-}
-
-// Returns the night that all of this slot is in.
-fn Planner.night_around(edit self, kiosk: Candidate, slot: Int) -> Span? {
-  turn = @span_of(slot)
-  day = turn.from.round_down(24h)
-  key = (kiosk.area, day)
-  if not @known_nights.has(key) {
-    @known_nights[key] =
-      quiet_hours.nights(kiosk.quiet_hours, @local, Span { from: day, until: day + 24h })
-  }
-
-  @known_nights[key].first_where(night => night.from <= turn.from and turn.until <= night.until)
-}
-
-// For when no wholly quiet slot is free, which leaves the slots at the two ends of each night. It
-// spreads them as `quiet_slot` does, and then prefers the most quiet time.
-fn Planner.partly_quiet_slot(
-  self,
-  kiosk: Candidate,
-  nights: [Night],
-  early: Span,
-  late: Span,
-  kept: Int?,
-  openings: Openings,
-) -> Int? {
-  if kept is some(slot) and @quiet_time(kiosk, slot) > 0s { return slot }
-
-  lead = @slots_inside(Span { from: early.from, until: late.until })
-  var free = List<(Int, Night, Bool)>()
-  for night in nights {
-    slots = @slots_touching(night.span).within(lead)
-    if slots.is_empty() { continue }
-    ends = [slots.first, slots.end - 1].filter(it => @expected.is_free(it, kiosk.groups, openings))
-    is_late = ends.all(slot => @span_of(slot).from >= late.from)
-    for slot in ends { free.push((slot, night, is_late)) }
-  }
-
-  quiet = nights.map(night => night.span)
-  best = try free.min_by(
-    ((slot, night, is_late)) => (
-      is_late,
-      night.renewing,
-      -quiet_hours.time_inside(quiet, @span_of(slot)),
-      @expected.in_airport(slot),
-    )
-  )
-
-  best.0
-}
+// ## Slots and time
 
 fn Planner.is_quiet(self, kiosk: Candidate, slot: Int) -> Bool {
   @quiet_time(kiosk, slot) == @turn_length
@@ -382,14 +242,6 @@ fn Planner.is_quiet(self, kiosk: Candidate, slot: Int) -> Bool {
 
 fn Planner.quiet_time(self, kiosk: Candidate, slot: Int) -> Duration {
   quiet_hours.spans(kiosk.quiet_hours, @local, @span_of(slot)).sum(part => part.until - part.from)
-}
-
-fn Planner.settle(edit self, span: Span, groups: Groups) {
-  slots = @slots_touching(span)
-  for slot in slots.first..slots.end {
-    @settled.add(slot, groups)
-    @expected.add(slot, groups)
-  }
 }
 
 fn Planner.slot_at(self, moment: Moment) -> Int { (moment - Moment.epoch()) / @turn_length }
