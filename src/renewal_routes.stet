@@ -45,26 +45,30 @@ fn answer_start(by: any Author, request: Request, id: Str, is_early: Bool) -> Re
     http.json_of(201, view(id, kiosk, tx.now))
   })
 
-  // A 201 is leave to take the kiosk out of use, so a retry gets it only while that still holds.
-  shown = renewal_in(response)
-  if response.is_repeat and not is_under_way(database.state(), id, shown.credential.serial) {
-    fail refused(:not_under_way)
+  check_agent_may_begin(id, response)
+  response
+}
+
+// A 201 is leave to take the kiosk out of use, so it's only sent while that still holds.
+fn check_agent_may_begin(id: Str, started: Response) {
+  shown = renewal_in(started)
+  if started.is_repeat {
+    kiosk = database.state().kiosks.get(id) else fail refused(:not_under_way)
+    if renewals.under_way(kiosk, shown.credential.serial) is none { fail refused(:not_under_way) }
   }
 
   // The minimums were only checked until `due_by`. Even a new start can be held up past that.
   if Clock.now() >= shown.due_by { fail refused(:overdue) }
-  response
 }
 
-data Started is Json { renewal: RenewalView }
+data StartReply is Json { renewal: RenewalView }
 
+// For a repeat under an idempotency key, `database.write` runs nothing, and returns the reply that
+// it saved. The kiosk may be on another renewal by then, so only that reply says which one is
+// meant.
 fn renewal_in(started: Response) -> RenewalView {
   body = started.bytes() else panic("a start's reply has a body")
-  (json.decode<Started>(body) catch _ { panic("it shows the renewal") }).renewal
-}
-
-fn is_under_way(state: State, id: Str, serial: Str) -> Bool {
-  state.kiosks.get(id)?.standing is some(:switching(renewal)) and renewal.new.serial == serial
+  (json.decode<StartReply>(body) catch _ { panic("it shows the renewal") }).renewal
 }
 
 fn start_renewal(edit state: State, id: Str, serial: Str, starter: Starter, now: Moment) -> Kiosk {
@@ -84,6 +88,9 @@ fn start_renewal(edit state: State, id: Str, serial: Str, starter: Starter, now:
       and state.is_staggered(id, result, renewal.new.expires_at)
   }
 
+  // The proof of `State.rules` needs this, and can't find it unaided.
+  claim if succeeds and (old state).is_valid() { state.is_valid() }
+
   if state.holder(serial) is not none
       or state.retired.has(serial)
       or state.withdrawals.has(serial) {
@@ -97,9 +104,7 @@ fn start_renewal(edit state: State, id: Str, serial: Str, starter: Starter, now:
   }
 
   spec expires_at = renewal.new.expires_at
-  kiosk.standing = :switching(renewal)
-  kiosk.waits_until = none
-  kiosk.attempted_at = now
+  renewals.record_start(edit kiosk, renewal, now)
   state.put_kiosk(id, kiosk)
   proof state.is_still_covered(airport, id, kiosk, now, now + airport.policy.switch_time())
   proof state.is_still_staggered(airport, id, kiosk, expires_at)
@@ -107,13 +112,7 @@ fn start_renewal(edit state: State, id: Str, serial: Str, starter: Starter, now:
 }
 
 fn complete(by: Renewer, request: Request, id: Str, serial: Str) -> Response {
-  database.write(request, by.caller, (state, tx) => {
-    var kiosk = error.found(state.kiosks.get(id))
-    renewals.complete(edit kiosk, serial, tx.now) catch refusal { fail refused(refusal) }
-    state.put_kiosk(id, kiosk)
-    schedule.replan(edit state, tx.now)
-    http.json_of(200, view(id, kiosk, tx.now))
-  })
+  answer_report(by, request, id, (kiosk, now) => renewals.complete(edit kiosk, serial, now))
 }
 
 data Failure is Json { old_credential_works: Bool }
@@ -125,17 +124,20 @@ fn record_failure(
   serial: Str,
   failure: Failure,
 ) -> Response {
+  answer_report(by, request, id, (kiosk, now) => {
+    renewals.record_failure(edit kiosk, serial, failure.old_credential_works, now)
+  })
+}
+
+fn answer_report(
+  by: Renewer,
+  request: Request,
+  id: Str,
+  record: fn(edit Kiosk, Moment) fails Refusal,
+) -> Response {
   database.write(request, by.caller, (state, tx) => {
     var kiosk = error.found(state.kiosks.get(id))
-    renewals.record_failure(
-      edit kiosk,
-      serial,
-      failure.old_credential_works,
-      tx.now,
-    ) catch refusal {
-      fail refused(refusal)
-    }
-
+    record(edit kiosk, tx.now) catch refusal { fail refused(refusal) }
     state.put_kiosk(id, kiosk)
     schedule.replan(edit state, tx.now)
     http.json_of(200, view(id, kiosk, tx.now))

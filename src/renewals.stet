@@ -50,7 +50,7 @@ fn refusal_to_start(
   }
 }
 
-// Returns the renewal that this kiosk may now begin.
+// Returns the renewal that this kiosk may now begin, for `record_start`.
 pub fn start(
   airport: Airport,
   id: Str,
@@ -149,6 +149,20 @@ spec fn keeps_the_least(
   }
 }
 
+pub fn record_start(edit kiosk: Kiosk, renewal: Renewal, now: Moment) {
+  // It ends any wait.
+  claim identical(kiosk, Kiosk {
+    ..old kiosk,
+    standing: :switching(renewal),
+    waits_until: none,
+    attempted_at: now,
+  })
+
+  kiosk.standing = :switching(renewal)
+  kiosk.waits_until = none
+  kiosk.attempted_at = now
+}
+
 // A late report is accepted, and so is a repeat.
 pub fn complete(edit kiosk: Kiosk, serial: Str, now: Moment) {
   claim if old kiosk.standing is :withdrawn { kiosk.standing is :withdrawn }
@@ -168,7 +182,8 @@ pub fn complete(edit kiosk: Kiosk, serial: Str, now: Moment) {
   }
 
   if kiosk.standing is :holds(credential) and credential.serial == serial { return }
-  kiosk.standing = :holds(under_way(kiosk, serial).new)
+  renewal = under_way(kiosk, serial) else fail Refusal.not_under_way
+  kiosk.standing = :holds(renewal.new)
   kiosk.failed_renewals = 0
   kiosk.attempted_at = now
   kiosk.renewed_at = kiosk.renewed_at.last_items(remembered_renewals - 1) + [now]
@@ -212,7 +227,7 @@ pub fn record_failure(edit kiosk: Kiosk, serial: Str, old_credential_works: Bool
   // Whatever is reported, a failure never puts a kiosk in use on a credential that it didn't have.
   claim if kiosk.standing is :holds(held) { (old kiosk).credential() == held }
 
-  renewal = under_way(kiosk, serial)
+  renewal = under_way(kiosk, serial) else fail Refusal.not_under_way
   kiosk.standing = match renewal.previous {
     some(previous) if old_credential_works => :holds(previous)
     else => :lacks
@@ -226,8 +241,8 @@ pub fn record_failure(edit kiosk: Kiosk, serial: Str, old_credential_works: Bool
   }
 }
 
-fn under_way(kiosk: Kiosk, serial: Str) -> Renewal {
-  :switching(renewal) = kiosk.standing else fail Refusal.not_under_way
-  if renewal.new.serial != serial { fail Refusal.not_under_way }
-  renewal
+// Returns the renewal that's switching this kiosk to that serial.
+pub fn under_way(kiosk: Kiosk, serial: Str) -> Renewal? {
+  :switching(renewal) = kiosk.standing else return none
+  if renewal.new.serial == serial { renewal } else { none }
 }

@@ -11,7 +11,7 @@ fn pair() -> Airport {
 fn begin(edit airport: Airport, id: Str, now: Moment) {
   turn = Turn { from: now, until: now + 10m, in_quiet_hours: true }
   renewal = start(airport, id, airport.kiosk(id), turn, "new-{id}", :agent, now)
-  airport.kiosks[id].standing = :switching(renewal)
+  record_start(edit airport.kiosks[id], renewal, now)
 }
 
 test "the second kiosk waits until the first has reported, however late" {

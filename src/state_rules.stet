@@ -241,7 +241,7 @@ spec fn keeps_history(before: State, after: State) -> Bool {
 }
 
 // A credential that a kiosk has isn't withdrawn, and nothing else on record contradicts it.
-spec fn State.is_valid(self) -> Bool {
+pub spec fn State.is_valid(self) -> Bool {
   every id: Text {
     every held: Credential {
       if @holds(id, held) { @is_sound(id, held) }
