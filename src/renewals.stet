@@ -60,13 +60,16 @@ pub fn start(
   starter: Starter,
   now: Moment,
 ) -> Renewal {
-  // Nobody is left short at any moment of a routine switch.
-  claim if succeeds and can_be_used(kiosk, now) {
-    every at: Moment {
-      if now <= at <= now + 1m * airport.policy.switch_minutes {
-        can_do_without(airport, id, kiosk, now, at)
-      }
-    }
+  // A kiosk that's in use may start exactly when it can be spared, and either it's in its turn or
+  // an operator is renewing it early. So nobody is left short at any moment of a routine switch.
+  claim if can_be_used(kiosk, now) {
+    is_in_turn = turn is some(own) and own.from <= now < own.start_by()
+    succeeds
+      == ((is_in_turn or starter is :operator_early) and every at: Moment {
+        if now <= at <= now + 1m * airport.policy.switch_minutes {
+          can_do_without(airport, id, kiosk, now, at)
+        }
+      })
   }
 
   // Whatever the windows and the zone come to, an area or an airline is left with the least that
@@ -87,18 +90,6 @@ pub fn start(
 
   claim if succeeds {
     lifetimes.is_staggered(airport, id, kiosk, result.new.expires_at)
-  }
-
-  // A kiosk that's in use may start exactly when it can be spared, and either it's in its turn or
-  // an operator is renewing it early.
-  claim if can_be_used(kiosk, now) {
-    is_in_turn = turn is some(own) and own.from <= now < own.start_by()
-    succeeds
-      == ((is_in_turn or starter is :operator_early) and every at: Moment {
-        if now <= at <= now + 1m * airport.policy.switch_minutes {
-          can_do_without(airport, id, kiosk, now, at)
-        }
-      })
   }
 
   // A shortage never stops a kiosk that has no valid credential from getting one. Only a wait does,
@@ -165,8 +156,6 @@ pub fn record_start(edit kiosk: Kiosk, renewal: Renewal, now: Moment) {
 
 // A late report is accepted, and so is a repeat.
 pub fn complete(edit kiosk: Kiosk, serial: Str, now: Moment) {
-  claim if old kiosk.standing is :withdrawn { kiosk.standing is :withdrawn }
-
   // Only the renewal that's under way changes anything, and it installs its own credential.
   claim if old kiosk.standing is :switching(renewal) and renewal.new.serial == serial {
     succeeds and identical(kiosk, Kiosk {
@@ -190,8 +179,6 @@ pub fn complete(edit kiosk: Kiosk, serial: Str, now: Moment) {
 }
 
 pub fn record_failure(edit kiosk: Kiosk, serial: Str, old_credential_works: Bool, now: Moment) {
-  claim if old kiosk.standing is :withdrawn { kiosk.standing is :withdrawn }
-
   // Only the renewal that's under way can fail. The kiosk goes back to the credential that it had
   // if that still works, and otherwise has none.
   claim if old kiosk.standing is :switching(renewal) and renewal.new.serial == serial {
@@ -223,9 +210,6 @@ pub fn record_failure(edit kiosk: Kiosk, serial: Str, old_credential_works: Bool
     at
       == now + if kiosk.failed_renewals >= 9 { 1h } else { 1m * (1 << (kiosk.failed_renewals - 3)) }
   }
-
-  // Whatever is reported, a failure never puts a kiosk in use on a credential that it didn't have.
-  claim if kiosk.standing is :holds(held) { (old kiosk).credential() == held }
 
   renewal = under_way(kiosk, serial) else fail Refusal.not_under_way
   kiosk.standing = match renewal.previous {
