@@ -1,5 +1,6 @@
-// Keeps the saved plan up to date. Each route that edits the airport calls `replan` in the same
-// change, and a background job does so when a turn is missed, a deadline passes, a turn has moved
+// Keeps the saved plan up to date. A route whose edit could change it calls `replan` in the same
+// change, except for a withdrawal, which mustn't wait for the planner and calls `replan_soon`. A
+// background job replans after that, and when a turn is missed, a deadline passes, a turn has moved
 // or the clock is set back.
 import tasks
 import server/http
