@@ -1,127 +1,100 @@
-// The rules that every change has to pass. Each is checked as the server runs, and all but the
-// limits on size and the rule about readers are also proved for every route and job.
+// The rules that every change has to pass. Each is checked as the server runs, and its number is
+// the one in NOTES.md.
 part of state
 
 pub State is saved_state.Stored {
   fn rules(before: State, after: State, edit tx: Tx) {
     // A new table won't compile until it's listed here.
     State {
-      policy,
+      policy: _,
       areas,
       airlines,
       kiosks,
-      withdrawals,
-      retired,
+      withdrawals: _,
+      retired: _,
       turns: _,
       reviews: _,
       planned_at: _,
     } = after
 
-    minimums_kept = kiosks.all_changes(before.kiosks, (_, was, now_is) => {
-      kiosk = now_is else return true
-      :switching(renewal) = kiosk.standing else return true
-      end = max(renewal.due_by, tx.now + policy.switch_time())
-      was?.status(tx.now) != :in_use or after.has_minimums(kiosk, tx.now, end)
-    })
+    (now, is_operator) = (tx.now, tx.role >= operator_role)
 
-    kept_minimums = tx.keeps_rule("a routine renewal keeps every minimum", minimums_kept)
-    proved require kept_minimums
+    // These are proved for every route and job, whatever rows were stored before. That's what
+    // `keeps_rule` is for: its result can be given to `proved require`.
+    rule_1 = tx.keeps_rule(
+      "a routine renewal keeps every minimum",
+      starts_keep_minimums(before, after, now),
+    )
+    proved require rule_1
 
-    turns_kept = kiosks.all_changes(before.kiosks, (id, was, now_is) => {
-      if was?.status(tx.now) != :in_use or now_is?.standing is not some(:switching(_)) {
-        return true
-      }
+    rule_3 = tx.keeps_rule(
+      "a withdrawal takes all of a kiosk's credentials",
+      withdrawals_take_all(before, after),
+    )
+    proved require rule_3
 
-      tx.role >= operator_role or before.turns.get(id)?.is_open(tx.now) == true
-    })
+    rule_4 = tx.keeps_rule(
+      "a new expiry is apart from its neighbors'",
+      new_expiries_are_apart(before, after),
+    )
+    proved require rule_4
 
-    kept_turns = tx.keeps_rule("only an operator starts a kiosk outside its turn", turns_kept)
-    proved require kept_turns
+    rule_9 = tx.keeps_rule(
+      "only an operator's start cuts a wait short",
+      waits_are_kept(before, after, now, is_operator),
+    )
+    proved require rule_9
 
-    old_remembered = kiosks.all_changes(before.kiosks, (_, was, now_is) => {
-      some(:switching(renewal)) = now_is?.standing else return true
-      renewal.previous == was?.credential()
-    })
+    rule_10 = tx.keeps_rule(
+      "only an operator starts a kiosk outside its turn",
+      is_operator or starts_are_in_turn(before, after, now),
+    )
+    proved require rule_10
 
-    kept_old = tx.keeps_rule("a switch keeps the credential to go back to", old_remembered)
-    proved require kept_old
+    rule_11 = tx.keeps_rule(
+      "a switch keeps the credential to go back to",
+      switches_keep_previous(before, after),
+    )
+    proved require rule_11
 
-    expiries_apart = kiosks.all_changes(before.kiosks, (id, was, now_is) => {
-      kiosk = now_is else return true
-      :switching(renewal) = kiosk.standing else return true
-      was?.standing == kiosk.standing or after.has_room_for(id, kiosk, renewal.new.expires_at)
-    })
+    // Rule 2, and the rest of rule 3. Their proofs have to suppose that the rows were valid before,
+    // which `keeps_rule` can't say. So they use `guard_rule`, and are proved just below.
+    unstretched = none_is_stretched(before, after)
+    tx.guard_rule("no credential is stretched", unstretched)
+    same_dates = serials_keep_dates(before, after)
+    tx.guard_rule("a serial keeps its dates for good", same_dates)
+    still_withdrawn = withdrawals_are_final(before, after)
+    tx.guard_rule("a withdrawn credential never comes back", still_withdrawn)
 
-    kept_apart = tx.keeps_rule("a new expiry is apart from its neighbors'", expiries_apart)
-    proved require kept_apart
-
-    none_stretched = kiosks.all_changes(before.kiosks, (_, was, now_is) => {
-      earlier = was?.credentials() else []
-      (now_is?.credentials() else []).all(credential => is_unstretched(credential, earlier, policy))
-    })
-
-    tx.guard_rule("no credential is stretched", none_stretched)
-
-    dates_kept = kiosks.all_changes(before.kiosks, (_, was, now_is) => {
-      held = now_is?.credentials() else []
-      held.all(it => not after.is_redated(it))
-        and (was?.credentials() else []).all(
-          it => held.has(it) or retired.get(it.serial) == it.dates()
-        )
-    })
-
-    retired_final = retired.all_old_rows(before.retired, _ => false)
-    tx.guard_rule("a serial keeps its dates for good", dates_kept and retired_final)
-
-    withdrawals_final = withdrawals.all_changes(before.withdrawals, (serial, was, _) => {
-      was is none and after.holder(serial) is none
-    })
-
-    none_revived = kiosks.all_changes(before.kiosks, (_, _, now_is) => {
-      (now_is?.credentials() else []).all(credential => not withdrawals.has(credential.serial))
-    })
-
-    tx.guard_rule("a withdrawn credential never comes back", withdrawals_final and none_revived)
-
-    all_withdrawn = kiosks.all_changes(before.kiosks, (_, was, now_is) => {
-      now_is?.standing != :withdrawn
-        or (was?.credentials() else []).all(it => withdrawals.has(it.serial))
-    })
-
-    kept_all_withdrawn =
-      tx.keeps_rule("a withdrawal takes all of a kiosk's credentials", all_withdrawn)
-    proved require kept_all_withdrawn
-
-    waits_kept = kiosks.all_changes(before.kiosks, (_, was, now_is) => {
-      (some(earlier), some(kiosk)) = (was, now_is) else return true
-      if earlier.standing is :switching(_) or retry_at(earlier, tx.now) is none { return true }
-      if kiosk.standing is :switching(_) {
-        tx.role >= operator_role
-      } else {
-        kiosk.waits_until == earlier.waits_until
-      }
-    })
-
-    kept_waits = tx.keeps_rule("only an operator's start cuts a wait short", waits_kept)
-    proved require kept_waits
-
-    // No route or job can break those rules. Only the tests that do so on purpose skip this.
+    // Only the tests that break a rule on purpose skip this.
     if not tx.skips_proof {
       proved require if before.is_valid() { after.is_valid() }
-      proved require if before.is_valid() { none_stretched }
-      proved require if before.is_valid() { dates_kept and retired_final }
-      proved require if before.is_valid() { withdrawals_final and none_revived }
+      proved require if before.is_valid() { unstretched }
+      proved require if before.is_valid() { same_dates }
+      proved require if before.is_valid() { still_withdrawn }
       proved require if before.is_valid() { keeps_history(before, after) }
     }
 
-    // A job has no caller.
+    // Rule 8 is guarded, and not proved. A job has no caller.
     tx.guard_rule("a reader changes nothing", tx.caller_id == "" or tx.role >= agent_role)
 
+    // An honest request can go over these limits, so they have a message for its 409, and no proof.
     tx.guard_rule("areas fit", areas.size() <= max_areas, message: "There are too many areas.")
     airlines_fit = airlines.size() <= max_airlines
     tx.guard_rule("airlines fit", airlines_fit, message: "There are too many airlines.")
     tx.guard_rule("kiosks fit", kiosks.size() <= max_kiosks, message: "There are too many kiosks.")
   }
+}
+
+// ## Rule 1: the minimums
+
+fn starts_keep_minimums(before: State, after: State, now: Moment) -> Bool {
+  after.kiosks.all_changes(before.kiosks, (_, was, now_is) => {
+    kiosk = now_is else return true
+    :switching(renewal) = kiosk.standing else return true
+    end = max(renewal.due_by, now + after.policy.switch_time())
+    was?.status(now) != :in_use or after.has_minimums(kiosk, now, end)
+  })
 }
 
 // Whether this kiosk's area and airlines have their minimums from `now` to `end`. It counts the
@@ -191,6 +164,85 @@ spec fn are_enough(
   in_use >= needs.minimum_at(policy.zone(), at) and (in_use >= needs.minimum or not has_stuck)
 }
 
+// ## Rule 2: lifetimes and dates
+
+fn none_is_stretched(before: State, after: State) -> Bool {
+  after.kiosks.all_changes(before.kiosks, (_, was, now_is) => {
+    earlier = was?.credentials() else []
+    (now_is?.credentials() else []).all(it => is_unstretched(it, earlier, after.policy))
+  })
+}
+
+// A credential that the kiosk already had keeps its dates, and a new one is within the maximum.
+fn is_unstretched(credential: Credential, earlier: [Credential], policy: Policy) -> Bool {
+  match earlier.first_where(it => it.serial == credential.serial) {
+    some(original) => credential == original
+    none => credential.lifetime() <= policy.max_lifetime()
+  }
+}
+
+// A credential that a kiosk gives up goes on record, and the record is never changed or
+// contradicted.
+fn serials_keep_dates(before: State, after: State) -> Bool {
+  agrees_with_record = after.kiosks.all_changes(before.kiosks, (_, was, now_is) => {
+    held = now_is?.credentials() else []
+    held.all(it => not after.is_redated(it))
+      and (was?.credentials() else []).all(
+        it => held.has(it) or after.retired.get(it.serial) == it.dates()
+      )
+  })
+
+  agrees_with_record and after.retired.all_old_rows(before.retired, _ => false)
+}
+
+// Whether a kiosk has this credential, with these very dates, or has given it up.
+spec fn State.has_seen(self, credential: Credential) -> Bool {
+  @retired.row(credential.serial) == credential.dates() or any id: Text { @holds(id, credential) }
+}
+
+// Rule 2, over a serial's whole life. No credential is ever forgotten, and each was within the
+// maximum when it was first seen. `has_one_life` adds that no two of them share a serial.
+spec fn keeps_history(before: State, after: State) -> Bool {
+  every it: Credential {
+    if before.has_seen(it) {
+      after.has_seen(it)
+    } else {
+      not after.has_seen(it) or it.expires_at - it.issued_at <= 24h * after.policy.max_lifetime_days
+    }
+  }
+}
+
+// ## Rule 3: withdrawals
+
+fn withdrawals_take_all(before: State, after: State) -> Bool {
+  after.kiosks.all_changes(before.kiosks, (_, was, now_is) => {
+    now_is?.standing != :withdrawn
+      or (was?.credentials() else []).all(it => after.withdrawals.has(it.serial))
+  })
+}
+
+fn withdrawals_are_final(before: State, after: State) -> Bool {
+  only_adds_unheld = after.withdrawals.all_changes(before.withdrawals, (serial, was, _) => {
+    was is none and after.holder(serial) is none
+  })
+
+  none_revived = after.kiosks.all_changes(before.kiosks, (_, _, now_is) => {
+    (now_is?.credentials() else []).all(it => not after.withdrawals.has(it.serial))
+  })
+
+  only_adds_unheld and none_revived
+}
+
+// ## Rule 4: staggered expiries
+
+fn new_expiries_are_apart(before: State, after: State) -> Bool {
+  after.kiosks.all_changes(before.kiosks, (id, was, now_is) => {
+    kiosk = now_is else return true
+    :switching(renewal) = kiosk.standing else return true
+    was?.standing == kiosk.standing or after.has_room_for(id, kiosk, renewal.new.expires_at)
+  })
+}
+
 fn State.has_room_for(self, id: Str, kiosk: Kiosk, expires_at: Moment) -> Bool {
   claim result == @is_staggered(id, kiosk, expires_at)
 
@@ -215,30 +267,39 @@ pub spec fn State.is_staggered(self, id: Str, kiosk: Kiosk, expires_at: Moment) 
   }
 }
 
-// A credential that the kiosk already had keeps its dates, and a new one is within the maximum.
-fn is_unstretched(credential: Credential, earlier: [Credential], policy: Policy) -> Bool {
-  match earlier.first_where(it => it.serial == credential.serial) {
-    some(original) => credential == original
-    none => credential.lifetime() <= policy.max_lifetime()
-  }
-}
+// ## Rule 9: waits
 
-// Whether a kiosk has this credential, with these very dates, or has given it up.
-spec fn State.has_seen(self, credential: Credential) -> Bool {
-  @retired.row(credential.serial) == credential.dates() or any id: Text { @holds(id, credential) }
-}
-
-// Rule 2, over a serial's whole life. No credential is ever forgotten, and each was within the
-// maximum when it was first seen. `has_one_life` adds that no two of them share a serial.
-spec fn keeps_history(before: State, after: State) -> Bool {
-  every it: Credential {
-    if before.has_seen(it) {
-      after.has_seen(it)
+fn waits_are_kept(before: State, after: State, now: Moment, is_operator: Bool) -> Bool {
+  after.kiosks.all_changes(before.kiosks, (_, was, now_is) => {
+    (some(earlier), some(kiosk)) = (was, now_is) else return true
+    if earlier.standing is :switching(_) or retry_at(earlier, now) is none { return true }
+    if kiosk.standing is :switching(_) {
+      is_operator
     } else {
-      not after.has_seen(it) or it.expires_at - it.issued_at <= 24h * after.policy.max_lifetime_days
+      kiosk.waits_until == earlier.waits_until
     }
-  }
+  })
 }
+
+// ## Rule 10: turns
+
+fn starts_are_in_turn(before: State, after: State, now: Moment) -> Bool {
+  after.kiosks.all_changes(before.kiosks, (id, was, now_is) => {
+    is_routine_start = was?.status(now) == :in_use and now_is?.standing is some(:switching(_))
+    not is_routine_start or before.turns.get(id)?.is_open(now) == true
+  })
+}
+
+// ## Rule 11: the credential to go back to
+
+fn switches_keep_previous(before: State, after: State) -> Bool {
+  after.kiosks.all_changes(before.kiosks, (_, was, now_is) => {
+    some(:switching(renewal)) = now_is?.standing else return true
+    renewal.previous == was?.credential()
+  })
+}
+
+// ## What the proofs of rules 2 and 3 suppose
 
 // A credential that a kiosk has isn't withdrawn, and nothing else on record contradicts it.
 pub spec fn State.is_valid(self) -> Bool {
