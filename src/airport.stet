@@ -111,6 +111,12 @@ pub const default_policy = Policy { max_lifetime_days: 90, switch_minutes: 5, ti
 // The kiosks that a minimum counts.
 pub type Group = area(Text) | airline(Text)
 
+pub fn Group.id(self) -> Str {
+  match self {
+    :area(name) | :airline(name) => name
+  }
+}
+
 pub fn Group.has(self, kiosk: Kiosk) -> Bool {
   match self {
     :area(name) => kiosk.area == name

@@ -3,8 +3,9 @@ import error
 import json { Json }
 import tzdata
 import server/http { Request, Response, SignedIn, Staff }
+import server/store
 import server/verbs { Verbs }
-import ./airport { Minimum, Name, Needs, Policy }
+import ./airport { Group, Minimum, Name, Needs, Policy }
 import ./quiet_hours { Window }
 import ./schedule
 import ./state { database }
@@ -35,17 +36,24 @@ fn put_policy(caller: Staff<Text>, request: Request, policy: Policy) -> Response
   })
 }
 
+// ## Areas and airlines
+
 type Windows = List<Window> where it.size <= 12, "must have at most 12 windows"
 
 data NeedsBody is Json { minimum: Minimum, quiet_hours: Windows = [], quiet_minimum: Minimum? }
 
 fn NeedsBody.checked(self) -> Needs {
   if @quiet_minimum is some(lower) {
-    _ = error.check_field("quiet_minimum", Size.of(@minimum - lower), "can't be above the minimum")
-    _ = error.check_field("quiet_minimum", @quiet_hours.get(0)?.from, "needs quiet_hours")
+    check_quiet_minimum(lower <= @minimum, "can't be above the minimum")
+    check_quiet_minimum(not @quiet_hours.is_empty(), "needs quiet_hours")
   }
 
   Needs { minimum: @minimum, quiet_hours: @quiet_hours, quiet_minimum: @quiet_minimum }
+}
+
+// `error.check` wouldn't name the field in its 400. `check_field` does, but it tests an optional.
+fn check_quiet_minimum(is_fine: Bool, problem: Literal) {
+  _ = error.check_field("quiet_minimum", if is_fine { some(()) } else { none }, problem)
 }
 
 data NeedsView { id: Text, minimum: Int, quiet_hours: List<Window>, quiet_minimum: Int? }
@@ -60,57 +68,54 @@ fn view(id: Str, needs: Needs) -> NeedsView {
   }
 }
 
+fn views(groups: store.Table<Text, Needs>) -> List<NeedsView> {
+  groups.all().to_list().map(((id, needs)) => view(id, needs))
+}
+
 data AreaList is Json { areas: List<NeedsView> }
+data AirlineList is Json { airlines: List<NeedsView> }
 
 fn list_areas(_: SignedIn<Text>, request: Request) -> AreaList {
-  database.read(request, state => {
-    AreaList { areas: state.areas.all().to_list().map(((id, area)) => view(id, area)) }
-  })
+  database.read(request, state => AreaList { areas: views(state.areas) })
+}
+
+fn list_airlines(_: SignedIn<Text>, request: Request) -> AirlineList {
+  database.read(request, state => AirlineList { airlines: views(state.airlines) })
 }
 
 fn put_area(caller: Staff<Text>, request: Request, id: Name, body: NeedsBody) -> Response {
-  area = body.checked()
+  put_group(caller, request, :area(id), body.checked())
+}
+
+fn put_airline(caller: Staff<Text>, request: Request, id: Name, body: NeedsBody) -> Response {
+  put_group(caller, request, :airline(id), body.checked())
+}
+
+fn put_group(caller: Staff<Text>, request: Request, group: Group, needs: Needs) -> Response {
   database.write(request, caller, (state, tx) => {
-    state.areas.put(id, area)
+    state.table_for(group).put(group.id(), needs)
     schedule.replan(edit state, tx.now)
-    http.json_of(200, view(id, area))
+    http.json_of(200, view(group.id(), needs))
   })
 }
 
 fn remove_area(caller: Staff<Text>, request: Request, id: Str) -> Response {
-  database.write(request, caller, (state, _) => {
-    if not state.areas.has(id) { fail error.not_found() }
-    if state.kiosks.all().values().any(kiosk => kiosk.area == id) { fail has_kiosks() }
-    state.areas.remove(id)
-    http.empty(204)
-  })
-}
-
-data AirlineList is Json { airlines: List<NeedsView> }
-
-fn list_airlines(_: SignedIn<Text>, request: Request) -> AirlineList {
-  database.read(request, state => {
-    rows = state.airlines.all().to_list()
-    AirlineList { airlines: rows.map(((id, airline)) => view(id, airline)) }
-  })
-}
-
-fn put_airline(caller: Staff<Text>, request: Request, id: Name, body: NeedsBody) -> Response {
-  airline = body.checked()
-  database.write(request, caller, (state, tx) => {
-    state.airlines.put(id, airline)
-    schedule.replan(edit state, tx.now)
-    http.json_of(200, view(id, airline))
-  })
+  remove_group(caller, request, :area(id))
 }
 
 fn remove_airline(caller: Staff<Text>, request: Request, id: Str) -> Response {
+  remove_group(caller, request, :airline(id))
+}
+
+// It has no kiosks, so the plan doesn't change.
+fn remove_group(caller: Staff<Text>, request: Request, group: Group) -> Response {
   database.write(request, caller, (state, _) => {
-    if not state.airlines.has(id) { fail error.not_found() }
-    if state.kiosks.all().values().any(kiosk => kiosk.airlines.has(id)) { fail has_kiosks() }
-    state.airlines.remove(id)
+    if not state.table_for(group).has(group.id()) { fail error.not_found() }
+    if state.kiosks.all().values().any(kiosk => group.has(kiosk)) {
+      fail error.conflict("It still has kiosks.", code: "has_kiosks")
+    }
+
+    state.table_for(group).remove(group.id())
     http.empty(204)
   })
 }
-
-fn has_kiosks() -> error.Error { error.conflict("It still has kiosks.", code: "has_kiosks") }

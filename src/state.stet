@@ -71,6 +71,13 @@ pub fn State.airport(self) -> Airport {
   }
 }
 
+pub fn State.table_for(self, group: Group) -> edit store.Table<Text, Needs> {
+  match group {
+    :area(_) => @areas
+    :airline(_) => @airlines
+  }
+}
+
 pub spec fn State.holds(self, id: Str, credential: Credential) -> Bool {
   @kiosks.row(id) is some(kiosk) and kiosk.has(credential)
 }
