@@ -15,74 +15,66 @@
    never a later one, as far as each kiosk's next turn. It doesn't look at the renewals after that,
    so `null` isn't "never".
 6. Nothing that the service has acknowledged is lost in a crash.
-7. No turn, however it was chosen, puts an area or an airline below the minimum then in force.
-8. A reader's token changes nothing.
+7. No turn, however it was chosen, puts an area or an airline below the minimum in force at any
+   moment of it. So one that's only partly quiet has to keep the full minimum.
+8. A reader's token changes nothing. Any write with it gets 403.
 9. However fast an agent retries, a kiosk that has no valid credential and keeps failing ends up
    with one attempt an hour at most.
 10. Only an operator can start a kiosk that's in use outside its turn.
 11. If a renewal fails, early or not, and the old credential still works, the kiosk is back on that
-    credential, with the same dates.
+    credential, with the same dates, and needs another turn.
 12. Of the nights that it may choose from, a new quiet turn takes one on which the fewest of the
     area renew.
 13. No start, new or repeated, is answered with 201 once its renewal is due back.
 
 ## Other rules
 **The airport**
-- Quiet hours are an area's slack hours, when routine renewals should happen. They're a preference:
-  a kiosk that would otherwise be renewed too late gets a turn outside them.
 - An airline's minimum counts its kiosks across the whole airport, and not in each area.
-- Whatever accepts a credential has to ask this service whether it's still valid.
-- A reader may make every GET that an agent may, and gets 403 for any write. A token that's in
-  `READER_TOKENS` is a reader's, even if another setting lists it too.
+- A kiosk that's out of order counts toward no minimum, and can't start a renewal.
+- Removing or editing a kiosk, or changing any minimum, takes effect at once, and is never refused
+  for a shortage. A new minimum doesn't stop a switch that's under way.
+- A token that's in `READER_TOKENS` is a reader's, even if another setting lists it too. One that's
+  listed only for an operator and an agent is the operator's.
 
 **Quiet minimums**
 - The *minimum in force* is an area's or an airline's `quiet_minimum` during its own quiet hours,
   and its `minimum`, the *full minimum*, at all other times.
 - A `quiet_minimum` is from 0 up to the `minimum`, and needs quiet hours. Otherwise it gets 400. A
-  PUT that leaves it out, or sends null, removes it. A change takes effect at once, is never refused
-  for a shortage, and doesn't stop a switch that's under way.
-- An airline's quiet hours only set its minimum. `in_quiet_hours` and the preference for quiet turns
-  go by the area.
+  PUT that leaves it out, or sends null, removes it.
 - A window includes its `from` and not its `to`. If a clock change skips or repeats one of those,
   the window takes whichever reading makes it shorter. But windows that cover the whole day keep the
   quiet minimum in force through a clock change.
 - A switch includes the moment that it's due back. So one that's due back just as the quiet hours
   end has to keep the full minimum.
-- A turn has to keep the minimums in force for all of its length, so one that's partly quiet has to
-  keep the full minimum.
-- A kiosk is *stuck* if it's `overdue`, or if its `failed_renewals` is above 0 and it has no valid
-  credential installed, also while it's waiting or being tried again. One that's withdrawn or out of
-  order isn't.
-- While an area or an airline has a stuck kiosk, its quiet minimum is *paused*: its starts and turns
-  go by its full minimum at all hours. The pause begins and ends by itself, and the plan follows at
-  once. The plan supposes that a pause lasts, and neither it nor a start foresees one. So kiosks
-  that start before the first one is stuck can still fail together.
+- A kiosk whose `failed_renewals` is above 0 is stuck whenever it has no valid credential installed,
+  also while it's waiting or being tried again. One that's withdrawn or out of order is never stuck.
+- A pause begins and ends by itself, and the plan follows at once. The plan supposes that a pause
+  lasts, and neither it nor a start foresees one. So kiosks that start before the first one is stuck
+  can still fail together.
 
 **Turns**
 - A turn is twice `switch_minutes` long, and begins at a multiple of that length since 1970 in UTC.
-  It's quiet only if all of it is inside the quiet hours. An area with none may renew at any time.
-- A kiosk counts toward a night, once, if it has a turn in it, is left to expire in it, is switching
-  in it, or was last started or reported in it. That goes by its present area, and outlasts a
-  withdrawal but not a removal. Entering a credential isn't a renewal.
-- A failure counts when another kiosk's turn is chosen, but not for the kiosk that failed, which may
-  be tried again that night.
-- A turn that one kiosk moves out of is offered to the others within about a minute.
-- The plan is made again when the server starts, so an earlier release's turns stay or move by
-  these rules.
-- The plan needn't be the best possible. When few turns are left, overlapping areas and airlines may
-  leave a kiosk without one that a full search would find.
-- While a new plan is waiting to be saved, as for a moment after the clock jumps, the plan and the
-  forecast show what it would be now. Its new turns can't be started until it's saved, and may move.
+- It's *quiet* only if all of it is inside its area's quiet hours, or if the area has none. An
+  airline's quiet hours only set that airline's minimum. Quiet turns are a preference, so a kiosk
+  that would otherwise be renewed too late gets one that isn't.
 - If an area or an airline has no kiosk to spare for a whole turn, its kiosks get no turns. Each is
   left to expire, and may then be renewed at once. Give it a quiet minimum, or lower its minimum, to
   renew them sooner.
+- The plan is made again when the server starts. A turn that one kiosk moves out of is offered to
+  the others within about a minute.
+- While a new plan is waiting to be saved, as for a moment after the clock jumps, the plan and the
+  forecast show what it would be now. Its new turns can't be started until it's saved, and may move.
 
 **Choosing a turn**
 - The *lead* is the time before expiry in which turns should fall. It's a quarter of the maximum
   lifetime, or 30 days if that's less. Each stretch of an area's quiet hours is a *night*, or each
   day if it has none. A turn is *free* if it's safe without moving anyone else's.
-- Kiosks choose in order of expiry. One that needs a new turn takes the first of these that it can.
-  In each of the first three, the lead's first half is filled before its second.
+- For rule 12, a kiosk counts toward a night, once, if it has a turn in it, is left to expire in it,
+  is switching in it, or was last started or reported in it. That goes by its present area, and
+  outlasts a withdrawal but not a removal. Entering a credential isn't a renewal. A failure doesn't
+  count against the kiosk that failed, which may be tried again that night.
+- Kiosks choose in order of real expiry. One that needs a new turn takes the first of these that it
+  can. In each of the first three, the lead's first half is filled before its second.
   1. A free quiet turn in the lead, on the night that rule 12 gives, or the earliest in a tie.
      Within the night, it's the earliest turn with the fewest kiosks in the whole airport.
   2. A free turn in the lead that's partly quiet. Those are spread in the same way, and within a
@@ -94,19 +86,18 @@
   5. If its credential is longer than the maximum, the last free turn that's in time, or else the
      first free one after that.
   6. The last safe turn, even if a kiosk that expires no earlier has it.
-- A turn stays where it is unless it's missed, becomes unsafe, is brought forward by a lower maximum,
-  or is taken as in 6. So an agent should read the plan again before each turn. One that isn't wholly
-  quiet, and hasn't begun, also moves to the first of these that it can:
+- A turn stays where it is unless it's missed, becomes unsafe, is brought forward by a lower
+  maximum, or is taken as in 6. But one that isn't wholly quiet, and hasn't begun, moves to the
+  first of these that it can:
   1. A free quiet turn in the lead.
   2. A free quiet turn before the lead, if it's before the lead already.
   3. A free turn in the lead that's partly quiet, if it's wholly outside the quiet hours.
 
 **A credential that's longer than the maximum**
-- Entering one is refused. If the maximum is lowered, one that's in use keeps its dates and stays
-  valid, but its turn is planned as if it expired at `issued_at` plus the maximum.
-- If that's past, or less than the lead away, its turn falls within the lead from now.
-- A turn always ends by the real expiry.
-- The forecast, and the choice of who gives way to whom, go by real expiries.
+- If the maximum is lowered, one that's in use keeps its dates and stays valid, but its turn is
+  planned as if it expired at `issued_at` plus the maximum. If that's past, or less than the lead
+  away, its lead begins now.
+- Its turn always ends by its real expiry, which is also what the forecast goes by.
 - Raising the maximum again doesn't put back a turn that was brought forward.
 
 **The clock**
@@ -115,65 +106,43 @@
   the maximum, unless it's withdrawn.
 - If it's set back to before the plan was made, a new plan is saved in about half a minute.
 - If it's set back so that a switch seems to have over an hour left, the plan does without that
-  kiosk until it reports.
-- If it's set back so that a wait seems to have over an hour left, the kiosk isn't waiting, for as
-  long as it seems so. So `retry_at` is never over an hour away.
+  kiosk until it reports. If a wait seems to, the kiosk isn't waiting, for as long as it seems so.
 
 **Renewals**
-- A kiosk is out of use from the start of a renewal until it's reported, however late that is. After
-  `switch_minutes` it shows as `overdue`. Both of its credentials are valid meanwhile.
+- A kiosk is out of use from the start of a renewal until it's reported, however late that is. Both
+  of its credentials are valid meanwhile.
+- A renewal is due back `switch_minutes` after it starts, and its cover only has to last that long.
+  So others may wait for one that's overdue, and expire.
 - A new start that's due back before it can be answered, as on a stalled disk, gets 409 `overdue`
   like a repeat. It has been saved, so it has to be reported.
-- There's no margin for a late report. A renewal's cover only has to last for `switch_minutes`, so
-  others may wait for one that's overdue, and expire.
-- After a failure, a kiosk whose old credential works gets another turn. One whose old credential
-  doesn't has none, and needs no turn.
-- A new lifetime is between half the maximum and all of it, and is chosen when the renewal starts.
+- A new lifetime is chosen when the renewal starts, whatever the old one had left. So an early
+  renewal may replace a credential that's nearly new with one that expires sooner.
 - Entering a kiosk, or editing its area or airlines, may leave neighbors that expire together.
   They're moved apart when they're next renewed.
-- A kiosk that's out of order counts toward no minimum, and can't start a renewal.
+- Any start that's allowed ends a wait after failures. A restart, an edit or a withdrawal doesn't,
+  so a kiosk that's reinstated waits for the rest of it. Any other refusal comes before `too_soon`.
 
 **Early renewals**
-- An operator may renew a kiosk that's in use at any hour, with or without a turn, if it can be
-  spared. To go ahead when it can't, lower the minimum first. One that isn't in use gets what an
-  operator's ordinary start would.
-- The kiosk gives up its turn. Another's turn moves only by the usual rules, as when the early
-  switch makes it unsafe. The renewal isn't refused for that, even if no other turn is left.
-- The new lifetime is chosen as usual, so a credential that's nearly new may be replaced by one that
-  expires sooner.
+- For a kiosk that isn't in use, `renew-early` is an operator's ordinary start.
+- An early renewal isn't refused for making another kiosk's turn unsafe, even if no other turn is
+  left for that kiosk.
 - If it begins in the very second in which the old credential expires, the plan and the forecast
   don't count on the kiosk until it's reported.
 
-**Waiting after failures**
-- If a failure leaves a kiosk with no valid credential, and `failed_renewals` is then 3 or more, it
-  waits. That's 1 minute from the report at 3, and doubles with each failure, up to 60 minutes.
-- Meanwhile it shows `retry_at`, and the plan lists it under `waiting` in place of `renew_now`. An
-  agent's start gets 409 `too_soon`, unless another refusal applies. An operator's is allowed.
-- Any start that's allowed ends the wait. A restart, an edit or a withdrawal doesn't, so a kiosk
-  that's reinstated waits for the rest of it.
-
-**Withdrawals and removals**
-- A withdrawal also takes any credential that the kiosk is switching to. The kiosk gets no new one
-  until an operator reinstates it.
-- A withdrawal may use the store's reserve when the disk is full. If it still can't be saved, it
-  gets 507, the credential stays valid, and it has to be sent again.
-- Removing or editing a kiosk, or raising a minimum, is never refused for a shortage.
+**Serials that are given up**
 - A credential is not valid once its kiosk is removed, or a renewal leaves it behind. Its serial may
-  be entered again, for any kiosk, but only with exactly the dates that it had, and not if it was
-  withdrawn. Other dates get 409 `dates_changed`. Those serials and dates are kept for good.
+  be entered again, for any kiosk, unless it was withdrawn. Any dates but the ones that it had get
+  409 `dates_changed`.
 - So mistyped dates can't be corrected. Remove the kiosk, enter it with no credential, and renew it.
 
 **The forecast**
-- `short_at` supposes that routine renewals work, that a kiosk that's left to expire is back within
-  one turn's length, and that any other kiosk that's out of use now stays out.
-- A shortage that has already begun is reported with the present time.
+- `short_at` counts on a kiosk that's in a routine switch and isn't overdue. It supposes that any
+  other kiosk that's out of use now stays out.
 - It goes by the minimum in force at each moment, paused or not. So a shortfall can begin just
-  because quiet hours end.
-- A line's `minimum` is the full minimum, and `minimum_now` is the one in force. `paused_by` has the
-  ids of its stuck kiosks, sorted, and is empty if there's no quiet minimum.
+  because quiet hours end. A line's `minimum` is the full minimum, and `minimum_now` is the one in
+  force.
 
 **Limits**
 - Ids and serials are case-sensitive, and have 1 to 64 letters, digits or any of `-_.:`, beginning
-  with a letter or a digit. No two kiosks may have the same serial.
-- The maximum lifetime is 1 to 3,660 days, a switch 1 to 60 minutes, and an area or an airline
-  has at most 12 windows of quiet hours.
+  with a letter or a digit. An airline that's listed twice for a kiosk counts once.
+- The maximum lifetime is 1 to 3,660 days, and a switch is 1 to 60 minutes.
