@@ -1,5 +1,4 @@
-// Steps that the scenes share. Unless they're told otherwise, they use the area north and the
-// airline SK.
+// Steps that the scenes share. Most scenes have one area, north, and at most one airline, SK.
 import json { Json }
 import time
 import server/scenarios { Reply, day, kill, move_clock, start, wait }
